@@ -1,0 +1,19 @@
+# Notes
+
+## Open questions about the spec
+
+- **How uncertain is an hour?** The spec asks for a low and a high total, and gives no method. Here each season has a percentage for a clear count, a murky count and an estimate. The defaults (5, 25 and 50) are guesses that a biologist should look at. The totals add up each hour's low and high, so they're bounds under those percentages, and not a confidence interval.
+- **May a target be called met before the season is certified?** Here it may, as soon as the low total reaches it, and the reply says whether that's final. Until then it can go back to undecided, as when fish slip back.
+- **Who approves an amendment?** Here a biologist proposes it, and a manager who is another person approves it. That may be the manager who certified the week.
+- **How many hours need a second reader?** Here each season sets a least number for each week, 8 by default. Hours that could change the outcome are selected first, but a week can be certified while others like them have only been read once.
+- **Is the ladder counted around the clock?** Here it is, so every hour without a count is a gap that needs a ruling.
+
+## Rules that must always hold
+
+1. Net passage is exactly upstream minus downstream.
+2. An estimated fish is never shown as an observed one.
+3. The target is never declared met unless the low total reaches it.
+4. Second readers get the hours that could change the outcome first, never read their own count, and aren't shown the first one.
+5. A week isn't certified until its rereads are done and a biologist has ruled on each difference and estimate.
+6. A certified week changes only by an amendment that a second person has approved.
+7. Nothing that was recorded is lost, and each entry says who made it.
