@@ -1,0 +1,3 @@
+# Certifying the Salmon Count
+
+An HTTP service that takes fish ladder counts through rereading and certification.

@@ -1,0 +1,19 @@
+// Who may do what. Every handler but those for accounts begins with `permit`.
+import error
+import ./state { Role, State }
+
+pub type Action = manage_team
+
+table may(role: Role, action: Action) -> Bool {
+  :manager | :manage_team => true
+  _        | _            => false
+}
+
+// In a change, pass `tx.user_id`, so that a proof of the rules knows who was checked.
+pub fn permit(state: State, user_id: Str, action: Action) {
+  role =
+    state.role_of(user_id) else fail error.forbidden("Ask a manager for a role.", code: "no_role")
+  if not may(role, action) {
+    fail error.forbidden("A {role} can't do that.", code: "wrong_role")
+  }
+}

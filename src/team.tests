@@ -1,0 +1,27 @@
+// Helpers for the scenes, which run the real server on a simulated network, disk and clock.
+import server/scenarios { Reply, TestClient, anonymous, as_user }
+
+pub const server_settings: List<Text> = ["MANAGER_NAME=meg", "MANAGER_PASSWORD=meg password"]
+
+pub data User { id: Text, client: TestClient }
+
+fn enter(path: Str, name: Str) -> User {
+  reply = anonymous().post(path, "name={name}&password={name}+password", :form)
+  User { id: reply.text_at("id"), client: as_user(name).with_login(reply) }
+}
+
+pub fn sign_up(name: Str) -> User { enter("/join", name) }
+pub fn log_in(name: Str) -> User { enter("/login", name) }
+
+pub fn give_role(manager: TestClient, user: User, role: Str) -> Reply {
+  manager.put("/people/{user.id}", "\{\"role\":\"{role}\"}")
+}
+
+pub fn hire(manager: TestClient, name: Str, role: Str) -> User {
+  user = sign_up(name)
+  expect give_role(manager, user, role).status() == 200
+  user
+}
+
+// The status and the error's code, as in "409 certified".
+pub fn refusal(reply: Reply) -> Text { "{reply.status()} {reply.text_at("error")}" }
