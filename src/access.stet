@@ -2,11 +2,12 @@
 import error
 import ./state { Role, State }
 
-pub type Action = manage_team
+pub type Action = see_plans | manage_team | open_season
 
 table may(role: Role, action: Action) -> Bool {
-  :manager | :manage_team => true
-  _        | _            => false
+  _        | :see_plans                   => true
+  :manager | :manage_team or :open_season => true
+  _        | _                            => false
 }
 
 // In a change, pass `tx.user_id`, so that a proof of the rules knows who was checked.

@@ -2,7 +2,7 @@
 import server/access_test { Customer }
 import server/request_search
 import server/scenarios { kill, start }
-import ./team { give_role, hire, log_in, refusal, server_settings, sign_up }
+import ./team { give_role, hire, log_in, open_season, refusal, server_settings, sign_up }
 
 fn with_server(scene: fn()) { scenarios.run(main, settings: server_settings, scene) }
 
@@ -15,6 +15,7 @@ test "only a manager gives roles, and never their own" with scenarios {
     expect refusal(give_role(meg.client, meg, "biologist")) == "403 own_role"
     expect meg.client.put("/people/{ann.id}", "\{}").status() == 400
     expect meg.client.put("/people/nobody", `{"role":"counter"}`).status() == 404
+    expect ann.client.get("/people").int_at("people.size") == 2
   })
 }
 
@@ -33,10 +34,15 @@ test "a dismissed manager stays dismissed after a restart" with scenarios {
 fn set_up_customer(name: Str) -> Customer {
   meg = log_in("meg").client
   (manager, counter) = (hire(meg, name, "manager").client, hire(meg, "{name}-c", "counter").client)
+  expect open_season(manager, name).status() == 201
   stranger = sign_up("{name}-s").client
   Customer {
     people: [manager, counter, stranger],
-    refused: [(counter, "PUT /people/*"), (stranger, "/* except /join /login /logout /healthz")],
+    refused: [
+      (counter, "PUT /people/*"),
+      (counter, "POST /seasons"),
+      (stranger, "/* except /join /login /logout /healthz"),
+    ],
   }
 }
 

@@ -8,7 +8,10 @@ import server/verbs { Verbs }
 import ./access
 import ./state { database, Person, Role }
 
-pub fn add_routes(edit router: http.Router<Text>) { router.write("PUT /people/:id", set_role) }
+pub fn add_routes(edit router: http.Router<Text>) {
+  router.write("PUT /people/:id", set_role)
+  router.read("GET /people", list)
+}
 
 // Each name is only used once, so a restart doesn't bring back a manager who was dismissed.
 pub fn add_first_manager() {
@@ -42,5 +45,17 @@ fn set_role(caller: SignedIn<Text>, request: Request, id: Str, new: NewRole) -> 
     state.people.put(id, Person { name, role })
     tx.withhold_stored_responses(id)
     http.json_of(200, PersonView { id, name, role })
+  })
+}
+
+data PersonList is Json { people: List<PersonView> }
+
+fn list(caller: SignedIn<Text>, request: Request) -> PersonList {
+  database.read(request, state => {
+    access.permit(state, caller.id, :see_plans)
+    people = state.people.all()
+      .to_list()
+      .map(((id, person)) => { PersonView { id, name: person.name, role: person.role } })
+    PersonList { people }
   })
 }

@@ -2,6 +2,7 @@
 import json { Json }
 import server/saved_state { Tx }
 import server/store
+import ./season { Name, Season }
 
 // A reviewer is the spec's second reader.
 pub type Role = counter | reviewer | biologist | manager
@@ -12,6 +13,7 @@ pub data Person { name: Text, role: Role? }
 
 pub type State {
   pub people: store.Table<Text, Person> = store.Table(),  // by account id
+  pub seasons: store.Table<Name, Season> = store.Table(),
 }
 
 pub State is store.Tables
@@ -26,7 +28,7 @@ pub State is saved_state.Stored {
   // This runs after every change. If a rule is broken, nothing is saved.
   fn rules(before: State, after: State, edit tx: Tx) {
     // A new table won't compile until it's listed here.
-    State { people } = after
+    State { people, seasons } = after
     role = before.role_of(tx.user_id)
 
     // Only an account that the operator names in MANAGER_NAME has a `tx.role` above 0.
@@ -35,5 +37,8 @@ pub State is saved_state.Stored {
     })
 
     tx.guard_rule("a role is given by another person, who is a manager", roles_are_given)
+
+    // Otherwise a target or a margin could be moved under a certified week.
+    tx.guard_rule("a season never changes", seasons.all_old_rows(before.seasons, _ => false))
   }
 }

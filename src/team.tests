@@ -1,5 +1,6 @@
 // Helpers for the scenes, which run the real server on a simulated network, disk and clock.
 import server/scenarios { Reply, TestClient, anonymous, as_user }
+import ./main
 
 pub const server_settings: List<Text> = ["MANAGER_NAME=meg", "MANAGER_PASSWORD=meg password"]
 
@@ -25,3 +26,31 @@ pub fn hire(manager: TestClient, name: Str, role: Str) -> User {
 
 // The status and the error's code, as in "409 certified".
 pub fn refusal(reply: Reply) -> Text { "{reply.status()} {reply.text_at("error")}" }
+
+// Scenes begin on 2027-03-01, so this season's two weeks are over.
+pub fn open_season(manager: TestClient, name: Str) -> Reply {
+  dates = `"first_day":"2027-02-01","last_day":"2027-02-10"`
+  species = `"species":[{"name":"coho","target":100},{"name":"chum"}]`
+  manager.post("/seasons", "\{\"name\":\"{name}\",{dates},{species}}")
+}
+
+pub data Team {
+  manager: TestClient,
+  counter: TestClient,
+  reviewer: TestClient,
+  biologist: TestClient,
+}
+
+// Runs a scene with one person in each role, and a season called "run".
+pub fn with_team(scene: fn(Team)) {
+  scenarios.run(main.main, settings: server_settings, () => {
+    manager = log_in("meg").client
+    expect open_season(manager, "run").status() == 201
+    scene(Team {
+      manager,
+      counter: hire(manager, "cal", "counter").client,
+      reviewer: hire(manager, "rae", "reviewer").client,
+      biologist: hire(manager, "bea", "biologist").client,
+    })
+  })
+}
