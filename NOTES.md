@@ -17,3 +17,8 @@
 5. A week isn't certified until its rereads are done and a biologist has ruled on each difference and estimate.
 6. A certified week changes only by an amendment that a second person has approved.
 7. Nothing that was recorded is lost, and each entry says who made it.
+
+## Other rules
+
+- An hour can be reported once it's over by the ladder's clock, which keeps one UTC offset all season.
+- Any counter may correct a count, with a reason, until the hour is selected for a second reader.

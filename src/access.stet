@@ -2,12 +2,15 @@
 import error
 import ./state { Role, State }
 
-pub type Action = see_plans | manage_team | open_season
+pub type Action = see_plans | see_counts | count | manage_team | open_season
 
 table may(role: Role, action: Action) -> Bool {
-  _        | :see_plans                   => true
-  :manager | :manage_team or :open_season => true
-  _        | _                            => false
+  _                                  | :see_plans                   => true
+  // A reviewer sees no fish at all, so that the second reading is blind.
+  :counter or :biologist or :manager | :see_counts                  => true
+  :counter                           | :count                       => true
+  :manager                           | :manage_team or :open_season => true
+  _                                  | _                            => false
 }
 
 // In a change, pass `tx.user_id`, so that a proof of the rules knows who was checked.

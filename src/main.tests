@@ -2,7 +2,7 @@
 import server/access_test { Customer }
 import server/request_search
 import server/scenarios { kill, start }
-import ./team { give_role, hire, log_in, open_season, refusal, server_settings, sign_up }
+import ./team { coho, give_role, hire, log_in, open_season, refusal, server_settings, sign_up }
 
 fn with_server(scene: fn()) { scenarios.run(main, settings: server_settings, scene) }
 
@@ -30,18 +30,31 @@ test "a dismissed manager stays dismissed after a restart" with scenarios {
   })
 }
 
-// Everyone works at one ladder, so the two "customers" of these tests share everything.
+// Everyone works at one ladder, so the two "customers" of these tests share everything. Each gets
+// a season, which goes through every step.
 fn set_up_customer(name: Str) -> Customer {
-  meg = log_in("meg").client
-  (manager, counter) = (hire(meg, name, "manager").client, hire(meg, "{name}-c", "counter").client)
-  expect open_season(manager, name).status() == 201
+  manager = hire(log_in("meg").client, name, "manager").client
+  counter = hire(manager, "{name}-c", "counter").client
+  reviewer = hire(manager, "{name}-r", "reviewer").client
+  biologist = hire(manager, "{name}-b", "biologist").client
   stranger = sign_up("{name}-s").client
+  expect open_season(manager, name).status() == 201
+
+  day = "/seasons/{name}/hours/2027-02-01"
+  count = "\{\"water\":\"murky\",\"reason\":\"{name}\",\"fish\":{coho(9, 1)}}"
+  expect counter.post("{day}/1/count", count).status() == 201
+  expect counter.post("{day}/2/gap", `{"cause":"outage"}`).status() == 201
+
+  (hour, accounts) = ("/seasons/:name/hours/:date/:hour", "/join /login /logout")
   Customer {
-    people: [manager, counter, stranger],
+    people: [manager, biologist, reviewer, counter, stranger],
     refused: [
-      (counter, "PUT /people/*"),
-      (counter, "POST /seasons"),
-      (stranger, "/* except /join /login /logout /healthz"),
+      (stranger, "/* except /healthz {accounts}"),
+      (counter, "POST PUT /* except {accounts} {hour}/count {hour}/gap"),
+      (reviewer, "POST PUT /* except {accounts}"),
+      (reviewer, "GET /* except /healthz /people /seasons"),
+      (biologist, "POST PUT /* except {accounts}"),
+      (manager, "POST {hour}/*"),
     ],
   }
 }

@@ -2,7 +2,8 @@
 import json { Json }
 import server/saved_state { Tx }
 import server/store
-import ./season { Name, Season }
+import ./hour { Hour }
+import ./season { HourIndex, Name, Season }
 
 // A reviewer is the spec's second reader.
 pub type Role = counter | reviewer | biologist | manager
@@ -11,9 +12,22 @@ pub Role is Json
 // Someone who has left the team has no role.
 pub data Person { name: Text, role: Role? }
 
+pub type Reason = Text
+  where not it.is_blank() and it.size <= 2_000, "must say why, in up to 2,000 bytes"
+
+// Who did something, and when.
+pub data Signature is Json { id: Text, name: Text, at: Moment }
+
+// What an hour became, at one step of its history.
+pub data Entry { hour: Hour, by: Signature, reason: Reason? }
+
 pub type State {
   pub people: store.Table<Text, Person> = store.Table(),  // by account id
   pub seasons: store.Table<Name, Season> = store.Table(),
+
+  // Only `record` edits these two. An hour's entries are numbered from 0.
+  pub readonly hours: store.Table<(Name, HourIndex), Hour> = store.Table(),
+  pub readonly history: store.Table<(Name, HourIndex, Int), Entry> = store.Table(),
 }
 
 pub State is store.Tables
@@ -22,13 +36,39 @@ pub const database = saved_state.Database<State>.new()
 
 pub fn State.role_of(self, id: Str) -> Role? { (try @people.get(id)).role }
 
+pub fn State.signature(self, tx: Tx) -> Signature {
+  person = @people.get(tx.user_id) else panic("only someone on the team is permitted to sign")
+  Signature { id: tx.user_id, name: person.name, at: tx.now }
+}
+
+pub fn State.hour(self, name: Name, index: HourIndex) -> Hour {
+  @hours.get((name, index)) else :missing
+}
+
+// Oldest first.
+pub fn State.entries(self, name: Name, index: HourIndex) -> List<Entry> {
+  @history.all().under((name, index)).values()
+}
+
+pub fn State.record(edit self, tx: Tx, name: Name, index: HourIndex, hour: Hour, reason: Reason?) {
+  entry = Entry { hour, by: @signature(tx), reason }
+  @history.insert((name, index, @history.count_under((name, index))), entry)
+  @hours.put((name, index), hour)
+}
+
+// Who may take an hour from one stage to another.
+table may_record(role: Role, from: Hour, to: Hour) -> Bool {
+  :counter | :missing or :gap(_) or :counted(_) | :gap(_) or :counted(_) => true
+  _        | _                                  | _                      => false
+}
+
 pub State is saved_state.Stored {
   keeps_members = true
 
   // This runs after every change. If a rule is broken, nothing is saved.
   fn rules(before: State, after: State, edit tx: Tx) {
     // A new table won't compile until it's listed here.
-    State { people, seasons } = after
+    State { people, seasons, hours, history } = after
     role = before.role_of(tx.user_id)
 
     // Only an account that the operator names in MANAGER_NAME has a `tx.role` above 0.
@@ -40,5 +80,22 @@ pub State is saved_state.Stored {
 
     // Otherwise a target or a margin could be moved under a certified week.
     tx.guard_rule("a season never changes", seasons.all_old_rows(before.seasons, _ => false))
+
+    steps_are_in_order = hours.all_changes(before.hours, (_, from, to) => {
+      role is some(mine) and may_record(mine, from else :missing, to else :missing)
+    })
+
+    tx.guard_rule("each step of an hour is taken in order, by the right role", steps_are_in_order)
+
+    steps_are_signed = hours.all_changes(before.hours, ((name, index), _, to) => {
+      history.get((name, index, before.history.count_under((name, index)))) is some(entry)
+        and entry.hour == to
+        and entry.by.id == tx.user_id
+    })
+
+    tx.guard_rule("each step of an hour is signed in its history", steps_are_signed)
+
+    history_is_fixed = history.all_old_rows(before.history, _ => false)
+    tx.guard_rule("history is never rewritten", history_is_fixed)
   }
 }

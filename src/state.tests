@@ -2,6 +2,7 @@
 // would notice if a rule were weakened or removed.
 
 import time { Date }
+import ./hour { Count }
 import ./season { Species }
 
 // Each role has one person, whose id is the role's name. There's a season called "run".
@@ -36,4 +37,29 @@ test "a season never changes" {
   expect not is_allowed(with_team(), "manager", state => {
     _ = state.seasons.update("run", season => season.utc_offset_minutes = 60)
   })
+}
+
+const first_count: Count = Count { water: :clear, fish: [] }
+
+fn record_as(edit state: State, user_id: Str, hour: Hour) {
+  state.record(saved_state.fake_tx(user_id, Moment.epoch()), "run", 0, hour, none)
+}
+
+fn may_step(before: State, user_id: Str, hour: Hour) -> Bool {
+  is_allowed(before, user_id, state => record_as(edit state, user_id, hour))
+}
+
+test "only a counter reports an hour" {
+  user = each(Role.all).name
+  expect may_step(with_team(), user, :counted(first_count)) == (user == "counter")
+  expect may_step(with_team(), user, :gap(:outage)) == (user == "counter")
+}
+
+test "each step is signed by whoever took it, and stays in the history" {
+  var before = with_team()
+  record_as(edit before, "counter", :counted(first_count))
+  expect not is_allowed(before, "counter", state => state.hours.put(("run", 0), :gap(:outage)))
+  expect not is_allowed(before, "counter", state => record_as(edit state, "manager", :gap(:outage)))
+  expect not is_allowed(before, "counter", state => state.history.remove(("run", 0, 0)))
+  expect not is_allowed(before, "counter", state => state.hours.remove(("run", 0)))
 }

@@ -54,3 +54,22 @@ pub fn with_team(scene: fn(Team)) {
     })
   })
 }
+
+// An hour on a day of February in the season "run".
+pub fn path(day: Int, hour: Int) -> Text { "/seasons/run/hours/2027-02-{day.zero_pad(2)}/{hour}" }
+
+// These coho, and no chum.
+pub fn coho(up: Int, down: Int) -> Text {
+  "\{\"coho\":\{\"up\":{up},\"down\":{down}},\"chum\":\{\"up\":0,\"down\":0}}"
+}
+
+pub fn count(
+  counter: TestClient,
+  day: Int,
+  hour: Int,
+  up: Int,
+  down: Int,
+  water: Str = "clear",
+) -> Reply {
+  counter.post("{path(day, hour)}/count", "\{\"water\":\"{water}\",\"fish\":{coho(up, down)}}")
+}

@@ -1,0 +1,27 @@
+// Finds the season and the hour that a request names.
+import error
+import time { Date }
+import ./season { HourIndex, HourOfDay, Name, Season }
+import ./state { State }
+
+pub data Place { name: Name, season: Season, index: HourIndex }
+
+pub fn find_season(state: State, name: Name) -> Season {
+  state.seasons.get(name) else fail error.not_found("There's no such season.")
+}
+
+pub fn find_hour(state: State, name: Name, date: Date, hour: HourOfDay) -> Place {
+  season = find_season(state, name)
+  index = season.index_of(date, hour) else fail error.not_found("That day isn't in the season.")
+  Place { name, season, index }
+}
+
+// Like `find_hour`, for a change to the hour.
+pub fn find_open_hour(state: State, name: Name, date: Date, hour: HourOfDay, now: Moment) -> Place {
+  place = find_hour(state, name, date, hour)
+  if place.index >= place.season.hours_ended(now) {
+    fail error.conflict("That hour isn't over yet.", code: "not_over")
+  }
+
+  place
+}

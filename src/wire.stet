@@ -1,0 +1,38 @@
+// The shapes of JSON that several routes share.
+import error
+import json { Json }
+import ./fish { Fish, Passage }
+import ./season { Name, Season }
+
+// Puts what was sent in the season's order. A species that's left out isn't taken as zero, since
+// that would hide a slip.
+pub fn in_order<T: Copy + Owned>(season: Season, sent: Map<Name, T>) -> List<T> {
+  items = season.species.filter_map(species => copy sent.get(species.name))
+  if items.size != season.species.size or sent.size != items.size {
+    fail error.bad_request(
+      "Give each of the season's species, and no other.",
+      code: "wrong_species",
+    )
+  }
+
+  items
+}
+
+pub fn by_species<T, V: Owned>(season: Season, items: [T], view: fn(T) -> V) -> Map<Name, V> {
+  var named = Map<Name, V>()
+  for i, species in season.species { named[species.name] = view(items[i]) }
+  named
+}
+
+pub data SentPassage is Json { up: Fish, down: Fish }
+
+pub fn read_passages(season: Season, sent: Map<Name, SentPassage>) -> List<Passage> {
+  in_order(season, sent).map(one => Passage { up: one.up, down: one.down })
+}
+
+// What was seen or estimated of one species in one hour.
+pub data FishView is Json { up: Int, down: Int, net: Int }
+
+pub fn show_passages(season: Season, fish: [Passage]) -> Map<Name, FishView> {
+  by_species(season, fish, one => FishView { up: one.up, down: one.down, net: one.net() })
+}
