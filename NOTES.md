@@ -22,3 +22,5 @@
 
 - An hour can be reported once it's over by the ladder's clock, which keeps one UTC offset all season.
 - Any counter may correct a count, with a reason, until the hour is selected for a second reader.
+- An hour that's over and hasn't been reported is estimated just as a gap is.
+- An estimate's upstream and downstream are each rounded to the nearest fish, and a half rounds up. Lows and highs aren't rounded.

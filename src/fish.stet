@@ -1,4 +1,5 @@
 // The arithmetic of fish.
+import json { Json }
 
 pub type Fish = Int where 0 <= it <= 1_000_000
 
@@ -7,3 +8,31 @@ pub data Passage { up: Fish, down: Fish }
 
 // This is negative if more fish slipped back than went up.
 pub fn Passage.net(self) -> Int { @up - @down }
+
+// A low or a high. It keeps hundredths of a fish, so that the doubt about many small counts adds up
+// and isn't rounded away.
+pub type Amount = Decimal(2)
+pub type Bound = Amount where -3_000_000 <= it <= 3_000_000
+
+// A passage, with the least and the most that its net could really be.
+pub data Figure { passage: Passage, low: Bound, high: Bound }
+  where low.units <= 100 * (passage.up - passage.down) <= high.units
+
+pub type Percent = Int where 0 <= it <= 100
+
+// The margin is a share of all the fish, since one may be miscounted going either way.
+pub fn Passage.give_or_take(self, margin: Percent) -> Figure {
+  (net, doubt) = (100 * @net(), (@up + @down) * margin)
+  Figure { passage: self, low: Amount.units(net - doubt), high: Amount.units(net + doubt) }
+}
+
+// Stretches the range to take in the other's.
+pub fn Figure.covering(self, other: Figure) -> Figure {
+  Figure { passage: @passage, low: min(@low, other.low), high: max(@high, other.high) }
+}
+
+pub type Basis = observed | estimated
+pub Basis is Json
+
+// What one hour adds to the totals, with a figure for each species.
+pub data Value { basis: Basis, fish: List<Figure> }

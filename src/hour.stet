@@ -1,7 +1,8 @@
 // The stages that one hour's record goes through. A list of fish has an item for each of the
 // season's species, in the season's order.
 import json { Json }
-import ./fish { Passage }
+import ./fish { Passage, Value }
+import ./season { Margins }
 
 pub type Water = clear | murky
 pub Water is Json
@@ -25,5 +26,16 @@ pub fn Hour.status(self) -> Status {
     :missing => :missing
     :gap(_) => :gap
     :counted(_) => :counted
+  }
+}
+
+// Returns none if the hour has to be estimated from its neighbors.
+pub fn Hour.value(self, margins: Margins) -> Value? {
+  match self {
+    :missing | :gap(_) => none
+    :counted(count) => {
+      margin = if count.water is :murky { margins.murky } else { margins.clear }
+      Value { basis: :observed, fish: count.fish.map(passage => passage.give_or_take(margin)) }
+    }
   }
 }

@@ -1,4 +1,5 @@
 // The routes that show hours.
+import error
 import json { Json }
 import time { Date }
 import server/http { Request, Response, SignedIn }
@@ -6,11 +7,14 @@ import server/verbs { Verbs }
 import ./access
 import ./hour { Cause, Hour, Status, Water }
 import ./place { Place }
-import ./season { HourOfDay, hours_per_day, Name, Season }
+import ./season { HourIndex, HourOfDay, hours_per_day, Name, Season, Week }
+import ./sheet { Sheet }
 import ./state { database, Entry, Signature }
 import ./wire { FishView }
 
 pub fn add_routes(edit router: http.Router<Text>) {
+  router.read("GET /seasons/:name/weeks/:week/hours", show_week)
+  router.read("GET /seasons/:name/hours/:date/:hour", show_hour)
   router.read("GET /seasons/:name/hours/:date/:hour/history", show_history)
 }
 
@@ -20,6 +24,57 @@ data Receipt is Json { date: Date, hour: Int, status: Status }
 pub fn receipt(at: Place, hour: Hour) -> Response {
   date = at.season.date_of(at.index)
   http.json_of(201, Receipt { date, hour: at.index % hours_per_day, status: hour.status() })
+}
+
+data HourView is Json {
+  date: Date,
+  hour: Int,
+  status: Status,
+  observed: Map<Name, FishView>?,
+  estimated: Map<Name, FishView>?,
+  estimated_from: List<Date>?,
+}
+
+fn hour_view(sheet: Sheet, index: HourIndex) -> HourView {
+  (season, row) = (sheet.season, sheet.rows[index])
+  days = row.neighbors.map(neighbor => season.date_of(neighbor))
+  HourView {
+    date: season.date_of(index),
+    hour: index % hours_per_day,
+    status: row.hour.status(),
+    observed: wire.show_if(:observed, season, row.value),
+    estimated: wire.show_if(:estimated, season, row.value),
+    estimated_from: if days.is_empty() { none } else { days },
+  }
+}
+
+fn show_hour(
+  caller: SignedIn<Text>,
+  request: Request,
+  name: Name,
+  date: Date,
+  hour: HourOfDay,
+) -> HourView {
+  now = Clock.now()
+  database.read(request, state => {
+    access.permit(state, caller.id, :see_counts)
+    at = place.find_hour(state, name, date, hour)
+    sheet = state.sheet(name, at.season, now)
+    if at.index >= sheet.rows.size { fail error.not_found("That hour isn't over yet.") }
+    hour_view(sheet, at.index)
+  })
+}
+
+data HourList is Json { hours: List<HourView> }
+
+fn show_week(caller: SignedIn<Text>, request: Request, name: Name, week: Week) -> HourList {
+  now = Clock.now()
+  database.read(request, state => {
+    access.permit(state, caller.id, :see_counts)
+    sheet = state.sheet(name, place.find_week(state, name, week), now)
+    (start, end) = sheet.span(week)
+    HourList { hours: List.filled_by(end - start, i => hour_view(sheet, start + i)) }
+  })
 }
 
 data EntryView is Json {

@@ -1,13 +1,20 @@
 // Finds the season and the hour that a request names.
 import error
 import time { Date }
-import ./season { HourIndex, HourOfDay, Name, Season }
+import ./season { HourIndex, HourOfDay, Name, Season, Week }
 import ./state { State }
 
 pub data Place { name: Name, season: Season, index: HourIndex }
 
 pub fn find_season(state: State, name: Name) -> Season {
   state.seasons.get(name) else fail error.not_found("There's no such season.")
+}
+
+// Returns the season, if it has such a week.
+pub fn find_week(state: State, name: Name, week: Week) -> Season {
+  season = find_season(state, name)
+  if week > season.week_count() { fail error.not_found("That week isn't in the season.") }
+  season
 }
 
 pub fn find_hour(state: State, name: Name, date: Date, hour: HourOfDay) -> Place {

@@ -1,6 +1,7 @@
 // A season's settings and its calendar.
 import json { Json }
 import time { Date }
+import ./fish { Percent }
 
 pub const hours_per_day = 24
 pub const hours_per_week = 168
@@ -28,11 +29,16 @@ pub type HourIndex = Int where 0 <= it < max_days * hours_per_day
 pub type Week = Int where 1 <= it <= 53
 pub type HourOfDay = Int where 0 <= it < hours_per_day
 
+// How far off a figure may be, as a percentage of its fish. The first two are for an hour that has
+// only been read once.
+pub data Margins { clear: Percent = 5, murky: Percent = 25, estimate: Percent = 50 }
+
 pub data Season {
   first_day: Date,
   last_day: Date,
   utc_offset_minutes: OffsetMinutes = 0,
   species: SpeciesList,
+  margins: Margins = Margins {},
 } where 0 <= time.days_between(first_day, last_day) < max_days, "must last 1 to 366 days"
 
 pub Season is Json
@@ -43,6 +49,11 @@ pub fn Season.hour_count(self) -> Int {
 
 // The last week may be short.
 pub fn Season.week_count(self) -> Int { @hour_count().ceil_div(hours_per_week) }
+
+// The week's hours, as a first index and an end.
+pub fn Season.span(self, week: Week) -> (Size, Size) {
+  ((week - 1) * hours_per_week, min(week * hours_per_week, @hour_count()))
+}
 
 // Returns none if the date is outside the season.
 pub fn Season.index_of(self, date: Date, hour: HourOfDay) -> HourIndex? {

@@ -4,6 +4,7 @@ import server/saved_state { Tx }
 import server/store
 import ./hour { Hour }
 import ./season { HourIndex, Name, Season }
+import ./sheet { Sheet }
 
 // A reviewer is the spec's second reader.
 pub type Role = counter | reviewer | biologist | manager
@@ -43,6 +44,19 @@ pub fn State.signature(self, tx: Tx) -> Signature {
 
 pub fn State.hour(self, name: Name, index: HourIndex) -> Hour {
   @hours.get((name, index)) else :missing
+}
+
+// The season's hours that are over. If the clock has been set back, that still includes every hour
+// that has a record.
+pub fn State.sheet(self, name: Name, season: Season, now: Moment) -> Sheet {
+  var hours = List.filled(season.hours_ended(now), Hour.missing)
+  for row in @hours.all().under(name) {
+    index = row.key().1
+    hours.grow_to(index + 1, :missing)
+    hours[index] = row.value()
+  }
+
+  Sheet(season, hours)
 }
 
 // Oldest first.

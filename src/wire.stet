@@ -1,7 +1,7 @@
 // The shapes of JSON that several routes share.
 import error
 import json { Json }
-import ./fish { Fish, Passage }
+import ./fish { Amount, Basis, Fish, Passage, Value }
 import ./season { Name, Season }
 
 // Puts what was sent in the season's order. A species that's left out isn't taken as zero, since
@@ -31,8 +31,27 @@ pub fn read_passages(season: Season, sent: Map<Name, SentPassage>) -> List<Passa
 }
 
 // What was seen or estimated of one species in one hour.
-pub data FishView is Json { up: Int, down: Int, net: Int }
+pub data FishView is Json {
+  up: Int,
+  down: Int,
+  net: Int,
+  low: Amount? = none,
+  high: Amount? = none,
+}
+
+fn show_passage(passage: Passage) -> FishView {
+  FishView { up: passage.up, down: passage.down, net: passage.net() }
+}
 
 pub fn show_passages(season: Season, fish: [Passage]) -> Map<Name, FishView> {
-  by_species(season, fish, one => FishView { up: one.up, down: one.down, net: one.net() })
+  by_species(season, fish, show_passage)
+}
+
+// Returns none unless the value has this basis, so that a reply shows each basis in its own field.
+pub fn show_if(basis: Basis, season: Season, value: Value?) -> Map<Name, FishView>? {
+  known = try value
+  if known.basis != basis { return none }
+  by_species(season, known.fish, figure => {
+    FishView { ..show_passage(figure.passage), low: figure.low, high: figure.high }
+  })
 }

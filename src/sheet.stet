@@ -1,0 +1,45 @@
+// A season's hours so far, each with its value once the gaps have been estimated.
+import ./estimate
+import ./fish { Figure, Value }
+import ./hour { Hour }
+import ./season { Season, Week }
+
+// An hour has no value if it's a gap with no neighbors. Only an estimate by the service has
+// `neighbors`.
+pub data Row { hour: Hour, value: Value?, neighbors: List<Size> = [] }
+
+pub data Sheet { season: Season, rows: List<Row> }
+
+pub fn Sheet.new(season: Season, hours: [Hour]) -> Sheet {
+  known = hours.map(hour => hour.value(season.margins))
+  var rows = List<Row>()
+  for index, hour in hours {
+    rows.push(
+      if known[index] is some(value) {
+        Row { hour, value }
+      } else {
+        neighbors = estimate.neighbors(known, index)
+        Row { hour, value: estimated(season, known, neighbors), neighbors }
+      }
+    )
+  }
+
+  Sheet { season, rows }
+}
+
+fn estimated(season: Season, known: [Value?], neighbors: [Size]) -> Value? {
+  if neighbors.is_empty() { return none }
+  fish = List<Figure>.filled_by(season.species.size, species => {
+    figures =
+      neighbors.map(index => (known[index] else panic("a neighbor is observed")).fish[species])
+    estimate.from_neighbors(figures, season.margins.estimate)
+  })
+
+  Value { basis: :estimated, fish }
+}
+
+// The week's hours that are over, as a first index and an end.
+pub fn Sheet.span(self, week: Week) -> (Size, Size) {
+  (start, end) = @season.span(week)
+  (min(start, @rows.size), min(end, @rows.size))
+}
