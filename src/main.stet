@@ -15,6 +15,7 @@ import ./people
 import ./seasons
 import ./counts
 import ./hours
+import ./totals
 import ./state { database }
 
 fn add_routes(edit router: http.Router<Text>) {
@@ -23,6 +24,7 @@ fn add_routes(edit router: http.Router<Text>) {
   seasons.add_routes(edit router)
   counts.add_routes(edit router)
   hours.add_routes(edit router)
+  totals.add_routes(edit router)
   router.health("/healthz", () => true)
 }
 

@@ -3,6 +3,7 @@ import ./estimate
 import ./fish { Figure, Value }
 import ./hour { Hour }
 import ./season { Season, Week }
+import ./total { Total }
 
 // An hour has no value if it's a gap with no neighbors. Only an estimate by the service has
 // `neighbors`.
@@ -42,4 +43,15 @@ fn estimated(season: Season, known: [Value?], neighbors: [Size]) -> Value? {
 pub fn Sheet.span(self, week: Week) -> (Size, Size) {
   (start, end) = @season.span(week)
   (min(start, @rows.size), min(end, @rows.size))
+}
+
+pub fn Sheet.season_totals(self) -> List<Total> { @totals_of(@rows) }
+
+fn Sheet.totals_of(self, rows: [Row]) -> List<Total> {
+  values = rows.filter_map(row => copy row.value)
+  List.filled_by(@season.species.size, species => total.add_up(values, species))
+}
+
+pub fn Sheet.is_complete(self) -> Bool {
+  @rows.size == @season.hour_count() and @rows.all(row => row.value is not none)
 }

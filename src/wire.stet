@@ -3,6 +3,7 @@ import error
 import json { Json }
 import ./fish { Amount, Basis, Fish, Passage, Value }
 import ./season { Name, Season }
+import ./total { Tally, Total }
 
 // Puts what was sent in the season's order. A species that's left out isn't taken as zero, since
 // that would hide a slip.
@@ -30,7 +31,7 @@ pub fn read_passages(season: Season, sent: Map<Name, SentPassage>) -> List<Passa
   in_order(season, sent).map(one => Passage { up: one.up, down: one.down })
 }
 
-// What was seen or estimated of one species in one hour.
+// What was seen or estimated of one species.
 pub data FishView is Json {
   up: Int,
   down: Int,
@@ -54,4 +55,23 @@ pub fn show_if(basis: Basis, season: Season, value: Value?) -> Map<Name, FishVie
   by_species(season, known.fish, figure => {
     FishView { ..show_passage(figure.passage), low: figure.low, high: figure.high }
   })
+}
+
+pub data TotalView is Json { observed: FishView, estimated: FishView, low: Amount, high: Amount }
+
+fn show_tally(tally: Tally) -> FishView {
+  FishView { up: tally.up, down: tally.down, net: tally.net() }
+}
+
+fn show_total(total: Total) -> TotalView {
+  TotalView {
+    observed: show_tally(total.observed),
+    estimated: show_tally(total.estimated),
+    low: total.low,
+    high: total.high,
+  }
+}
+
+pub fn show_totals(season: Season, totals: [Total]) -> Map<Name, TotalView> {
+  by_species(season, totals, show_total)
 }
