@@ -25,3 +25,4 @@
 - An hour that's over and hasn't been reported is estimated just as a gap is.
 - An estimate's upstream and downstream are each rounded to the nearest fish, and a half rounds up. Lows and highs aren't rounded.
 - An hour with no estimate adds nothing to any total, and the reply says how many there are. A target can be met while there are some, but not missed.
+- An hour is ranked by its own range. What it adds to its neighbors' estimates isn't counted.

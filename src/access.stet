@@ -2,15 +2,16 @@
 import error
 import ./state { Role, State }
 
-pub type Action = see_plans | see_counts | count | manage_team | open_season
+pub type Action = see_plans | see_counts | count | select | manage_team | open_season
 
 table may(role: Role, action: Action) -> Bool {
-  _                                  | :see_plans                   => true
+  _                                   | :see_plans                   => true
   // A reviewer sees no fish at all, so that the second reading is blind.
-  :counter or :biologist or :manager | :see_counts                  => true
-  :counter                           | :count                       => true
-  :manager                           | :manage_team or :open_season => true
-  _                                  | _                            => false
+  :counter or :biologist or :manager  | :see_counts                  => true
+  :counter                            | :count                       => true
+  :reviewer or :biologist or :manager | :select                      => true
+  :manager                            | :manage_team or :open_season => true
+  _                                   | _                            => false
 }
 
 // In a change, pass `tx.user_id`, so that a proof of the rules knows who was checked.

@@ -61,6 +61,8 @@ fn report(edit state: State, tx: Tx, at: Place, next: Hour, reason: Reason?) -> 
     :counted(_) => if reason is none {
       fail error.conflict("That hour is counted. Give a reason to correct it.", code: "counted")
     }
+
+    :selected(_) => fail error.conflict("That hour has gone for review.", code: "in_review")
   }
 
   state.record(tx, at.name, at.index, next, reason)

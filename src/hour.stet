@@ -16,9 +16,10 @@ pub type Hour =
   | missing  // Nothing has been reported.
   | gap(Cause)
   | counted(Count)
+  | selected(Count)  // It's waiting for a second reader.
 
 // The stage as people see it.
-pub type Status = missing | gap | counted
+pub type Status = missing | gap | counted | selected
 pub Status is Json
 
 pub fn Hour.status(self) -> Status {
@@ -26,14 +27,20 @@ pub fn Hour.status(self) -> Status {
     :missing => :missing
     :gap(_) => :gap
     :counted(_) => :counted
+    :selected(_) => :selected
   }
+}
+
+// Returns none unless the hour's value rests on a single reading.
+pub fn Hour.only_count(self) -> Count? {
+  if self is :counted(count) | :selected(count) { count } else { none }
 }
 
 // Returns none if the hour has to be estimated from its neighbors.
 pub fn Hour.value(self, margins: Margins) -> Value? {
   match self {
     :missing | :gap(_) => none
-    :counted(count) => {
+    :counted(count) | :selected(count) => {
       margin = if count.water is :murky { margins.murky } else { margins.clear }
       Value { basis: :observed, fish: count.fish.map(passage => passage.give_or_take(margin)) }
     }

@@ -90,7 +90,7 @@ data EntryView is Json {
 fn entry_view(season: Season, entry: Entry) -> EntryView {
   view = EntryView { status: entry.hour.status(), by: entry.by, reason: entry.reason }
   match entry.hour {
-    :missing => view
+    :missing | :selected(_) => view
     :gap(cause) => EntryView { ..view, cause }
     :counted(count) => EntryView {
       ..view,

@@ -16,6 +16,7 @@ import ./seasons
 import ./counts
 import ./hours
 import ./totals
+import ./rereads
 import ./state { database }
 
 fn add_routes(edit router: http.Router<Text>) {
@@ -25,6 +26,7 @@ fn add_routes(edit router: http.Router<Text>) {
   counts.add_routes(edit router)
   hours.add_routes(edit router)
   totals.add_routes(edit router)
+  rereads.add_routes(edit router)
   router.health("/healthz", () => true)
 }
 

@@ -42,18 +42,23 @@ fn set_up_customer(name: Str) -> Customer {
 
   day = "/seasons/{name}/hours/2027-02-01"
   count = "\{\"water\":\"murky\",\"reason\":\"{name}\",\"fish\":{coho(9, 1)}}"
-  expect counter.post("{day}/1/count", count).status() == 201
+  for hour in [0, 1, 3, 4, 5] {
+    expect counter.post("{day}/{hour}/count", count).status() == 201
+  }
+
+  expect reviewer.post("/seasons/{name}/selections", `{"hours":4,"week":1}`).status() == 200
   expect counter.post("{day}/2/gap", `{"cause":"outage"}`).status() == 201
 
   (hour, accounts) = ("/seasons/:name/hours/:date/:hour", "/join /login /logout")
+  select = "/seasons/:name/selections"
   Customer {
     people: [manager, biologist, reviewer, counter, stranger],
     refused: [
       (stranger, "/* except /healthz {accounts}"),
       (counter, "POST PUT /* except {accounts} {hour}/count {hour}/gap"),
-      (reviewer, "POST PUT /* except {accounts}"),
-      (reviewer, "GET /* except /healthz /people /seasons"),
-      (biologist, "POST PUT /* except {accounts}"),
+      (reviewer, "POST PUT /* except {accounts} {select}"),
+      (reviewer, "GET /* except /healthz /people /seasons /seasons/:name/rereads"),
+      (biologist, "POST PUT /* except {accounts} {select}"),
       (manager, "POST {hour}/*"),
     ],
   }

@@ -72,8 +72,9 @@ pub fn State.record(edit self, tx: Tx, name: Name, index: HourIndex, hour: Hour,
 
 // Who may take an hour from one stage to another.
 table may_record(role: Role, from: Hour, to: Hour) -> Bool {
-  :counter | :missing or :gap(_) or :counted(_) | :gap(_) or :counted(_) => true
-  _        | _                                  | _                      => false
+  :counter                            | :missing or :gap(_) or :counted(_) | :gap(_) or :counted(_) => true
+  :reviewer or :biologist or :manager | :counted(_)                        | :selected(_)           => true
+  _                                   | _                                  | _                      => false
 }
 
 pub State is saved_state.Stored {

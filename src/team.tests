@@ -73,3 +73,7 @@ pub fn count(
 ) -> Reply {
   counter.post("{path(day, hour)}/count", "\{\"water\":\"{water}\",\"fish\":{coho(up, down)}}")
 }
+
+pub fn select(client: TestClient, hours: Int) -> Reply {
+  client.post("/seasons/run/selections", "\{\"hours\":{hours}}")
+}

@@ -1,0 +1,59 @@
+import tasks
+import server/scenarios
+import ./team { count, path, refusal, select, with_team }
+
+test "an hour that could settle the target is selected before a far more uncertain one"
+    with scenarios {
+  with_team(team => {
+    chum = `{"water":"murky","fish":{"coho":{"up":0,"down":0},"chum":{"up":5000,"down":0}}}`
+    _ = team.counter.post("{path(1, 0)}/count", chum)
+    _ = count(team.counter, 1, 1, 1, 0)
+    _ = count(team.counter, 1, 2, 21, 0, "murky")
+
+    // The low total is 93.70, and the last hour's range is 10.50 wide.
+    expect team.manager.get("/seasons/run/totals").json_at("totals.coho.low") == "93.70"
+    expect select(team.biologist, 1).json_at("hours")
+      == `[{"date":"2027-02-01","hour":2,"water":"murky","stake":"decisive"}]`
+    expect select(team.reviewer, 9).int_at("hours.size") == 2
+    expect select(team.reviewer, 9).int_at("hours.size") == 0
+
+    queue = team.reviewer.get("/seasons/run/rereads")
+    expect [0, 1, 2].map(i => queue.text_at("hours.{i}.stake"))
+      == ["decisive", "contested", "routine"]
+  })
+}
+
+test "a tie goes to murky water and then to the earlier hour, and a selection can keep to a week"
+    with scenarios {
+  with_team(team => {
+    for (day, water) in [(3, "clear"), (2, "clear"), (4, "murky"), (8, "clear")] {
+      _ = count(team.counter, day, 0, 0, 0, water)
+    }
+
+    second_week = team.manager.post("/seasons/run/selections", `{"hours":5,"week":2}`)
+    expect second_week.int_at("hours.size") == 1 and second_week.contains("2027-02-08")
+    rest = select(team.manager, 5)
+    expect [0, 1, 2].map(i => rest.text_at("hours.{i}.date"))
+      == ["2027-02-04", "2027-02-02", "2027-02-03"]
+  })
+}
+
+test "a selected hour can't be corrected" with scenarios {
+  with_team(team => {
+    _ = count(team.counter, 1, 0, 5, 0)
+    _ = select(team.manager, 1)
+    correction = team.counter.post("{path(1, 0)}/gap", `{"cause":"outage","reason":"a slip"}`)
+    expect refusal(correction) == "409 in_review"
+  })
+}
+
+test "selections at the same time get different hours" with scenarios {
+  with_team(team => {
+    for hour in 0..2 { _ = count(team.counter, 1, hour, 5, 0) }
+    hours = simulate(
+      only: [],
+      () => tasks.map_index(2, _ => select(team.reviewer, 1).int_at("hours.0.hour")),
+    )
+    expect hours.sorted() == [0, 1]
+  })
+}
