@@ -26,3 +26,5 @@
 - An estimate's upstream and downstream are each rounded to the nearest fish, and a half rounds up. Lows and highs aren't rounded.
 - An hour with no estimate adds nothing to any total, and the reply says how many there are. A target can be met while there are some, but not missed.
 - An hour is ranked by its own range. What it adds to its neighbors' estimates isn't counted.
+- Two readings agree only if every species has the same upstream and the same downstream.
+- A reviewer can't reread an hour that they ever counted. Someone who was a counter, a biologist or a manager may have seen other people's counts before they became a reviewer.

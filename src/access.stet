@@ -2,7 +2,7 @@
 import error
 import ./state { Role, State }
 
-pub type Action = see_plans | see_counts | count | select | manage_team | open_season
+pub type Action = see_plans | see_counts | count | select | reread | manage_team | open_season
 
 table may(role: Role, action: Action) -> Bool {
   _                                   | :see_plans                   => true
@@ -10,6 +10,7 @@ table may(role: Role, action: Action) -> Bool {
   :counter or :biologist or :manager  | :see_counts                  => true
   :counter                            | :count                       => true
   :reviewer or :biologist or :manager | :select                      => true
+  :reviewer                           | :reread                      => true
   :manager                            | :manage_team or :open_season => true
   _                                   | _                            => false
 }

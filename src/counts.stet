@@ -62,7 +62,8 @@ fn report(edit state: State, tx: Tx, at: Place, next: Hour, reason: Reason?) -> 
       fail error.conflict("That hour is counted. Give a reason to correct it.", code: "counted")
     }
 
-    :selected(_) => fail error.conflict("That hour has gone for review.", code: "in_review")
+    :selected(_) | :reread(_, _) =>
+      fail error.conflict("That hour has gone for review.", code: "in_review")
   }
 
   state.record(tx, at.name, at.index, next, reason)

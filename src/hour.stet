@@ -1,7 +1,7 @@
 // The stages that one hour's record goes through. A list of fish has an item for each of the
 // season's species, in the season's order.
 import json { Json }
-import ./fish { Passage, Value }
+import ./fish { Figure, Passage, Value }
 import ./season { Margins }
 
 pub type Water = clear | murky
@@ -12,14 +12,20 @@ pub Cause is Json
 
 pub data Count { water: Water, fish: List<Passage> }
 
+fn Count.figures(self, margins: Margins) -> List<Figure> {
+  margin = if @water is :murky { margins.murky } else { margins.clear }
+  @fish.map(passage => passage.give_or_take(margin))
+}
+
 pub type Hour =
   | missing  // Nothing has been reported.
   | gap(Cause)
   | counted(Count)
   | selected(Count)  // It's waiting for a second reader.
+  | reread(first: Count, second: List<Passage>)
 
 // The stage as people see it.
-pub type Status = missing | gap | counted | selected
+pub type Status = missing | gap | counted | selected | agreed | disputed
 pub Status is Json
 
 pub fn Hour.status(self) -> Status {
@@ -28,6 +34,7 @@ pub fn Hour.status(self) -> Status {
     :gap(_) => :gap
     :counted(_) => :counted
     :selected(_) => :selected
+    :reread(first, second) => if first.fish == second { :agreed } else { :disputed }
   }
 }
 
@@ -40,9 +47,15 @@ pub fn Hour.only_count(self) -> Count? {
 pub fn Hour.value(self, margins: Margins) -> Value? {
   match self {
     :missing | :gap(_) => none
-    :counted(count) | :selected(count) => {
-      margin = if count.water is :murky { margins.murky } else { margins.clear }
-      Value { basis: :observed, fish: count.fish.map(passage => passage.give_or_take(margin)) }
-    }
+    :counted(count) | :selected(count) => Value { basis: :observed, fish: count.figures(margins) }
+    :reread(first, second) => Value { basis: :observed, fish: compare(first, second, margins) }
   }
+}
+
+// Readings that agree are taken as exact. If they differ, the first stands until there's a ruling,
+// and its range only widens, so that a dispute can't be what meets the target.
+fn compare(first: Count, second: [Passage], margins: Margins) -> List<Figure> {
+  if first.fish == second { return second.map(passage => passage.give_or_take(0)) }
+  figures = first.figures(margins)
+  List.filled_by(figures.size, i => figures[i].covering(second[i].give_or_take(0)))
 }

@@ -91,6 +91,7 @@ fn entry_view(season: Season, entry: Entry) -> EntryView {
   view = EntryView { status: entry.hour.status(), by: entry.by, reason: entry.reason }
   match entry.hour {
     :missing | :selected(_) => view
+    :reread(_, second) => EntryView { ..view, observed: wire.show_passages(season, second) }
     :gap(cause) => EntryView { ..view, cause }
     :counted(count) => EntryView {
       ..view,

@@ -47,6 +47,10 @@ fn set_up_customer(name: Str) -> Customer {
   }
 
   expect reviewer.post("/seasons/{name}/selections", `{"hours":4,"week":1}`).status() == 200
+  for (hour, up) in [(0, 9), (1, 8)] {
+    expect reviewer.post("{day}/{hour}/reread", "\{\"fish\":{coho(up, 1)}}").status() == 201
+  }
+
   expect counter.post("{day}/2/gap", `{"cause":"outage"}`).status() == 201
 
   (hour, accounts) = ("/seasons/:name/hours/:date/:hour", "/join /login /logout")
@@ -56,7 +60,7 @@ fn set_up_customer(name: Str) -> Customer {
     refused: [
       (stranger, "/* except /healthz {accounts}"),
       (counter, "POST PUT /* except {accounts} {hour}/count {hour}/gap"),
-      (reviewer, "POST PUT /* except {accounts} {select}"),
+      (reviewer, "POST PUT /* except {accounts} {select} {hour}/reread"),
       (reviewer, "GET /* except /healthz /people /seasons /seasons/:name/rereads"),
       (biologist, "POST PUT /* except {accounts} {select}"),
       (manager, "POST {hour}/*"),

@@ -1,6 +1,6 @@
 import tasks
 import server/scenarios
-import ./team { count, path, refusal, select, with_team }
+import ./team { count, give_role, hire, path, refusal, reread, select, with_team }
 
 test "an hour that could settle the target is selected before a far more uncertain one"
     with scenarios {
@@ -55,5 +55,64 @@ test "selections at the same time get different hours" with scenarios {
       () => tasks.map_index(2, _ => select(team.reviewer, 1).int_at("hours.0.hour")),
     )
     expect hours.sorted() == [0, 1]
+  })
+}
+
+test "readings that agree are exact, and a dispute only widens the range" with scenarios {
+  with_team(team => {
+    for hour in 0..3 { _ = count(team.counter, 1, hour, 20, 0, "murky") }
+    expect refusal(reread(team.reviewer, 1, 0, 20, 0)) == "409 not_selected"
+    _ = select(team.manager, 3)
+
+    // The last has the same net, but isn't the same reading.
+    for (hour, up, down, status, figure) in [
+      (0, 20, 0, "agreed", `{"up":20,"down":0,"net":20,"low":20.00,"high":20.00}`),
+      (1, 40, 0, "disputed", `{"up":20,"down":0,"net":20,"low":15.00,"high":40.00}`),
+      (2, 21, 1, "disputed", `{"up":20,"down":0,"net":20,"low":15.00,"high":25.00}`),
+    ] {
+      expect reread(team.reviewer, 1, hour, up, down).text_at("status") == status
+      expect team.biologist.get(path(1, hour)).json_at("observed.coho") == figure
+    }
+
+    expect team.biologist.get("{path(1, 1)}/history").int_at("entries.2.observed.coho.up") == 40
+    expect team.reviewer.get("/seasons/run/rereads").int_at("hours.size") == 0
+  })
+}
+
+test "a reviewer isn't shown the first count" with scenarios {
+  with_team(team => {
+    _ = count(team.counter, 1, 0, 73_737, 0)
+    expect not select(team.reviewer, 1).body.contains("73737")
+    expect not team.reviewer.get("/seasons/run/rereads").body.contains("73737")
+    for route in [
+      path(1, 0),
+      "{path(1, 0)}/history",
+      "/seasons/run/totals",
+      "/seasons/run/weeks/1/hours",
+    ] {
+      expect refusal(team.reviewer.get(route)) == "403 wrong_role"
+    }
+  })
+}
+
+test "a counter who becomes a reviewer can't reread their own count" with scenarios {
+  with_team(team => {
+    ann = hire(team.manager, "ann", "counter")
+    _ = count(ann.client, 1, 0, 5, 0)
+    _ = team.counter.post("{path(1, 0)}/gap", `{"cause":"outage","reason":"the wrong hour"}`)
+    _ = count(team.counter, 1, 0, 6, 0)
+    _ = select(team.manager, 1)
+    _ = give_role(team.manager, ann, "reviewer")
+    expect refusal(reread(ann.client, 1, 0, 6, 0)) == "403 own_count"
+  })
+}
+
+test "when two second readings arrive together, one is refused" with scenarios {
+  with_team(team => {
+    _ = count(team.counter, 1, 0, 5, 0)
+    _ = select(team.manager, 1)
+    statuses =
+      simulate(only: [], () => tasks.map_index(2, i => reread(team.reviewer, 1, 0, i, 0).status()))
+    expect statuses.sorted() == [201, 409]
   })
 }

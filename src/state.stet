@@ -64,6 +64,11 @@ pub fn State.entries(self, name: Name, index: HourIndex) -> List<Entry> {
   @history.all().under((name, index)).values()
 }
 
+// This includes a count that has since been corrected.
+pub fn State.has_counted(self, user_id: Str, name: Name, index: HourIndex) -> Bool {
+  @entries(name, index).any(entry => entry.hour is :counted(_) and entry.by.id == user_id)
+}
+
 pub fn State.record(edit self, tx: Tx, name: Name, index: HourIndex, hour: Hour, reason: Reason?) {
   entry = Entry { hour, by: @signature(tx), reason }
   @history.insert((name, index, @history.count_under((name, index))), entry)
@@ -74,6 +79,7 @@ pub fn State.record(edit self, tx: Tx, name: Name, index: HourIndex, hour: Hour,
 table may_record(role: Role, from: Hour, to: Hour) -> Bool {
   :counter                            | :missing or :gap(_) or :counted(_) | :gap(_) or :counted(_) => true
   :reviewer or :biologist or :manager | :counted(_)                        | :selected(_)           => true
+  :reviewer                           | :selected(_)                       | :reread(_, _)          => true
   _                                   | _                                  | _                      => false
 }
 
@@ -101,6 +107,19 @@ pub State is saved_state.Stored {
     })
 
     tx.guard_rule("each step of an hour is taken in order, by the right role", steps_are_in_order)
+
+    rereads_are_independent = hours.all_changes(before.hours, ((name, index), from, to) => {
+      if to is some(:reread(first, _)) {
+        from == some(:selected(first)) and not before.has_counted(tx.user_id, name, index)
+      } else {
+        true
+      }
+    })
+
+    tx.guard_rule(
+      "a second reading is another person's, and keeps the first",
+      rereads_are_independent,
+    )
 
     steps_are_signed = hours.all_changes(before.hours, ((name, index), _, to) => {
       history.get((name, index, before.history.count_under((name, index)))) is some(entry)

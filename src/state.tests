@@ -63,3 +63,19 @@ test "each step is signed by whoever took it, and stays in the history" {
   expect not is_allowed(before, "counter", state => state.history.remove(("run", 0, 0)))
   expect not is_allowed(before, "counter", state => state.hours.remove(("run", 0)))
 }
+
+test "a second reading follows a selection, is another person's, and keeps the first" {
+  second = Hour.reread(first_count, [])
+  var state = with_team()
+  record_as(edit state, "counter", :counted(first_count))
+  expect not may_step(state, "reviewer", second)
+
+  record_as(edit state, "manager", :selected(first_count))
+  user = each(Role.all).name
+  expect may_step(state, user, second) == (user == "reviewer")
+  expect not may_step(state, user, :counted(first_count))
+  expect not may_step(state, "reviewer", :reread(Count { ..first_count, water: :murky }, []))
+
+  state.people.put("counter", Person { name: "counter", role: :reviewer })
+  expect not may_step(state, "counter", second)
+}

@@ -77,3 +77,7 @@ pub fn count(
 pub fn select(client: TestClient, hours: Int) -> Reply {
   client.post("/seasons/run/selections", "\{\"hours\":{hours}}")
 }
+
+pub fn reread(reviewer: TestClient, day: Int, hour: Int, up: Int, down: Int) -> Reply {
+  reviewer.post("{path(day, hour)}/reread", "\{\"fish\":{coho(up, down)}}")
+}
