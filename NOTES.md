@@ -28,3 +28,5 @@
 - An hour is ranked by its own range. What it adds to its neighbors' estimates isn't counted.
 - Two readings agree only if every species has the same upstream and the same downstream.
 - A reviewer can't reread an hour that they ever counted. Someone who was a counter, a biologist or a manager may have seen other people's counts before they became a reviewer.
+- A biologist may rule on a gap, a difference or a selected hour that can't be reread, and may revise a ruling until the week is certified. A ruling on a gap is always an estimate.
+- A count that arrives after its gap was ruled on replaces the ruling, until the week is certified.

@@ -2,7 +2,15 @@
 import error
 import ./state { Role, State }
 
-pub type Action = see_plans | see_counts | count | select | reread | manage_team | open_season
+pub type Action =
+  | see_plans
+  | see_counts
+  | count
+  | select
+  | reread
+  | rule
+  | manage_team
+  | open_season
 
 table may(role: Role, action: Action) -> Bool {
   _                                   | :see_plans                   => true
@@ -11,6 +19,7 @@ table may(role: Role, action: Action) -> Bool {
   :counter                            | :count                       => true
   :reviewer or :biologist or :manager | :select                      => true
   :reviewer                           | :reread                      => true
+  :biologist                          | :rule                        => true
   :manager                            | :manage_team or :open_season => true
   _                                   | _                            => false
 }

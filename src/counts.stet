@@ -62,7 +62,12 @@ fn report(edit state: State, tx: Tx, at: Place, next: Hour, reason: Reason?) -> 
       fail error.conflict("That hour is counted. Give a reason to correct it.", code: "counted")
     }
 
-    :selected(_) | :reread(_, _) =>
+    // A count that turns up late is better than any estimate.
+    :filled(_) => if next is not :counted(_) {
+      fail error.conflict("That gap has been ruled on.", code: "ruled")
+    }
+
+    :selected(_) | :reread(_, _) | :ruled(_) =>
       fail error.conflict("That hour has gone for review.", code: "in_review")
   }
 

@@ -23,9 +23,11 @@ pub type Hour =
   | counted(Count)
   | selected(Count)  // It's waiting for a second reader.
   | reread(first: Count, second: List<Passage>)
+  | filled(List<Figure>)  // A biologist has ruled on a gap's estimate.
+  | ruled(Value)          // A biologist has ruled on an hour that was selected.
 
 // The stage as people see it.
-pub type Status = missing | gap | counted | selected | agreed | disputed
+pub type Status = missing | gap | counted | selected | agreed | disputed | ruled
 pub Status is Json
 
 pub fn Hour.status(self) -> Status {
@@ -35,6 +37,7 @@ pub fn Hour.status(self) -> Status {
     :counted(_) => :counted
     :selected(_) => :selected
     :reread(first, second) => if first.fish == second { :agreed } else { :disputed }
+    :filled(_) | :ruled(_) => :ruled
   }
 }
 
@@ -49,6 +52,8 @@ pub fn Hour.value(self, margins: Margins) -> Value? {
     :missing | :gap(_) => none
     :counted(count) | :selected(count) => Value { basis: :observed, fish: count.figures(margins) }
     :reread(first, second) => Value { basis: :observed, fish: compare(first, second, margins) }
+    :filled(fish) => Value { basis: :estimated, fish }
+    :ruled(value) => value
   }
 }
 
@@ -58,4 +63,20 @@ fn compare(first: Count, second: [Passage], margins: Margins) -> List<Figure> {
   if first.fish == second { return second.map(passage => passage.give_or_take(0)) }
   figures = first.figures(margins)
   List.filled_by(figures.size, i => figures[i].covering(second[i].give_or_take(0)))
+}
+
+pub type RulingRefusal = not_observed | nothing_to_rule
+
+pub fn Hour.after_ruling(self, value: Value) -> Hour {
+  match self {
+    :missing | :gap(_) | :filled(_) => {
+      if value.basis is :observed { fail RulingRefusal.not_observed }
+      :filled(value.fish)
+    }
+    :counted(_) => fail RulingRefusal.nothing_to_rule
+    :reread(first, second) if first.fish == second => fail RulingRefusal.nothing_to_rule
+
+    // A selected hour needs a way out if its recording is lost.
+    :selected(_) | :reread(_, _) | :ruled(_) => :ruled(value)
+  }
 }

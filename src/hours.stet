@@ -84,6 +84,7 @@ data EntryView is Json {
   cause: Cause? = none,
   water: Water? = none,
   observed: Map<Name, FishView>? = none,
+  estimated: Map<Name, FishView>? = none,
 }
 
 // Shows only what this entry added to the hour.
@@ -92,6 +93,14 @@ fn entry_view(season: Season, entry: Entry) -> EntryView {
   match entry.hour {
     :missing | :selected(_) => view
     :reread(_, second) => EntryView { ..view, observed: wire.show_passages(season, second) }
+    :filled(_) | :ruled(_) => {
+      value = entry.hour.value(season.margins)
+      EntryView {
+        ..view,
+        observed: wire.show_if(:observed, season, value),
+        estimated: wire.show_if(:estimated, season, value),
+      }
+    }
     :gap(cause) => EntryView { ..view, cause }
     :counted(count) => EntryView {
       ..view,

@@ -17,6 +17,7 @@ import ./counts
 import ./hours
 import ./totals
 import ./rereads
+import ./rulings
 import ./state { database }
 
 fn add_routes(edit router: http.Router<Text>) {
@@ -27,6 +28,7 @@ fn add_routes(edit router: http.Router<Text>) {
   hours.add_routes(edit router)
   totals.add_routes(edit router)
   rereads.add_routes(edit router)
+  rulings.add_routes(edit router)
   router.health("/healthz", () => true)
 }
 

@@ -2,7 +2,9 @@
 import server/access_test { Customer }
 import server/request_search
 import server/scenarios { kill, start }
-import ./team { coho, give_role, hire, log_in, open_season, refusal, server_settings, sign_up }
+import ./team {
+  coho, figures, give_role, hire, log_in, open_season, refusal, server_settings, sign_up,
+}
 
 fn with_server(scene: fn()) { scenarios.run(main, settings: server_settings, scene) }
 
@@ -53,6 +55,11 @@ fn set_up_customer(name: Str) -> Customer {
 
   expect counter.post("{day}/2/gap", `{"cause":"outage"}`).status() == 201
 
+  for (hour, basis) in [(2, "estimated"), (3, "observed")] {
+    ruling = "\{\"reason\":\"{name}\",\"{basis}\":{figures(5, 4, 6)}}"
+    expect biologist.post("{day}/{hour}/ruling", ruling).status() == 201
+  }
+
   (hour, accounts) = ("/seasons/:name/hours/:date/:hour", "/join /login /logout")
   select = "/seasons/:name/selections"
   Customer {
@@ -62,7 +69,7 @@ fn set_up_customer(name: Str) -> Customer {
       (counter, "POST PUT /* except {accounts} {hour}/count {hour}/gap"),
       (reviewer, "POST PUT /* except {accounts} {select} {hour}/reread"),
       (reviewer, "GET /* except /healthz /people /seasons /seasons/:name/rereads"),
-      (biologist, "POST PUT /* except {accounts} {select}"),
+      (biologist, "POST PUT /* except {accounts} {select} {hour}/ruling"),
       (manager, "POST {hour}/*"),
     ],
   }

@@ -78,8 +78,11 @@ pub fn State.record(edit self, tx: Tx, name: Name, index: HourIndex, hour: Hour,
 // Who may take an hour from one stage to another.
 table may_record(role: Role, from: Hour, to: Hour) -> Bool {
   :counter                            | :missing or :gap(_) or :counted(_) | :gap(_) or :counted(_) => true
+  :counter                            | :filled(_)                         | :counted(_)            => true
   :reviewer or :biologist or :manager | :counted(_)                        | :selected(_)           => true
   :reviewer                           | :selected(_)                       | :reread(_, _)          => true
+  :biologist                          | :missing or :gap(_) or :filled(_)  | :filled(_)             => true
+  :biologist                          | :selected(_) or :reread(_, _) or :ruled(_) | :ruled(_)      => true
   _                                   | _                                  | _                      => false
 }
 

@@ -2,6 +2,7 @@
 // would notice if a rule were weakened or removed.
 
 import time { Date }
+import ./fish { Value }
 import ./hour { Count }
 import ./season { Species }
 
@@ -78,4 +79,15 @@ test "a second reading follows a selection, is another person's, and keeps the f
 
   state.people.put("counter", Person { name: "counter", role: :reviewer })
   expect not may_step(state, "counter", second)
+}
+
+test "only a biologist rules, and a gap never becomes observed by a ruling" {
+  user = each(Role.all).name
+  observed = Hour.ruled(Value { basis: :observed, fish: [] })
+  expect may_step(with_team(), user, :filled([])) == (user == "biologist")
+  expect not may_step(with_team(), user, observed)
+
+  var disputed = with_team()
+  record_as(edit disputed, "reviewer", :reread(first_count, []))
+  expect may_step(disputed, user, observed) == (user == "biologist")
 }

@@ -81,3 +81,13 @@ pub fn select(client: TestClient, hours: Int) -> Reply {
 pub fn reread(reviewer: TestClient, day: Int, hour: Int, up: Int, down: Int) -> Reply {
   reviewer.post("{path(day, hour)}/reread", "\{\"fish\":{coho(up, down)}}")
 }
+
+// These coho going up, with a low and a high, and no chum.
+pub fn figures(up: Int, low: Int, high: Int) -> Text {
+  chum = `"chum":{"up":0,"down":0,"low":0,"high":0}`
+  "\{\"coho\":\{\"up\":{up},\"down\":0,\"net\":{up},\"low\":{low},\"high\":{high}},{chum}}"
+}
+
+pub fn rule(biologist: TestClient, day: Int, hour: Int, basis: Str, fish: Str) -> Reply {
+  biologist.post("{path(day, hour)}/ruling", "\{\"reason\":\"why\",\"{basis}\":{fish}}")
+}

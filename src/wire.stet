@@ -1,7 +1,7 @@
 // The shapes of JSON that several routes share.
 import error
 import json { Json }
-import ./fish { Amount, Basis, Fish, Passage, Value }
+import ./fish { Amount, Basis, Bound, Figure, Fish, Passage, Value }
 import ./season { Name, Season }
 import ./total { Tally, Total }
 
@@ -29,6 +29,34 @@ pub data SentPassage is Json { up: Fish, down: Fish }
 
 pub fn read_passages(season: Season, sent: Map<Name, SentPassage>) -> List<Passage> {
   in_order(season, sent).map(one => Passage { up: one.up, down: one.down })
+}
+
+// It may have `net`, so that a figure can be sent back just as it was shown.
+pub data SentFigure is Json { up: Fish, down: Fish, net: Int?, low: Bound, high: Bound }
+pub type SentFigures = Map<Name, SentFigure>
+
+fn read_figure(sent: SentFigure) -> Figure {
+  passage = Passage { up: sent.up, down: sent.down }
+  net = passage.net()
+  if (sent.net is some(given) and given != net)
+      or not (sent.low.units <= 100 * net <= sent.high.units) {
+    fail error.bad_request(
+      "The net is up minus down, and lies between low and high.",
+      code: "bad_figure",
+    )
+  }
+
+  Figure { passage, low: sent.low, high: sent.high }
+}
+
+pub fn read_value(season: Season, observed: SentFigures?, estimated: SentFigures?) -> Value {
+  (basis, sent) = match (observed, estimated) {
+    (some(sent), none) => (Basis.observed, sent)
+    (none, some(sent)) => (Basis.estimated, sent)
+    else => fail error.bad_request("Give either observed or estimated fish.", code: "bad_basis")
+  }
+
+  Value { basis, fish: in_order(season, sent).map(read_figure) }
 }
 
 // What was seen or estimated of one species.

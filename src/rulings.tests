@@ -1,0 +1,67 @@
+import server/scenarios
+import ./team { count, figures, path, refusal, reread, rule, select, with_team }
+
+test "a ruling settles a difference, and may be revised" with scenarios {
+  with_team(team => {
+    for hour in 0..2 { _ = count(team.counter, 1, hour, 20, 0) }
+    expect refusal(rule(team.biologist, 1, 0, "observed", figures(9, 9, 9)))
+      == "409 nothing_to_rule"
+    _ = select(team.manager, 2)
+    _ = reread(team.reviewer, 1, 0, 30, 0)
+    _ = reread(team.reviewer, 1, 1, 20, 0)
+    expect refusal(rule(team.biologist, 1, 1, "observed", figures(9, 9, 9)))
+      == "409 nothing_to_rule"
+
+    expect rule(team.biologist, 1, 0, "observed", figures(30, 30, 30)).text_at("status") == "ruled"
+    expect team.manager.get(path(2, 0)).int_at("estimated.coho.up") == 30
+
+    // Once it's an estimate itself, it's no longer a neighbor.
+    expect rule(team.biologist, 1, 0, "estimated", figures(25, 20, 30)).status() == 201
+    expect not team.manager.get(path(1, 0)).contains("observed")
+    expect not team.manager.get(path(2, 0)).contains("estimated")
+    expect team.manager.get("{path(1, 0)}/history").int_at("entries.3.observed.coho.up") == 30
+  })
+}
+
+test "an accepted estimate stays an estimate, and only the hour's own count moves it"
+    with scenarios {
+  with_team(team => {
+    _ = count(team.counter, 1, 0, 21, 0)
+    proposed = team.biologist.get(path(2, 0)).json_at("estimated")
+    expect refusal(rule(team.biologist, 2, 0, "observed", proposed)) == "409 not_observed"
+    expect rule(team.biologist, 2, 0, "estimated", proposed).status() == 201
+    expect refusal(rule(team.biologist, 2, 0, "observed", proposed)) == "409 not_observed"
+
+    _ = count(team.counter, 3, 0, 500, 0)
+    expect team.biologist.get(path(2, 0)).json_at("estimated") == proposed
+    expect refusal(team.counter.post("{path(2, 0)}/gap", `{"cause":"outage"}`)) == "409 ruled"
+
+    expect count(team.counter, 2, 0, 7, 0).status() == 201
+    expect team.biologist.get(path(2, 0)).int_at("observed.coho.up") == 7
+  })
+}
+
+test "a biologist can rule on a selected hour that can't be reread" with scenarios {
+  with_team(team => {
+    _ = count(team.counter, 1, 0, 20, 0)
+    _ = select(team.manager, 1)
+    expect rule(team.biologist, 1, 0, "observed", figures(20, 19, 21)).status() == 201
+    expect team.reviewer.get("/seasons/run/rereads").int_at("hours.size") == 0
+    expect refusal(count(team.counter, 1, 0, 7, 0)) == "409 in_review"
+  })
+}
+
+test "a ruling's figures have to agree with each other" with scenarios {
+  with_team(team => {
+    wrong_net = figures(5, 0, 9).replace(`"net":5`, `"net":6`)
+    for fish in [figures(5, 6, 9), figures(5, 0, 4), wrong_net] {
+      expect refusal(rule(team.biologist, 1, 0, "estimated", fish)) == "400 bad_figure"
+    }
+
+    fish = figures(5, 0, 9)
+    for bases in ["", ",\"observed\":{fish},\"estimated\":{fish}"] {
+      reply = team.biologist.post("{path(1, 0)}/ruling", "\{\"reason\":\"why\"{bases}}")
+      expect refusal(reply) == "400 bad_basis"
+    }
+  })
+}
