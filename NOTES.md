@@ -30,3 +30,5 @@
 - A reviewer can't reread an hour that they ever counted. Someone who was a counter, a biologist or a manager may have seen other people's counts before they became a reviewer.
 - A biologist may rule on a gap, a difference or a selected hour that can't be reread, and may revise a ruling until the week is certified. A ruling on a gap is always an estimate.
 - A count that arrives after its gap was ruled on replaces the ruling, until the week is certified.
+- Weeks are runs of seven days from the season's first day, and the last may be shorter. They can be certified in any order.
+- A week with fewer counted hours than `rereads_per_week` needs all of them selected. A selected hour that a biologist rules on counts toward that number.

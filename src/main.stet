@@ -18,6 +18,7 @@ import ./hours
 import ./totals
 import ./rereads
 import ./rulings
+import ./weeks
 import ./state { database }
 
 fn add_routes(edit router: http.Router<Text>) {
@@ -29,6 +30,7 @@ fn add_routes(edit router: http.Router<Text>) {
   totals.add_routes(edit router)
   rereads.add_routes(edit router)
   rulings.add_routes(edit router)
+  weeks.add_routes(edit router)
   router.health("/healthz", () => true)
 }
 
@@ -42,7 +44,10 @@ pub fn main() {
   host = settings.host("HOST") else "127.0.0.1"
   port = settings.port("PORT") else 8080
 
-  http_config = http.Config { max_body: 65_536, logged_params: ["id", "name", "date", "hour"] }
+  http_config = http.Config {
+    max_body: 65_536,
+    logged_params: ["id", "name", "date", "hour", "week"],
+  }
 
   // Check the settings first, since opening the data may upgrade it, and that can't be undone.
   http_config.validate(host)

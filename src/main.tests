@@ -60,6 +60,17 @@ fn set_up_customer(name: Str) -> Customer {
     expect biologist.post("{day}/{hour}/ruling", ruling).status() == 201
   }
 
+  // A season of one day, which is certified.
+  short = "\{\"name\":\"{name}-short\",\"first_day\":\"2027-02-01\",\"last_day\":\"2027-02-01\","
+    + `"rereads_per_week":0,"species":[{"name":"coho"},{"name":"chum"}]}`
+  expect manager.post("/seasons", short).status() == 201
+  for hour in 0..24 {
+    _ = counter.post("/seasons/{name}-short/hours/2027-02-01/{hour}/count", count)
+  }
+
+  week = "/seasons/{name}-short/weeks/1"
+  expect manager.post("{week}/certification", `{"revision":24}`).status() == 201
+
   (hour, accounts) = ("/seasons/:name/hours/:date/:hour", "/join /login /logout")
   select = "/seasons/:name/selections"
   Customer {

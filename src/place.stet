@@ -1,7 +1,7 @@
 // Finds the season and the hour that a request names.
 import error
 import time { Date }
-import ./season { HourIndex, HourOfDay, Name, Season, Week }
+import ./season { HourIndex, HourOfDay, Name, Season, Week, week_of }
 import ./state { State }
 
 pub data Place { name: Name, season: Season, index: HourIndex }
@@ -26,9 +26,19 @@ pub fn find_hour(state: State, name: Name, date: Date, hour: HourOfDay) -> Place
 // Like `find_hour`, for a change to the hour.
 pub fn find_open_hour(state: State, name: Name, date: Date, hour: HourOfDay, now: Moment) -> Place {
   place = find_hour(state, name, date, hour)
+  check_uncertified(state, name, week_of(place.index))
   if place.index >= place.season.hours_ended(now) {
     fail error.conflict("That hour isn't over yet.", code: "not_over")
   }
 
   place
+}
+
+pub fn check_uncertified(state: State, name: Name, week: Week) {
+  if state.is_certified(name, week) {
+    fail error.conflict(
+      "That week is certified, and only an amendment can change it.",
+      code: "certified",
+    )
+  }
 }

@@ -45,14 +45,16 @@ fn select_hours(
 ) -> Response {
   database.write(request, caller, (state, tx) => {
     access.permit(state, tx.user_id, :select)
-    season = if new.week is some(week) {
-      place.find_week(state, name, week)
-    } else {
-      place.find_season(state, name)
+    season = place.find_season(state, name)
+    if new.week is some(week) {
+      _ = place.find_week(state, name, week)
+      place.check_uncertified(state, name, week)
     }
 
     var chosen = priority.ranked(state.sheet(name, season, tx.now)).filter(candidate => {
-      not candidate.is_selected and (new.week is none or new.week == week_of(candidate.index))
+      week = week_of(candidate.index)
+      is_wanted = new.week is none or new.week == week
+      is_wanted and not candidate.is_selected and not state.is_certified(name, week)
     })
 
     chosen.truncate(new.hours)

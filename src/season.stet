@@ -35,12 +35,15 @@ pub fn week_of(index: HourIndex) -> Week { index / hours_per_week + 1 }
 // only been read once.
 pub data Margins { clear: Percent = 5, murky: Percent = 25, estimate: Percent = 50 }
 
+pub type Rereads = Int where 0 <= it <= hours_per_week
+
 pub data Season {
   first_day: Date,
   last_day: Date,
   utc_offset_minutes: OffsetMinutes = 0,
   species: SpeciesList,
   margins: Margins = Margins {},
+  rereads_per_week: Rereads = 8,
 } where 0 <= time.days_between(first_day, last_day) < max_days, "must last 1 to 366 days"
 
 pub Season is Json

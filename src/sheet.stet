@@ -45,7 +45,14 @@ pub fn Sheet.span(self, week: Week) -> (Size, Size) {
   (min(start, @rows.size), min(end, @rows.size))
 }
 
+pub fn Sheet.week_rows(self, week: Week) -> [Row] {
+  (start, end) = @span(week)
+  @rows[start..end]
+}
+
 pub fn Sheet.season_totals(self) -> List<Total> { @totals_of(@rows) }
+
+pub fn Sheet.week_totals(self, week: Week) -> List<Total> { @totals_of(@week_rows(week)) }
 
 fn Sheet.totals_of(self, rows: [Row]) -> List<Total> {
   values = rows.filter_map(row => copy row.value)

@@ -2,9 +2,11 @@
 import json { Json }
 import server/saved_state { Tx }
 import server/store
+import ./backlog { Backlog }
 import ./hour { Hour }
-import ./season { HourIndex, Name, Season }
+import ./season { HourIndex, Name, Season, Week, week_of }
 import ./sheet { Sheet }
+import ./total { Total }
 
 // A reviewer is the spec's second reader.
 pub type Role = counter | reviewer | biologist | manager
@@ -22,6 +24,8 @@ pub data Signature is Json { id: Text, name: Text, at: Moment }
 // What an hour became, at one step of its history.
 pub data Entry { hour: Hour, by: Signature, reason: Reason? }
 
+pub data Certificate { by: Signature, totals: List<Total> }
+
 pub type State {
   pub people: store.Table<Text, Person> = store.Table(),  // by account id
   pub seasons: store.Table<Name, Season> = store.Table(),
@@ -29,6 +33,8 @@ pub type State {
   // Only `record` edits these two. An hour's entries are numbered from 0.
   pub readonly hours: store.Table<(Name, HourIndex), Hour> = store.Table(),
   pub readonly history: store.Table<(Name, HourIndex, Int), Entry> = store.Table(),
+
+  pub certificates: store.Table<(Name, Week), Certificate> = store.Table(),
 }
 
 pub State is store.Tables
@@ -75,6 +81,23 @@ pub fn State.record(edit self, tx: Tx, name: Name, index: HourIndex, hour: Hour,
   @hours.put((name, index), hour)
 }
 
+// This goes up with each step of any hour in the week.
+pub fn State.revision(self, name: Name, season: Season, week: Week) -> Int {
+  (start, end) = season.span(week)
+  @history.all().from((name, start)).through((name, end - 1)).count()
+}
+
+pub fn State.is_certified(self, name: Name, week: Week) -> Bool { @certificates.has((name, week)) }
+
+// An hour that isn't over is still missing, so a week that isn't over is never ready.
+pub fn State.is_ready(self, name: Name, week: Week) -> Bool {
+  season = @seasons.get(name) else return false
+  if week > season.week_count() { return false }
+  (start, end) = season.span(week)
+  hours = List.filled_by(end - start, i => @hour(name, start + i))
+  Backlog(hours, season.rereads_per_week).is_clear()
+}
+
 // Who may take an hour from one stage to another.
 table may_record(role: Role, from: Hour, to: Hour) -> Bool {
   :counter                            | :missing or :gap(_) or :counted(_) | :gap(_) or :counted(_) => true
@@ -92,7 +115,7 @@ pub State is saved_state.Stored {
   // This runs after every change. If a rule is broken, nothing is saved.
   fn rules(before: State, after: State, edit tx: Tx) {
     // A new table won't compile until it's listed here.
-    State { people, seasons, hours, history } = after
+    State { people, seasons, hours, history, certificates } = after
     role = before.role_of(tx.user_id)
 
     // Only an account that the operator names in MANAGER_NAME has a `tx.role` above 0.
@@ -134,5 +157,21 @@ pub State is saved_state.Stored {
 
     history_is_fixed = history.all_old_rows(before.history, _ => false)
     tx.guard_rule("history is never rewritten", history_is_fixed)
+
+    certified_when_ready = certificates.all_changes(
+      before.certificates,
+      ((name, week), from, to) => {
+        from is not none
+          or (role == :manager and to?.by.id == tx.user_id and before.is_ready(name, week))
+      },
+    )
+    tx.guard_rule("a week is certified by a manager, once it's ready", certified_when_ready)
+
+    certified_weeks_hold = certificates.all_old_rows(before.certificates, _ => false)
+      and hours.all_changes(
+        before.hours,
+        ((name, index), _, _) => not after.is_certified(name, week_of(index)),
+      )
+    tx.guard_rule("a certified week doesn't change", certified_weeks_hold)
   }
 }

@@ -91,3 +91,39 @@ test "only a biologist rules, and a gap never becomes observed by a ruling" {
   record_as(edit disputed, "reviewer", :reread(first_count, []))
   expect may_step(disputed, user, observed) == (user == "biologist")
 }
+
+fn signed_by(state: State, user_id: Str) -> Signature {
+  state.signature(saved_state.fake_tx(user_id, Moment.epoch()))
+}
+
+fn certify_as(edit state: State, user_id: Str) {
+  state.certificates.put(("run", 1), Certificate { by: signed_by(state, user_id), totals: [] })
+}
+
+fn with_ready_week() -> State {
+  var state = with_team()
+  for index in 0..24 { state.hours.put(("run", index), :filled([])) }
+  state
+}
+
+test "a week is certified by a manager, once it's ready" {
+  user = each(Role.all).name
+  expect is_allowed(with_ready_week(), user, state => certify_as(edit state, user))
+    == (user == "manager")
+  expect not is_allowed(with_ready_week(), "manager", state => certify_as(edit state, "counter"))
+
+  var unready = with_ready_week()
+  unready.hours.put(
+    ("run", 23),
+    each(Hour.gap(:outage), Hour.counted(first_count), Hour.selected(first_count)),
+  )
+  expect not is_allowed(unready, "manager", state => certify_as(edit state, "manager"))
+}
+
+test "a certified week doesn't change" {
+  var certified = with_ready_week()
+  certify_as(edit certified, "manager")
+  expect not may_step(certified, "counter", :counted(first_count))
+  expect not is_allowed(certified, "manager", state => state.certificates.remove(("run", 1)))
+  expect not is_allowed(certified, "manager", state => certify_as(edit state, "counter"))
+}

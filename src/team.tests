@@ -91,3 +91,23 @@ pub fn figures(up: Int, low: Int, high: Int) -> Text {
 pub fn rule(biologist: TestClient, day: Int, hour: Int, basis: Str, fish: Str) -> Reply {
   biologist.post("{path(day, hour)}/ruling", "\{\"reason\":\"why\",\"{basis}\":{fish}}")
 }
+
+// Counts 2 coho in each of the week's hours but the last, which is ruled to be 1 to 3. The first
+// eight are reread.
+pub fn make_ready(team: Team, week: Int) {
+  (first_day, last_day) = if week == 1 { (1, 7) } else { (8, 10) }
+  for i in 0..(last_day - first_day + 1) * 24 - 1 {
+    expect count(team.counter, first_day + i / 24, i % 24, 2, 0).status() == 201
+  }
+
+  expect rule(team.biologist, last_day, 23, "estimated", figures(2, 1, 3)).status() == 201
+  _ = team.manager.post("/seasons/run/selections", "\{\"hours\":8,\"week\":{week}}")
+  for hour in 0..8 {
+    expect reread(team.reviewer, first_day, hour, 2, 0).status() == 201
+  }
+}
+
+pub fn certify_week(manager: TestClient, week: Int) -> Reply {
+  revision = manager.get("/seasons/run/weeks/{week}").int_at("revision")
+  manager.post("/seasons/run/weeks/{week}/certification", "\{\"revision\":{revision}}")
+}

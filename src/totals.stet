@@ -14,6 +14,7 @@ pub fn add_routes(edit router: http.Router<Text>) { router.read("GET /seasons/:n
 data TargetView { target: Int, outcome: Outcome }
 
 data SeasonTotals is Json {
+  is_final: Bool,  // Every week is certified.
   hours_without_estimate: Int,
   hours_to_come: Int,
   totals: Map<Name, TotalView>,
@@ -35,6 +36,7 @@ fn show(caller: SignedIn<Text>, request: Request, name: Name) -> SeasonTotals {
     }
 
     SeasonTotals {
+      is_final: state.certificates.count_under(name) == season.week_count(),
       hours_without_estimate: sheet.rows.count(row => row.value is none),
       hours_to_come: season.hour_count() - sheet.rows.size,
       totals: wire.show_totals(season, totals),

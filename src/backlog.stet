@@ -1,0 +1,28 @@
+// What has to be done before a week can be certified.
+import json { Json }
+import ./hour { Hour }
+
+pub data Backlog is Json {
+  hours_to_select: Int,
+  hours_to_reread: Int,
+  differences_to_rule: Int,
+  gaps_to_rule: Int,
+}
+
+pub fn Backlog.new(hours: [Hour], rereads_per_week: Size) -> Backlog {
+  selected = hours.count(hour => hour is :selected(_) | :reread(_, _) | :ruled(_))
+  selectable = hours.count(hour => hour is :counted(_))
+  Backlog {
+    hours_to_select: min(max(rereads_per_week - selected, 0), selectable),
+    hours_to_reread: hours.count(hour => hour is :selected(_)),
+    differences_to_rule: hours.count(hour => hour.status() is :disputed),
+    gaps_to_rule: hours.count(hour => hour is :missing | :gap(_)),
+  }
+}
+
+pub fn Backlog.is_clear(self) -> Bool {
+  @hours_to_select == 0
+    and @hours_to_reread == 0
+    and @differences_to_rule == 0
+    and @gaps_to_rule == 0
+}

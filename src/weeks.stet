@@ -1,0 +1,109 @@
+// The routes that show and certify weeks.
+import error
+import json { Json }
+import time { Date }
+import server/http { Request, Response, SignedIn }
+import server/verbs { Verbs }
+import ./access
+import ./backlog { Backlog }
+import ./place
+import ./season { Name, Week }
+import ./sheet { Sheet }
+import ./state { Certificate, database, Signature, State }
+import ./wire { TotalView }
+
+pub fn add_routes(edit router: http.Router<Text>) {
+  router.read("GET /seasons/:name/weeks", list)
+  router.read("GET /seasons/:name/weeks/:week", show)
+  router.write("POST /seasons/:name/weeks/:week/certification", certify)
+}
+
+type WeekStatus = not_over | in_review | ready | certified
+
+data WeekView is Json {
+  week: Int,
+  first_day: Date,
+  last_day: Date,
+  status: WeekStatus,
+  revision: Int,
+  backlog: Backlog?,
+  certified_by: Signature?,
+  totals: Map<Name, TotalView>,
+}
+
+fn week_view(state: State, name: Name, sheet: Sheet, week: Week) -> WeekView {
+  season = sheet.season
+  (start, end) = season.span(week)
+  certificate = state.certificates.get((name, week))
+  backlog = Backlog(sheet.week_rows(week).map(row => copy row.hour), season.rereads_per_week)
+  status: WeekStatus = if certificate is not none {
+    :certified
+  } else if sheet.rows.size < end {
+    :not_over
+  } else if backlog.is_clear() {
+    :ready
+  } else {
+    :in_review
+  }
+
+  WeekView {
+    week,
+    first_day: season.date_of(start),
+    last_day: season.date_of(end - 1),
+    status,
+    revision: state.revision(name, season, week),
+    backlog: if certificate is none { backlog } else { none },
+    certified_by: certificate?.by,
+    totals: wire.show_totals(season, certificate?.totals else sheet.week_totals(week)),
+  }
+}
+
+data WeekList is Json { weeks: List<WeekView> }
+
+fn list(caller: SignedIn<Text>, request: Request, name: Name) -> WeekList {
+  now = Clock.now()
+  database.read(request, state => {
+    access.permit(state, caller.id, :see_counts)
+    sheet = state.sheet(name, place.find_season(state, name), now)
+    WeekList {
+      weeks: List.filled_by(sheet.season.week_count(), i => week_view(state, name, sheet, i + 1)),
+    }
+  })
+}
+
+fn show(caller: SignedIn<Text>, request: Request, name: Name, week: Week) -> WeekView {
+  now = Clock.now()
+  database.read(request, state => {
+    access.permit(state, caller.id, :see_counts)
+    week_view(state, name, state.sheet(name, place.find_week(state, name, week), now), week)
+  })
+}
+
+// The manager names the revision that they read, so they never sign figures that they haven't seen.
+data Certification is Json { revision: Int }
+
+fn certify(
+  caller: SignedIn<Text>,
+  request: Request,
+  name: Name,
+  week: Week,
+  sent: Certification,
+) -> Response {
+  database.write(request, caller, (state, tx) => {
+    access.permit(state, tx.user_id, :certify)
+    season = place.find_week(state, name, week)
+    place.check_uncertified(state, name, week)
+    if not state.is_ready(name, week) {
+      fail error.conflict("The week isn't over, or has a backlog.", code: "not_ready")
+    }
+
+    if sent.revision != state.revision(name, season, week) {
+      fail error.conflict("The week has changed since that revision.", code: "stale")
+    }
+
+    sheet = state.sheet(name, season, tx.now)
+    certificate = Certificate { by: state.signature(tx), totals: sheet.week_totals(week) }
+    state.certificates.insert((name, week), certificate)
+    http.json_of(201, week_view(state, name, sheet, week))
+  })
+}

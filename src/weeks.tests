@@ -1,0 +1,108 @@
+import tasks
+import server/scenarios { TestClient, kill, start }
+import ./team {
+  certify_week, count, figures, make_ready, path, refusal, reread, rule, select, with_team,
+}
+
+fn expect_held_up_by(manager: TestClient, kind: Str) {
+  week = manager.get("/seasons/run/weeks/2")
+  for other in ["hours_to_select", "hours_to_reread", "differences_to_rule", "gaps_to_rule"] {
+    expect (week.int_at("backlog.{other}") > 0) == (other == kind)
+  }
+
+  expect week.text_at("status") == "in_review"
+  expect refusal(certify_week(manager, 2)) == "409 not_ready"
+}
+
+test "each kind of unfinished work holds a week up" with scenarios {
+  with_team(team => {
+    for i in 0..72 { _ = count(team.counter, 8 + i / 24, i % 24, 2, 0) }
+    _ = select(team.manager, 7)
+    for hour in 0..7 { _ = reread(team.reviewer, 8, hour, 2, 0) }
+    expect_held_up_by(team.manager, "hours_to_select")
+    _ = select(team.manager, 1)
+    expect_held_up_by(team.manager, "hours_to_reread")
+    _ = reread(team.reviewer, 8, 7, 3, 0)
+    expect_held_up_by(team.manager, "differences_to_rule")
+    _ = rule(team.biologist, 8, 7, "observed", figures(3, 3, 3))
+    _ = team.counter.post("{path(10, 23)}/gap", `{"cause":"outage","reason":"no picture"}`)
+    expect_held_up_by(team.manager, "gaps_to_rule")
+    _ = rule(team.biologist, 10, 23, "estimated", figures(2, 1, 3))
+
+    expect team.manager.get("/seasons/run/weeks").text_at("weeks.1.status") == "ready"
+    expect refusal(certify_week(team.biologist, 2)) == "403 wrong_role"
+    week = certify_week(team.manager, 2)
+    expect week.text_at("status") == "certified" and week.text_at("certified_by.name") == "meg"
+    expect week.int_at("totals.coho.observed.net") == 143
+      and week.int_at("totals.coho.estimated.net") == 2
+    expect week.json_at("totals.coho.low") == "137.70"
+      and week.json_at("totals.coho.high") == "152.30"
+  })
+}
+
+test "a week that isn't over can't be certified" with scenarios {
+  with_team(team => {
+    season =
+      `{"name":"next","first_day":"2027-03-02","last_day":"2027-03-09","species":[{"name":"coho"}]}`
+    _ = team.manager.post("/seasons", season)
+    expect team.manager.get("/seasons/next/weeks/1").text_at("status") == "not_over"
+    reply = team.manager.post("/seasons/next/weeks/1/certification", `{"revision":0}`)
+    expect refusal(reply) == "409 not_ready"
+  })
+}
+
+test "a certified week refuses every change, and doesn't follow its neighbors" with scenarios {
+  with_team(team => {
+    make_ready(team, 2)
+    certified = certify_week(team.manager, 2).body
+    hours = team.manager.get("/seasons/run/weeks/2/hours").body
+
+    expect refusal(count(team.counter, 10, 23, 1, 0)) == "409 certified"
+    expect refusal(team.counter.post("{path(9, 0)}/gap", `{"cause":"outage","reason":"x"}`))
+      == "409 certified"
+    expect refusal(rule(team.biologist, 10, 23, "estimated", figures(1, 1, 1))) == "409 certified"
+    expect refusal(certify_week(team.manager, 2)) == "409 certified"
+    expect refusal(team.manager.post("/seasons/run/selections", `{"hours":1,"week":2}`))
+      == "409 certified"
+    expect select(team.manager, 5).int_at("hours.size") == 0
+    expect count(team.counter, 7, 23, 900, 0).status() == 201
+
+    kill()
+    start([])
+    expect team.manager.get("/seasons/run/weeks/2").body == certified
+    expect team.manager.get("/seasons/run/weeks/2/hours").body == hours
+  })
+}
+
+test "the totals are final once every week is certified" with scenarios {
+  with_team(team => {
+    for week in [2, 1] {
+      make_ready(team, week)
+      expect team.manager.get("/seasons/run/totals").json_at("is_final") == "false"
+      expect certify_week(team.manager, week).status() == 201
+    }
+
+    expect team.manager.get("/seasons/run/totals").json_at("is_final") == "true"
+  })
+}
+
+test "of a certification and a new ruling at the same time, only one goes through" with scenarios {
+  with_team(team => {
+    make_ready(team, 2)
+    body = "\{\"revision\":{team.manager.get("/seasons/run/weeks/2").int_at("revision")}}"
+    replies = simulate(only: [], () => tasks.map_index(2, i => {
+      if i == 0 {
+        team.manager.post("/seasons/run/weeks/2/certification", body)
+      } else {
+        rule(team.biologist, 10, 23, "estimated", figures(50, 40, 60))
+      }
+    }))
+
+    estimated = team.manager.get("/seasons/run/weeks/2").int_at("totals.coho.estimated.up")
+    if replies[0].status() == 201 {
+      expect refusal(replies[1]) == "409 certified" and estimated == 2
+    } else {
+      expect refusal(replies[0]) == "409 stale" and estimated == 50
+    }
+  })
+}
