@@ -32,3 +32,6 @@
 - A count that arrives after its gap was ruled on replaces the ruling, until the week is certified.
 - Weeks are runs of seven days from the season's first day, and the last may be shorter. They can be certified in any order.
 - A week with fewer counted hours than `rereads_per_week` needs all of them selected. A selected hour that a biologist rules on counts toward that number.
+- Approving an amendment makes the week's other pending ones stale. They can still be rejected, and have to be proposed again.
+- An amendment may replace an estimate with observed fish, as when a recording is found, and needs no second reader. It can still be approved after its biologist has left.
+- An amendment can move the estimates in a neighboring week that isn't certified.

@@ -11,18 +11,21 @@ pub type Action =
   | rule
   | manage_team
   | certify
+  | propose_amendment
+  | decide_amendment
   | open_season
 
 table may(role: Role, action: Action) -> Bool {
-  _                                   | :see_plans                               => true
+  _                                   | :see_plans                    => true
   // A reviewer sees no fish at all, so that the second reading is blind.
-  :counter or :biologist or :manager  | :see_counts                              => true
-  :counter                            | :count                                   => true
-  :reviewer or :biologist or :manager | :select                                  => true
-  :reviewer                           | :reread                                  => true
-  :biologist                          | :rule                                    => true
-  :manager                            | :certify or :manage_team or :open_season => true
-  _                                   | _                                        => false
+  :counter or :biologist or :manager  | :see_counts                   => true
+  :counter                            | :count                        => true
+  :reviewer or :biologist or :manager | :select                       => true
+  :reviewer                           | :reread                       => true
+  :biologist                          | :rule or :propose_amendment   => true
+  :manager                            | :certify or :decide_amendment => true
+  :manager                            | :manage_team or :open_season  => true
+  _                                   | _                             => false
 }
 
 // In a change, pass `tx.user_id`, so that a proof of the rules knows who was checked.

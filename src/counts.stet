@@ -67,7 +67,7 @@ fn report(edit state: State, tx: Tx, at: Place, next: Hour, reason: Reason?) -> 
       fail error.conflict("That gap has been ruled on.", code: "ruled")
     }
 
-    :selected(_) | :reread(_, _) | :ruled(_) =>
+    :selected(_) | :reread(_, _) | :ruled(_) | :amended(_, _) =>
       fail error.conflict("That hour has gone for review.", code: "in_review")
   }
 

@@ -25,9 +25,10 @@ pub type Hour =
   | reread(first: Count, second: List<Passage>)
   | filled(List<Figure>)  // A biologist has ruled on a gap's estimate.
   | ruled(Value)          // A biologist has ruled on an hour that was selected.
+  | amended(amendment: Text, value: Value)
 
 // The stage as people see it.
-pub type Status = missing | gap | counted | selected | agreed | disputed | ruled
+pub type Status = missing | gap | counted | selected | agreed | disputed | ruled | amended
 pub Status is Json
 
 pub fn Hour.status(self) -> Status {
@@ -38,6 +39,7 @@ pub fn Hour.status(self) -> Status {
     :selected(_) => :selected
     :reread(first, second) => if first.fish == second { :agreed } else { :disputed }
     :filled(_) | :ruled(_) => :ruled
+    :amended(_, _) => :amended
   }
 }
 
@@ -53,7 +55,7 @@ pub fn Hour.value(self, margins: Margins) -> Value? {
     :counted(count) | :selected(count) => Value { basis: :observed, fish: count.figures(margins) }
     :reread(first, second) => Value { basis: :observed, fish: compare(first, second, margins) }
     :filled(fish) => Value { basis: :estimated, fish }
-    :ruled(value) => value
+    :ruled(value) | :amended(_, value) => value
   }
 }
 
@@ -73,7 +75,7 @@ pub fn Hour.after_ruling(self, value: Value) -> Hour {
       if value.basis is :observed { fail RulingRefusal.not_observed }
       :filled(value.fish)
     }
-    :counted(_) => fail RulingRefusal.nothing_to_rule
+    :counted(_) | :amended(_, _) => fail RulingRefusal.nothing_to_rule
     :reread(first, second) if first.fish == second => fail RulingRefusal.nothing_to_rule
 
     // A selected hour needs a way out if its recording is lost.

@@ -81,6 +81,7 @@ data EntryView is Json {
   status: Status,
   by: Signature,
   reason: Text?,
+  amendment: Text? = none,
   cause: Cause? = none,
   water: Water? = none,
   observed: Map<Name, FishView>? = none,
@@ -93,10 +94,11 @@ fn entry_view(season: Season, entry: Entry) -> EntryView {
   match entry.hour {
     :missing | :selected(_) => view
     :reread(_, second) => EntryView { ..view, observed: wire.show_passages(season, second) }
-    :filled(_) | :ruled(_) => {
+    :filled(_) | :ruled(_) | :amended(_, _) => {
       value = entry.hour.value(season.margins)
       EntryView {
         ..view,
+        amendment: if entry.hour is :amended(id, _) { id } else { none },
         observed: wire.show_if(:observed, season, value),
         estimated: wire.show_if(:estimated, season, value),
       }

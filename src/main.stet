@@ -19,6 +19,7 @@ import ./totals
 import ./rereads
 import ./rulings
 import ./weeks
+import ./amendments
 import ./state { database }
 
 fn add_routes(edit router: http.Router<Text>) {
@@ -31,6 +32,7 @@ fn add_routes(edit router: http.Router<Text>) {
   rereads.add_routes(edit router)
   rulings.add_routes(edit router)
   weeks.add_routes(edit router)
+  amendments.add_routes(edit router)
   router.health("/healthz", () => true)
 }
 

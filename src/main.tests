@@ -71,8 +71,18 @@ fn set_up_customer(name: Str) -> Customer {
   week = "/seasons/{name}-short/weeks/1"
   expect manager.post("{week}/certification", `{"revision":24}`).status() == 201
 
+  ids = ["observed", "estimated"].map(basis => {
+    change = "\{\"date\":\"2027-02-01\",\"hour\":0,\"{basis}\":{figures(5, 4, 6)}}"
+    biologist.post("{week}/amendments", "\{\"reason\":\"{name}\",\"hours\":[{change}]}")
+      .text_at("id")
+  })
+
+  decision = "\{\"verdict\":\"approved\",\"reason\":\"{name}\"}"
+  expect manager.post("/seasons/{name}-short/amendments/{ids[0]}/decision", decision).status()
+    == 201
+
   (hour, accounts) = ("/seasons/:name/hours/:date/:hour", "/join /login /logout")
-  select = "/seasons/:name/selections"
+  (select, propose) = ("/seasons/:name/selections", "/seasons/:name/weeks/:week/amendments")
   Customer {
     people: [manager, biologist, reviewer, counter, stranger],
     refused: [
@@ -80,8 +90,8 @@ fn set_up_customer(name: Str) -> Customer {
       (counter, "POST PUT /* except {accounts} {hour}/count {hour}/gap"),
       (reviewer, "POST PUT /* except {accounts} {select} {hour}/reread"),
       (reviewer, "GET /* except /healthz /people /seasons /seasons/:name/rereads"),
-      (biologist, "POST PUT /* except {accounts} {select} {hour}/ruling"),
-      (manager, "POST {hour}/*"),
+      (biologist, "POST PUT /* except {accounts} {select} {hour}/ruling {propose}"),
+      (manager, "POST {hour}/* {propose}"),
     ],
   }
 }

@@ -3,6 +3,7 @@ import json { Json }
 import server/saved_state { Tx }
 import server/store
 import ./backlog { Backlog }
+import ./fish { Value }
 import ./hour { Hour }
 import ./season { HourIndex, Name, Season, Week, week_of }
 import ./sheet { Sheet }
@@ -24,7 +25,26 @@ pub data Signature is Json { id: Text, name: Text, at: Moment }
 // What an hour became, at one step of its history.
 pub data Entry { hour: Hour, by: Signature, reason: Reason? }
 
-pub data Certificate { by: Signature, totals: List<Total> }
+// `amendment` is the last one that was approved. Earlier totals are kept in the amendments.
+pub data Certificate { by: Signature, totals: List<Total>, amendment: Text? = none }
+
+pub data Change { index: HourIndex, value: Value }
+
+pub data Proposal {
+  week: Week,
+  revision: Int,
+  reason: Reason,
+  by: Signature,
+  changes: List<Change>,
+  totals_before: List<Total>,
+  totals_after: List<Total>,
+}
+
+pub type Verdict = approved | rejected
+pub Verdict is Json
+
+pub data Decision { verdict: Verdict, by: Signature, reason: Reason? }
+pub data Amendment { proposal: Proposal, decision: Decision? }
 
 pub type State {
   pub people: store.Table<Text, Person> = store.Table(),  // by account id
@@ -35,6 +55,7 @@ pub type State {
   pub readonly history: store.Table<(Name, HourIndex, Int), Entry> = store.Table(),
 
   pub certificates: store.Table<(Name, Week), Certificate> = store.Table(),
+  pub amendments: store.Table<(Name, Text), Amendment> = store.Table(),  // by season and id
 }
 
 pub State is store.Tables
@@ -106,7 +127,15 @@ table may_record(role: Role, from: Hour, to: Hour) -> Bool {
   :reviewer                           | :selected(_)                       | :reread(_, _)          => true
   :biologist                          | :missing or :gap(_) or :filled(_)  | :filled(_)             => true
   :biologist                          | :selected(_) or :reread(_, _) or :ruled(_) | :ruled(_)      => true
+  :manager                            | _                                  | :amended(_, _)         => true
   _                                   | _                                  | _                      => false
+}
+
+// Returns the amendment's proposal, if it was pending before a change and is approved after it.
+fn just_approved(before: State, after: State, name: Name, id: Str) -> Proposal? {
+  pending = try before.amendments.get((name, id))
+  decision = try (try after.amendments.get((name, id))).decision
+  if pending.decision is none and decision.verdict is :approved { pending.proposal } else { none }
 }
 
 pub State is saved_state.Stored {
@@ -115,7 +144,7 @@ pub State is saved_state.Stored {
   // This runs after every change. If a rule is broken, nothing is saved.
   fn rules(before: State, after: State, edit tx: Tx) {
     // A new table won't compile until it's listed here.
-    State { people, seasons, hours, history, certificates } = after
+    State { people, seasons, hours, history, certificates, amendments } = after
     role = before.role_of(tx.user_id)
 
     // Only an account that the operator names in MANAGER_NAME has a `tx.role` above 0.
@@ -167,11 +196,45 @@ pub State is saved_state.Stored {
     )
     tx.guard_rule("a week is certified by a manager, once it's ready", certified_when_ready)
 
-    certified_weeks_hold = certificates.all_old_rows(before.certificates, _ => false)
-      and hours.all_changes(
-        before.hours,
-        ((name, index), _, _) => not after.is_certified(name, week_of(index)),
-      )
-    tx.guard_rule("a certified week doesn't change", certified_weeks_hold)
+    certificates_hold = certificates.all_changes(before.certificates, ((name, week), from, to) => {
+      from is none
+        or (to is some(now)
+          and now.by == from?.by
+          and now.amendment is some(id)
+          and just_approved(before, after, name, id) is some(proposal)
+          and proposal.week == week
+          and proposal.totals_after == now.totals)
+    })
+
+    tx.guard_rule("a certificate changes only by an approved amendment", certificates_hold)
+
+    certified_hours_hold = hours.all_changes(before.hours, ((name, index), _, to) => {
+      if to is some(:amended(id, value)) {
+        just_approved(before, after, name, id) is some(proposal)
+          and proposal.changes.has(Change { index, value })
+      } else {
+        not after.is_certified(name, week_of(index))
+      }
+    })
+
+    tx.guard_rule("a certified hour changes only by an approved amendment", certified_hours_hold)
+
+    amendments_take_two = amendments.all_changes(before.amendments, (_, from, to) => {
+      match (from, to) {
+        (_, none) => false
+        (none, some(new)) =>
+          role == :biologist and new.proposal.by.id == tx.user_id and new.decision is none
+        (some(pending), some(decided)) => pending.decision is none
+          and decided.proposal == pending.proposal
+          and role == :manager
+          and decided.decision?.by.id == tx.user_id
+          and pending.proposal.by.id != tx.user_id
+      }
+    })
+
+    tx.guard_rule(
+      "a biologist proposes an amendment, and another person, a manager, decides it once",
+      amendments_take_two,
+    )
   }
 }

@@ -2,7 +2,6 @@
 // would notice if a rule were weakened or removed.
 
 import time { Date }
-import ./fish { Value }
 import ./hour { Count }
 import ./season { Species }
 
@@ -120,10 +119,73 @@ test "a week is certified by a manager, once it's ready" {
   expect not is_allowed(unready, "manager", state => certify_as(edit state, "manager"))
 }
 
-test "a certified week doesn't change" {
+test "a certified week doesn't change without an amendment" {
   var certified = with_ready_week()
   certify_as(edit certified, "manager")
   expect not may_step(certified, "counter", :counted(first_count))
   expect not is_allowed(certified, "manager", state => state.certificates.remove(("run", 1)))
   expect not is_allowed(certified, "manager", state => certify_as(edit state, "counter"))
+}
+
+const new_value: Value = Value { basis: :observed, fish: [] }
+
+fn propose_as(edit state: State, user_id: Str) {
+  proposal = Proposal {
+    week: 1,
+    revision: 0,
+    reason: "why",
+    by: signed_by(state, user_id),
+    changes: [Change { index: 0, value: new_value }],
+    totals_before: [],
+    totals_after: [Total { high: 1 }],
+  }
+
+  state.amendments.put(("run", "a"), Amendment { proposal, decision: none })
+}
+
+fn decide_as(edit state: State, user_id: Str, verdict: Verdict) {
+  decision = Decision { verdict, by: signed_by(state, user_id), reason: none }
+  _ = state.amendments.update(("run", "a"), amendment => amendment.decision = decision)
+}
+
+fn with_pending_amendment() -> State {
+  var state = with_ready_week()
+  certify_as(edit state, "manager")
+  propose_as(edit state, "biologist")
+  state
+}
+
+test "a biologist proposes an amendment, and another person, a manager, decides it once" {
+  user = each(Role.all).name
+  expect is_allowed(with_team(), user, state => propose_as(edit state, user))
+    == (user == "biologist")
+
+  var pending = with_pending_amendment()
+  expect is_allowed(pending, user, state => decide_as(edit state, user, :rejected))
+    == (user == "manager")
+  expect not is_allowed(pending, user, state => state.amendments.remove(("run", "a")))
+
+  pending.people.put("biologist", Person { name: "biologist", role: :manager })
+  expect not is_allowed(
+    pending,
+    "biologist",
+    state => decide_as(edit state, "biologist", :approved),
+  )
+  decide_as(edit pending, "manager", :rejected)
+  expect not is_allowed(pending, "manager", state => decide_as(edit state, "manager", :approved))
+}
+
+test "a certified week takes just what an amendment proposed, as it's approved" {
+  (verdict, high, basis) = (each(Verdict.all), each(1, 2), each(fish.Basis.all))
+  is_kept = is_allowed(with_pending_amendment(), "manager", state => {
+    decide_as(edit state, "manager", verdict)
+    record_as(edit state, "manager", :amended("a", Value { basis, fish: [] }))
+    _ = state.certificates.update(("run", 1), certificate => {
+      certificate.amendment = "a"
+      certificate.totals = [Total { high: fish.Amount.units(100 * high) }]
+    })
+  })
+
+  expect is_kept == (verdict is :approved and high == 1 and basis is :observed)
+  expect not may_step(with_pending_amendment(), "manager", :amended("a", new_value))
 }

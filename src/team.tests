@@ -111,3 +111,15 @@ pub fn certify_week(manager: TestClient, week: Int) -> Reply {
   revision = manager.get("/seasons/run/weeks/{week}").int_at("revision")
   manager.post("/seasons/run/weeks/{week}/certification", "\{\"revision\":{revision}}")
 }
+
+// Proposes that exactly this many coho were observed in one hour.
+pub fn amend(biologist: TestClient, day: Int, hour: Int, up: Int) -> Reply {
+  date = "2027-02-{day.zero_pad(2)}"
+  change = "\{\"date\":\"{date}\",\"hour\":{hour},\"observed\":{figures(up, up, up)}}"
+  body = "\{\"reason\":\"the tape was found\",\"hours\":[{change}]}"
+  biologist.post("/seasons/run/weeks/{(day + 6) / 7}/amendments", body)
+}
+
+pub fn give_verdict(manager: TestClient, id: Str, verdict: Str) -> Reply {
+  manager.post("/seasons/run/amendments/{id}/decision", "\{\"verdict\":\"{verdict}\"}")
+}

@@ -28,6 +28,7 @@ data WeekView is Json {
   revision: Int,
   backlog: Backlog?,
   certified_by: Signature?,
+  last_amendment: Text?,
   totals: Map<Name, TotalView>,
 }
 
@@ -54,6 +55,7 @@ fn week_view(state: State, name: Name, sheet: Sheet, week: Week) -> WeekView {
     revision: state.revision(name, season, week),
     backlog: if certificate is none { backlog } else { none },
     certified_by: certificate?.by,
+    last_amendment: certificate?.amendment,
     totals: wire.show_totals(season, certificate?.totals else sheet.week_totals(week)),
   }
 }

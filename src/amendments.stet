@@ -1,0 +1,195 @@
+// The routes by which a certified week is changed: a biologist proposes, and a manager decides.
+import error
+import json { Json }
+import time { Date }
+import server/http { Request, Response, SignedIn }
+import server/saved_state { Tx }
+import server/verbs { Verbs }
+import ./access
+import ./place
+import ./season { HourOfDay, hours_per_day, hours_per_week, Name, Season, Week, week_of }
+import ./state {
+  Amendment, Change, database, Decision, Proposal, Reason, Signature, State, Verdict,
+}
+import ./wire { FishView, SentFigures, TotalView }
+
+pub fn add_routes(edit router: http.Router<Text>) {
+  // One amendment may replace every hour of a week, for 20 species.
+  router.with(http.Options { max_body: 2 << 20 }, group => {
+    group.write("POST /seasons/:name/weeks/:week/amendments", propose)
+  })
+
+  router.read("GET /seasons/:name/amendments", list)
+  router.read("GET /seasons/:name/amendments/:id", show)
+  router.write("POST /seasons/:name/amendments/:id/decision", decide)
+}
+
+data ChangeView {
+  date: Date,
+  hour: Int,
+  observed: Map<Name, FishView>?,
+  estimated: Map<Name, FishView>?,
+}
+
+data DecisionView { verdict: Verdict, by: Signature, reason: Text? }
+
+data AmendmentView is Json {
+  id: Text,
+  week: Int,
+  reason: Text,
+  proposed_by: Signature,
+  decision: DecisionView?,
+  hours: List<ChangeView>,
+  totals_before: Map<Name, TotalView>,
+  totals_after: Map<Name, TotalView>,
+}
+
+fn view(season: Season, id: Str, amendment: Amendment) -> AmendmentView {
+  proposal = amendment.proposal
+  AmendmentView {
+    id,
+    week: proposal.week,
+    reason: proposal.reason,
+    proposed_by: proposal.by,
+    decision: amendment.decision.map(made => DecisionView {
+      verdict: made.verdict,
+      by: made.by,
+      reason: made.reason,
+    }),
+    hours: proposal.changes.map(change => ChangeView {
+      date: season.date_of(change.index),
+      hour: change.index % hours_per_day,
+      observed: wire.show_if(:observed, season, change.value),
+      estimated: wire.show_if(:estimated, season, change.value),
+    }),
+    totals_before: wire.show_totals(season, proposal.totals_before),
+    totals_after: wire.show_totals(season, proposal.totals_after),
+  }
+}
+
+data SentChange { date: Date, hour: HourOfDay, observed: SentFigures?, estimated: SentFigures? }
+type SentChanges = List<SentChange> where 1 <= it.size <= hours_per_week, "must list 1 to 168 hours"
+data NewAmendment is Json { reason: Reason, hours: SentChanges }
+
+fn wrong_week() -> error.Error {
+  error.bad_request("An hour isn't in that week.", code: "wrong_week")
+}
+
+fn read_changes(season: Season, week: Week, sent: [SentChange]) -> List<Change> {
+  var changes = List<Change>()
+  for one in sent {
+    index = season.index_of(one.date, one.hour) else fail wrong_week()
+    if week_of(index) != week { fail wrong_week() }
+
+    if changes.any(change => change.index == index) {
+      fail error.bad_request("An hour is listed twice.", code: "repeated_hour")
+    }
+
+    changes.push(Change { index, value: wire.read_value(season, one.observed, one.estimated) })
+  }
+
+  changes
+}
+
+fn propose(
+  caller: SignedIn<Text>,
+  request: Request,
+  name: Name,
+  week: Week,
+  new: NewAmendment,
+) -> Response {
+  database.write(request, caller, (state, tx) => {
+    access.permit(state, tx.user_id, :propose_amendment)
+    season = place.find_week(state, name, week)
+    certificate = state.certificates.get((name, week))
+      else fail error.conflict("That week isn't certified.", code: "not_certified")
+    changes = read_changes(season, week, new.hours)
+
+    // No hour of a certified week depends on its neighbors, so only these rows move.
+    var sheet = state.sheet(name, season, tx.now)
+    for change in changes { sheet.rows[change.index].value = change.value }
+
+    proposal = Proposal {
+      week,
+      revision: state.revision(name, season, week),
+      reason: new.reason,
+      by: state.signature(tx),
+      changes,
+      totals_before: certificate.totals,
+      totals_after: sheet.week_totals(week),
+    }
+
+    (id, amendment) = (tx.new_id(), Amendment { proposal, decision: none })
+    state.amendments.insert((name, id), amendment)
+    http.json_of(201, view(season, id, amendment))
+  })
+}
+
+data NewDecision is Json { verdict: Verdict, reason: Reason? }
+
+fn decide(
+  caller: SignedIn<Text>,
+  request: Request,
+  name: Name,
+  id: Str,
+  new: NewDecision,
+) -> Response {
+  database.write(request, caller, (state, tx) => {
+    access.permit(state, tx.user_id, :decide_amendment)
+    season = place.find_season(state, name)
+    Amendment { proposal, decision } = error.found(state.amendments.get((name, id)))
+    if decision is not none {
+      fail error.conflict("That has been decided.", code: "decided")
+    }
+
+    // A biologist may have become a manager since.
+    if proposal.by.id == tx.user_id {
+      fail error.forbidden("Nobody decides on their own amendment.", code: "own_amendment")
+    }
+
+    if new.verdict is :approved { apply(edit state, tx, name, season, id, proposal) }
+    decided = Amendment {
+      proposal,
+      decision: Decision { verdict: new.verdict, by: state.signature(tx), reason: new.reason },
+    }
+
+    state.amendments.put((name, id), decided)
+    http.json_of(201, view(season, id, decided))
+  })
+}
+
+fn apply(edit state: State, tx: Tx, name: Name, season: Season, id: Str, proposal: Proposal) {
+  // Otherwise the totals that the manager is approving wouldn't be the ones that result.
+  if proposal.revision != state.revision(name, season, proposal.week) {
+    fail error.conflict("The week has been amended since this was proposed.", code: "stale")
+  }
+
+  var certificate =
+    state.certificates.get((name, proposal.week)) else panic("only a certified week has amendments")
+  certificate.totals = proposal.totals_after
+  certificate.amendment = id
+  state.certificates.put((name, proposal.week), certificate)
+  for change in proposal.changes {
+    state.record(tx, name, change.index, :amended(id, change.value), proposal.reason)
+  }
+}
+
+fn show(caller: SignedIn<Text>, request: Request, name: Name, id: Str) -> AmendmentView {
+  database.read(request, state => {
+    access.permit(state, caller.id, :see_counts)
+    view(place.find_season(state, name), id, error.found(state.amendments.get((name, id))))
+  })
+}
+
+data Wanted is http.Query { from: Text = "" }
+data AmendmentList is Json { amendments: List<AmendmentView>, next: Text? }
+
+fn list(caller: SignedIn<Text>, request: Request, name: Name, wanted: Wanted) -> AmendmentList {
+  database.read(request, state => {
+    access.permit(state, caller.id, :see_counts)
+    season = place.find_season(state, name)
+    rows = state.amendments.all().under(name)
+    page = rows.page(wanted.from, 20, ((_, id), amendment) => view(season, id, amendment))
+    AmendmentList { amendments: page.items, next: page.next }
+  })
+}
