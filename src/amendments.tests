@@ -98,3 +98,18 @@ test "amendments are listed in pages, oldest first" with scenarios {
       and second.int_at("amendments.0.hours.0.hour") == 20
   })
 }
+
+test "whatever fails, an approval is saved whole or not at all" with scenarios {
+  set_time_limit(120s)
+  with_certified_week(team => {
+    id = amend(team.biologist, 10, 23, 50).text_at("id")
+    reply = simulate(() => give_verdict(team.manager, id, "approved"))
+
+    is_approved = team.manager.get("/seasons/run/amendments/{id}").contains("decision")
+    if reply.end is :status(201) { expect is_approved }
+    for route in ["weeks/2", "totals"] {
+      net = team.manager.get("/seasons/run/{route}").int_at("totals.coho.observed.net")
+      expect net == if is_approved { 192 } else { 142 }
+    }
+  })
+}

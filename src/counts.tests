@@ -73,3 +73,19 @@ test "when two counts of an hour arrive together, one is refused" with scenarios
     expect statuses.sorted() == [201, 409]
   })
 }
+
+test "whatever fails, an acknowledged count is kept, and a retry isn't recorded twice"
+    with scenarios {
+  with_team(team => {
+    counters = [0, 1].map(i => team.counter.with_header("idempotency-key", "key-{i}"))
+    replies = simulate(() => tasks.map_index(2, i => count(counters[i], 1, i, 5, 0)))
+    for i, reply in replies {
+      if reply.end is :status(201) {
+        expect team.manager.get(path(1, i)).text_at("status") == "counted"
+      }
+
+      expect count(counters[i], 1, i, 5, 0).status() == 201
+      expect team.manager.get("{path(1, i)}/history").int_at("entries.size") == 1
+    }
+  })
+}

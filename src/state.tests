@@ -189,3 +189,10 @@ test "a certified week takes just what an amendment proposed, as it's approved" 
   expect is_kept == (verdict is :approved and high == 1 and basis is :observed)
   expect not may_step(with_pending_amendment(), "manager", :amended("a", new_value))
 }
+
+test "a clock that's set back hides no recorded hour" {
+  var state = with_team()
+  state.hours.put(("run", 5), :filled([]))
+  season = state.seasons.get("run") else panic("the season is there")
+  expect state.sheet("run", season, Moment.epoch()).rows.size == 6
+}
