@@ -12,7 +12,7 @@ pub fn Passage.net(self) -> Int { @up - @down }
 // A low or a high. It keeps hundredths of a fish, so that the doubt about many small counts adds up
 // and isn't rounded away.
 pub type Amount = Decimal(2)
-pub type Bound = Amount where -3_000_000 <= it <= 3_000_000
+pub type Bound = Amount where -2_000_000 <= it <= 2_000_000
 
 // A passage, with the least and the most that its net could really be.
 pub data Figure { passage: Passage, low: Bound, high: Bound }

@@ -1,9 +1,15 @@
-// Tries the built server, with real sockets and files. It's run in an empty folder, with the
-// program's path in PROGRAM, a free port in PORT, and its address in URL.
+// Takes the largest season through the built server: 366 days of 20 species, at the most fish that
+// an hour may have. It's run in an empty folder, with the program's path in PROGRAM, a free port in
+// PORT, and its address in URL.
+import error
 import exec
 import json { Json }
 import settings
+import tasks
+import time { Date }
 import web
+
+const password = "a long password"
 
 data Login is Json { name: Text, password: Text }
 data Joined is Json { id: Text, token: Text }
@@ -11,21 +17,123 @@ data Joined is Json { id: Text, token: Text }
 // Starts the server, and waits until it says that it's ready.
 fn start() -> exec.Child {
   program = settings.program("PROGRAM") else panic("PROGRAM isn't set")
-  options = exec.Start { output: :pipe, error: :inherit, overrides: exec.any_environment() }
+  options = exec.Start {
+    output: :pipe,
+    error: :inherit,
+    overrides: exec.any_environment(),
+    settings: [
+      exec.EnvVar { name: "MANAGER_NAME", value: "manager" },
+      exec.EnvVar { name: "MANAGER_PASSWORD", value: password },
+    ],
+  }
+
   :started(server) = exec.start(program, options) else panic("the server didn't start")
   if Exec.stream(server, :output)?.next() is none { panic("the server didn't start") }
   server
 }
 
-fn main() {
+fn enter(path: Url, name: Str) -> (Text, web.Client) {
   url = settings.url("URL") else panic("URL isn't set")
-  api = web.Client { site: web.site(url) }
+  var api = web.Client { site: web.site(url) }
+  joined = api.post_json<Joined>(path, json.encode(Login { name, password }))
+  api.auth = web.bearer_from_secret(copy joined.token, url)
+  (joined.id, api)
+}
+
+// Fails unless the reply is a 2xx.
+fn send(api: web.Client, method: Str, path: Url, body: Str) {
+  request = web.Request { method, body: :bytes("application/json", body) }
+  _ = api.request(path, request)
+}
+
+fn hire(manager: web.Client, role: Str) -> web.Client {
+  (id, api) = enter("/join", role)
+  send(manager, "PUT", "/people/{id}", "\{\"role\":\"{role}\"}")
+  api
+}
+
+fn species(i: Int) -> Text { "species-{i.zero_pad(32)}" }
+
+fn for_each_species(fish: Str) -> Text {
+  "\{{List.filled_by(20, i => "\"{species(i)}\":{fish}").join(",")}}"
+}
+
+fn date_of(index: Int) -> Date {
+  Date.of(2024, 1, 1)?.plus_days(index / 24) else panic("that's a date")
+}
+
+fn check(holds: Bool, what: LogLine) {
+  if not holds { fail error.other(what) }
+}
+
+fn main() {
   var server = start()
-  login = json.encode(Login { name: "ann", password: "a long password" })
-  id = api.post_json<Joined>("/join", login).id
+  manager = enter("/login", "manager").1
+  (counter, reviewer, biologist) =
+    (hire(manager, "counter"), hire(manager, "reviewer"), hire(manager, "biologist"))
+  listed = List.filled_by(20, i => "\{\"name\":\"{species(i)}\",\"target\":1000000000}").join(",")
+  dates = `"first_day":"2024-01-01","last_day":"2024-12-31"`
+  send(manager, "POST", "/seasons", "\{\"name\":\"big\",{dates},\"species\":[{listed}]}")
+
+  // Every tenth day is left to be estimated.
+  fish = for_each_species(`{"up":1000000,"down":1}`)
+  _ = tasks.map_index(366 * 24, 32, index => {
+    if index / 24 % 10 == 9 { return }
+    body = "\{\"water\":\"murky\",\"fish\":{fish}}"
+    send(counter, "POST", "/seasons/big/hours/{date_of(index)}/{index % 24}/count", body)
+  })
+
+  // All of the hours tie, so the earliest are selected.
+  send(reviewer, "POST", "/seasons/big/selections", `{"hours":1000}`)
+  check(
+    reviewer.get_json<json.Tree>("/seasons/big/rereads").at("hours").items().count() == 1000,
+    "the queue is wrong",
+  )
+  for index in 0..168 {
+    send(
+      reviewer,
+      "POST",
+      "/seasons/big/hours/{date_of(index)}/{index % 24}/reread",
+      "\{\"fish\":{fish}}",
+    )
+  }
+
+  revision =
+    manager.get_json<json.Tree>("/seasons/big/weeks").at("weeks").item(0).at("revision").int()
+  send(manager, "POST", "/seasons/big/weeks/1/certification", "\{\"revision\":{revision}}")
+
+  // A full page of amendments, each of which replaces the whole week.
+  figures =
+    for_each_species(`{"up":0,"down":1000000,"net":-1000000,"low":-2000000.00,"high":2000000.00}`)
+  changes = List.filled_by(
+    168,
+    i => "\{\"date\":\"{date_of(i)}\",\"hour\":{i % 24},\"estimated\":{figures}}",
+  )
+  amendment = "\{\"reason\":\"{"a".repeat(2000)}\",\"hours\":[{changes.join(",")}]}"
+  for _ in 0..20 {
+    send(biologist, "POST", "/seasons/big/weeks/1/amendments", amendment)
+  }
+
+  id = manager.get_json<json.Tree>("/seasons/big/amendments")
+    .at("amendments")
+    .item(0)
+    .at("id")
+    .text()
+  send(manager, "POST", "/seasons/big/amendments/{id}/decision", `{"verdict":"approved"}`)
 
   _ = exec.stop(server, :kill, 0s)
   server = start()
-  if api.post_json<Joined>("/login", login).id != id { panic("the account is lost") }
-  if exec.stop(server, :term, 10s) is not :exited(0) { panic("the server didn't stop cleanly") }
+  check(
+    manager.get_json<json.Tree>("/seasons/big/weeks/2/hours").at("hours").items().count() == 168,
+    "hours are missing",
+  )
+  totals = manager.get_json<json.Tree>("/seasons/big/totals")
+  total = totals.at("totals").at(species(19))
+  check(total.at("observed").at("net").int() == (366 - 36 - 7) * 24 * 999_999, "observed is wrong")
+  check(
+    total.at("estimated").at("net").int() == 36 * 24 * 999_999 - 168 * 1_000_000,
+    "estimated is wrong",
+  )
+  check(totals.at("targets").at(species(19)).at("outcome").text() == "met", "the outcome is wrong")
+  check(exec.stop(server, :term, 10s) is :exited(0), "the server didn't stop cleanly")
 }
