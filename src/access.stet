@@ -30,6 +30,9 @@ table may(role: Role, action: Action) -> Bool {
 
 // In a change, pass `tx.user_id`, so that a proof of the rules knows who was checked.
 pub fn permit(state: State, user_id: Str, action: Action) {
+  claim if state.role_of(user_id) is none { fails }
+  claim if state.role_of(user_id) == :reviewer and action is :see_counts { fails }
+
   role =
     state.role_of(user_id) else fail error.forbidden("Ask a manager for a role.", code: "no_role")
   if not may(role, action) {

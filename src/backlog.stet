@@ -9,7 +9,20 @@ pub data Backlog is Json {
   gaps_to_rule: Int,
 }
 
+spec fn is_settled(hour: Hour) -> Bool {
+  match hour {
+    :missing | :gap(_) | :selected(_) => false
+    :reread(first, second) => first.fish == second
+    :counted(_) | :filled(_) | :ruled(_) | :amended(_, _) => true
+  }
+}
+
 pub fn Backlog.new(hours: [Hour], rereads_per_week: Size) -> Backlog {
+  claim result.is_clear()
+    == (every hour in hours { is_settled(hour) }
+      and (hours.count(hour => hour is :reread(_, _) | :ruled(_)) >= rereads_per_week
+        or not hours.any(hour => hour is :counted(_))))
+
   selected = hours.count(hour => hour is :selected(_) | :reread(_, _) | :ruled(_))
   selectable = hours.count(hour => hour is :counted(_))
   Backlog {

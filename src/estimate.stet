@@ -8,6 +8,13 @@ const days_on_each_side = 2
 // The nearest hours that were observed at this time of day. An estimate is never a neighbor, so
 // one guess doesn't feed another.
 pub fn neighbors(known: [Value?], index: Size) -> List<Size> {
+  claim every other in result {
+    other < known.size
+      and known[other]?.basis == :observed
+      and (other - index) % 24 == 0
+      and -7 * 24 <= other - index <= 7 * 24
+  }
+
   (nearest(known, index, -hours_per_day) + nearest(known, index, hours_per_day)).sorted()
 }
 
@@ -26,6 +33,7 @@ fn nearest(known: [Value?], index: Size, step: Int) -> List<Size> {
 // each neighbor's range as well.
 pub fn from_neighbors(figures: [Figure], margin: Percent) -> Figure {
   require 1 <= figures.size <= 2 * days_on_each_side
+  claim every figure in figures { result.low <= figure.low and figure.high <= result.high }
 
   mean = Passage {
     up: rounded_mean(figures.sum(figure => figure.passage.up), figures.size),

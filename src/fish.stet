@@ -7,7 +7,11 @@ pub type Fish = Int where 0 <= it <= 1_000_000
 pub data Passage { up: Fish, down: Fish }
 
 // This is negative if more fish slipped back than went up.
-pub fn Passage.net(self) -> Int { @up - @down }
+pub fn Passage.net(self) -> Int {
+  claim result + @down == @up
+
+  @up - @down
+}
 
 // A low or a high. It keeps hundredths of a fish, so that the doubt about many small counts adds up
 // and isn't rounded away.

@@ -50,6 +50,9 @@ pub fn Hour.only_count(self) -> Count? {
 
 // Returns none if the hour has to be estimated from its neighbors.
 pub fn Hour.value(self, margins: Margins) -> Value? {
+  claim (result is none) == (self is :missing | :gap(_))
+  claim if self is :filled(_) { result?.basis == :estimated }
+
   match self {
     :missing | :gap(_) => none
     :counted(count) | :selected(count) => Value { basis: :observed, fish: count.figures(margins) }
@@ -62,6 +65,11 @@ pub fn Hour.value(self, margins: Margins) -> Value? {
 // Readings that agree are taken as exact. If they differ, the first stands until there's a ruling,
 // and its range only widens, so that a dispute can't be what meets the target.
 fn compare(first: Count, second: [Passage], margins: Margins) -> List<Figure> {
+  claim if first.fish != second {
+    result.size == first.fish.size
+      and every i in 0..result.size { result[i].low <= first.figures(margins)[i].low }
+  }
+
   if first.fish == second { return second.map(passage => passage.give_or_take(0)) }
   figures = first.figures(margins)
   List.filled_by(figures.size, i => figures[i].covering(second[i].give_or_take(0)))

@@ -21,6 +21,19 @@ fn Priority.key(self) -> (Int, Int) { (@stake.rank, @weight) }
 
 // For one species, whose `total` includes this hour's `figure`.
 fn priority_of(figure: Figure, total: Total, target: Target?, is_complete: Bool) -> Priority {
+  // If some exact count within the hour's range would change the outcome, the hour is decisive.
+  claim every net: Int {
+    if target is some(needed) and figure.low.units <= 100 * net <= figure.high.units {
+      low = total.low.units - figure.low.units + 100 * net
+      high = total.high.units - figure.high.units + 100 * net
+      changes_met = (low >= 100 * needed) != (total.low.units >= 100 * needed)
+      changes_missed = is_complete and (high < 100 * needed) != (total.high.units < 100 * needed)
+      if total.low <= total.high and low <= high and (changes_met or changes_missed) {
+        result.stake is :decisive
+      }
+    }
+  }
+
   width = (figure.high - figure.low).units
   routine = Priority { stake: :routine, weight: width }
   decisive = Priority { stake: :decisive, weight: width }
@@ -53,6 +66,10 @@ fn Candidate.key(self) -> (Int, Int, Bool, Int) {
 
 // Every hour that has been read just once, with the one that matters most first.
 pub fn ranked(sheet: Sheet) -> List<Candidate> {
+  claim every i in 1..result.size {
+    result[i - 1].priority.stake.rank >= result[i].priority.stake.rank
+  }
+
   (totals, is_complete) = (sheet.season_totals(), sheet.is_complete())
   var candidates = List<Candidate>()
   for index, row in sheet.rows {

@@ -12,6 +12,17 @@ pub data Row { hour: Hour, value: Value?, neighbors: List<Size> = [] }
 pub data Sheet { season: Season, rows: List<Row> }
 
 pub fn Sheet.new(season: Season, hours: [Hour]) -> Sheet {
+  claim result.rows.size == hours.size
+
+  // Only a gap depends on other hours, and what it gets is never shown as observed.
+  claim every index, hour in hours {
+    if hour is :missing | :gap(_) {
+      result.rows[index].value?.basis != :observed
+    } else {
+      result.rows[index].value == hour.value(season.margins)
+    }
+  }
+
   known = hours.map(hour => hour.value(season.margins))
   var rows = List<Row>()
   for index, hour in hours {

@@ -69,6 +69,10 @@ pub data FishView is Json {
 }
 
 fn show_passage(passage: Passage) -> FishView {
+  claim result.up == passage.up
+    and result.down == passage.down
+    and result.net == passage.up - passage.down
+
   FishView { up: passage.up, down: passage.down, net: passage.net() }
 }
 
@@ -78,6 +82,8 @@ pub fn show_passages(season: Season, fish: [Passage]) -> Map<Name, FishView> {
 
 // Returns none unless the value has this basis, so that a reply shows each basis in its own field.
 pub fn show_if(basis: Basis, season: Season, value: Value?) -> Map<Name, FishView>? {
+  claim (result is not none) == (value?.basis == basis)
+
   known = try value
   if known.basis != basis { return none }
   by_species(season, known.fish, figure => {
@@ -91,7 +97,14 @@ fn show_tally(tally: Tally) -> FishView {
   FishView { up: tally.up, down: tally.down, net: tally.net() }
 }
 
+spec fn shows(view: FishView, tally: Tally) -> Bool {
+  view.up == tally.up and view.down == tally.down and view.net == tally.up - tally.down
+}
+
 fn show_total(total: Total) -> TotalView {
+  claim shows(result.observed, total.observed) and shows(result.estimated, total.estimated)
+  claim result.low == total.low and result.high == total.high
+
   TotalView {
     observed: show_tally(total.observed),
     estimated: show_tally(total.estimated),
