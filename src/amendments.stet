@@ -169,9 +169,7 @@ fn apply(edit state: State, tx: Tx, name: Name, season: Season, id: Str, proposa
   certificate.totals = proposal.totals_after
   certificate.amendment = id
   state.certificates.put((name, proposal.week), certificate)
-  for change in proposal.changes {
-    state.record(tx, name, change.index, :amended(id, change.value), proposal.reason)
-  }
+  state.amend_all(tx, name, id, proposal)
 }
 
 fn show(caller: SignedIn<Text>, request: Request, name: Name, id: Str) -> AmendmentView {

@@ -9,7 +9,7 @@ pub data Backlog is Json {
   gaps_to_rule: Int,
 }
 
-spec fn is_settled(hour: Hour) -> Bool {
+pub spec fn is_settled(hour: Hour) -> Bool {
   match hour {
     :missing | :gap(_) | :selected(_) => false
     :reread(first, second) => first.fish == second

@@ -10,7 +10,7 @@ import ./hours
 import ./place
 import ./priority { Candidate, Stake }
 import ./season { HourOfDay, hours_per_day, Name, Season, Week, week_of }
-import ./state { database }
+import ./state { database, State }
 import ./wire { SentPassage }
 
 pub fn add_routes(edit router: http.Router<Text>) {
@@ -37,6 +37,28 @@ fn task_list(season: Season, candidates: [Candidate]) -> TaskList {
 type BatchSize = Int where 1 <= it <= 1_000
 data NewSelection is Json { hours: BatchSize, week: Week? }
 
+fn choose(
+  state: State,
+  name: Name,
+  season: Season,
+  new: NewSelection,
+  now: Moment,
+) -> List<Candidate> {
+  if new.week is some(week) {
+    _ = place.find_week(state, name, week)
+    place.check_uncertified(state, name, week)
+  }
+
+  var chosen = priority.ranked(state.sheet(name, season, now)).filter(candidate => {
+    week = week_of(candidate.index)
+    is_wanted = new.week is none or new.week == week
+    is_wanted and not candidate.is_selected and not state.is_certified(name, week)
+  })
+
+  chosen.truncate(new.hours)
+  chosen
+}
+
 fn select_hours(
   caller: SignedIn<Text>,
   request: Request,
@@ -46,23 +68,8 @@ fn select_hours(
   database.write(request, caller, (state, tx) => {
     access.permit(state, tx.user_id, :select)
     season = place.find_season(state, name)
-    if new.week is some(week) {
-      _ = place.find_week(state, name, week)
-      place.check_uncertified(state, name, week)
-    }
-
-    var chosen = priority.ranked(state.sheet(name, season, tx.now)).filter(candidate => {
-      week = week_of(candidate.index)
-      is_wanted = new.week is none or new.week == week
-      is_wanted and not candidate.is_selected and not state.is_certified(name, week)
-    })
-
-    chosen.truncate(new.hours)
-    for candidate in chosen {
-      :counted(count) = state.hour(name, candidate.index) else panic("a candidate is counted")
-      state.record(tx, name, candidate.index, :selected(count), "{candidate.priority.stake}")
-    }
-
+    chosen = choose(state, name, season, new, tx.now)
+    state.select_all(tx, name, chosen)
     http.json_of(200, task_list(season, chosen))
   })
 }

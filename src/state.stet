@@ -5,6 +5,7 @@ import server/store
 import ./backlog { Backlog }
 import ./fish { Value }
 import ./hour { Hour }
+import ./priority { Candidate }
 import ./season { HourIndex, Name, Season, Week, week_of }
 import ./sheet { Sheet }
 import ./total { Total }
@@ -102,6 +103,45 @@ pub fn State.record(edit self, tx: Tx, name: Name, index: HourIndex, hour: Hour,
   @hours.put((name, index), hour)
 }
 
+// This and `amend_all` say what their loops do, for the proofs of `State.rules`.
+pub fn State.select_all(edit self, tx: Tx, name: Name, chosen: [Candidate]) {
+  claim @only_adds_steps_to(old self)
+  claim every season: Name, index: HourIndex {
+    identical(@hours.row((season, index)), (old @hours).row((season, index)))
+      or ((old @hours).row((season, index)) is some(:counted(_))
+        and @hours.row((season, index)) is some(:selected(_))
+        and not @is_certified(season, week_of(index)))
+  }
+
+  for candidate in chosen {
+    :counted(count) = @hour(name, candidate.index) else panic("a chosen hour is counted")
+    if @is_certified(name, week_of(candidate.index)) { panic("a chosen hour isn't certified") }
+    @record(tx, name, candidate.index, :selected(count), "{candidate.priority.stake}")
+  }
+}
+
+pub fn State.amend_all(edit self, tx: Tx, name: Name, id: Str, proposal: Proposal) {
+  claim @only_adds_steps_to(old self)
+  claim every season: Name, index: HourIndex {
+    identical(@hours.row((season, index)), (old @hours).row((season, index)))
+      or (season == name
+        and @hours.row((season, index)) is some(:amended(by, value))
+        and by == id
+        and proposal.changes.has(Change { index, value }))
+  }
+
+  for change in proposal.changes {
+    @record(tx, name, change.index, :amended(id, change.value), proposal.reason)
+  }
+}
+
+spec fn State.only_adds_steps_to(self, earlier: State) -> Bool {
+  identical(self, State { ..earlier, hours: @hours, history: @history })
+    and every key: (Name, HourIndex, Int) {
+      earlier.history.row(key) is none or identical(@history.row(key), earlier.history.row(key))
+    }
+}
+
 // This goes up with each step of any hour in the week.
 pub fn State.revision(self, name: Name, season: Season, week: Week) -> Int {
   (start, end) = season.span(week)
@@ -112,6 +152,14 @@ pub fn State.is_certified(self, name: Name, week: Week) -> Bool { @certificates.
 
 // An hour that isn't over is still missing, so a week that isn't over is never ready.
 pub fn State.is_ready(self, name: Name, week: Week) -> Bool {
+  claim if result {
+    @seasons.row(name) is some(season) and every index: HourIndex {
+      if week_of(index) == week and index < season.hour_count() {
+        backlog.is_settled(@hour(name, index))
+      }
+    }
+  }
+
   season = @seasons.get(name) else return false
   if week > season.week_count() { return false }
   (start, end) = season.span(week)
@@ -152,16 +200,22 @@ pub State is saved_state.Stored {
       if id == tx.user_id { earlier is none and tx.role > 0 } else { role == :manager }
     })
 
-    tx.guard_rule("a role is given by another person, who is a manager", roles_are_given)
+    kept_roles_are_given =
+      tx.keeps_rule("a role is given by another person, who is a manager", roles_are_given)
+    proved require kept_roles_are_given
 
     // Otherwise a target or a margin could be moved under a certified week.
-    tx.guard_rule("a season never changes", seasons.all_old_rows(before.seasons, _ => false))
+    seasons_are_fixed = seasons.all_old_rows(before.seasons, _ => false)
+    kept_seasons_are_fixed = tx.keeps_rule("a season never changes", seasons_are_fixed)
+    proved require kept_seasons_are_fixed
 
     steps_are_in_order = hours.all_changes(before.hours, (_, from, to) => {
       role is some(mine) and may_record(mine, from else :missing, to else :missing)
     })
 
-    tx.guard_rule("each step of an hour is taken in order, by the right role", steps_are_in_order)
+    kept_steps_are_in_order =
+      tx.keeps_rule("each step of an hour is taken in order, by the right role", steps_are_in_order)
+    proved require kept_steps_are_in_order
 
     rereads_are_independent = hours.all_changes(before.hours, ((name, index), from, to) => {
       if to is some(:reread(first, _)) {
@@ -171,10 +225,11 @@ pub State is saved_state.Stored {
       }
     })
 
-    tx.guard_rule(
+    kept_rereads_are_independent = tx.keeps_rule(
       "a second reading is another person's, and keeps the first",
       rereads_are_independent,
     )
+    proved require kept_rereads_are_independent
 
     steps_are_signed = hours.all_changes(before.hours, ((name, index), _, to) => {
       history.get((name, index, before.history.count_under((name, index)))) is some(entry)
@@ -185,16 +240,24 @@ pub State is saved_state.Stored {
     tx.guard_rule("each step of an hour is signed in its history", steps_are_signed)
 
     history_is_fixed = history.all_old_rows(before.history, _ => false)
-    tx.guard_rule("history is never rewritten", history_is_fixed)
+    kept_history_is_fixed = tx.keeps_rule("history is never rewritten", history_is_fixed)
+    proved require kept_history_is_fixed
+
+    managers_certify = certificates.all_changes(before.certificates, (_, from, to) => {
+      from is not none or (role == :manager and to?.by.id == tx.user_id)
+    })
+
+    kept_managers_certify = tx.keeps_rule("a week is certified by a manager", managers_certify)
+    proved require kept_managers_certify
 
     certified_when_ready = certificates.all_changes(
       before.certificates,
-      ((name, week), from, to) => {
-        from is not none
-          or (role == :manager and to?.by.id == tx.user_id and before.is_ready(name, week))
-      },
+      ((name, week), from, _) => { from is not none or before.is_ready(name, week) },
     )
-    tx.guard_rule("a week is certified by a manager, once it's ready", certified_when_ready)
+
+    kept_certified_when_ready =
+      tx.keeps_rule("a week is certified once it's ready", certified_when_ready)
+    proved require kept_certified_when_ready
 
     certificates_hold = certificates.all_changes(before.certificates, ((name, week), from, to) => {
       from is none
@@ -206,7 +269,9 @@ pub State is saved_state.Stored {
           and proposal.totals_after == now.totals)
     })
 
-    tx.guard_rule("a certificate changes only by an approved amendment", certificates_hold)
+    kept_certificates_hold =
+      tx.keeps_rule("a certificate changes only by an approved amendment", certificates_hold)
+    proved require kept_certificates_hold
 
     certified_hours_hold = hours.all_changes(before.hours, ((name, index), _, to) => {
       if to is some(:amended(id, value)) {
@@ -217,7 +282,9 @@ pub State is saved_state.Stored {
       }
     })
 
-    tx.guard_rule("a certified hour changes only by an approved amendment", certified_hours_hold)
+    kept_certified_hours_hold =
+      tx.keeps_rule("a certified hour changes only by an approved amendment", certified_hours_hold)
+    proved require kept_certified_hours_hold
 
     amendments_take_two = amendments.all_changes(before.amendments, (_, from, to) => {
       match (from, to) {
@@ -232,9 +299,10 @@ pub State is saved_state.Stored {
       }
     })
 
-    tx.guard_rule(
+    kept_amendments_take_two = tx.keeps_rule(
       "a biologist proposes an amendment, and another person, a manager, decides it once",
       amendments_take_two,
     )
+    proved require kept_amendments_take_two
   }
 }
