@@ -1,5 +1,5 @@
 // A service that takes fish ladder counts through rereading and certification. NOTES.md lists the
-// rules that must always hold, state.stet enforces those about stored data, and access.stet says
+// rules that must always hold, rules.stet enforces those about stored data, and access.stet says
 // who may do what.
 
 import cores

@@ -1,0 +1,143 @@
+// The rules that every change has to follow. All are checked as it runs, and those that have a
+// `proved require` are also proved for every route, including any that's added later.
+part of state
+
+// Who may take an hour from one stage to another.
+table may_record(role: Role, from: Hour, to: Hour) -> Bool {
+  :counter                            | :missing or :gap(_) or :counted(_) | :gap(_) or :counted(_) => true
+  :counter                            | :filled(_)                         | :counted(_)            => true
+  :reviewer or :biologist or :manager | :counted(_)                        | :selected(_)           => true
+  :reviewer                           | :selected(_)                       | :reread(_, _)          => true
+  :biologist                          | :missing or :gap(_) or :filled(_)  | :filled(_)             => true
+  :biologist                          | :selected(_) or :reread(_, _) or :ruled(_) | :ruled(_)      => true
+  :manager                            | _                                  | :amended(_, _)         => true
+  _                                   | _                                  | _                      => false
+}
+
+// Returns the amendment's proposal, if it was pending before a change and is approved after it.
+fn just_approved(before: State, after: State, name: Name, id: Str) -> Proposal? {
+  pending = try before.amendments.get((name, id))
+  decision = try (try after.amendments.get((name, id))).decision
+  if pending.decision is none and decision.verdict is :approved { pending.proposal } else { none }
+}
+
+pub State is saved_state.Stored {
+  keeps_members = true
+
+  // This runs after every change. If a rule is broken, nothing is saved.
+  fn rules(before: State, after: State, edit tx: Tx) {
+    // A new table won't compile until it's listed here.
+    State { people, seasons, hours, history, certificates, amendments } = after
+    role = before.role_of(tx.user_id)
+
+    // Only an account that the operator names in MANAGER_NAME has a `tx.role` above 0.
+    roles_are_given = people.all_changes(before.people, (id, earlier, _) => {
+      if id == tx.user_id { earlier is none and tx.role > 0 } else { role == :manager }
+    })
+
+    kept_roles_are_given =
+      tx.keeps_rule("a role is given by another person, who is a manager", roles_are_given)
+    proved require kept_roles_are_given
+
+    // Otherwise a target or a margin could be moved under a certified week.
+    seasons_are_fixed = seasons.all_old_rows(before.seasons, _ => false)
+    kept_seasons_are_fixed = tx.keeps_rule("a season never changes", seasons_are_fixed)
+    proved require kept_seasons_are_fixed
+
+    steps_are_in_order = hours.all_changes(before.hours, (_, from, to) => {
+      role is some(mine) and may_record(mine, from else :missing, to else :missing)
+    })
+
+    kept_steps_are_in_order =
+      tx.keeps_rule("each step of an hour is taken in order, by the right role", steps_are_in_order)
+    proved require kept_steps_are_in_order
+
+    rereads_are_independent = hours.all_changes(before.hours, ((name, index), from, to) => {
+      if to is some(:reread(first, _)) {
+        from == some(:selected(first)) and not before.has_counted(tx.user_id, name, index)
+      } else {
+        true
+      }
+    })
+
+    kept_rereads_are_independent = tx.keeps_rule(
+      "a second reading is another person's, and keeps the first",
+      rereads_are_independent,
+    )
+    proved require kept_rereads_are_independent
+
+    steps_are_signed = hours.all_changes(before.hours, ((name, index), _, to) => {
+      history.get((name, index, before.history.count_under((name, index)))) is some(entry)
+        and entry.hour == to
+        and entry.by.id == tx.user_id
+    })
+
+    tx.guard_rule("each step of an hour is signed in its history", steps_are_signed)
+
+    history_is_fixed = history.all_old_rows(before.history, _ => false)
+    kept_history_is_fixed = tx.keeps_rule("history is never rewritten", history_is_fixed)
+    proved require kept_history_is_fixed
+
+    managers_certify = certificates.all_changes(before.certificates, (_, from, to) => {
+      from is not none or (role == :manager and to?.by.id == tx.user_id)
+    })
+
+    kept_managers_certify = tx.keeps_rule("a week is certified by a manager", managers_certify)
+    proved require kept_managers_certify
+
+    certified_when_ready = certificates.all_changes(
+      before.certificates,
+      ((name, week), from, _) => { from is not none or before.is_ready(name, week) },
+    )
+
+    kept_certified_when_ready =
+      tx.keeps_rule("a week is certified once it's ready", certified_when_ready)
+    proved require kept_certified_when_ready
+
+    certificates_hold = certificates.all_changes(before.certificates, ((name, week), from, to) => {
+      from is none
+        or (to is some(now)
+          and now.by == from?.by
+          and now.amendment is some(id)
+          and just_approved(before, after, name, id) is some(proposal)
+          and proposal.week == week
+          and proposal.totals_after == now.totals)
+    })
+
+    kept_certificates_hold =
+      tx.keeps_rule("a certificate changes only by an approved amendment", certificates_hold)
+    proved require kept_certificates_hold
+
+    certified_hours_hold = hours.all_changes(before.hours, ((name, index), _, to) => {
+      if to is some(:amended(id, value)) {
+        just_approved(before, after, name, id) is some(proposal)
+          and proposal.changes.has(Change { index, value })
+      } else {
+        not after.is_certified(name, week_of(index))
+      }
+    })
+
+    kept_certified_hours_hold =
+      tx.keeps_rule("a certified hour changes only by an approved amendment", certified_hours_hold)
+    proved require kept_certified_hours_hold
+
+    amendments_take_two = amendments.all_changes(before.amendments, (_, from, to) => {
+      match (from, to) {
+        (_, none) => false
+        (none, some(new)) =>
+          role == :biologist and new.proposal.by.id == tx.user_id and new.decision is none
+        (some(pending), some(decided)) => pending.decision is none
+          and decided.proposal == pending.proposal
+          and role == :manager
+          and decided.decision?.by.id == tx.user_id
+          and pending.proposal.by.id != tx.user_id
+      }
+    })
+
+    kept_amendments_take_two = tx.keeps_rule(
+      "a biologist proposes an amendment, and another person, a manager, decides it once",
+      amendments_take_two,
+    )
+    proved require kept_amendments_take_two
+  }
+}
