@@ -1,7 +1,7 @@
 // Scenes about the server as a whole: who may call it, and what survives a failure.
 import server/access_test { Customer }
 import server/request_search
-import server/scenarios { kill, start }
+import server/scenarios { anonymous, kill, start }
 import ./team {
   coho, figures, give_role, hire, log_in, open_season, refusal, server_settings, sign_up,
 }
@@ -32,6 +32,20 @@ test "a dismissed manager stays dismissed after a restart" with scenarios {
   })
 }
 
+test "a new password ends the old sessions, and outlasts a restart" with scenarios {
+  with_server(() => {
+    meg = log_in("meg").client
+    change = `{"old_password":"meg password","new_password":"a better password"}`
+    expect meg.post("/password", change.replace("meg", "bad")).status() == 403
+    expect meg.post("/password", change).status() == 200
+    expect meg.get("/people").status() == 401
+    kill()
+    start([])
+    expect anonymous().post("/login", `{"name":"meg","password":"a better password"}`).status()
+      == 200
+  })
+}
+
 // Everyone works at one ladder, so the two "customers" of these tests share everything. Each gets
 // a season, which goes through every step.
 fn set_up_customer(name: Str) -> Customer {
@@ -40,6 +54,8 @@ fn set_up_customer(name: Str) -> Customer {
   reviewer = hire(manager, "{name}-r", "reviewer").client
   biologist = hire(manager, "{name}-b", "biologist").client
   stranger = sign_up("{name}-s").client
+  passwords = "\{\"old_password\":\"{name}-p password\",\"new_password\":\"a better password\"}"
+  expect sign_up("{name}-p").client.post("/password", passwords).status() == 200
   expect open_season(manager, name).status() == 201
 
   day = "/seasons/{name}/hours/2027-02-01"
@@ -81,7 +97,7 @@ fn set_up_customer(name: Str) -> Customer {
   expect manager.post("/seasons/{name}-short/amendments/{ids[0]}/decision", decision).status()
     == 201
 
-  (hour, accounts) = ("/seasons/:name/hours/:date/:hour", "/join /login /logout")
+  (hour, accounts) = ("/seasons/:name/hours/:date/:hour", "/join /login /logout /password")
   (select, propose) = ("/seasons/:name/selections", "/seasons/:name/weeks/:week/amendments")
   Customer {
     people: [manager, biologist, reviewer, counter, stranger],
