@@ -67,7 +67,8 @@ fn Candidate.key(self) -> (Int, Int, Bool, Int) {
 // Every hour that has been read just once, with the one that matters most first.
 pub fn ranked(sheet: Sheet) -> List<Candidate> {
   claim every i in 1..result.size {
-    result[i - 1].priority.stake.rank >= result[i].priority.stake.rank
+    (earlier, later) = (result[i - 1].priority.stake, result[i].priority.stake)
+    earlier == later or earlier is :decisive or later is :routine
   }
 
   (totals, is_complete) = (sheet.season_totals(), sheet.is_complete())
