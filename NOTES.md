@@ -35,3 +35,6 @@
 - Approving an amendment makes the week's other pending ones stale. They can still be rejected, and have to be proposed again.
 - An amendment may replace an estimate with observed fish, as when a recording is found, and needs no second reader. It can still be approved after its biologist has left.
 - An amendment can move the estimates in a neighboring week that isn't certified.
+- A season's dates, species, targets and margins can't be changed once it's opened.
+- Nobody sets their own role. Accounts aren't deleted, since the records name them. Someone who forgets their password joins again under a new name.
+- Among hours that rank the same, murky water comes first, and then the earlier hour. A selection can be made at any time, so one that's made early in a week doesn't see the week's later counts.
