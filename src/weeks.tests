@@ -106,3 +106,13 @@ test "of a certification and a new ruling at the same time, only one goes throug
     }
   })
 }
+
+test "a manager can't certify a revision that has since changed" with scenarios {
+  with_team(team => {
+    make_ready(team, 2)
+    body = "\{\"revision\":{team.manager.get("/seasons/run/weeks/2").int_at("revision")}}"
+    _ = rule(team.biologist, 10, 23, "estimated", figures(50, 40, 60))
+    expect refusal(team.manager.post("/seasons/run/weeks/2/certification", body)) == "409 stale"
+    expect certify_week(team.manager, 2).int_at("totals.coho.estimated.up") == 50
+  })
+}
