@@ -52,6 +52,26 @@ pub State is saved_state.Stored {
       tx.keeps_rule("each step of an hour is taken in order, by the right role", steps_are_in_order)
     proved require kept_steps_are_in_order
 
+    selections_keep_counts = hours.all_changes(before.hours, (_, from, to) => {
+      if to is some(:selected(count)) { from == some(:counted(count)) } else { true }
+    })
+
+    kept_selections_keep_counts =
+      tx.keeps_rule("a selection keeps the first count", selections_keep_counts)
+    proved require kept_selections_keep_counts
+
+    agreements_stand = hours.all_changes(before.hours, (_, from, to) => {
+      if from is some(:reread(first, second)) and first.fish == second {
+        to is some(:amended(_, _))
+      } else {
+        true
+      }
+    })
+
+    kept_agreements_stand =
+      tx.keeps_rule("only an amendment overrules two readings that agree", agreements_stand)
+    proved require kept_agreements_stand
+
     rereads_are_independent = hours.all_changes(before.hours, ((name, index), from, to) => {
       if to is some(:reread(first, _)) {
         from == some(:selected(first)) and not before.has_counted(tx.user_id, name, index)

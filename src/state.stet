@@ -110,8 +110,8 @@ pub fn State.select_all(edit self, tx: Tx, name: Name, chosen: [Candidate]) {
   claim @only_adds_steps_to(old self)
   claim every season: Name, index: HourIndex {
     identical(@hours.row((season, index)), (old @hours).row((season, index)))
-      or ((old @hours).row((season, index)) is some(:counted(_))
-        and @hours.row((season, index)) is some(:selected(_))
+      or ((old @hours).row((season, index)) is some(:counted(count))
+        and @hours.row((season, index)) == some(:selected(count))
         and not @is_certified(season, week_of(index)))
   }
 

@@ -2,6 +2,7 @@
 // would notice if a rule were weakened or removed.
 
 import time { Date }
+import ./fish { Passage }
 import ./hour { Count }
 import ./season { Species }
 
@@ -39,7 +40,9 @@ test "a season never changes" {
   })
 }
 
-const first_count: Count = Count { water: :clear, fish: [] }
+fn coho(up: fish.Fish) -> List<Passage> { [Passage { up, down: 0 }] }
+
+const first_count: Count = Count { water: :clear, fish: coho(20) }
 
 fn record_as(edit state: State, user_id: Str, hour: Hour) {
   state.record(saved_state.fake_tx(user_id, Moment.epoch()), "run", 0, hour, none)
@@ -62,6 +65,13 @@ test "each step is signed by whoever took it, and stays in the history" {
   expect not is_allowed(before, "counter", state => record_as(edit state, "manager", :gap(:outage)))
   expect not is_allowed(before, "counter", state => state.history.remove(("run", 0, 0)))
   expect not is_allowed(before, "counter", state => state.hours.remove(("run", 0)))
+}
+
+test "a selection keeps the first count" {
+  var state = with_team()
+  record_as(edit state, "counter", :counted(first_count))
+  count = Count { water: each(hour.Water.all), fish: coho(each(20, 21)) }
+  expect may_step(state, "manager", :selected(count)) == (count == first_count)
 }
 
 test "a second reading follows a selection, is another person's, and keeps the first" {
@@ -87,8 +97,15 @@ test "only a biologist rules, and a gap never becomes observed by a ruling" {
   expect not may_step(with_team(), user, observed)
 
   var disputed = with_team()
-  record_as(edit disputed, "reviewer", :reread(first_count, []))
+  record_as(edit disputed, "reviewer", :reread(first_count, coho(21)))
   expect may_step(disputed, user, observed) == (user == "biologist")
+}
+
+test "nobody rules on two readings that agree" {
+  var agreed = with_team()
+  record_as(edit agreed, "reviewer", :reread(first_count, first_count.fish))
+  ruled = Hour.ruled(Value { basis: each(fish.Basis.all), fish: [] })
+  expect not may_step(agreed, each(Role.all).name, ruled)
 }
 
 fn signed_by(state: State, user_id: Str) -> Signature {
