@@ -17,11 +17,15 @@ pub spec fn is_settled(hour: Hour) -> Bool {
   }
 }
 
+// Every hour is settled, and enough have had a second look, or else all that could have.
+pub spec fn is_done(hours: [Hour], rereads_per_week: Int) -> Bool {
+  every hour in hours { is_settled(hour) }
+    and (hours.count(hour => hour is :reread(_, _) | :ruled(_)) >= rereads_per_week
+      or not hours.any(hour => hour is :counted(_)))
+}
+
 pub fn Backlog.new(hours: [Hour], rereads_per_week: Size) -> Backlog {
-  claim result.is_clear()
-    == (every hour in hours { is_settled(hour) }
-      and (hours.count(hour => hour is :reread(_, _) | :ruled(_)) >= rereads_per_week
-        or not hours.any(hour => hour is :counted(_))))
+  claim result.is_clear() == is_done(hours, rereads_per_week)
 
   selected = hours.count(hour => hour is :selected(_) | :reread(_, _) | :ruled(_))
   selectable = hours.count(hour => hour is :counted(_))

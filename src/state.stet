@@ -162,9 +162,29 @@ pub fn State.is_ready(self, name: Name, week: Week) -> Bool {
     }
   }
 
+  claim result
+    == (@seasons.row(name) is some(season)
+      and 168 * (week - 1) < season.hour_count()
+      and backlog.is_done(@stored_week(name, season, week), season.rereads_per_week))
+
   season = @seasons.get(name) else return false
   if week > season.week_count() { return false }
+  Backlog(@week_hours(name, season, week), season.rereads_per_week).is_clear()
+}
+
+// The week's hours, worked out apart from the calendar's own functions.
+pub spec fn State.stored_week(self, name: Name, season: Season, week: Week) -> [Hour] {
+  range_list(168 * (week - 1), min(168 * week, season.hour_count()))
+    .map(index => @stored_hour(name, index))
+}
+
+pub spec fn State.stored_hour(self, name: Name, index: Int) -> Hour {
+  if 0 <= index < 366 * 24 { @hours.row((name, index)) else :missing } else { :missing }
+}
+
+pub fn State.week_hours(self, name: Name, season: Season, week: Week) -> List<Hour> {
+  claim result == @stored_week(name, season, week)
+
   (start, end) = season.span(week)
-  hours = List.filled_by(end - start, i => @hour(name, start + i))
-  Backlog(hours, season.rereads_per_week).is_clear()
+  List.filled_by(max(end - start, 0), i => @hour(name, start + i))
 }

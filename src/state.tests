@@ -136,6 +136,18 @@ test "a week is certified by a manager, once it's ready" {
   expect not is_allowed(unready, "manager", state => certify_as(edit state, "manager"))
 }
 
+test "a week isn't certified until eight of its hours have had a second look" {
+  (rereads, is_other_counted) = (each(7, 8), each(false, true))
+  var state = with_ready_week()
+  for index in 0..rereads {
+    state.hours.put(("run", index), :reread(first_count, coho(20)))
+  }
+
+  if is_other_counted { state.hours.put(("run", 23), :counted(first_count)) }
+  expect is_allowed(state, "manager", after => certify_as(edit after, "manager"))
+    == (rereads == 8 or not is_other_counted)
+}
+
 test "a certified week doesn't change without an amendment" {
   var certified = with_ready_week()
   certify_as(edit certified, "manager")
