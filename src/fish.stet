@@ -24,8 +24,18 @@ pub data Figure { passage: Passage, low: Bound, high: Bound }
 
 pub type Percent = Int where 0 <= it <= 100
 
+// The ends of a range in hundredths, if each way may be off by `margin` percent.
+pub spec fn Passage.least(self, margin: Int) -> Int {
+  @up * (100 - margin) - @down * (100 + margin)
+}
+
+pub spec fn Passage.most(self, margin: Int) -> Int { @up * (100 + margin) - @down * (100 - margin) }
+
 // The margin is a share of all the fish, since one may be miscounted going either way.
 pub fn Passage.give_or_take(self, margin: Percent) -> Figure {
+  claim result.passage == self
+  claim result.low.units == @least(margin) and result.high.units == @most(margin)
+
   (net, doubt) = (100 * @net(), (@up + @down) * margin)
   Figure { passage: self, low: Amount.units(net - doubt), high: Amount.units(net + doubt) }
 }

@@ -65,6 +65,7 @@ pub Outcome is Json
 pub fn Total.outcome(self, target: Target, is_complete: Bool) -> Outcome {
   claim (result is :met) == (@low.units >= 100 * target)
   claim if result is :missed { is_complete and @high.units < 100 * target }
+  claim if is_complete and @low <= @high and @high.units < 100 * target { result is :missed }
 
   if @low.units >= 100 * target {
     :met
