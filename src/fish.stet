@@ -50,3 +50,24 @@ pub Basis is Json
 
 // What one hour adds to the totals, with a figure for each species.
 pub data Value { basis: Basis, fish: List<Figure> }
+
+// The six numbers that are added up for each species. Claims go by these, so that one claim covers
+// them all. A low or a high is in hundredths.
+pub type Part = observed_up | observed_down | estimated_up | estimated_down | low | high
+
+pub spec fn Passage.part(self, basis: Basis, low: Int, high: Int, part: Part) -> Int {
+  match part {
+    :observed_up => if basis is :observed { @up } else { 0 }
+    :observed_down => if basis is :observed { @down } else { 0 }
+    :estimated_up => if basis is :estimated { @up } else { 0 }
+    :estimated_down => if basis is :estimated { @down } else { 0 }
+    :low => low
+    :high => high
+  }
+}
+
+pub spec fn Value.part(self, species: Int, part: Part) -> Int {
+  if not (0 <= species < @fish.size) { return 0 }
+  figure = @fish[species]
+  figure.passage.part(@basis, figure.low.units, figure.high.units, part)
+}

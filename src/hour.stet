@@ -1,7 +1,7 @@
 // The stages that one hour's record goes through. A list of fish has an item for each of the
 // season's species, in the season's order.
 import json { Json }
-import ./fish { Figure, Passage, Value }
+import ./fish { Figure, Part, Passage, Value }
 import ./season { Margins }
 
 pub type Water = clear | murky
@@ -48,10 +48,37 @@ pub fn Hour.only_count(self) -> Count? {
   if self is :counted(count) | :selected(count) { count } else { none }
 }
 
+// What an hour's own record adds to a total, by the table in README.md. A gap's estimate is apart
+// from this.
+pub spec fn Hour.adds(self, margins: Margins, species: Int, part: Part) -> Int {
+  match self {
+    :missing | :gap(_) => 0
+    :counted(count) | :selected(count) => count.adds(margins, species, part)
+    :reread(first, second) => {
+      once = first.adds(margins, species, part)
+      if not (0 <= species < min(first.fish.size, second.size)) { return 0 }
+      exact = 100 * (second[species].up - second[species].down)
+      if first.fish == second { return second[species].part(:observed, exact, exact, part) }
+      if part is :low { min(once, exact) } else if part is :high { max(once, exact) } else { once }
+    }
+    :filled(fish) => Value { basis: :estimated, fish }.part(species, part)
+    :ruled(value) | :amended(_, value) => value.part(species, part)
+  }
+}
+
+spec fn Count.adds(self, margins: Margins, species: Int, part: Part) -> Int {
+  if not (0 <= species < @fish.size) { return 0 }
+  (seen, margin) = (@fish[species], if @water is :clear { margins.clear } else { margins.murky })
+  seen.part(:observed, seen.least(margin), seen.most(margin), part)
+}
+
 // Returns none if the hour has to be estimated from its neighbors.
 pub fn Hour.value(self, margins: Margins) -> Value? {
   claim (result is none) == (self is :missing | :gap(_))
   claim if self is :filled(_) { result?.basis == :estimated }
+  claim if result is some(value) {
+    every species: Size, part: Part { value.part(species, part) == @adds(margins, species, part) }
+  }
 
   match self {
     :missing | :gap(_) => none

@@ -1,6 +1,6 @@
 // A season's hours so far, each with its value once the gaps have been estimated.
 import ./estimate
-import ./fish { Figure, Value }
+import ./fish { Figure, Part, Value }
 import ./hour { Hour }
 import ./season { Season, Week }
 import ./total { Total }
@@ -9,10 +9,15 @@ import ./total { Total }
 // `neighbors`.
 pub data Row { hour: Hour, value: Value?, neighbors: List<Size> = [] }
 
+pub spec fn Row.part(self, species: Int, part: Part) -> Int {
+  if @value is some(value) { value.part(species, part) } else { 0 }
+}
+
 pub data Sheet { season: Season, rows: List<Row> }
 
 pub fn Sheet.new(season: Season, hours: [Hour]) -> Sheet {
-  claim result.rows.size == hours.size
+  claim result.season == season and result.rows.size == hours.size
+  claim every index, hour in hours { result.rows[index].hour == hour }
 
   // Only a gap depends on other hours, and what it gets is never shown as observed.
   claim every index, hour in hours {
@@ -20,6 +25,14 @@ pub fn Sheet.new(season: Season, hours: [Hour]) -> Sheet {
       result.rows[index].value?.basis != :observed
     } else {
       result.rows[index].value == hour.value(season.margins)
+    }
+  }
+
+  claim every index, hour in hours {
+    if hour is :missing | :gap(_) {
+      known = hours.map(each => each.value(season.margins))
+      neighbors = estimate.neighbors(known, index)
+      result.rows[index] == Row { hour, value: estimated(season, known, neighbors), neighbors }
     }
   }
 
@@ -40,14 +53,31 @@ pub fn Sheet.new(season: Season, hours: [Hour]) -> Sheet {
 }
 
 fn estimated(season: Season, known: [Value?], neighbors: [Size]) -> Value? {
+  claim (result is none) == neighbors.is_empty()
+  claim if result is some(value) {
+    value.basis is :estimated
+      and value.fish.size == season.species.size
+      and every species, figure in value.fish {
+        figure
+          == estimate.from_neighbors(figures_at(known, neighbors, species), season.margins.estimate)
+      }
+  }
+
   if neighbors.is_empty() { return none }
   fish = List<Figure>.filled_by(season.species.size, species => {
-    figures =
-      neighbors.map(index => (known[index] else panic("a neighbor is observed")).fish[species])
-    estimate.from_neighbors(figures, season.margins.estimate)
+    estimate.from_neighbors(figures_at(known, neighbors, species), season.margins.estimate)
   })
 
   Value { basis: :estimated, fish }
+}
+
+fn figures_at(known: [Value?], neighbors: [Size], species: Size) -> List<Figure> {
+  claim result.size == neighbors.size
+  claim every i, index in neighbors {
+    known.get(index) is some(some(value)) and value.fish.get(species) == result[i]
+  }
+
+  neighbors.map(index => (known[index] else panic("a neighbor is observed")).fish[species])
 }
 
 // The week's hours that are over, as a first index and an end.
@@ -66,8 +96,24 @@ pub fn Sheet.season_totals(self) -> List<Total> { @totals_of(@rows) }
 pub fn Sheet.week_totals(self, week: Week) -> List<Total> { @totals_of(@week_rows(week)) }
 
 fn Sheet.totals_of(self, rows: [Row]) -> List<Total> {
+  claim result.size == @season.species.size
+  claim every species, total in result {
+    every part: Part { total.part(part) == rows.sum(row => row.part(species, part)) }
+  }
+
   values = rows.filter_map(row => copy row.value)
+  prove every species: Size, part: Part {
+    values.sum(value => value.part(species, part)) == rows.sum(row => row.part(species, part))
+  } by {
+    empty_rows_add_nothing(rows, species, part)
+  }
+
   List.filled_by(@season.species.size, species => total.add_up(values, species))
+}
+
+proof fn empty_rows_add_nothing(rows: [Row], species: Size, part: Part) {
+  claim rows.filter_map(row => copy row.value).sum(value => value.part(species, part))
+    == rows.sum(row => row.part(species, part))
 }
 
 pub fn Sheet.is_complete(self) -> Bool {

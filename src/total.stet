@@ -1,6 +1,6 @@
 // Adds up one species over many hours, and judges the total against its target.
 import json { Json }
-import ./fish { Amount, Basis, Passage, Value }
+import ./fish { Amount, Part, Passage, Value }
 import ./season { Target }
 
 pub data Tally { up: Int = 0, down: Int = 0 }
@@ -20,21 +20,21 @@ pub data Total {
   high: Amount = 0,
 }
 
-spec fn share(value: Value, species: Size, basis: Basis) -> Passage {
-  if value.basis == basis and species < value.fish.size {
-    value.fish[species].passage
-  } else {
-    Passage { up: 0, down: 0 }
+pub spec fn Total.part(self, part: Part) -> Int {
+  match part {
+    :observed_up => @observed.up
+    :observed_down => @observed.down
+    :estimated_up => @estimated.up
+    :estimated_down => @estimated.down
+    :low => @low.units
+    :high => @high.units
   }
 }
 
 pub fn add_up(values: [Value], species: Size) -> Total {
-  claim result.observed.up == values.sum(value => share(value, species, :observed).up)
-  claim result.observed.down == values.sum(value => share(value, species, :observed).down)
-  claim result.estimated.up == values.sum(value => share(value, species, :estimated).up)
-  claim result.estimated.down == values.sum(value => share(value, species, :estimated).down)
-  claim result.low.units == values.sum(value => value.fish.get(species)?.low.units else 0)
-  claim result.high.units == values.sum(value => value.fish.get(species)?.high.units else 0)
+  claim every part: Part {
+    result.part(part) == values.sum(value => value.part(species, part))
+  }
 
   // So a target that's met by the low total is also met by the fish that are shown.
   claim result.low.units
