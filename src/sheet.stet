@@ -15,6 +15,18 @@ pub spec fn Row.part(self, species: Int, part: Part) -> Int {
 
 pub data Sheet { season: Season, rows: List<Row> }
 
+// What these hours' own records add to a total.
+pub spec fn recorded(season: Season, hours: [Hour], species: Int, part: Part) -> Int {
+  opaque
+  hours.sum(hour => hour.adds(season.margins, species, part))
+}
+
+// What the service's estimates for the gaps add to it.
+pub spec fn Sheet.guessed(self, species: Int, part: Part) -> Int {
+  opaque
+  @rows.sum(row => if row.hour is :missing | :gap(_) { row.part(species, part) } else { 0 })
+}
+
 pub fn Sheet.new(season: Season, hours: [Hour]) -> Sheet {
   claim result.season == season and result.rows.size == hours.size
   claim every index, hour in hours { result.rows[index].hour == hour }
@@ -34,6 +46,15 @@ pub fn Sheet.new(season: Season, hours: [Hour]) -> Sheet {
       neighbors = estimate.neighbors(known, index)
       result.rows[index] == Row { hour, value: estimated(season, known, neighbors), neighbors }
     }
+  }
+
+  claim every species: Size, part: Part {
+    result.rows.sum(row => row.part(species, part))
+      == recorded(season, hours, species, part) + result.guessed(species, part)
+  }
+
+  claim every species: Size {
+    result.guessed(species, :observed_up) == 0 and result.guessed(species, :observed_down) == 0
   }
 
   known = hours.map(hour => hour.value(season.margins))
@@ -98,7 +119,8 @@ pub fn Sheet.week_totals(self, week: Week) -> List<Total> { @totals_of(@week_row
 fn Sheet.totals_of(self, rows: [Row]) -> List<Total> {
   claim result.size == @season.species.size
   claim every species, total in result {
-    every part: Part { total.part(part) == rows.sum(row => row.part(species, part)) }
+    total.low <= total.high
+      and every part: Part { total.part(part) == rows.sum(row => row.part(species, part)) }
   }
 
   values = rows.filter_map(row => copy row.value)

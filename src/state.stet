@@ -78,15 +78,38 @@ pub fn State.hour(self, name: Name, index: HourIndex) -> Hour {
 
 // The season's hours that are over. If the clock has been set back, that still includes every hour
 // that has a record.
-pub fn State.sheet(self, name: Name, season: Season, now: Moment) -> Sheet {
+pub fn State.hours_so_far(self, name: Name, season: Season, now: Moment) -> List<Hour> {
+  claim every index, hour in result { hour == @stored_hour(name, index) }
+  claim every index: HourIndex { index < result.size or @hours.row((name, index)) is none }
+  claim season.hours_ended(now) <= result.size <= 366 * 24
+  claim result.size == season.hours_ended(now) or @is_recorded(name, result.size - 1)
+
   var hours = List.filled(season.hours_ended(now), Hour.missing)
   for row in @hours.all().under(name) {
+    invariant every i: HourIndex {
+      _rest.rows_left().get((name, i)) is not none
+        or (hours.get(i) else :missing) == @stored_hour(name, i)
+    }
+
+    invariant every i: HourIndex {
+      _rest.rows_left().get((name, i)) is not none
+        or i < hours.size
+        or @hours.row((name, i)) is none
+    }
+
+    invariant hours.size >= season.hours_ended(now) and hours.size <= 366 * 24
+    invariant hours.size == season.hours_ended(now) or @is_recorded(name, hours.size - 1)
+
     index = row.key().1
     hours.grow_to(index + 1, :missing)
     hours[index] = row.value()
   }
 
-  Sheet(season, hours)
+  hours
+}
+
+pub fn State.sheet(self, name: Name, season: Season, now: Moment) -> Sheet {
+  Sheet(season, @hours_so_far(name, season, now))
 }
 
 // Oldest first.
@@ -180,6 +203,10 @@ pub spec fn State.stored_week(self, name: Name, season: Season, week: Week) -> [
 
 pub spec fn State.stored_hour(self, name: Name, index: Int) -> Hour {
   if 0 <= index < 366 * 24 { @hours.row((name, index)) else :missing } else { :missing }
+}
+
+pub spec fn State.is_recorded(self, name: Name, index: Int) -> Bool {
+  0 <= index < 366 * 24 and @hours.row((name, index)) is not none
 }
 
 pub fn State.week_hours(self, name: Name, season: Season, week: Week) -> List<Hour> {

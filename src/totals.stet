@@ -3,10 +3,12 @@ import json { Json }
 import server/http { Request, SignedIn }
 import server/verbs { Verbs }
 import ./access
+import ./fish { Part }
 import ./place
-import ./season { Name }
-import ./state { database }
-import ./total { Outcome }
+import ./season { Name, Season, Species }
+import ./sheet { recorded, Sheet }
+import ./state { database, State }
+import ./total { Outcome, Total }
 import ./wire { TotalView }
 
 pub fn add_routes(edit router: http.Router<Text>) { router.read("GET /seasons/:name/totals", show) }
@@ -25,22 +27,89 @@ fn show(caller: SignedIn<Text>, request: Request, name: Name) -> SeasonTotals {
   now = Clock.now()
   database.read(request, state => {
     access.permit(state, caller.id, :see_counts)
-    season = place.find_season(state, name)
-    sheet = state.sheet(name, season, now)
-    (totals, is_complete) = (sheet.season_totals(), sheet.is_complete())
-
-    var targets = Map<Name, TargetView>()
-    for i, species in season.species {
-      target = species.target else continue
-      targets[species.name] = TargetView { target, outcome: totals[i].outcome(target, is_complete) }
-    }
-
-    SeasonTotals {
-      is_final: state.certificates.count_under(name) == season.week_count(),
-      hours_without_estimate: sheet.rows.count(row => row.value is none),
-      hours_to_come: season.hour_count() - sheet.rows.size,
-      totals: wire.show_totals(season, totals),
-      targets,
-    }
+    season_totals(state, name, place.find_season(state, name), now)
   })
+}
+
+fn season_totals(state: State, name: Name, season: Season, now: Moment) -> SeasonTotals {
+  spec hours = state.hours_so_far(name, season, now)
+
+  // Each number is what the stored hours add, and the estimates for their gaps.
+  claim every i, species in season.species {
+    result.totals.get(species.name) is some(shown)
+      and shown.observed.has_exact_net()
+      and shown.estimated.has_exact_net()
+      and every part: Part {
+        shown.part(part) == recorded(season, hours, i, part) + Sheet(season, hours).guessed(i, part)
+      }
+  }
+
+  // No gap's estimate is among the observed fish.
+  claim every i, species in season.species {
+    result.totals.get(species.name) is some(shown)
+      and shown.part(:observed_up) == recorded(season, hours, i, :observed_up)
+      and shown.part(:observed_down) == recorded(season, hours, i, :observed_down)
+  }
+
+  claim result.hours_to_come == season.hour_count() - hours.size
+  claim result.hours_without_estimate == Sheet(season, hours).rows.count(row => row.value is none)
+
+  // Each target is judged by its own species' total, as that's shown.
+  claim every species in season.species {
+    if species.target is some(target) {
+      result.targets.get(species.name) is some(verdict)
+        and result.totals.get(species.name) is some(shown)
+        and verdict.target == target
+        and (verdict.outcome is :met) == (shown.low.units >= 100 * target)
+        and (verdict.outcome is :missed)
+          == (result.hours_to_come == 0
+            and result.hours_without_estimate == 0
+            and shown.high.units < 100 * target)
+    } else {
+      not result.targets.has(species.name)
+    }
+  }
+
+  sheet = state.sheet(name, season, now)
+  totals = sheet.season_totals()
+  prove identical(sheet, Sheet(season, hours))
+  prove every i, total in totals {
+    every part: Part {
+      total.part(part) == recorded(season, hours, i, part) + sheet.guessed(i, part)
+    }
+  }
+
+  prove sheet.is_complete()
+    == (sheet.rows.size == season.hour_count() and sheet.rows.count(row => row.value is none) == 0)
+  SeasonTotals {
+    is_final: state.certificates.count_under(name) == season.week_count(),
+    hours_without_estimate: sheet.rows.count(row => row.value is none),
+    hours_to_come: season.hour_count() - sheet.rows.size,
+    totals: wire.show_totals(season, totals),
+    targets: judge(season, totals, sheet.is_complete()),
+  }
+}
+
+fn judge(season: Season, totals: [Total], is_complete: Bool) -> Map<Name, TargetView> {
+  proved require totals.size == season.species.size
+  claim every i, species in season.species {
+    result.get(species.name) == judged(species, totals[i], is_complete)
+  }
+
+  var targets = Map<Name, TargetView>()
+  for i, species in season.species {
+    invariant every j, other in season.species {
+      targets.get(other.name) == if j < i { judged(other, totals[j], is_complete) } else { none }
+    }
+
+    target = species.target else continue
+    targets[species.name] = TargetView { target, outcome: totals[i].outcome(target, is_complete) }
+  }
+
+  targets
+}
+
+spec fn judged(species: Species, total: Total, is_complete: Bool) -> TargetView? {
+  target = try species.target
+  TargetView { target, outcome: total.outcome(target, is_complete) }
 }

@@ -1,7 +1,7 @@
 // The shapes of JSON that several routes share.
 import error
 import json { Json }
-import ./fish { Amount, Basis, Bound, Figure, Fish, Passage, Value }
+import ./fish { Amount, Basis, Bound, Figure, Fish, Part, Passage, Value }
 import ./season { Name, Season }
 import ./total { Tally, Total }
 
@@ -113,6 +113,31 @@ fn show_total(total: Total) -> TotalView {
   }
 }
 
+pub spec fn TotalView.part(self, part: Part) -> Int {
+  match part {
+    :observed_up => @observed.up
+    :observed_down => @observed.down
+    :estimated_up => @estimated.up
+    :estimated_down => @estimated.down
+    :low => @low.units
+    :high => @high.units
+  }
+}
+
+pub spec fn FishView.has_exact_net(self) -> Bool { @net == @up - @down }
+
 pub fn show_totals(season: Season, totals: [Total]) -> Map<Name, TotalView> {
+  claim totals.size >= season.species.size
+  claim every i, species in season.species {
+    result.get(species.name) is some(view)
+      and view.observed.has_exact_net()
+      and view.estimated.has_exact_net()
+      and shows(view.observed, totals[i].observed)
+      and shows(view.estimated, totals[i].estimated)
+      and view.low == totals[i].low
+      and view.high == totals[i].high
+      and every part: Part { view.part(part) == totals[i].part(part) }
+  }
+
   by_species(season, totals, show_total)
 }
