@@ -45,6 +45,12 @@ data AmendmentView is Json {
 }
 
 fn view(season: Season, id: Str, amendment: Amendment) -> AmendmentView {
+  claim result.hours.size == amendment.proposal.changes.size
+  claim every i, change in amendment.proposal.changes {
+    wire.shows_fish(result.hours[i].observed, :observed, season, change.value)
+      and wire.shows_fish(result.hours[i].estimated, :estimated, season, change.value)
+  }
+
   proposal = amendment.proposal
   AmendmentView {
     id,

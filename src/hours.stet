@@ -36,6 +36,10 @@ data HourView is Json {
 }
 
 fn hour_view(sheet: Sheet, index: HourIndex) -> HourView {
+  require index < sheet.rows.size
+  claim wire.shows_fish(result.observed, :observed, sheet.season, sheet.rows[index].value)
+  claim wire.shows_fish(result.estimated, :estimated, sheet.season, sheet.rows[index].value)
+
   (season, row) = (sheet.season, sheet.rows[index])
   days = row.neighbors.map(neighbor => season.date_of(neighbor))
   HourView {
@@ -90,6 +94,12 @@ data EntryView is Json {
 
 // Shows only what this entry added to the hour.
 fn entry_view(season: Season, entry: Entry) -> EntryView {
+  claim if entry.hour is :missing | :gap(_) | :filled(_) { result.observed is none }
+  claim if entry.hour is :ruled(value) | :amended(_, value) {
+    wire.shows_fish(result.observed, :observed, season, value)
+      and wire.shows_fish(result.estimated, :estimated, season, value)
+  }
+
   view = EntryView { status: entry.hour.status(), by: entry.by, reason: entry.reason }
   match entry.hour {
     :missing | :selected(_) => view

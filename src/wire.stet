@@ -19,9 +19,21 @@ pub fn in_order<T: Copy + Owned>(season: Season, sent: Map<Name, T>) -> List<T> 
   items
 }
 
-pub fn by_species<T, V: Owned>(season: Season, items: [T], view: fn(T) -> V) -> Map<Name, V> {
+pub fn by_species<T, V: Owned>(season: Season, items: [T], view: pure fn(T) -> V) -> Map<Name, V> {
+  claim items.size >= season.species.size
+  claim every i, species in season.species {
+    result.get(species.name) is some(shown) and identical(shown, view(items[i]))
+  }
+
   var named = Map<Name, V>()
-  for i, species in season.species { named[species.name] = view(items[i]) }
+  for i, species in season.species {
+    invariant i <= items.size and every j in 0..i {
+      named.get(season.species[j].name) is some(shown) and identical(shown, view(items[j]))
+    }
+
+    named[species.name] = view(items[i])
+  }
+
   named
 }
 
@@ -50,6 +62,8 @@ fn read_figure(sent: SentFigure) -> Figure {
 }
 
 pub fn read_value(season: Season, observed: SentFigures?, estimated: SentFigures?) -> Value {
+  claim if succeeds { (result.basis is :observed) == (estimated is none) }
+
   (basis, sent) = match (observed, estimated) {
     (some(sent), none) => (Basis.observed, sent)
     (none, some(sent)) => (Basis.estimated, sent)
@@ -77,12 +91,43 @@ fn show_passage(passage: Passage) -> FishView {
 }
 
 pub fn show_passages(season: Season, fish: [Passage]) -> Map<Name, FishView> {
+  claim every i, species in season.species {
+    result.get(species.name) is some(view)
+      and fish.get(i) is some(passage)
+      and view.up == passage.up
+      and view.down == passage.down
+      and view.has_exact_net()
+  }
+
   by_species(season, fish, show_passage)
+}
+
+// Whether a reply's field shows just this value's fish of this basis, each under its own species.
+pub spec fn shows_fish(
+  field: Map<Name, FishView>?,
+  basis: Basis,
+  season: Season,
+  value: Value?,
+) -> Bool {
+  if value is some(known) and known.basis == basis {
+    field is some(shown) and every i, species in season.species {
+      shown.get(species.name) is some(view)
+        and known.fish.get(i) is some(figure)
+        and view.up == figure.passage.up
+        and view.down == figure.passage.down
+        and view.has_exact_net()
+        and view.low == figure.low
+        and view.high == figure.high
+    }
+  } else {
+    field is none
+  }
 }
 
 // Returns none unless the value has this basis, so that a reply shows each basis in its own field.
 pub fn show_if(basis: Basis, season: Season, value: Value?) -> Map<Name, FishView>? {
   claim (result is not none) == (value?.basis == basis)
+  claim shows_fish(result, basis, season, value)
 
   known = try value
   if known.basis != basis { return none }
