@@ -114,6 +114,21 @@ pub State is saved_state.Stored {
       tx.keeps_rule("a week is certified once it's ready", certified_when_ready)
     proved require kept_certified_when_ready
 
+    certificates_add_up = certificates.all_changes(
+      before.certificates,
+      ((name, week), from, to) => {
+        from is not none
+          or (to is some(new)
+            and new.amendment is none
+            and seasons.get(name) is some(season)
+            and new.totals == after.week_totals(name, season, week))
+      },
+    )
+
+    kept_certificates_add_up =
+      tx.keeps_rule("a week is certified with the totals of its hours", certificates_add_up)
+    proved require kept_certificates_add_up
+
     certificates_hold = certificates.all_changes(before.certificates, ((name, week), from, to) => {
       from is none
         or (to is some(now)

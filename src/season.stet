@@ -29,7 +29,11 @@ pub type HourIndex = Int where 0 <= it < max_days * hours_per_day
 pub type Week = Int where 1 <= it <= 53
 pub type HourOfDay = Int where 0 <= it < hours_per_day
 
-pub fn week_of(index: HourIndex) -> Week { index / hours_per_week + 1 }
+pub fn week_of(index: HourIndex) -> Week {
+  claim 168 * (result - 1) <= index < 168 * result
+
+  index / hours_per_week + 1
+}
 
 // How far off a figure may be, as a percentage of its fish. The first two are for an hour that has
 // only been read once.

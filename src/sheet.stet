@@ -108,16 +108,21 @@ pub fn Sheet.span(self, week: Week) -> (Size, Size) {
 }
 
 pub fn Sheet.week_rows(self, week: Week) -> [Row] {
+  claim result
+    == @rows[
+      min(168 * (week - 1), @rows.size)..min(min(168 * week, @season.hour_count()), @rows.size)
+    ]
+
   (start, end) = @span(week)
   @rows[start..end]
 }
 
-pub fn Sheet.season_totals(self) -> List<Total> { @totals_of(@rows) }
+pub fn Sheet.season_totals(self) -> List<Total> { totals_of(@season, @rows) }
 
-pub fn Sheet.week_totals(self, week: Week) -> List<Total> { @totals_of(@week_rows(week)) }
+pub fn Sheet.week_totals(self, week: Week) -> List<Total> { totals_of(@season, @week_rows(week)) }
 
-fn Sheet.totals_of(self, rows: [Row]) -> List<Total> {
-  claim result.size == @season.species.size
+fn totals_of(season: Season, rows: [Row]) -> List<Total> {
+  claim result.size == season.species.size
   claim every species, total in result {
     total.low <= total.high
       and every part: Part { total.part(part) == rows.sum(row => row.part(species, part)) }
@@ -130,12 +135,27 @@ fn Sheet.totals_of(self, rows: [Row]) -> List<Total> {
     empty_rows_add_nothing(rows, species, part)
   }
 
-  List.filled_by(@season.species.size, species => total.add_up(values, species))
+  List.filled_by(season.species.size, species => total.add_up(values, species))
 }
 
 proof fn empty_rows_add_nothing(rows: [Row], species: Size, part: Part) {
   claim rows.filter_map(row => copy row.value).sum(value => value.part(species, part))
     == rows.sum(row => row.part(species, part))
+}
+
+// Adds up hours that have no gaps left to estimate, as those of a certified week.
+pub fn recorded_totals(season: Season, hours: [Hour]) -> List<Total> {
+  claim result.size == season.species.size
+  claim every species, total in result {
+    every part: Part { total.part(part) == recorded(season, hours, species, part) }
+  }
+
+  rows = hours.map(hour => Row { hour, value: hour.value(season.margins) })
+  prove every species: Size, part: Part {
+    rows.sum(row => row.part(species, part)) == recorded(season, hours, species, part)
+  }
+
+  totals_of(season, rows)
 }
 
 pub fn Sheet.is_complete(self) -> Bool {

@@ -5,11 +5,11 @@ import json { Json }
 import server/saved_state { Tx }
 import server/store
 import ./backlog { Backlog }
-import ./fish { Value }
+import ./fish { Part, Value }
 import ./hour { Hour }
 import ./priority { Candidate }
 import ./season { HourIndex, Name, Season, Week, week_of }
-import ./sheet { Sheet }
+import ./sheet { recorded, recorded_totals, Sheet }
 import ./total { Total }
 
 // A reviewer is the spec's second reader.
@@ -214,4 +214,16 @@ pub fn State.week_hours(self, name: Name, season: Season, week: Week) -> List<Ho
 
   (start, end) = season.span(week)
   List.filled_by(max(end - start, 0), i => @hour(name, start + i))
+}
+
+// What a certificate for the week has to say.
+pub fn State.week_totals(self, name: Name, season: Season, week: Week) -> List<Total> {
+  claim result.size == season.species.size
+  claim every species, total in result {
+    every part: Part {
+      total.part(part) == recorded(season, @stored_week(name, season, week), species, part)
+    }
+  }
+
+  recorded_totals(season, @week_hours(name, season, week))
 }

@@ -2,9 +2,10 @@
 // would notice if a rule were weakened or removed.
 
 import time { Date }
-import ./fish { Passage }
+import ./fish { Amount, Figure, Passage }
 import ./hour { Count }
 import ./season { Species }
+import ./total { Tally }
 
 // Each role has one person, whose id is the role's name. There's a season called "run".
 fn with_team() -> State {
@@ -112,13 +113,32 @@ fn signed_by(state: State, user_id: Str) -> Signature {
   state.signature(saved_state.fake_tx(user_id, Moment.epoch()))
 }
 
-fn certify_as(edit state: State, user_id: Str) {
-  state.certificates.put(("run", 1), Certificate { by: signed_by(state, user_id), totals: [] })
+fn run_of(state: State) -> Season { state.seasons.get("run") else panic("the season is there") }
+
+fn certify_with(edit state: State, user_id: Str, totals: List<Total>) {
+  state.certificates.put(("run", 1), Certificate { by: signed_by(state, user_id), totals })
 }
 
+fn certify_as(edit state: State, user_id: Str) {
+  certify_with(edit state, user_id, state.week_totals("run", run_of(state), 1))
+}
+
+fn exactly(up: fish.Fish) -> List<Figure> { coho(up).map(passage => passage.give_or_take(0)) }
+
+fn total_of(observed: Int, estimated: Int) -> Total {
+  net = Amount.units(100 * (observed + estimated))
+  Total {
+    observed: Tally { up: observed },
+    estimated: Tally { up: estimated },
+    low: net,
+    high: net,
+  }
+}
+
+// Each of the week's 24 hours is estimated at exactly 2 fish.
 fn with_ready_week() -> State {
   var state = with_team()
-  for index in 0..24 { state.hours.put(("run", index), :filled([])) }
+  for index in 0..24 { state.hours.put(("run", index), :filled(exactly(2))) }
   state
 }
 
@@ -146,6 +166,25 @@ test "a week isn't certified until eight of its hours have had a second look" {
   if is_other_counted { state.hours.put(("run", 23), :counted(first_count)) }
   expect is_allowed(state, "manager", after => certify_as(edit after, "manager"))
     == (rereads == 8 or not is_other_counted)
+}
+
+test "a week is certified with the totals of its hours" {
+  right = total_of(0, 48)
+  for totals in [
+    List<Total>(),
+    [right, right],
+    [total_of(0, 46)],
+    [total_of(48, 0)],
+    [Total { ..right, low: 47 }],
+    [Total { ..right, high: 49 }],
+    [right],
+  ] {
+    expect is_allowed(
+      with_ready_week(),
+      "manager",
+      state => certify_with(edit state, "manager", totals),
+    ) == (totals == [right])
+  }
 }
 
 test "a certified week doesn't change without an amendment" {
@@ -222,6 +261,5 @@ test "a certified week takes just what an amendment proposed, as it's approved" 
 test "a clock that's set back hides no recorded hour" {
   var state = with_team()
   state.hours.put(("run", 5), :filled([]))
-  season = state.seasons.get("run") else panic("the season is there")
-  expect state.sheet("run", season, Moment.epoch()).rows.size == 6
+  expect state.sheet("run", run_of(state), Moment.epoch()).rows.size == 6
 }

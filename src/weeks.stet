@@ -33,6 +33,14 @@ data WeekView is Json {
 }
 
 fn week_view(state: State, name: Name, sheet: Sheet, week: Week) -> WeekView {
+  // A certified week shows its certificate, whatever has happened around it.
+  claim (result.status is :certified) == (state.certificates.row((name, week)) is not none)
+  claim if state.certificates.row((name, week)) is some(certificate) {
+    identical(result.totals, wire.show_totals(sheet.season, certificate.totals))
+  } else {
+    identical(result.totals, wire.show_totals(sheet.season, sheet.week_totals(week)))
+  }
+
   season = sheet.season
   (start, end) = season.span(week)
   certificate = state.certificates.get((name, week))
@@ -103,9 +111,8 @@ fn certify(
       fail error.conflict("The week has changed since that revision.", code: "stale")
     }
 
-    sheet = state.sheet(name, season, tx.now)
-    certificate = Certificate { by: state.signature(tx), totals: sheet.week_totals(week) }
-    state.certificates.insert((name, week), certificate)
-    http.json_of(201, week_view(state, name, sheet, week))
+    totals = state.week_totals(name, season, week)
+    state.certificates.insert((name, week), Certificate { by: state.signature(tx), totals })
+    http.json_of(201, week_view(state, name, state.sheet(name, season, tx.now), week))
   })
 }
