@@ -8,8 +8,9 @@ import server/verbs { Verbs }
 import ./access
 import ./place
 import ./season { HourOfDay, hours_per_day, hours_per_week, Name, Season, Week, week_of }
+import ./sheet { recorded_totals }
 import ./state {
-  Amendment, Change, database, Decision, Proposal, Reason, Signature, State, Verdict,
+  Amendment, are_for_week, Change, database, Decision, Proposal, Reason, Signature, State, Verdict,
 }
 import ./wire { FishView, SentFigures, TotalView }
 
@@ -81,9 +82,15 @@ fn wrong_week() -> error.Error {
   error.bad_request("An hour isn't in that week.", code: "wrong_week")
 }
 
-fn read_changes(season: Season, week: Week, sent: [SentChange]) -> List<Change> {
+fn read_changes(season: Season, week: Week, sent: SentChanges) -> List<Change> {
+  claim if succeeds {
+    result.size == sent.size and are_for_week(result, season, week)
+  }
+
   var changes = List<Change>()
-  for one in sent {
+  for done, one in sent {
+    invariant changes.size == done and (done == 0 or are_for_week(changes, season, week))
+
     index = season.index_of(one.date, one.hour) else fail wrong_week()
     if week_of(index) != week { fail wrong_week() }
 
@@ -110,11 +117,10 @@ fn propose(
     certificate = state.certificates.get((name, week))
       else fail error.conflict("That week isn't certified.", code: "not_certified")
     changes = read_changes(season, week, new.hours)
+    id = tx.new_id()
 
-    // No hour of a certified week depends on its neighbors, so only these rows move.
-    var sheet = state.sheet(name, season, tx.now)
-    for change in changes { sheet.rows[change.index].value = change.value }
-
+    // No hour of a certified week depends on its neighbors, so only these hours move.
+    totals_after = recorded_totals(season, state.hours_with(name, season, week, id, changes))
     proposal = Proposal {
       week,
       revision: state.revision(name, season, week),
@@ -122,10 +128,10 @@ fn propose(
       by: state.signature(tx),
       changes,
       totals_before: certificate.totals,
-      totals_after: sheet.week_totals(week),
+      totals_after,
     }
 
-    (id, amendment) = (tx.new_id(), Amendment { proposal, decision: none })
+    amendment = Amendment { proposal, decision: none }
     state.amendments.insert((name, id), amendment)
     http.json_of(201, view(season, id, amendment))
   })

@@ -156,6 +156,16 @@ pub State is saved_state.Stored {
       tx.keeps_rule("a certified hour changes only by an approved amendment", certified_hours_hold)
     proved require kept_certified_hours_hold
 
+    proposals_add_up = amendments.all_changes(before.amendments, ((name, id), from, to) => {
+      from is not none or (to is some(new) and before.is_current(name, id, new.proposal))
+    })
+
+    kept_proposals_add_up = tx.keeps_rule(
+      "a proposal is for hours of one certified week, and has the totals that they'd give",
+      proposals_add_up,
+    )
+    proved require kept_proposals_add_up
+
     amendments_take_two = amendments.all_changes(before.amendments, (_, from, to) => {
       match (from, to) {
         (_, none) => false

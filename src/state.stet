@@ -43,6 +43,15 @@ pub data Proposal {
   totals_after: List<Total>,
 }
 
+// There's at least one change, each is to an hour of this week, and no hour has two.
+pub fn are_for_week(changes: [Change], season: Season, week: Week) -> Bool {
+  not changes.is_empty()
+    and changes.all(change => week_of(change.index) == week and change.index < season.hour_count())
+    and every i in 0..changes.size {
+      every j in 0..i { changes[j].index != changes[i].index }
+    }
+}
+
 pub type Verdict = approved | rejected
 pub Verdict is Json
 
@@ -169,8 +178,17 @@ spec fn State.only_adds_steps_to(self, earlier: State) -> Bool {
 
 // This goes up with each step of any hour in the week.
 pub fn State.revision(self, name: Name, season: Season, week: Week) -> Int {
+  claim result == range_list(168 * (week - 1), min(168 * week, season.hour_count()))
+    .sum(index => @steps(name, index))
+
   (start, end) = season.span(week)
-  @history.all().from((name, start)).through((name, end - 1)).count()
+  var steps = 0
+  for index in start..end { steps += @history.count_under((name, index)) }
+  steps
+}
+
+spec fn State.steps(self, name: Name, index: Int) -> Int {
+  if 0 <= index < 366 * 24 { @history.count_in(:under((name, index))) } else { 0 }
 }
 
 pub fn State.is_certified(self, name: Name, week: Week) -> Bool { @certificates.has((name, week)) }
@@ -226,4 +244,46 @@ pub fn State.week_totals(self, name: Name, season: Season, week: Week) -> List<T
   }
 
   recorded_totals(season, @week_hours(name, season, week))
+}
+
+// The week's hours as they would be if this amendment were approved.
+pub fn State.hours_with(
+  self,
+  name: Name,
+  season: Season,
+  week: Week,
+  id: Str,
+  changes: [Change],
+) -> List<Hour> {
+  claim result.size == @stored_week(name, season, week).size
+  claim every i, hour in result {
+    index = 168 * (week - 1) + i
+    hour
+      == if changes.find_where(change => change.index == index) is some(at) {
+        Hour.amended(id, changes[at].value)
+      } else {
+        @stored_hour(name, index)
+      }
+  }
+
+  (start, end) = season.span(week)
+  List.filled_by(max(end - start, 0), i => {
+    if changes.first_where(change => change.index == start + i) is some(change) {
+      Hour.amended(id, change.value)
+    } else {
+      @hour(name, start + i)
+    }
+  })
+}
+
+// Whether the proposal starts from its certified week as that is now, changes only that week's
+// hours, and has the totals that they come to.
+pub fn State.is_current(self, name: Name, id: Str, proposal: Proposal) -> Bool {
+  season = @seasons.get(name) else return false
+  certificate = @certificates.get((name, proposal.week)) else return false
+  hours = @hours_with(name, season, proposal.week, id, proposal.changes)
+  are_for_week(proposal.changes, season, proposal.week)
+    and proposal.revision == @revision(name, season, proposal.week)
+    and proposal.totals_before == certificate.totals
+    and proposal.totals_after == recorded_totals(season, hours)
 }

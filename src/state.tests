@@ -195,20 +195,58 @@ test "a certified week doesn't change without an amendment" {
   expect not is_allowed(certified, "manager", state => certify_as(edit state, "counter"))
 }
 
-const new_value: Value = Value { basis: :observed, fish: [] }
+const new_value: Value = Value { basis: :observed, fish: exactly(50) }
 
-fn propose_as(edit state: State, user_id: Str) {
-  proposal = Proposal {
+fn with_certified_week() -> State {
+  var state = with_ready_week()
+  certify_as(edit state, "manager")
+  state
+}
+
+fn changes_at(indexes: [HourIndex]) -> List<Change> {
+  indexes.map(index => Change { index, value: new_value })
+}
+
+// That 50 fish were observed in each of the first two hours.
+fn fair_proposal(user_id: Str) -> Proposal {
+  Proposal {
     week: 1,
     revision: 0,
     reason: "why",
-    by: signed_by(state, user_id),
-    changes: [Change { index: 0, value: new_value }],
-    totals_before: [],
-    totals_after: [Total { high: 1 }],
+    by: signed_by(with_team(), user_id),
+    changes: changes_at([0, 1]),
+    totals_before: [total_of(0, 48)],
+    totals_after: [total_of(100, 44)],
   }
+}
 
+fn add_proposal(edit state: State, proposal: Proposal) {
   state.amendments.put(("run", "a"), Amendment { proposal, decision: none })
+}
+
+fn propose_as(edit state: State, user_id: Str) { add_proposal(edit state, fair_proposal(user_id)) }
+
+test "a proposal is for hours of one certified week, and has the totals that they'd give" {
+  fair = fair_proposal("biologist")
+  expect not is_allowed(with_ready_week(), "biologist", state => add_proposal(edit state, fair))
+  for proposal in [
+    Proposal { ..fair, totals_after: [] },
+    Proposal { ..fair, totals_after: fair.totals_before },
+    Proposal { ..fair, totals_after: [total_of(50, 46)] },
+    Proposal { ..fair, totals_before: fair.totals_after },
+    Proposal { ..fair, revision: 1 },
+    Proposal { ..fair, changes: [], totals_after: fair.totals_before },
+    Proposal { ..fair, changes: changes_at([0, 1, 0]) },
+    Proposal { ..fair, changes: changes_at([0, 1, 24]) },
+    Proposal { ..fair, changes: changes_at([0, 1, 168]) },
+    fair,
+  ] {
+    expect is_allowed(
+      with_certified_week(),
+      "biologist",
+      state => add_proposal(edit state, proposal),
+    ) == (proposal == fair)
+  }
 }
 
 fn decide_as(edit state: State, user_id: Str, verdict: Verdict) {
@@ -217,15 +255,14 @@ fn decide_as(edit state: State, user_id: Str, verdict: Verdict) {
 }
 
 fn with_pending_amendment() -> State {
-  var state = with_ready_week()
-  certify_as(edit state, "manager")
+  var state = with_certified_week()
   propose_as(edit state, "biologist")
   state
 }
 
 test "a biologist proposes an amendment, and another person, a manager, decides it once" {
   user = each(Role.all).name
-  expect is_allowed(with_team(), user, state => propose_as(edit state, user))
+  expect is_allowed(with_certified_week(), user, state => propose_as(edit state, user))
     == (user == "biologist")
 
   var pending = with_pending_amendment()
@@ -243,18 +280,27 @@ test "a biologist proposes an amendment, and another person, a manager, decides 
   expect not is_allowed(pending, "manager", state => decide_as(edit state, "manager", :approved))
 }
 
+fn amend_hours(edit state: State, indexes: [HourIndex], value: Value = new_value) {
+  tx = saved_state.fake_tx("manager", Moment.epoch())
+  for index in indexes { state.record(tx, "run", index, :amended("a", value), none) }
+}
+
+fn amend_totals(edit state: State, total: Total) {
+  _ = state.certificates.update(("run", 1), certificate => {
+    certificate.amendment = "a"
+    certificate.totals = [total]
+  })
+}
+
 test "a certified week takes just what an amendment proposed, as it's approved" {
-  (verdict, high, basis) = (each(Verdict.all), each(1, 2), each(fish.Basis.all))
+  (verdict, observed, basis) = (each(Verdict.all), each(100, 101), each(fish.Basis.all))
   is_kept = is_allowed(with_pending_amendment(), "manager", state => {
     decide_as(edit state, "manager", verdict)
-    record_as(edit state, "manager", :amended("a", Value { basis, fish: [] }))
-    _ = state.certificates.update(("run", 1), certificate => {
-      certificate.amendment = "a"
-      certificate.totals = [Total { high: fish.Amount.units(100 * high) }]
-    })
+    amend_hours(edit state, [0, 1], Value { ..new_value, basis })
+    amend_totals(edit state, total_of(observed, 44))
   })
 
-  expect is_kept == (verdict is :approved and high == 1 and basis is :observed)
+  expect is_kept == (verdict is :approved and observed == 100 and basis is :observed)
   expect not may_step(with_pending_amendment(), "manager", :amended("a", new_value))
 }
 
