@@ -159,7 +159,7 @@ fn decide(
       fail error.forbidden("Nobody decides on their own amendment.", code: "own_amendment")
     }
 
-    if new.verdict is :approved { apply(edit state, tx, name, season, id, proposal) }
+    if new.verdict is :approved { apply(edit state, tx, name, id, proposal) }
     decided = Amendment {
       proposal,
       decision: Decision { verdict: new.verdict, by: state.signature(tx), reason: new.reason },
@@ -170,9 +170,9 @@ fn decide(
   })
 }
 
-fn apply(edit state: State, tx: Tx, name: Name, season: Season, id: Str, proposal: Proposal) {
+fn apply(edit state: State, tx: Tx, name: Name, id: Str, proposal: Proposal) {
   // Otherwise the totals that the manager is approving wouldn't be the ones that result.
-  if proposal.revision != state.revision(name, season, proposal.week) {
+  if not state.is_current(name, id, proposal) {
     fail error.conflict("The week has been amended since this was proposed.", code: "stale")
   }
 

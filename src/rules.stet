@@ -146,6 +146,7 @@ pub State is saved_state.Stored {
     certified_hours_hold = hours.all_changes(before.hours, ((name, index), _, to) => {
       if to is some(:amended(id, value)) {
         just_approved(before, after, name, id) is some(proposal)
+          and proposal.week == week_of(index)
           and proposal.changes.has(Change { index, value })
       } else {
         not after.is_certified(name, week_of(index))
@@ -165,6 +166,36 @@ pub State is saved_state.Stored {
       proposals_add_up,
     )
     proved require kept_proposals_add_up
+
+    approvals_are_current = amendments.all_changes(before.amendments, ((name, id), _, _) => {
+      if just_approved(before, after, name, id) is some(proposal) {
+        before.is_current(name, id, proposal)
+      } else {
+        true
+      }
+    })
+
+    kept_approvals_are_current =
+      tx.keeps_rule("a stale amendment isn't approved", approvals_are_current)
+    proved require kept_approvals_are_current
+
+    approvals_are_whole = amendments.all_changes(before.amendments, ((name, id), _, _) => {
+      proposal = just_approved(before, after, name, id) else return true
+      proposal.changes.all(
+        change => hours.get((name, change.index)) == some(:amended(id, change.value))
+      )
+        and certificates.get((name, proposal.week)) is some(certificate)
+        and certificate.amendment == id
+        and certificate.totals == proposal.totals_after
+        and seasons.get(name) is some(season)
+        and certificate.totals == after.week_totals(name, season, proposal.week)
+    })
+
+    kept_approvals_are_whole = tx.keeps_rule(
+      "an approval changes all of its hours, and the totals with them",
+      approvals_are_whole,
+    )
+    proved require kept_approvals_are_whole
 
     amendments_take_two = amendments.all_changes(before.amendments, (_, from, to) => {
       match (from, to) {

@@ -47,9 +47,13 @@ pub data Proposal {
 pub fn are_for_week(changes: [Change], season: Season, week: Week) -> Bool {
   not changes.is_empty()
     and changes.all(change => week_of(change.index) == week and change.index < season.hour_count())
-    and every i in 0..changes.size {
-      every j in 0..i { changes[j].index != changes[i].index }
-    }
+    and has_no_repeats(changes)
+}
+
+fn has_no_repeats(changes: [Change]) -> Bool {
+  every i in 0..changes.size {
+    every j in 0..i { changes[j].index != changes[i].index }
+  }
 }
 
 pub type Verdict = approved | rejected
@@ -164,6 +168,21 @@ pub fn State.amend_all(edit self, tx: Tx, name: Name, id: Str, proposal: Proposa
         and proposal.changes.has(Change { index, value }))
   }
 
+  claim if has_no_repeats(proposal.changes) {
+    every change in proposal.changes {
+      @hours.row((name, change.index)) == some(:amended(id, change.value))
+    }
+  }
+
+  claim if @seasons.row(name) is some(season) and has_no_repeats(proposal.changes) {
+    @stored_week(name, season, proposal.week)
+      == (old self).amended_week(name, season, proposal.week, id, proposal.changes)
+  } by {
+    prove every index: HourIndex {
+      @stored_hour(name, index) == (old self).amended_hour(name, index, id, proposal.changes)
+    }
+  }
+
   for change in proposal.changes {
     @record(tx, name, change.index, :amended(id, change.value), proposal.reason)
   }
@@ -255,16 +274,7 @@ pub fn State.hours_with(
   id: Str,
   changes: [Change],
 ) -> List<Hour> {
-  claim result.size == @stored_week(name, season, week).size
-  claim every i, hour in result {
-    index = 168 * (week - 1) + i
-    hour
-      == if changes.find_where(change => change.index == index) is some(at) {
-        Hour.amended(id, changes[at].value)
-      } else {
-        @stored_hour(name, index)
-      }
-  }
+  claim result == @amended_week(name, season, week, id, changes)
 
   (start, end) = season.span(week)
   List.filled_by(max(end - start, 0), i => {
@@ -274,6 +284,23 @@ pub fn State.hours_with(
       @hour(name, start + i)
     }
   })
+}
+
+spec fn State.amended_week(
+  self,
+  name: Name,
+  season: Season,
+  week: Week,
+  id: Str,
+  changes: [Change],
+) -> [Hour] {
+  range_list(168 * (week - 1), min(168 * week, season.hour_count()))
+    .map(index => @amended_hour(name, index, id, changes))
+}
+
+spec fn State.amended_hour(self, name: Name, index: Int, id: Str, changes: [Change]) -> Hour {
+  at = changes.find_where(change => change.index == index) else return @stored_hour(name, index)
+  :amended(id, changes[at].value)
 }
 
 // Whether the proposal starts from its certified week as that is now, changes only that week's

@@ -304,6 +304,39 @@ test "a certified week takes just what an amendment proposed, as it's approved" 
   expect not may_step(with_pending_amendment(), "manager", :amended("a", new_value))
 }
 
+test "an approval changes all of its hours and no others, and the totals with them" {
+  indexes = each(List<HourIndex>(), [0], [0, 1], [0, 1, 2])
+  observed = each<Int?>(none, 50, 100)
+  is_kept = is_allowed(with_pending_amendment(), "manager", state => {
+    decide_as(edit state, "manager", :approved)
+    amend_hours(edit state, indexes)
+    if observed is some(fish) { amend_totals(edit state, total_of(fish, 48 - fish / 25)) }
+  })
+
+  expect is_kept == (indexes == [0, 1] and observed == 100)
+}
+
+test "an amendment isn't approved if it's stale, or leaves its week, or doesn't add up" {
+  fair = fair_proposal("biologist")
+  for proposal in [
+    Proposal { ..fair, revision: 1 },
+    Proposal { ..fair, totals_before: [total_of(2, 46)] },
+    Proposal { ..fair, totals_after: [total_of(900, 44)] },
+    Proposal { ..fair, changes: changes_at([0, 1, 168]) },
+    fair,
+  ] {
+    var before = with_certified_week()
+    add_proposal(edit before, proposal)
+    is_kept = is_allowed(before, "manager", state => {
+      decide_as(edit state, "manager", :approved)
+      amend_hours(edit state, proposal.changes.map(change => change.index))
+      amend_totals(edit state, proposal.totals_after[0])
+    })
+
+    expect is_kept == (proposal == fair)
+  }
+}
+
 test "a clock that's set back hides no recorded hour" {
   var state = with_team()
   state.hours.put(("run", 5), :filled([]))
