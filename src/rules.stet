@@ -94,6 +94,13 @@ pub State is saved_state.Stored {
 
     tx.guard_rule("each step of an hour is signed in its history", steps_are_signed)
 
+    // A correction may repeat the count, and then the hour itself doesn't change.
+    entries_are_true = history.all_changes(before.history, ((name, index, _), _, to) => {
+      to is some(entry) and entry.by.id == tx.user_id and hours.get((name, index)) == entry.hour
+    })
+
+    tx.guard_rule("an entry says what its hour became, and who made it", entries_are_true)
+
     history_is_fixed = history.all_old_rows(before.history, _ => false)
     kept_history_is_fixed = tx.keeps_rule("history is never rewritten", history_is_fixed)
     proved require kept_history_is_fixed

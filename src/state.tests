@@ -68,6 +68,15 @@ test "each step is signed by whoever took it, and stays in the history" {
   expect not is_allowed(before, "counter", state => state.hours.remove(("run", 0)))
 }
 
+test "no entry is added for something that didn't happen, or in another person's name" {
+  var before = with_team()
+  record_as(edit before, "counter", :counted(first_count))
+  (signer, hour) = (each("counter", "manager"), each(Hour.counted(first_count), Hour.gap(:outage)))
+  entry = Entry { hour, by: signed_by(before, signer), reason: none }
+  expect is_allowed(before, "counter", state => state.history.put(("run", 0, 1), entry))
+    == (signer == "counter" and hour is :counted(_))
+}
+
 test "a selection keeps the first count" {
   var state = with_team()
   record_as(edit state, "counter", :counted(first_count))
