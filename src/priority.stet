@@ -2,7 +2,7 @@
 import json { Json }
 import ./fish { Figure }
 import ./hour { Water }
-import ./season { HourIndex, Target }
+import ./season { HourIndex, Season, Target }
 import ./sheet { Sheet }
 import ./total { Total }
 
@@ -19,6 +19,33 @@ pub data Priority { stake: Stake, weight: Int }
 
 fn Priority.key(self) -> (Int, Int) { (@stake.rank, @weight) }
 
+// A higher stake, or the same stake and more weight.
+pub spec fn Priority.outranks(self, other: Priority) -> Bool {
+  if @stake == other.stake {
+    @weight > other.weight
+  } else {
+    @stake is :decisive or other.stake is :routine
+  }
+}
+
+// The stake by README.md, from what all the other hours add up to.
+spec fn stake_by_rule(figure: Figure, total: Total, target: Target?, is_complete: Bool) -> Stake {
+  goal = target else return :routine
+  needed = 100 * goal
+  (others_low, others_high) =
+    (total.low.units - figure.low.units, total.high.units - figure.high.units)
+  if total.low.units >= needed {
+    return if others_low < needed { :decisive } else { :routine }
+  }
+
+  if is_complete and total.high.units < needed { return :routine }
+
+  is_met_at_best = others_low + figure.high.units >= needed
+  is_missed_at_worst = is_complete and others_high + figure.low.units < needed
+  if is_met_at_best or is_missed_at_worst { return :decisive }
+  if figure.low < figure.high { :contested } else { :routine }
+}
+
 // For one species, whose `total` includes this hour's `figure`.
 fn priority_of(figure: Figure, total: Total, target: Target?, is_complete: Bool) -> Priority {
   // If some exact count within the hour's range would change the outcome, the hour is decisive.
@@ -33,6 +60,14 @@ fn priority_of(figure: Figure, total: Total, target: Target?, is_complete: Bool)
       }
     }
   }
+
+  claim result.stake == stake_by_rule(figure, total, target, is_complete)
+  claim result.weight
+    == if result.stake is :contested and target is some(needed) {
+      (figure.high.units - figure.low.units) * 1_000_000_000 / (100 * needed - total.low.units)
+    } else {
+      figure.high.units - figure.low.units
+    }
 
   width = (figure.high - figure.low).units
   routine = Priority { stake: :routine, weight: width }
@@ -64,6 +99,44 @@ fn Candidate.key(self) -> (Int, Int, Bool, Int) {
   (-@priority.stake.rank, -@priority.weight, @water is :clear, @index)
 }
 
+pub spec fn Candidate.comes_before(self, other: Candidate) -> Bool {
+  if @priority != other.priority { return @priority.outranks(other.priority) }
+  if @water != other.water { @water is :murky } else { @index < other.index }
+}
+
+// An hour matters as much as the species for which it matters most.
+fn highest_priority(
+  season: Season,
+  fish: [Figure],
+  totals: [Total],
+  is_complete: Bool,
+) -> Priority {
+  require fish.size == season.species.size and totals.size == fish.size
+  claim every i, species in season.species {
+    not priority_of(fish[i], totals[i], species.target, is_complete).outranks(result)
+  }
+
+  claim any i, species in season.species {
+    result == priority_of(fish[i], totals[i], species.target, is_complete)
+  }
+
+  var priority = Priority { stake: :routine, weight: 0 }
+  for i, species in season.species {
+    invariant if i == 0 {
+      priority == Priority { stake: :routine, weight: 0 }
+    } else {
+      any j in 0..i {
+        priority == priority_of(fish[j], totals[j], season.species[j].target, is_complete)
+      }
+    }
+
+    next = priority_of(fish[i], totals[i], species.target, is_complete)
+    if next.key() > priority.key() { priority = next }
+  }
+
+  priority
+}
+
 // Every hour that has been read just once, with the one that matters most first.
 pub fn ranked(sheet: Sheet) -> List<Candidate> {
   claim every i in 1..result.size {
@@ -71,24 +144,52 @@ pub fn ranked(sheet: Sheet) -> List<Candidate> {
     earlier == later or earlier is :decisive or later is :routine
   }
 
+  // This also means that no hour is listed twice.
+  claim every j in 0..result.size {
+    every i in 0..j {
+      result[i].comes_before(result[j]) and result[i].index != result[j].index
+    }
+  }
+
+  claim every index, row in sheet.rows {
+    if row.hour is :counted(_) | :selected(_) { result.any(candidate => candidate.index == index) }
+  }
+
+  claim every candidate in result {
+    sheet.rows.get(candidate.index) is some(row)
+      and row.hour is :counted(count) | :selected(count)
+      and candidate.water == count.water
+      and candidate.is_selected == (row.hour is :selected(_))
+      and row.value is some(value)
+      and candidate.priority
+        == highest_priority(sheet.season, value.fish, sheet.season_totals(), sheet.is_complete())
+  }
+
   (totals, is_complete) = (sheet.season_totals(), sheet.is_complete())
   var candidates = List<Candidate>()
   for index, row in sheet.rows {
-    count = row.hour.only_count() else continue
-    value = row.value else panic("a counted hour has a value")
-    var priority = Priority { stake: :routine, weight: 0 }
-    for i, species in sheet.season.species {
-      next = priority_of(value.fish[i], totals[i], species.target, is_complete)
-      if next.key() > priority.key() { priority = next }
+    invariant every j in 0..candidates.size {
+      candidates[j].index < index and every i in 0..j { candidates[i].index != candidates[j].index }
     }
 
+    count = row.hour.only_count() else continue
+    value = row.value else panic("a counted hour has a value")
     candidates.push(Candidate {
       index,
       water: count.water,
       is_selected: row.hour is :selected(_),
-      priority,
+      priority: highest_priority(sheet.season, value.fish, totals, is_complete),
     })
   }
 
-  candidates.sorted_by(candidate => candidate.key())
+  sorted = candidates.sorted_by(candidate => candidate.key())
+  prove every j in 0..sorted.size {
+    every i in 0..j { sorted[i].index != sorted[j].index }
+  }
+
+  prove every j in 0..sorted.size {
+    every i in 0..j { sorted[i].key() <= sorted[j].key() }
+  }
+
+  sorted
 }

@@ -159,5 +159,8 @@ pub fn recorded_totals(season: Season, hours: [Hour]) -> List<Total> {
 }
 
 pub fn Sheet.is_complete(self) -> Bool {
+  claim result
+    == (@rows.size == @season.hour_count() and @rows.count(row => row.value is none) == 0)
+
   @rows.size == @season.hour_count() and @rows.all(row => row.value is not none)
 }
