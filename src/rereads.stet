@@ -3,13 +3,14 @@ import error
 import json { Json }
 import time { Date }
 import server/http { Request, Response, SignedIn }
+import server/saved_state { Tx }
 import server/verbs { Verbs }
 import ./access
 import ./hour { Hour, Water }
 import ./hours
 import ./place
 import ./priority { Candidate, Stake }
-import ./season { HourOfDay, hours_per_day, Name, Season, Week, week_of }
+import ./season { HourIndex, HourOfDay, hours_per_day, Name, Season, Week, week_of }
 import ./state { database, State }
 import ./wire { SentPassage }
 
@@ -24,6 +25,14 @@ data Task { date: Date, hour: Int, water: Water, stake: Stake }
 data TaskList is Json { hours: List<Task> }
 
 fn task_list(season: Season, candidates: [Candidate]) -> TaskList {
+  claim result.hours.size == candidates.size
+  claim every i, candidate in candidates {
+    task = result.hours[i]
+    task.date == season.date_of(candidate.index)
+      and task.hour == candidate.index % 24
+      and task.stake == candidate.priority.stake
+  }
+
   tasks = candidates.map(candidate => Task {
     date: season.date_of(candidate.index),
     hour: candidate.index % hours_per_day,
@@ -37,6 +46,14 @@ fn task_list(season: Season, candidates: [Candidate]) -> TaskList {
 type BatchSize = Int where 1 <= it <= 1_000
 data NewSelection is Json { hours: BatchSize, week: Week? }
 
+// Whether a selection from this week, or from any, may take the hour.
+spec fn is_open(state: State, name: Name, week: Week?, candidate: Candidate) -> Bool {
+  its_week = week_of(candidate.index)
+  not candidate.is_selected
+    and (week else its_week) == its_week
+    and state.certificates.row((name, its_week)) is none
+}
+
 fn choose(
   state: State,
   name: Name,
@@ -44,6 +61,17 @@ fn choose(
   new: NewSelection,
   now: Moment,
 ) -> List<Candidate> {
+  spec open = priority.ranked(state.sheet(name, season, now))
+    .filter(candidate => is_open(state, name, new.week, candidate))
+  claim if succeeds { result == open[..min(new.hours, open.size)] }
+
+  // No hour is passed over for one that matters less.
+  claim if succeeds {
+    every passed_over in open[result.size..] {
+      every chosen in result { chosen.comes_before(passed_over) }
+    }
+  }
+
   if new.week is some(week) {
     _ = place.find_week(state, name, week)
     place.check_uncertified(state, name, week)
@@ -67,11 +95,32 @@ fn select_hours(
 ) -> Response {
   database.write(request, caller, (state, tx) => {
     access.permit(state, tx.user_id, :select)
-    season = place.find_season(state, name)
-    chosen = choose(state, name, season, new, tx.now)
-    state.select_all(tx, name, chosen)
-    http.json_of(200, task_list(season, chosen))
+    http.json_of(200, make_selection(edit state, tx, name, place.find_season(state, name), new))
   })
+}
+
+fn make_selection(
+  edit state: State,
+  tx: Tx,
+  name: Name,
+  season: Season,
+  new: NewSelection,
+) -> TaskList {
+  // The chosen hours are selected and listed, and no others.
+  claim if succeeds {
+    chosen = choose(old state, name, season, new, tx.now)
+    result == task_list(season, chosen) and every index: HourIndex {
+      if chosen.any(candidate => candidate.index == index) {
+        state.stored_hour(name, index) is :selected(_)
+      } else {
+        state.stored_hour(name, index) == (old state).stored_hour(name, index)
+      }
+    }
+  }
+
+  chosen = choose(state, name, season, new, tx.now)
+  state.select_all(tx, name, chosen)
+  task_list(season, chosen)
 }
 
 // The order follows the totals as they are now, and not as they were at the selection.

@@ -1,6 +1,10 @@
 import tasks
-import server/scenarios
+import server/scenarios { Reply }
 import ./team { count, give_role, hire, path, refusal, reread, select, with_team }
+
+fn hours_in(reply: Reply) -> List<Int> {
+  List.filled_by(reply.int_at("hours.size"), i => reply.int_at("hours.{i}.hour"))
+}
 
 test "an hour that could settle the target is selected before a far more uncertain one"
     with scenarios {
@@ -35,6 +39,16 @@ test "a tie goes to murky water and then to the earlier hour, and a selection ca
     rest = select(team.manager, 5)
     expect [0, 1, 2].map(i => rest.text_at("hours.{i}.date"))
       == ["2027-02-04", "2027-02-02", "2027-02-03"]
+  })
+}
+
+test "a selection takes the top of what's left, and the queue keeps that order" with scenarios {
+  with_team(team => {
+    for hour, up in [5, 80, 0, 33, 12] { _ = count(team.counter, 1, hour, up, 0) }
+    expect hours_in(select(team.reviewer, 2)) == [1, 3]
+    expect hours_in(select(team.reviewer, 2)) == [4, 0]
+    expect hours_in(team.reviewer.get("/seasons/run/rereads")) == [1, 3, 4, 0]
+    expect team.manager.get(path(1, 2)).text_at("status") == "counted"
   })
 }
 

@@ -151,6 +151,14 @@ pub fn State.select_all(edit self, tx: Tx, name: Name, chosen: [Candidate]) {
         and not @is_certified(season, week_of(index)))
   }
 
+  claim every index: HourIndex {
+    if chosen.any(candidate => candidate.index == index) {
+      @hours.row((name, index)) is some(:selected(_))
+    } else {
+      identical(@hours.row((name, index)), (old @hours).row((name, index)))
+    }
+  }
+
   for candidate in chosen {
     :counted(count) = @hour(name, candidate.index) else panic("a chosen hour is counted")
     if @is_certified(name, week_of(candidate.index)) { panic("a chosen hour isn't certified") }
