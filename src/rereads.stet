@@ -1,4 +1,7 @@
-// The routes that select hours for a second reader, and take the second reading.
+// The routes that select hours for a second reader, and take the second reading. blind.stet
+// proves what their replies can tell a reviewer.
+part blind
+
 import error
 import json { Json }
 import time { Date }
@@ -8,7 +11,7 @@ import server/verbs { Verbs }
 import ./access
 import ./hour { Hour, Water }
 import ./hours
-import ./place
+import ./place { Place }
 import ./priority { Candidate, Stake }
 import ./season { HourIndex, HourOfDay, hours_per_day, Name, Season, Week, week_of }
 import ./state { database, State }
@@ -123,15 +126,23 @@ fn make_selection(
   task_list(season, chosen)
 }
 
-// The order follows the totals as they are now, and not as they were at the selection.
 fn show_queue(caller: SignedIn<Text>, request: Request, name: Name) -> TaskList {
   now = Clock.now()
   database.read(request, state => {
     access.permit(state, caller.id, :see_plans)
-    season = place.find_season(state, name)
-    ranked = priority.ranked(state.sheet(name, season, now))
-    task_list(season, ranked.filter(candidate => candidate.is_selected))
+    queue(state, name, place.find_season(state, name), now)
   })
+}
+
+// The order follows the totals as they are now, and not as they were at the selection.
+fn queue(state: State, name: Name, season: Season, now: Moment) -> TaskList {
+  claim result == task_list(
+    season,
+    priority.ranked(state.sheet(name, season, now)).filter(candidate => candidate.is_selected),
+  )
+
+  ranked = priority.ranked(state.sheet(name, season, now))
+  task_list(season, ranked.filter(candidate => candidate.is_selected))
 }
 
 data NewReread is Json { fish: Map<Name, SentPassage> }
@@ -147,16 +158,20 @@ fn report_reread(
   database.write(request, caller, (state, tx) => {
     access.permit(state, tx.user_id, :reread)
     at = place.find_open_hour(state, name, date, hour, tx.now)
-    :selected(first) = state.hour(name, at.index)
-      else fail error.conflict("That hour isn't waiting for a second reader.", code: "not_selected")
-
-    // A counter may have become a reviewer since.
-    if state.has_counted(tx.user_id, name, at.index) {
-      fail error.forbidden("Nobody rereads their own count.", code: "own_count")
-    }
-
-    next = Hour.reread(first, wire.read_passages(at.season, new.fish))
-    state.record(tx, name, at.index, next, none)
-    hours.receipt(at, next)
+    take_reread(edit state, tx, at, new)
   })
+}
+
+fn take_reread(edit state: State, tx: Tx, at: Place, new: NewReread) -> Response {
+  :selected(first) = state.hour(at.name, at.index)
+    else fail error.conflict("That hour isn't waiting for a second reader.", code: "not_selected")
+
+  // A counter may have become a reviewer since.
+  if state.has_counted(tx.user_id, at.name, at.index) {
+    fail error.forbidden("Nobody rereads their own count.", code: "own_count")
+  }
+
+  next = Hour.reread(first, wire.read_passages(at.season, new.fish))
+  state.record(tx, at.name, at.index, next, none)
+  hours.receipt(at, next)
 }

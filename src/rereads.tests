@@ -42,6 +42,7 @@ test "a tie goes to murky water and then to the earlier hour, and a selection ca
   })
 }
 
+// README.md gives this as its example of what the order tells a reviewer.
 test "a selection takes the top of what's left, and the queue keeps that order" with scenarios {
   with_team(team => {
     for hour, up in [5, 80, 0, 33, 12] { _ = count(team.counter, 1, hour, up, 0) }

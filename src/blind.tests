@@ -1,0 +1,82 @@
+// What a reviewer can tell about a first count. These don't use server/two_worlds, which tries
+// every word in each part of a path, and doesn't finish on paths that have three. A new route is
+// covered by main.tests, which fails if a reviewer may call one that isn't listed there.
+import server/scenarios { Reply }
+import ./team { coho, count, path, reread, select, with_team }
+
+// A reply's status, the names of its headers, and its body.
+fn seen(reply: Reply) -> Text {
+  headers = reply.header_text.lines().map(line => line.cut(':').0)
+  "{reply.status()} {headers} {reply.body}"
+}
+
+// All that a reviewer is sent on a new server, where the second hour's first count is this one.
+fn session(up: Int, down: Int) -> List<Text> {
+  var replies = List<Text>()
+  with_team(team => {
+    people = team.reviewer.get("/people").body
+    for (hour, hour_up, hour_down) in [(0, 1, 0), (1, up, down), (2, 2, 0)] {
+      expect count(team.counter, 1, hour, hour_up, hour_down).status() == 201
+    }
+
+    reviewer = team.reviewer
+    replies.push(seen(reread(reviewer, 1, 1, 12, 0)))
+    replies.push(seen(select(reviewer, 2)))
+    for round in 0..2 {
+      for route in [
+        "/seasons",
+        "/seasons/run/rereads",
+        "/seasons/run/totals",
+        "/seasons/run/weeks",
+        "/seasons/run/weeks/1",
+        "/seasons/run/weeks/1/hours",
+        "/seasons/run/amendments",
+        path(1, 1),
+        "{path(1, 1)}/history",
+      ] {
+        replies.push(seen(reviewer.get(route)))
+      }
+
+      // A guess that's refused mustn't say whether it was right.
+      for guess in [coho(11, 0).replace("chum", "pink"), `{"coho":{"up":11,"down":0}}`] {
+        replies.push(seen(reviewer.post("{path(1, 1)}/reread", "\{\"fish\":{guess}}")))
+      }
+
+      replies.push(seen(count(reviewer, 1, 1, 11, 0)))
+      replies.push(seen(reread(reviewer, 1, 1, if round == 0 { 12 } else { 11 }, 0)))
+    }
+
+    expect reviewer.get("/people").body == people
+  })
+
+  replies
+}
+
+test "a reviewer can't tell two first counts apart, if they rank the same" with scenarios {
+  expect session(11, 0) == session(14, 3)           // contested
+  expect session(22, 0) == session(23, 0)           // decisive
+  expect session(400, 0) == session(73_737, 9_000)  // routine
+}
+
+test "a reviewer is told an hour's stake, and then whether they agreed" with scenarios {
+  (small, large, agreed) = (session(11, 0), session(22, 0), session(12, 0))
+  expect small[1].contains(`"hour":1,"water":"clear","stake":"contested"`)
+  expect large[1].contains(`"hour":1,"water":"clear","stake":"decisive"`)
+
+  told = small.find_where(reply => reply.contains(`"status":"disputed"`)) else panic("it's told")
+  expect agreed[..told] == small[..told]
+  expect agreed[told] == small[told].replace("disputed", "agreed")
+}
+
+// The two rank the same at first. After a second reading of 12, only one of them meets the target.
+test "a reviewer can see the stakes of other hours move with a first count" with scenarios {
+  (one, other) = (session(22, 0), session(24, 1))
+  expect one[1] == other[1]
+  (queue, other_queue) = (last_queue(one), last_queue(other))
+  expect queue.contains(`"hour":2,"water":"clear","stake":"routine"`)
+  expect other_queue == queue.replace("routine", "contested")
+}
+
+fn last_queue(replies: [Text]) -> Text {
+  replies.last_where(reply => reply.contains("stake")) else panic("the queue was read")
+}
