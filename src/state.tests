@@ -65,6 +65,10 @@ test "each step is signed by whoever took it, and stays in the history" {
   expect not is_allowed(before, "counter", state => state.hours.put(("run", 0), :gap(:outage)))
   expect not is_allowed(before, "counter", state => record_as(edit state, "manager", :gap(:outage)))
   expect not is_allowed(before, "counter", state => state.history.remove(("run", 0, 0)))
+  expect not is_allowed(before, "counter", state => {
+    _ = state.history.update(("run", 0, 0), entry => entry.reason = "an afterthought")
+  })
+
   expect not is_allowed(before, "counter", state => state.hours.remove(("run", 0)))
 }
 
@@ -194,6 +198,20 @@ test "a week is certified with the totals of its hours" {
       state => certify_with(edit state, "manager", totals),
     ) == (totals == [right])
   }
+}
+
+test "a week is certified once its own hours are ready, whatever the other weeks hold" {
+  var state = with_team()
+  last_day = Date.of(2027, 2, 8) else panic("that's a date")
+  state.seasons.put("run", Season { ..run_of(state), last_day })
+  open_hour = each(0, 167, 168, 191)
+  for index in 0..192 {
+    if index != open_hour { state.hours.put(("run", index), :filled(exactly(2))) }
+  }
+
+  expect is_allowed(state, "manager", after => certify_with(edit after, "manager", [
+    total_of(0, 336),
+  ])) == (open_hour >= 168)
 }
 
 test "a certified week doesn't change without an amendment" {
