@@ -66,7 +66,10 @@ pub fn Season.span(self, week: Week) -> (Size, Size) {
 
 // Returns none if the date is outside the season.
 pub fn Season.index_of(self, date: Date, hour: HourOfDay) -> HourIndex? {
-  claim if result is some(index) { index < @hour_count() and index % 24 == hour }
+  claim (result is not none) == (@first_day <= date <= @last_day)
+  claim if result is some(index) {
+    index < @hour_count() and index == 24 * time.days_between(@first_day, date) + hour
+  }
 
   if date > @last_day { return none }
   HourIndex.of(time.days_between(@first_day, date) * hours_per_day + hour)
