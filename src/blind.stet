@@ -39,10 +39,8 @@ fn answer<T>(handle: fn() -> T fails error.Error) -> Answer<T> {
   :replied(handle() catch refusal { return :refused(refusal) })
 }
 
-spec fn differ_only_in_hours(one: State, other: State) -> Bool {
-  identical(one.people, other.people)
-    and identical(one.seasons, other.seasons)
-    and identical(one.certificates, other.certificates)
+spec fn have_same_plans(one: State, other: State) -> Bool {
+  identical(one.seasons, other.seasons) and identical(one.certificates, other.certificates)
 }
 
 pub fn selection_tells_only_order_and_stakes(
@@ -57,7 +55,7 @@ pub fn selection_tells_only_order_and_stakes(
 
   chosen = choose(one, name, season, new, tx.now) catch _ { List<Candidate>() }
   other_chosen = choose(other, name, season, new, tx.now) catch _ { List<Candidate>() }
-  spec are_alike = differ_only_in_hours(one, other) and look_alike(chosen, other_chosen)
+  spec are_alike = have_same_plans(one, other) and look_alike(chosen, other_chosen)
   reply = answer(() => make_selection(edit one, tx, name, season, new))
   other_reply = answer(() => make_selection(edit other, tx, name, season, new))
   proof_only(not are_alike or identical(reply, other_reply))

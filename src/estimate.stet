@@ -43,6 +43,7 @@ fn nearest(known: [Value?], index: Size, step: Int) -> List<Size> {
 
   var found = List<Size>()
   for days in 1..reach_in_days + 1 {
+    // It holds what the days so far have given, and the days that it skips would add nothing.
     invariant found == two_nearest(known, index, step, days - 1)
 
     other = index + days * step

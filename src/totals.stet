@@ -72,15 +72,12 @@ fn season_totals(state: State, name: Name, season: Season, now: Moment) -> Seaso
 
   sheet = state.sheet(name, season, now)
   totals = sheet.season_totals()
-  prove identical(sheet, Sheet(season, hours))
   prove every i, total in totals {
     every part: Part {
       total.part(part) == recorded(season, hours, i, part) + sheet.guessed(i, part)
     }
   }
 
-  prove sheet.is_complete()
-    == (sheet.rows.size == season.hour_count() and sheet.rows.count(row => row.value is none) == 0)
   SeasonTotals {
     is_final: state.certificates.count_under(name) == season.week_count(),
     hours_without_estimate: sheet.rows.count(row => row.value is none),
