@@ -76,6 +76,8 @@ spec fn Count.adds(self, margins: Margins, species: Int, part: Part) -> Int {
 pub fn Hour.value(self, margins: Margins) -> Value? {
   claim (result is none) == (self is :missing | :gap(_))
   claim if self is :filled(_) { result?.basis == :estimated }
+  claim if self is :counted(_) | :selected(_) | :reread(_, _) { result?.basis == :observed }
+  claim if self is :ruled(value) | :amended(_, value) { result == value }
   claim if result is some(value) {
     every species: Size, part: Part { value.part(species, part) == @adds(margins, species, part) }
   }

@@ -132,6 +132,14 @@ pub fn State.entries(self, name: Name, index: HourIndex) -> List<Entry> {
 
 // This includes a count that has since been corrected.
 pub fn State.has_counted(self, user_id: Str, name: Name, index: HourIndex) -> Bool {
+  claim every number: Int {
+    if @history.row((name, index, number)) is some(entry)
+        and entry.hour is :counted(_)
+        and entry.by.id == user_id {
+      result
+    }
+  }
+
   @entries(name, index).any(entry => entry.hour is :counted(_) and entry.by.id == user_id)
 }
 
