@@ -128,6 +128,12 @@ fn totals_of(season: Season, rows: [Row]) -> List<Total> {
       and every part: Part { total.part(part) == rows.sum(row => row.part(species, part)) }
   }
 
+  claim every total in result {
+    total.low.units
+      <= 100 * (total.observed.up - total.observed.down + total.estimated.up - total.estimated.down)
+      <= total.high.units
+  }
+
   values = rows.filter_map(row => copy row.value)
   prove every species: Size, part: Part {
     values.sum(value => value.part(species, part)) == rows.sum(row => row.part(species, part))

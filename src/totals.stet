@@ -44,6 +44,11 @@ fn season_totals(state: State, name: Name, season: Season, now: Moment) -> Seaso
       }
   }
 
+  claim every species in season.species {
+    result.totals.get(species.name) is some(shown)
+      and shown.low.units <= 100 * (shown.observed.net + shown.estimated.net) <= shown.high.units
+  }
+
   // No gap's estimate is among the observed fish.
   claim every i, species in season.species {
     result.totals.get(species.name) is some(shown)
