@@ -67,29 +67,68 @@ Any list of fish has to give each of the season's species. A season has up to 36
 The percentages are the season's `margins`. A target is met when the low total reaches it, and missed when every hour of the season has a figure and the high total is short of it.
 
 Hours are selected in this order:
-1. `decisive`: a second reading within the hour's range could change an outcome, or a target that's met wouldn't be without this hour. The widest range comes first.
+1. `decisive`: settling the hour at one end of its range would change an outcome, or a target that's met wouldn't be without this hour's own fish. The widest range comes first.
 2. `contested`: the hour is uncertain about a species whose target is undecided. The one that could make up the largest share of the shortfall comes first.
 3. `routine`: the widest range comes first.
 
+An hour ranks by the species for which it ranks highest. What it adds to its neighbors' estimates isn't counted.
+
 A week can be certified when `rereads_per_week` of its hours have been selected, none is waiting for a reader, and every difference and gap has a ruling.
+
+## What a reviewer can learn
+
+A reviewer is never sent a number of fish, but the second reading isn't wholly blind. They can learn:
+- **The order of the hours that are selected.** A range is a share of the count, so the order follows the counts' sizes: clear first counts of 5, 80, 0, 33 and 12 are listed as 80, 33, 12, 5, 0.
+- **Each selected hour's stake.** The targets and margins are known to every role, so a stake bounds the count and the season's total. Stakes and order follow the totals, so a reviewer can also watch them move after their own readings, and narrow those bounds.
+- **Whether they agreed,** in the reply to a second reading. By then it's recorded, and they can't send another.
+- **How the work stands:** which hours have been counted and in what water, which are waiting, which weeks are certified, and whether they counted an hour themselves.
 
 ## What's proved, and what's only tested
 
+The proofs cover calls that return, and take the store's word for its tables.
+
+### Stored data
+
 Proved for every route that saves, and also checked on each change:
-- A certified week's hours and totals change only as an amendment is approved, and only to what it proposed. A biologist proposes it, and a manager who is another person decides it, once.
-- Only a manager certifies a week, and only when none of its hours is waiting for a reader or a ruling.
-- Only a counter counts, a reviewer rereads and a biologist rules. A reviewer never rereads an hour whose history shows that they counted it, and a ruling can't make a gap observed.
+- Only a manager certifies a week. None of its hours is then waiting for a reader or a ruling, and `rereads_per_week` of them have been reread or ruled on after selection, or else every counted hour has.
+- A certificate's totals are the sums of its week's hours, when it's made and after each amendment.
+- A certified week's hours and totals change only as an amendment is approved. A biologist proposes it, and a manager who is another person decides it, once.
+- A proposal changes hours of one certified week, each once. Its totals before are the certificate's, and its totals after are what its changes come to.
+- An approval makes all of its changes and no others, and moves the totals with them. It's never saved once the week's revision or totals differ from those proposed from. That rests on the route testing the proposal again at each approval.
+- Only a counter counts, a reviewer rereads and a biologist rules. A selection and a second reading both keep the first count. A reviewer never rereads an hour whose history shows that they counted it.
+- A ruling can't make a gap observed, or overrule two readings that agree.
 - An hour's history and a season's settings are never rewritten.
 
-Proved of the functions that work the figures out:
-- Net is upstream minus downstream. A total's observed and estimated fish are the sums of the hours of that kind, its low and high are the sums of theirs, and its net lies between them.
-- A target is met exactly when the low total reaches it.
-- An estimate by the service is never marked observed. Its neighbors are observed hours at the same time of day, within seven days, and its range takes in theirs. No hour but an unruled gap depends on other hours.
-- A dispute never raises an hour's low.
-- For each species, an hour is decisive if a count within its range would change the outcome, leaving aside its effect on estimates. The ranking lists decisive hours first, and then contested ones.
+Checked on each change, but not proved: each step of an hour is added to its history, and each new entry says what its hour became and who made it.
 
-Checked on each change, but not proved: each step of an hour is added to its history, signed by whoever took it.
+A server that refused everything would keep these rules, so the tests take valid requests through every step. src/state.tests breaks each rule on purpose.
 
-Only tested: how those functions are joined up, the margins and the estimate's mean (against a plain model), the calendar, which hours go into a week's or a season's total, that a certificate's totals match its hours, that a selection takes the top of the ranking, who may read what (which keeps the second reading blind), the JSON that's sent, and what survives races, crashes and disk faults. test/run.stet takes the largest season through the built server.
+### Figures
+
+Proved, from the stored hours to the record that `GET S/totals` returns:
+- Each number is what the stored hours add by the table above, plus the estimates for their gaps. No recorded hour is left out, and no estimate is among the observed fish.
+- Each net is upstream minus downstream, and the two nets together lie between the low and the high.
+- A target is `met` exactly when its own species' low total, as shown, reaches it. It's `missed` exactly when every hour has a figure and the high total is short of it.
+- A gap's neighbors are the two nearest observed days on each side, within seven days, and it has an estimate whenever there's one. The estimate is their rounded mean, with the range in the table. No other hour depends on its neighbors, and a dispute never raises an hour's low.
+
+Proved of the other replies: an hour and an amendment show each figure in the field for its basis, a history shows no estimate as observed, and a certified week shows its certificate's totals.
+
+### Second readings
+
+Proved:
+- The ranking has every hour that was read just once, and no other. Each has the stake that's described above, over all the species, and they're in that order, ties included. The effect of an hour on its neighbors' estimates is left out.
+- A selection takes the top of that ranking, leaving out hours that are already selected, certified or outside the week that was asked for. It selects and lists just those.
+- The queue and a selection's reply depend on the counts only through which hours are listed, their order, their water and their stakes. The reply to a second reading depends on the first only through whether they agree, and a refusal doesn't depend on its fish at all.
+
+### Only tested
+
+- That each handler passes the request's season, hour and caller to those functions, and the JSON that's made from their records.
+- The calendar: how many hours a season has, which of them are over, and the date that's shown for each.
+- The totals of a week that isn't certified, its `status` and `backlog`, and `is_final`.
+- Who may read what. A test tries every route as each role, and fails if a reviewer may call a new one. Another compares the replies that a reviewer gets under different first counts. Nothing checks how long a reply takes.
+- That a fresh proposal can be approved, and that a pending one goes stale when another is.
+- What survives races, crashes and disk faults.
+
+The totals and the ranking are also compared with plain models, and test/run.stet takes the largest season through the built server.
 
 The service tells people apart by their accounts, so it can't stop a manager from giving one person two.
