@@ -1,6 +1,6 @@
 import tasks
 import server/scenarios { Reply }
-import ./team { count, give_role, hire, path, refusal, reread, select, with_team }
+import ./team { count, figures, give_role, hire, path, refusal, reread, rule, select, with_team }
 
 fn hours_in(reply: Reply) -> List<Int> {
   List.filled_by(reply.int_at("hours.size"), i => reply.int_at("hours.{i}.hour"))
@@ -24,6 +24,37 @@ test "an hour that could settle the target is selected before a far more uncerta
     queue = team.reviewer.get("/seasons/run/rereads")
     expect [0, 1, 2].map(i => queue.text_at("hours.{i}.stake"))
       == ["decisive", "contested", "routine"]
+  })
+}
+
+// Each of the next seven days is estimated at 200 or more, from this one count.
+test "a count that meets the target through its estimates is selected first" with scenarios {
+  with_team(team => {
+    chum = `{"water":"clear","fish":{"coho":{"up":0,"down":0},"chum":{"up":500,"down":0}}}`
+    _ = team.counter.post("{path(1, 0)}/count", chum)
+    _ = count(team.counter, 1, 1, 400, 0)
+
+    expect team.manager.get("/seasons/run/totals").text_at("targets.coho.outcome") == "met"
+    expect select(team.reviewer, 1).json_at("hours")
+      == `[{"date":"2027-02-01","hour":1,"water":"clear","stake":"decisive"}]`
+  })
+}
+
+test "an hour whose estimates could make up the shortfall is selected first" with scenarios {
+  with_team(team => {
+    // The first is estimated for seven more days. The second has the wider range, and no gaps.
+    _ = count(team.counter, 1, 0, 16, 0, "murky")
+    for day in 1..=10 {
+      _ = count(team.counter, day, 1, if day == 1 { 20 } else { 0 }, 0, "murky")
+    }
+
+    expect team.manager.get("/seasons/run/totals").json_at("totals.coho.low") == "83.00"
+    expect select(team.reviewer, 1).json_at("hours")
+      == `[{"date":"2027-02-01","hour":0,"water":"murky","stake":"decisive"}]`
+
+    // That's the top of its range.
+    _ = rule(team.biologist, 1, 0, "observed", figures(20, 20, 20))
+    expect team.manager.get("/seasons/run/totals").text_at("targets.coho.outcome") == "met"
   })
 }
 
