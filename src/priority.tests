@@ -1,7 +1,7 @@
 import time { Date }
 import ./fish { Amount, Passage }
 import ./hour { Count, Hour }
-import ./season { Species }
+import ./season { Margins, Species }
 
 // For a target of 100, and an hour of 15 to 25 fish.
 fn stake_of(low: Amount, high: Amount, is_complete: Bool) -> Stake {
@@ -115,6 +115,140 @@ test "the ranking matches a plain model" (
   // There's an `expect` for each stake, so that the summary says if one was never reached.
   for i, candidate in ranking {
     expect candidate.is_selected == (reports[candidate.index].stage is :selected)
+    match candidate.priority.stake {
+      :decisive => expect expected[i].0.0 == 1
+      :contested => expect expected[i].0.0 == 2
+      :routine => expect expected[i].0.0 == 3
+    }
+  }
+}
+
+// Those seasons have one day, so nothing in them is estimated. These have gaps, and find what an
+// hour could change by settling it and making the whole sheet again.
+
+type Midnight = outage | unreported | reported(Report)
+type Midnights = List<Midnight> where 2 <= it.size <= 16
+
+// A target is near its low total or its high one. The other hours of each day either had no fish,
+// or are unreported.
+data Run { days: Midnights, margins: Margins, targets: [(Offset, Bool)?; 3], is_rest_counted: Bool }
+
+fn agreed(fish: [Passage]) -> Hour { :reread(Count { water: :clear, fish: copy fish }, copy fish) }
+
+const no_fish = List.filled(3, Passage { up: 0, down: 0 })
+
+fn Run.sheet(self) -> Sheet {
+  hours = List<Hour>.filled_by(24 * @days.size, index => {
+    if index % 24 != 0 {
+      return if @is_rest_counted { agreed(no_fish) } else { Hour.missing }
+    }
+
+    match @days[index / 24] {
+      :outage => Hour.gap(:outage)
+      :unreported => Hour.missing
+      :reported(report) => report.hour()
+    }
+  })
+
+  first_day = Date.of(2027, 9, 1) else panic("that's a date")
+  last_day = first_day.plus_days(@days.size - 1) else panic("that's a date")
+  untargeted = List.filled_by(3, i => Species { name: "run-{i}", target: none })
+  season = Season { first_day, last_day, species: untargeted, margins: @margins }
+  totals = Sheet(season, hours).season_totals()
+  species = List.filled_by(3, i => {
+    (offset, is_near_high) = @targets[i] else return copy untargeted[i]
+    end = if is_near_high { totals[i].high } else { totals[i].low }
+    Species { name: "run-{i}", target: max(end.units / 100 + offset, 1) }
+  })
+
+  Sheet(Season { ..season, species }, hours)
+}
+
+// Each species' low and high total, in hundredths.
+fn ends_of(sheet: Sheet) -> List<(Int, Int)> {
+  sheet.season_totals().map(total => (total.low.units, total.high.units))
+}
+
+fn ends_if_settled(sheet: Sheet, index: Size, fish: [Passage]) -> List<(Int, Int)> {
+  var hours = sheet.rows.map(row => copy row.hour)
+  hours[index] = agreed(fish)
+  ends_of(Sheet(sheet.season, hours))
+}
+
+fn verdict_on(sheet: Sheet, species: Size, ends: (Int, Int)) -> Str {
+  target = sheet.season.species[species].target else return "no target"
+  verdict([ends], target, sheet.is_complete())
+}
+
+// The nearest reading to `wanted` that's within the hour's margin, both upstream and downstream.
+fn within_margin(sheet: Sheet, index: Size, wanted: Passage) -> List<Passage> {
+  :counted(count) | :selected(count) = sheet.rows[index].hour else panic("it was read once")
+  margins = sheet.season.margins
+  percent = if count.water is :murky { margins.murky } else { margins.clear }
+  count.fish.map(seen => {
+    (up_doubt, down_doubt) = (seen.up * percent / 100, seen.down * percent / 100)
+    Passage {
+      up: wanted.up.clamp(seen.up - up_doubt, seen.up + up_doubt),
+      down: wanted.down.clamp(seen.down - down_doubt, seen.down + down_doubt),
+    }
+  })
+}
+
+test "no hour that isn't called decisive can change an outcome" (run: Run, up: Few, down: Few) {
+  sheet = run.sheet()
+  now = ends_of(sheet)
+  for candidate in ranked(sheet) {
+    if candidate.priority.stake is :decisive { continue }
+    reading = within_margin(sheet, candidate.index, Passage { up, down })
+    settled = ends_if_settled(sheet, candidate.index, reading)
+    emptied = ends_if_settled(sheet, candidate.index, no_fish)
+    for species in 0..3 {
+      outcome = verdict_on(sheet, species, now[species])
+      expect verdict_on(sheet, species, settled[species]) == outcome
+      if outcome == "met" { expect verdict_on(sheet, species, emptied[species]) == "met" }
+    }
+  }
+}
+
+// Like `model_place`.
+fn place_among_gaps(sheet: Sheet, index: Size, species: Size) -> (Int, Int) {
+  figure = (sheet.rows[index].value else panic("it was counted")).fish[species]
+  (low, high) = (figure.low.units, figure.high.units)
+
+  // The estimates are made from whole fish, and the hour itself goes to the very end of its range.
+  ends = [(Passage { up: 0, down: 99 }, low), (Passage { up: 99, down: 0 }, high)]
+  settled = ends.map(((wanted, end)) => {
+    reading = within_margin(sheet, index, wanted)
+    fraction = end - 100 * reading[species].net()
+    (total_low, total_high) = ends_if_settled(sheet, index, reading)[species]
+    (total_low + fraction, total_high + fraction)
+  })
+
+  needed = sheet.season.species[species].target else return (3, low - high)
+  now = ends_of(sheet)[species]
+  outcome = verdict_on(sheet, species, now)
+  without = verdict_on(sheet, species, ends_if_settled(sheet, index, no_fish)[species])
+  could_change = settled.any(then => verdict_on(sheet, species, then) != outcome)
+  if could_change or (outcome == "met" and without != "met") { return (1, low - high) }
+  if outcome != "undecided" or low == high { return (3, low - high) }
+  (2, (now.0 - settled[1].0) * 1_000_000_000 / (100 * needed - now.0))
+}
+
+test "the ranking among gaps matches a plain model" (run: Run) {
+  set_time_limit(120s)
+  sheet = run.sheet()
+  var expected = List<((Int, Int), Bool, Int)>()
+  for index, row in sheet.rows {
+    :counted(count) | :selected(count) = row.hour else continue
+    places = List.filled_by(3, species => place_among_gaps(sheet, index, species))
+    expected.push((places.sorted()[0], count.water is :clear, index))
+  }
+
+  expected.sort()
+
+  ranking = ranked(sheet)
+  expect ranking.map(candidate => Int(candidate.index)) == expected.map(one => one.2)
+  for i, candidate in ranking {
     match candidate.priority.stake {
       :decisive => expect expected[i].0.0 == 1
       :contested => expect expected[i].0.0 == 2
