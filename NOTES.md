@@ -7,7 +7,6 @@
 - **Who approves an amendment?** Here a biologist proposes it, and a manager who is another person approves it. That may be the manager who certified the week.
 - **How many hours need a second reader?** Here each season sets a least number for each week, 8 by default. Hours that could change the outcome are selected first, but a week can be certified while others like them have only been read once.
 - **How blind should a second reading be?** Here a reviewer sees the hours in ranked order, with their stakes, which says something of the counts (README.md lists what). Showing them by date and without stakes would hide most of that, but they'd no longer know which to read first.
-- **Should an hour rank by the estimates that are made from it?** Here it doesn't. So one count of 400, against a target of 100, is `routine` when the next seven days are estimated from it, though the target is met by that count alone.
 - **Is the ladder counted around the clock?** Here it is, so every hour without a count is a gap that needs a ruling.
 
 ## Rules that must always hold
@@ -27,7 +26,7 @@
 - An hour that's over and hasn't been reported is estimated just as a gap is.
 - An estimate's upstream and downstream are each rounded to the nearest fish, and a half rounds up. Lows and highs aren't rounded.
 - An hour with no estimate adds nothing to any total, and the reply says how many there are. A target can be met while there are some, but not missed.
-- The ends of an hour's range needn't be whole fish, so an hour can be `decisive` by a fraction of one.
+- The ends of an hour's range needn't be whole fish, so an hour can be `decisive` by a fraction of one. Its estimates are made again from the nearest whole fish within its margin, each way.
 - Two readings agree only if every species has the same upstream and the same downstream.
 - A reviewer can't reread an hour that they ever counted. Someone who was a counter, a biologist or a manager may have seen other people's counts before they became a reviewer.
 - A biologist may rule on a gap, a difference or a selected hour that can't be reread, and may revise a ruling until the week is certified. A ruling on a gap is always an estimate.

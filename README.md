@@ -67,11 +67,11 @@ Any list of fish has to give each of the season's species. A season has up to 36
 The percentages are the season's `margins`. A target is met when the low total reaches it, and missed when every hour of the season has a figure and the high total is short of it.
 
 Hours are selected in this order:
-1. `decisive`: settling the hour at one end of its range would change an outcome, or a target that's met wouldn't be without this hour's own fish. The widest range comes first.
+1. `decisive`: settling the hour at one end of its range would change an outcome, or a target that's met wouldn't be without this hour's fish. The widest range comes first.
 2. `contested`: the hour is uncertain about a species whose target is undecided. The one that could make up the largest share of the shortfall comes first.
 3. `routine`: the widest range comes first.
 
-An hour ranks by the species for which it ranks highest. What it adds to its neighbors' estimates isn't counted.
+An hour ranks by the species for which it ranks highest. What it could change, or make up, includes the estimates that are made from it. Once a biologist has ruled on an estimate, that no longer moves with the hour.
 
 A week can be certified when `rereads_per_week` of its hours have been selected, none is waiting for a reader, and every difference and gap has a ruling.
 
@@ -116,7 +116,7 @@ Proved of the other replies: an hour and an amendment show each figure in the fi
 ### Second readings
 
 Proved:
-- The ranking has every hour that was read just once, and no other. Each has the stake that's described above, over all the species, and they're in that order, ties included. The effect of an hour on its neighbors' estimates is left out.
+- The ranking has every hour that was read just once, and no other. Given how far each would move the estimates that are made from it, it has the stake that's described above, over all the species, and they're in that order, ties included. How far it would move them is only tested.
 - A selection takes the top of that ranking, leaving out hours that are already selected, certified or outside the week that was asked for. It selects and lists just those.
 - The queue and a selection's reply depend on the counts only through which hours are listed, their order, their water and their stakes. The reply to a second reading depends on the first only through whether they agree, and a refusal doesn't depend on its fish at all.
 
@@ -129,6 +129,6 @@ Proved:
 - That a fresh proposal can be approved, and that a pending one goes stale when another is.
 - What survives races, crashes and disk faults.
 
-The totals and the ranking are also compared with plain models, and test/run.stet takes the largest season through the built server.
+The totals and the ranking are also compared with plain models. One settles each hour and estimates the whole season again, to check that only a `decisive` hour can change an outcome within its margin. test/run.stet takes the largest season through the built server.
 
 The service tells people apart by their accounts, so it can't stop a manager from giving one person two.

@@ -11,11 +11,11 @@ fn seen(reply: Reply) -> Text {
 }
 
 // All that a reviewer is sent on a new server, where the second hour's first count is this one.
-fn session(up: Int, down: Int) -> List<Text> {
+fn session(up: Int, down: Int, third_up: Int = 2) -> List<Text> {
   var replies = List<Text>()
   with_team(team => {
     people = team.reviewer.get("/people").body
-    for (hour, hour_up, hour_down) in [(0, 1, 0), (1, up, down), (2, 2, 0)] {
+    for (hour, hour_up, hour_down) in [(0, 1, 0), (1, up, down), (2, third_up, 0)] {
       expect count(team.counter, 1, hour, hour_up, hour_down).status() == 201
     }
 
@@ -55,7 +55,12 @@ fn session(up: Int, down: Int) -> List<Text> {
 test "a reviewer can't tell two first counts apart, if they rank the same" with scenarios {
   expect session(11, 0) == session(14, 3)           // contested
   expect session(22, 0) == session(23, 0)           // decisive
-  expect session(400, 0) == session(73_737, 9_000)  // routine
+  expect session(400, 0) == session(73_737, 9_000)  // decisive, by a long way
+
+  // It's routine if the third hour meets the target without it.
+  routine = session(400, 0, third_up: 300)
+  expect routine[1].contains(`"hour":1,"water":"clear","stake":"routine"`)
+  expect routine == session(73_737, 9_000, third_up: 300)
 }
 
 test "a reviewer is told an hour's stake, and then whether they agreed" with scenarios {
@@ -70,11 +75,11 @@ test "a reviewer is told an hour's stake, and then whether they agreed" with sce
 
 // The two rank the same at first. After a second reading of 12, only one of them meets the target.
 test "a reviewer can see the stakes of other hours move with a first count" with scenarios {
-  (one, other) = (session(22, 0), session(24, 1))
+  (one, other) = (session(22, 0), session(27, 2))
   expect one[1] == other[1]
   (queue, other_queue) = (last_queue(one), last_queue(other))
-  expect queue.contains(`"hour":2,"water":"clear","stake":"routine"`)
-  expect other_queue == queue.replace("routine", "contested")
+  expect queue.contains(`"hour":2,"water":"clear","stake":"decisive"`)
+  expect other_queue == queue.replace("decisive", "contested")
 }
 
 fn last_queue(replies: [Text]) -> Text {

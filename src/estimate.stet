@@ -26,6 +26,21 @@ pub fn neighbors(known: [Value?], index: Size) -> List<Size> {
   (nearest(known, index, -hours_per_day) + nearest(known, index, hours_per_day)).sorted()
 }
 
+// The hours that this one could be a neighbor of, in a sheet of `size` hours.
+pub fn within_reach(index: Size, size: Size) -> List<Size> {
+  claim every days in -7..=7 {
+    if days != 0 and 0 <= index + 24 * days < size { result.has(index + 24 * days) }
+  }
+
+  var found = List<Size>()
+  for days in -reach_in_days..reach_in_days + 1 {
+    other = index + days * hours_per_day
+    if days != 0 and 0 <= other < size { found.push(other) }
+  }
+
+  found
+}
+
 pub spec fn is_observed(known: [Value?], index: Int) -> Bool {
   0 <= index < known.size and known[index]?.basis == :observed
 }

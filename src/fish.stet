@@ -40,6 +40,20 @@ pub fn Passage.give_or_take(self, margin: Percent) -> Figure {
   Figure { passage: self, low: Amount.units(net - doubt), high: Amount.units(net + doubt) }
 }
 
+// The whole fish that come nearest to each end of that range.
+pub fn Passage.lowest_reading(self, margin: Percent) -> Passage {
+  Passage { up: fewest(@up, margin), down: most(@down, margin) }
+}
+
+pub fn Passage.highest_reading(self, margin: Percent) -> Passage {
+  Passage { up: most(@up, margin), down: fewest(@down, margin) }
+}
+
+fn fewest(fish: Fish, margin: Percent) -> Fish { fish - fish * margin / 100 }
+
+// No reading can have more than a Fish holds.
+fn most(fish: Fish, margin: Percent) -> Fish { min(fish + fish * margin / 100, 1_000_000) }
+
 // Stretches the range to take in the other's.
 pub fn Figure.covering(self, other: Figure) -> Figure {
   Figure { passage: @passage, low: min(@low, other.low), high: max(@high, other.high) }

@@ -1,7 +1,7 @@
 // The stages that one hour's record goes through. A list of fish has an item for each of the
 // season's species, in the season's order.
 import json { Json }
-import ./fish { Figure, Part, Passage, Value }
+import ./fish { Figure, Part, Passage, Percent, Value }
 import ./season { Margins }
 
 pub type Water = clear | murky
@@ -12,8 +12,12 @@ pub Cause is Json
 
 pub data Count { water: Water, fish: List<Passage> }
 
+pub fn Count.margin(self, margins: Margins) -> Percent {
+  if @water is :murky { margins.murky } else { margins.clear }
+}
+
 fn Count.figures(self, margins: Margins) -> List<Figure> {
-  margin = if @water is :murky { margins.murky } else { margins.clear }
+  margin = @margin(margins)
   @fish.map(passage => passage.give_or_take(margin))
 }
 

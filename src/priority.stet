@@ -2,6 +2,7 @@
 import json { Json }
 import ./fish { Figure }
 import ./hour { Water }
+import ./influence { Influence, Shift }
 import ./season { HourIndex, Season, Target }
 import ./sheet { Sheet }
 import ./total { Total }
@@ -28,31 +29,52 @@ pub spec fn Priority.outranks(self, other: Priority) -> Bool {
   }
 }
 
-// The stake by README.md, from what all the other hours add up to.
-spec fn stake_by_rule(figure: Figure, total: Total, target: Target?, is_complete: Bool) -> Stake {
+// The stake by README.md, from what all the other hours add up to and how their estimates move.
+spec fn stake_by_rule(
+  figure: Figure,
+  influence: Influence,
+  total: Total,
+  target: Target?,
+  is_complete: Bool,
+) -> Stake {
   goal = target else return :routine
   needed = 100 * goal
+  Influence { at_lowest, at_highest, without } = influence
   (others_low, others_high) =
     (total.low.units - figure.low.units, total.high.units - figure.high.units)
   if total.low.units >= needed {
-    return if others_low < needed { :decisive } else { :routine }
+    is_met_at_worst = others_low + figure.low.units + at_lowest.low >= needed
+    return if is_met_at_worst and others_low + without.low >= needed { :routine } else { :decisive }
   }
 
-  if is_complete and total.high.units < needed { return :routine }
+  if is_complete and total.high.units < needed {
+    is_missed_at_best = others_high + figure.high.units + at_highest.high < needed
+    return if is_missed_at_best { :routine } else { :decisive }
+  }
 
-  is_met_at_best = others_low + figure.high.units >= needed
-  is_missed_at_worst = is_complete and others_high + figure.low.units < needed
+  is_met_at_best = others_low + figure.high.units + at_highest.low >= needed
+  is_missed_at_worst = is_complete and others_high + figure.low.units + at_lowest.high < needed
   if is_met_at_best or is_missed_at_worst { return :decisive }
   if figure.low < figure.high { :contested } else { :routine }
 }
 
-// For one species, whose `total` includes this hour's `figure`.
-fn priority_of(figure: Figure, total: Total, target: Target?, is_complete: Bool) -> Priority {
-  // If some exact count within the hour's range would change the outcome, the hour is decisive.
-  claim every net: Int {
-    if target is some(needed) and figure.low.units <= 100 * net <= figure.high.units {
-      low = total.low.units - figure.low.units + 100 * net
-      high = total.high.units - figure.high.units + 100 * net
+// For one species, whose `total` includes this hour's `figure` and the estimates made from it.
+fn priority_of(
+  figure: Figure,
+  influence: Influence,
+  total: Total,
+  target: Target?,
+  is_complete: Bool,
+) -> Priority {
+  // If some exact count within the hour's range would change the outcome, the hour is decisive,
+  // however far it takes the estimates within theirs.
+  claim every net: Int, moved: Shift {
+    if target is some(needed)
+        and figure.low.units <= 100 * net <= figure.high.units
+        and influence.at_lowest.low <= moved.low <= influence.at_highest.low
+        and influence.at_lowest.high <= moved.high <= influence.at_highest.high {
+      low = total.low.units - figure.low.units + 100 * net + moved.low
+      high = total.high.units - figure.high.units + 100 * net + moved.high
       changes_met = (low >= 100 * needed) != (total.low.units >= 100 * needed)
       changes_missed = is_complete and (high < 100 * needed) != (total.high.units < 100 * needed)
       if total.low <= total.high and low <= high and (changes_met or changes_missed) {
@@ -61,10 +83,11 @@ fn priority_of(figure: Figure, total: Total, target: Target?, is_complete: Bool)
     }
   }
 
-  claim result.stake == stake_by_rule(figure, total, target, is_complete)
+  claim result.stake == stake_by_rule(figure, influence, total, target, is_complete)
   claim result.weight
     == if result.stake is :contested and target is some(needed) {
-      (figure.high.units - figure.low.units) * 1_000_000_000 / (100 * needed - total.low.units)
+      (figure.high.units - figure.low.units + influence.at_highest.low) * 1_000_000_000
+        / (100 * needed - total.low.units)
     } else {
       figure.high.units - figure.low.units
     }
@@ -74,20 +97,24 @@ fn priority_of(figure: Figure, total: Total, target: Target?, is_complete: Bool)
   decisive = Priority { stake: :decisive, weight: width }
   needed = target else return routine
   shortfall = 100 * needed - total.low.units
+  room = total.high.units - 100 * needed
 
   match total.outcome(needed, is_complete) {
-    // Nothing within the hour's range can undo this. But a count can be plain wrong, so look at one
-    // that the outcome rests on.
-    :met => if shortfall + figure.low.units > 0 { decisive } else { routine }
-    :missed => routine
+    // A count can be plain wrong, so also look at one whose fish the outcome rests on.
+    :met => {
+      loss = max(-influence.at_lowest.low, figure.low.units - influence.without.low)
+      if shortfall + loss > 0 { decisive } else { routine }
+    }
+    :missed => if room + influence.at_highest.high >= 0 { decisive } else { routine }
     :undecided => {
-      could_be_missed = is_complete and total.high.units - width < 100 * needed
-      if width >= shortfall or could_be_missed { return decisive }
+      gain = width + influence.at_highest.low
+      could_be_missed = is_complete and room - width + influence.at_lowest.high < 0
+      if gain >= shortfall or could_be_missed { return decisive }
       if width == 0 { return routine }
 
       // The share of the shortfall that it could make up, so that a small run near its target comes
       // before a large one that's far off.
-      Priority { stake: :contested, weight: width * 1_000_000_000 / shortfall }
+      Priority { stake: :contested, weight: gain * 1_000_000_000 / shortfall }
     }
   }
 }
@@ -108,16 +135,19 @@ pub spec fn Candidate.comes_before(self, other: Candidate) -> Bool {
 fn highest_priority(
   season: Season,
   fish: [Figure],
+  influences: [Influence],
   totals: [Total],
   is_complete: Bool,
 ) -> Priority {
-  require fish.size == season.species.size and totals.size == fish.size
+  require fish.size == season.species.size
+    and influences.size == fish.size
+    and totals.size == fish.size
   claim every i, species in season.species {
-    not priority_of(fish[i], totals[i], species.target, is_complete).outranks(result)
+    not priority_of(fish[i], influences[i], totals[i], species.target, is_complete).outranks(result)
   }
 
   claim any i, species in season.species {
-    result == priority_of(fish[i], totals[i], species.target, is_complete)
+    result == priority_of(fish[i], influences[i], totals[i], species.target, is_complete)
   }
 
   var priority = Priority { stake: :routine, weight: 0 }
@@ -126,11 +156,12 @@ fn highest_priority(
       priority == Priority { stake: :routine, weight: 0 }
     } else {
       any j in 0..i {
-        priority == priority_of(fish[j], totals[j], season.species[j].target, is_complete)
+        priority
+          == priority_of(fish[j], influences[j], totals[j], season.species[j].target, is_complete)
       }
     }
 
-    next = priority_of(fish[i], totals[i], species.target, is_complete)
+    next = priority_of(fish[i], influences[i], totals[i], species.target, is_complete)
     if next.key() > priority.key() { priority = next }
   }
 
@@ -161,8 +192,13 @@ pub fn ranked(sheet: Sheet) -> List<Candidate> {
       and candidate.water == count.water
       and candidate.is_selected == (row.hour is :selected(_))
       and row.value is some(value)
-      and candidate.priority
-        == highest_priority(sheet.season, value.fish, sheet.season_totals(), sheet.is_complete())
+      and candidate.priority == highest_priority(
+        sheet.season,
+        value.fish,
+        influence.of_hour(sheet, candidate.index, count),
+        sheet.season_totals(),
+        sheet.is_complete(),
+      )
   }
 
   (totals, is_complete) = (sheet.season_totals(), sheet.is_complete())
@@ -172,13 +208,29 @@ pub fn ranked(sheet: Sheet) -> List<Candidate> {
       candidates[j].index < index and every i in 0..j { candidates[i].index != candidates[j].index }
     }
 
+    invariant every candidate in candidates {
+      sheet.rows.get(candidate.index) is some(its)
+        and its.hour is :counted(count) | :selected(count)
+        and candidate.water == count.water
+        and candidate.is_selected == (its.hour is :selected(_))
+        and its.value is some(value)
+        and candidate.priority == highest_priority(
+          sheet.season,
+          value.fish,
+          influence.of_hour(sheet, candidate.index, count),
+          sheet.season_totals(),
+          sheet.is_complete(),
+        )
+    }
+
     count = row.hour.only_count() else continue
     value = row.value else panic("a counted hour has a value")
+    influences = influence.of_hour(sheet, index, count)
     candidates.push(Candidate {
       index,
       water: count.water,
       is_selected: row.hour is :selected(_),
-      priority: highest_priority(sheet.season, value.fish, totals, is_complete),
+      priority: highest_priority(sheet.season, value.fish, influences, totals, is_complete),
     })
   }
 

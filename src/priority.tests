@@ -6,7 +6,7 @@ import ./season { Margins, Species }
 // For a target of 100, and an hour of 15 to 25 fish.
 fn stake_of(low: Amount, high: Amount, is_complete: Bool) -> Stake {
   figure = Passage { up: 20, down: 0 }.give_or_take(25)
-  priority_of(figure, Total { low, high }, 100, is_complete).stake
+  priority_of(figure, Influence {}, Total { low, high }, 100, is_complete).stake
 }
 
 expect stake_of(90, 200, false) == :decisive
@@ -18,11 +18,21 @@ expect stake_of(50, 99.99, true) == :routine
 expect stake_of(114.99, 200, false) == :decisive
 expect stake_of(115, 200, false) == :routine
 
+// Counting nothing in this hour would raise the estimates, and its lowest reading would sink them.
+test "a target that's met is at stake if the hour's lowest reading would undo it" {
+  figure = Passage { up: 20, down: 20 }.give_or_take(25)
+  sway = Influence { at_lowest: Shift { low: -1_750 }, without: Shift { low: 7_000 } }
+  expect priority_of(figure, sway, Total { low: 117.49, high: 400 }, 100, false).stake == :decisive
+  expect priority_of(figure, sway, Total { low: 117.50, high: 400 }, 100, false).stake == :routine
+}
+
+expect Passage { up: 999_999, down: 9 }.highest_reading(25) == Passage { up: 1_000_000, down: 7 }
+
 test "a small run near its target comes before a large one that's far off" {
   small = Passage { up: 20, down: 0 }.give_or_take(25)
   large = Passage { up: 2_000, down: 0 }.give_or_take(25)
-  near = priority_of(small, Total { low: 80, high: 200 }, 100, false)
-  far = priority_of(large, Total { low: 1_500, high: 2_500 }, 50_000, false)
+  near = priority_of(small, Influence {}, Total { low: 80, high: 200 }, 100, false)
+  far = priority_of(large, Influence {}, Total { low: 1_500, high: 2_500 }, 50_000, false)
   expect near.stake == far.stake and near.weight > far.weight
 }
 
