@@ -111,6 +111,8 @@ Proved, from the stored hours to the record that `GET S/totals` returns:
 - A target is `met` exactly when its own species' low total, as shown, reaches it. It's `missed` exactly when every hour has a figure and the high total is short of it.
 - A gap's neighbors are the two nearest observed days on each side, within seven days, and it has an estimate whenever there's one. The estimate is their rounded mean, with the range in the table. No other hour depends on its neighbors, and a dispute never raises an hour's low.
 
+Proved of what's sent: each figure in a count, a second reading, a ruling or an amendment is read as it was given, under its own species.
+
 Proved of the other replies: an hour and an amendment show each figure in the field for its basis, a history shows no estimate as observed, and a certified week shows its certificate's totals.
 
 ### Second readings
@@ -122,7 +124,7 @@ Proved:
 
 ### Only tested
 
-- That each handler passes the request's season, hour and caller to those functions, and the JSON that's made from their records.
+- That each handler passes the request's season, hour, caller and fish to those functions, and the JSON that's read into their records or made from them.
 - The calendar: how many hours a season has, which of them are over, and the date that's shown for each.
 - The totals of a week that isn't certified, its `status` and `backlog`, and `is_final`.
 - Who may read what. A test tries every route as each role, and fails if a reviewer may call a new one. Another compares the replies that a reviewer gets under different first counts. Nothing checks how long a reply takes.

@@ -65,3 +65,20 @@ test "a ruling's figures have to agree with each other" with scenarios {
     }
   })
 }
+
+test "fish are kept under their own species, in whatever order they're sent" with scenarios {
+  with_team(team => {
+    fish = `{"chum":{"up":7,"down":2},"coho":{"up":30,"down":1}}`
+    _ = team.counter.post("{path(1, 0)}/count", "\{\"water\":\"clear\",\"fish\":{fish}}")
+    _ = select(team.manager, 1)
+    agreed = team.reviewer.post("{path(1, 0)}/reread", "\{\"fish\":{fish}}")
+    expect agreed.text_at("status") == "agreed"
+    expect team.manager.get(path(1, 0)).json_at("observed.chum")
+      == `{"up":7,"down":2,"net":5,"low":5.00,"high":5.00}`
+
+    chum = `{"up":7,"down":2,"net":5,"low":4.00,"high":8.50}`
+    ruled = "\{\"chum\":{chum},\"coho\":\{\"up\":30,\"down\":1,\"low\":20,\"high\":40}}"
+    expect rule(team.biologist, 2, 0, "estimated", ruled).status() == 201
+    expect team.manager.get(path(2, 0)).json_at("estimated.chum") == chum
+  })
+}

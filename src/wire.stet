@@ -8,6 +8,14 @@ import ./total { Tally, Total }
 // Puts what was sent in the season's order. A species that's left out isn't taken as zero, since
 // that would hide a slip.
 pub fn in_order<T: Copy + Owned>(season: Season, sent: Map<Name, T>) -> List<T> {
+  claim succeeds
+    == (sent.size == season.species.size and season.species.all(species => sent.has(species.name)))
+  claim if succeeds {
+    result.size == season.species.size and every i, species in season.species {
+      sent.get(species.name) is some(item) and identical(result[i], item)
+    }
+  }
+
   items = season.species.filter_map(species => copy sent.get(species.name))
   if items.size != season.species.size or sent.size != items.size {
     fail error.bad_request(
@@ -40,6 +48,12 @@ pub fn by_species<T, V: Owned>(season: Season, items: [T], view: pure fn(T) -> V
 pub data SentPassage is Json { up: Fish, down: Fish }
 
 pub fn read_passages(season: Season, sent: Map<Name, SentPassage>) -> List<Passage> {
+  claim if succeeds {
+    result.size == season.species.size and every i, species in season.species {
+      sent.get(species.name) is some(one) and result[i].up == one.up and result[i].down == one.down
+    }
+  }
+
   in_order(season, sent).map(one => Passage { up: one.up, down: one.down })
 }
 
@@ -63,6 +77,14 @@ fn read_figure(sent: SentFigure) -> Figure {
 
 pub fn read_value(season: Season, observed: SentFigures?, estimated: SentFigures?) -> Value {
   claim if succeeds { (result.basis is :observed) == (estimated is none) }
+  claim if succeeds {
+    result.fish.size == season.species.size and every i, species in season.species {
+      Figure { passage, low, high } = result.fish[i]
+      (observed else estimated) is some(sent)
+        and sent.get(species.name) is some(one)
+        and (passage.up, passage.down, low, high) == (one.up, one.down, one.low, one.high)
+    }
+  }
 
   (basis, sent) = match (observed, estimated) {
     (some(sent), none) => (Basis.observed, sent)
