@@ -2,11 +2,14 @@
 
 ## Open questions about the spec
 
-- **How uncertain is an hour?** The spec asks for a low and a high total, and gives no method. Here each season has a percentage for a clear count, a murky count and an estimate. The defaults (5, 25 and 50) are guesses that a biologist should look at. The totals add up each hour's low and high, so they're bounds under those percentages, and not a confidence interval.
+- **Should a ruled estimate be reopened when a count that it came from changes?** Here it isn't, and nobody is told. If 400 is typed for 4, and six days' estimates from it are accepted before it's corrected, the season can be certified as meeting a target of 100, with a low total of 1,204. Once they're accepted, that hour also ranks as `routine`. The week could be held up until they're ruled on again.
+- **Should a ruling say which state of the hour it's for?** Here it doesn't. If a late count is reported and selected while a biologist is looking at its gap, their estimate replaces that count, and any disputed second reading, with no warning. The history keeps both. A ruling could have to name a revision, as a certification does, but every client would have to send it.
+- **How uncertain is an hour?** The spec asks for a low and a high total, and gives no method. Here each season has a percentage for a clear count, a murky count and an estimate. The defaults (5, 25 and 50) are guesses that a biologist should look at. The totals add up each hour's low and high, so they're bounds under those percentages, and not a confidence interval. A count of 0 has no range at all, even in murky water, so such hours are read last and can make a target `missed`. Each could be given a least range in fish.
 - **May a target be called met before the season is certified?** Here it may, as soon as the low total reaches it, and the reply says whether that's final. Until then it can go back to undecided, as when fish slip back.
 - **Who approves an amendment?** Here a biologist proposes it, and a manager who is another person approves it. That may be the manager who certified the week.
-- **How many hours need a second reader?** Here each season sets a least number for each week, 8 by default. Hours that could change the outcome are selected first, but a week can be certified while others like them have only been read once.
-- **How blind should a second reading be?** Here a reviewer sees the hours in ranked order, with their stakes, which says something of the counts (README.md lists what). Showing them by date and without stakes would hide most of that, but they'd no longer know which to read first.
+- **How many hours need a second reader?** Here each season sets a least number for each week, 8 by default. Hours that could change the outcome are selected first, but a week can be certified while others like them have only been read once. If its first eight hours are selected before the rest are counted, a target can be finally `met` on one murky count that nobody reread. Certification could wait for every `decisive` hour, but near the target that may be most of them.
+- **May a biologist stand in for the second reader?** Here they may, so that a lost recording can't hold up a week. So one biologist can select eight hours and rule on them, and the week is certified with no second reading at all. A counter who becomes a biologist may also rule on a dispute over their own count. Either could be refused, but a small team might then be unable to finish a week.
+- **How blind should a second reading be?** Here a reviewer sees the hours in ranked order, with their stakes, which says something of the counts, and one who sends false readings can work a count out (README.md says how closely). Showing them by date and without stakes would hide most of that, but they'd no longer know which to read first.
 - **Is the ladder counted around the clock?** Here it is, so every hour without a count is a gap that needs a ruling.
 
 ## Rules that must always hold
@@ -22,14 +25,14 @@
 ## Other rules
 
 - An hour can be reported once it's over by the ladder's clock, which keeps one UTC offset all season.
-- Any counter may correct a count, with a reason, until the hour is selected for a second reader.
+- Any counter may correct a count, or replace it with a gap, by giving a reason, until the hour is selected for a second reader.
 - An hour that's over and hasn't been reported is estimated just as a gap is.
 - An estimate's upstream and downstream are each rounded to the nearest fish, and a half rounds up. Lows and highs aren't rounded.
 - An hour with no estimate adds nothing to any total, and the reply says how many there are. A target can be met while there are some, but not missed.
 - The ends of an hour's range needn't be whole fish, so an hour can be `decisive` by a fraction of one. Its estimates are made again from the nearest whole fish within its margin, each way.
 - Two readings agree only if every species has the same upstream and the same downstream.
 - A reviewer can't reread an hour that they ever counted. Someone who was a counter, a biologist or a manager may have seen other people's counts before they became a reviewer.
-- A biologist may rule on a gap, a difference or a selected hour that can't be reread, and may revise a ruling until the week is certified. A ruling on a gap is always an estimate.
+- A biologist may rule on a gap, a difference or a selected hour that can't be reread, and may revise a ruling until the week is certified. A ruling on a gap is always an estimate, and doesn't follow later changes to its neighbors.
 - A count that arrives after its gap was ruled on replaces the ruling, until the week is certified.
 - Weeks are runs of seven days from the season's first day, and the last may be shorter. They can be certified in any order.
 - A week with fewer counted hours than `rereads_per_week` needs all of them selected. A selected hour that a biologist rules on counts toward that number.

@@ -79,7 +79,7 @@ A week can be certified when `rereads_per_week` of its hours have been selected,
 
 A reviewer is never sent a number of fish, but the second reading isn't wholly blind. They can learn:
 - **The order of the hours that are selected.** A range is a share of the count, so the order follows the counts' sizes: clear first counts of 5, 80, 0, 33 and 12 are listed as 80, 33, 12, 5, 0.
-- **Each selected hour's stake.** The targets and margins are known to every role, so a stake bounds the count and the season's total. Stakes and order follow the totals, so a reviewer can also watch them move after their own readings, and narrow those bounds.
+- **Each selected hour's stake.** The targets and margins are known to every role, so a stake bounds the count and the season's total. Stakes and order follow the totals, so a reviewer can also watch them move after their own readings, and narrow those bounds. One who sends false readings for a few dozen other hours can find a first count to within a fish, though each of those shows as a dispute in their name.
 - **Whether they agreed,** in the reply to a second reading. By then it's recorded, and they can't send another.
 - **How the work stands:** which hours have been counted and in what water, which are waiting, which weeks are certified, and whether they counted an hour themselves.
 
