@@ -1,4 +1,5 @@
 import server/scenarios
+import ./fall
 import ./team { count, figures, path, refusal, reread, rule, select, with_team }
 
 test "a ruling settles a difference, and may be revised" with scenarios {
@@ -80,5 +81,37 @@ test "fish are kept under their own species, in whatever order they're sent" wit
     ruled = "\{\"chum\":{chum},\"coho\":\{\"up\":30,\"down\":1,\"low\":20,\"high\":40}}"
     expect rule(team.biologist, 2, 0, "estimated", ruled).status() == 201
     expect team.manager.get(path(2, 0)).json_at("estimated.chum") == chum
+  })
+}
+
+test "an estimate for a gap doesn't replace readings that came in late" with scenarios {
+  fall.with_season(2, none, 8, team => {
+    _ = fall.count(team, 1, 6, 10)
+    seen = fall.look(team, 2, 6)
+    expect seen.estimate() == fall.figures(10, 5, 15)
+    _ = fall.count(team, 2, 6, 300)
+    _ = fall.select(team, 1)
+    _ = fall.reread(team, 2, 6, 301)
+
+    late = fall.accept(team, seen)
+    expect late.status() == 409 and late.text_at("error") == "stale"
+    expect fall.look(team, 2, 6).status == "disputed" and fall.history_size(team, 2, 6) == 3
+    expect fall.rule(team, fall.look(team, 2, 6), seen.estimate()).status() == 201
+  })
+}
+
+test "an estimate isn't accepted once its count is corrected, though other hours may change"
+    with scenarios {
+  fall.with_season(2, none, 8, team => {
+    _ = fall.count(team, 1, 6, 400)
+    before = fall.look(team, 2, 6)
+    _ = fall.count(team, 1, 6, 4)
+    late = fall.accept(team, before)
+    expect late.status() == 409 and late.text_at("error") == "stale"
+
+    after = fall.look(team, 2, 6)
+    expect after.estimate() == fall.figures(4, 2, 6)
+    expect fall.count(team, 1, 7, 50).status() == 201
+    expect fall.accept(team, after).status() == 201
   })
 }

@@ -1,0 +1,66 @@
+// Helpers for scenes in a season called "fall", which starts on 2026-09-01 and has coho alone. No
+// fish go down.
+import json { Json, RawJson }
+import server/scenarios { Reply }
+import ./team { Team, with_team }
+
+pub fn with_season(days: Int, target: Int?, rereads_per_week: Int, scene: fn(Team)) {
+  with_team(team => {
+    species = if target is some(fish) { ",\"target\":{fish}" } else { "" }
+    season = "\{\"name\":\"fall\",\"first_day\":\"{date(1)}\",\"last_day\":\"{date(days)}\","
+      + "\"rereads_per_week\":{rereads_per_week},\"species\":[\{\"name\":\"coho\"{species}}]}"
+    expect team.manager.post("/seasons", season).status() == 201
+    scene(team)
+  })
+}
+
+pub fn date(day: Int) -> Text { "2026-09-{day.zero_pad(2)}" }
+
+pub fn path(day: Int, hour: Int) -> Text { "/seasons/fall/hours/{date(day)}/{hour}" }
+
+fn coho(up: Int) -> Text { "\"fish\":\{\"coho\":\{\"up\":{up},\"down\":0}}" }
+
+// This gives a reason, so it can also correct a count.
+pub fn count(team: Team, day: Int, hour: Int, up: Int, water: Str = "clear") -> Reply {
+  body = "\{\"water\":\"{water}\",\"reason\":\"why\",{coho(up)}}"
+  team.counter.post("{path(day, hour)}/count", body)
+}
+
+pub fn select(team: Team, hours: Int) -> Reply {
+  team.manager.post("/seasons/fall/selections", "\{\"hours\":{hours}}")
+}
+
+pub fn reread(team: Team, day: Int, hour: Int, up: Int) -> Reply {
+  team.reviewer.post("{path(day, hour)}/reread", "\{{coho(up)}}")
+}
+
+// An hour, as the biologist was shown it.
+pub data Seen is Json {
+  date: Text,
+  hour: Int,
+  status: Text,
+  observed: RawJson?,
+  estimated: RawJson?,
+}
+
+pub fn look(team: Team, day: Int, hour: Int) -> Seen {
+  json.decode<Seen>(team.biologist.get(path(day, hour)).body)
+}
+
+pub fn history_size(team: Team, day: Int, hour: Int) -> Int {
+  team.biologist.get("{path(day, hour)}/history").int_at("entries.size")
+}
+
+pub fn figures(up: Int, low: Int, high: Int) -> Text {
+  "\{\"coho\":\{\"up\":{up},\"down\":0,\"net\":{up},\"low\":{low}.00,\"high\":{high}.00}}"
+}
+
+pub fn Seen.estimate(self) -> Text { json.encode(@estimated else panic("it has an estimate")) }
+
+// Rules on the hour without reading it again.
+pub fn rule(team: Team, seen: Seen, fish: Str) -> Reply {
+  body = "\{\"reason\":\"why\",\"estimated\":{fish}}"
+  team.biologist.post("/seasons/fall/hours/{seen.date}/{seen.hour}/ruling", body)
+}
+
+pub fn accept(team: Team, seen: Seen) -> Reply { rule(team, seen, seen.estimate()) }
