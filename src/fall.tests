@@ -1,8 +1,9 @@
 // Helpers for scenes in a season called "fall", which starts on 2026-09-01 and has coho alone. No
 // fish go down.
-import json { Json, RawJson }
+import json { Json }
 import server/scenarios { Reply }
 import ./team { Team, with_team }
+import ./wire { FishView }
 
 pub fn with_season(days: Int, target: Int?, rereads_per_week: Int, scene: fn(Team)) {
   with_team(team => {
@@ -34,13 +35,15 @@ pub fn reread(team: Team, day: Int, hour: Int, up: Int) -> Reply {
   team.reviewer.post("{path(day, hour)}/reread", "\{{coho(up)}}")
 }
 
+pub data Coho is Json { coho: FishView }
+
 // An hour, as the biologist was shown it.
 pub data Seen is Json {
   date: Text,
   hour: Int,
   status: Text,
-  observed: RawJson?,
-  estimated: RawJson?,
+  observed: Coho?,
+  estimated: Coho?,
 }
 
 pub fn look(team: Team, day: Int, hour: Int) -> Seen {
@@ -64,3 +67,22 @@ pub fn rule(team: Team, seen: Seen, fish: Str) -> Reply {
 }
 
 pub fn accept(team: Team, seen: Seen) -> Reply { rule(team, seen, seen.estimate()) }
+
+data SeenWeek is Json { hours: List<Seen> }
+
+pub fn look_at_week(team: Team, week: Int) -> List<Seen> {
+  json.decode<SeenWeek>(team.biologist.get("/seasons/fall/weeks/{week}/hours").body).hours
+}
+
+pub fn report_gap(team: Team, day: Int, hour: Int) -> Reply {
+  team.counter.post("{path(day, hour)}/gap", `{"cause":"outage","reason":"why"}`)
+}
+
+// The days whose hour 6 a gap on this day is estimated from, by README.md. `hours` begins with the
+// season's first.
+pub fn source_days(hours: [Seen], day: Int) -> List<Int> {
+  observed = List.filled_by(hours.size / 24, i => i + 1)
+    .filter(other => (other - day).abs() <= 7 and hours[24 * other - 18].observed is not none)
+  observed.filter(other => other < day).last_items(2)
+    + observed.filter(other => other > day).first_items(2)
+}

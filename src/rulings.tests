@@ -1,6 +1,6 @@
 import server/scenarios
 import ./fall
-import ./team { count, figures, path, refusal, reread, rule, select, with_team }
+import ./team { count, figures, path, refusal, reread, rule, select, Team, with_team }
 
 test "a ruling settles a difference, and may be revised" with scenarios {
   with_team(team => {
@@ -113,5 +113,68 @@ test "an estimate isn't accepted once its count is corrected, though other hours
     expect after.estimate() == fall.figures(4, 2, 6)
     expect fall.count(team, 1, 7, 50).status() == 201
     expect fall.accept(team, after).status() == 201
+  })
+}
+
+// The rest of this file puts any work between a biologist's look at hour 6 of one day and their
+// ruling on it.
+
+type Day = Int where 1 <= it <= 5
+type Few = Int where 0 <= it <= 2
+
+type Work =
+  | count(Day, Few)
+  | count_another_hour(Day)
+  | gap(Day)
+  | select
+  | reread(Day, Few)
+  | rule(Day, Few)
+
+type Spell = List<Work> where it.size <= 8
+
+// Some of it is refused.
+fn carry_out(team: Team, spell: Spell) {
+  for work in spell {
+    _ = match work {
+      :count(day, up) => fall.count(team, day, 6, up)
+      :count_another_hour(day) => fall.count(team, day, 7, 0)
+      :gap(day) => fall.report_gap(team, day, 6)
+      :select => fall.select(team, 2)
+      :reread(day, up) => fall.reread(team, day, 6, up)
+      :rule(day, up) => fall.rule(team, fall.look(team, day, 6), fall.figures(up, 0, 2))
+    }
+  }
+}
+
+// The hour's history, and if nobody's count of it stands, what it would be estimated from.
+fn grounds(team: Team, day: Day) -> (Text, List<(Int, fall.Coho?)>) {
+  (history, hours) = (team.biologist.get("{fall.path(day, 6)}/history"), fall.look_at_week(team, 1))
+  is_gap = not history.contains(`"selected"`) and hours[24 * day - 18].observed is none
+  sources = fall.source_days(hours, day).map(other => (other, hours[24 * other - 18].observed))
+  (history.body, if is_gap { sources } else { [] })
+}
+
+test "a ruling is stale exactly when what its biologist read has changed" (
+  earlier: Spell,
+  day: Day,
+  meanwhile: Spell,
+) with scenarios {
+  set_time_limit(120s)
+  fall.with_season(5, none, 8, team => {
+    carry_out(team, earlier)
+    (seen, then) = (fall.look(team, day, 6), grounds(team, day))
+    expect seen == fall.look_at_week(team, 1)[24 * day - 18]
+    carry_out(team, meanwhile)
+    (status, now) = (fall.look(team, day, 6).status, grounds(team, day))
+
+    reply = fall.rule(team, seen, fall.figures(1, 1, 1))
+    if status is "counted" | "agreed" {
+      expect refusal(reply) == "409 nothing_to_rule"
+    } else if now == then {
+      expect reply.status() == 201
+    } else {
+      expect reply.status() == 409 and reply.text_at("error") == "stale"
+      expect grounds(team, day) == now
+    }
   })
 }
