@@ -41,7 +41,7 @@ Bodies are JSON. `S` is `/seasons/:name`, and `H` is `S/hours/:date/:hour`, with
 | `POST H/gap` | counter | `cause`: `murky_water` or `outage`, and a `reason` if it replaces a count |
 | `POST S/selections` | all but counters | `hours`: how many more to select, `week?` |
 | `POST H/reread` | reviewer | `fish` |
-| `POST H/ruling` | biologist | `reason`, and either `observed` or `estimated`: `{SPECIES: {up, down, low, high}}`. To accept an estimate, send it back as it was shown |
+| `POST H/ruling` | biologist | `revision`, from the hour as it was read, `reason`, and either `observed` or `estimated`: `{SPECIES: {up, down, low, high}}`. To accept an estimate, send it back as it was shown |
 | `POST S/weeks/:week/certification` | manager | `revision`, from the week as it was read |
 | `POST S/weeks/:week/amendments` | biologist | `reason`, `hours`: `[{date, hour, observed or estimated}]` |
 | `POST S/amendments/:id/decision` | manager | `verdict`: `approved` or `rejected`, `reason?` |
@@ -49,8 +49,10 @@ Bodies are JSON. `S` is `/seasons/:name`, and `H` is `S/hours/:date/:hour`, with
 | `GET S/rereads` | every role | The hours that wait for a second reader, most important first |
 | `GET S/totals` | all but reviewers | Each species' totals, and whether its target is `met`, `undecided` or `missed` |
 | `GET S/weeks`, `S/weeks/:week` | all but reviewers | Status, totals, revision and what's left to do |
-| `GET S/weeks/:week/hours`, `H`, `H/history` | all but reviewers | Each hour's status and figures, and who did what to it |
+| `GET S/weeks/:week/hours`, `H`, `H/history` | all but reviewers | Each hour's status, revision and figures, and who did what to it |
 | `GET S/amendments?from=NEXT`, `S/amendments/:id` | all but reviewers | With the week's totals before and after |
+
+A ruling is refused as `stale` if its hour has had another step since that revision, or if it's a gap, and the hours that it would be estimated from, or their figures, are different. An hour's revision is a number to send back, and a later one needn't be larger.
 
 Any list of fish has to give each of the season's species. A season has up to 366 days and 20 species, an hour up to 1,000,000 fish each way, and a selection up to 1,000 hours. `GET /healthz` is a readiness check.
 

@@ -37,6 +37,6 @@ test "an hour with no count within seven days has no estimate" with scenarios {
     expect team.biologist.get(path(8, 6)).json_at("estimated.coho")
       == `{"up":10,"down":0,"net":10,"low":5.00,"high":15.00}`
     expect team.biologist.get(path(9, 6)).body
-      == `{"date":"2027-02-09","hour":6,"status":"missing"}`
+      == `{"date":"2027-02-09","hour":6,"status":"missing","revision":0}`
   })
 }

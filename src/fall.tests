@@ -42,6 +42,7 @@ pub data Seen is Json {
   date: Text,
   hour: Int,
   status: Text,
+  revision: Int,
   observed: Coho?,
   estimated: Coho?,
 }
@@ -62,7 +63,7 @@ pub fn Seen.estimate(self) -> Text { json.encode(@estimated else panic("it has a
 
 // Rules on the hour without reading it again.
 pub fn rule(team: Team, seen: Seen, fish: Str) -> Reply {
-  body = "\{\"reason\":\"why\",\"estimated\":{fish}}"
+  body = "\{\"revision\":{seen.revision},\"reason\":\"why\",\"estimated\":{fish}}"
   team.biologist.post("/seasons/fall/hours/{seen.date}/{seen.hour}/ruling", body)
 }
 
@@ -81,7 +82,8 @@ pub fn report_gap(team: Team, day: Int, hour: Int) -> Reply {
 // The days whose hour 6 a gap on this day is estimated from, by README.md. `hours` begins with the
 // season's first.
 pub fn source_days(hours: [Seen], day: Int) -> List<Int> {
-  observed = List.filled_by(hours.size / 24, i => i + 1)
+  observed = List
+    .filled_by(hours.size / 24, i => i + 1)
     .filter(other => (other - day).abs() <= 7 and hours[24 * other - 18].observed is not none)
   observed.filter(other => other < day).last_items(2)
     + observed.filter(other => other > day).first_items(2)

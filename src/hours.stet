@@ -9,7 +9,7 @@ import ./hour { Cause, Hour, Status, Water }
 import ./place { Place }
 import ./season { HourIndex, HourOfDay, hours_per_day, Name, Season, Week }
 import ./sheet { Sheet }
-import ./state { database, Entry, Signature }
+import ./state { database, Entry, Signature, State }
 import ./wire { FishView }
 
 pub fn add_routes(edit router: http.Router<Text>) {
@@ -30,12 +30,13 @@ data HourView is Json {
   date: Date,
   hour: Int,
   status: Status,
+  revision: Int,
   observed: Map<Name, FishView>?,
   estimated: Map<Name, FishView>?,
   estimated_from: List<Date>?,
 }
 
-fn hour_view(sheet: Sheet, index: HourIndex) -> HourView {
+fn hour_view(state: State, name: Name, sheet: Sheet, index: HourIndex) -> HourView {
   require index < sheet.rows.size
   claim wire.shows_fish(result.observed, :observed, sheet.season, sheet.rows[index].value)
   claim wire.shows_fish(result.estimated, :estimated, sheet.season, sheet.rows[index].value)
@@ -46,6 +47,7 @@ fn hour_view(sheet: Sheet, index: HourIndex) -> HourView {
     date: season.date_of(index),
     hour: index % hours_per_day,
     status: row.hour.status(),
+    revision: state.hour_revision(name, season, index),
     observed: wire.show_if(:observed, season, row.value),
     estimated: wire.show_if(:estimated, season, row.value),
     estimated_from: if days.is_empty() { none } else { days },
@@ -65,7 +67,7 @@ fn show_hour(
     at = place.find_hour(state, name, date, hour)
     sheet = state.sheet(name, at.season, now)
     if at.index >= sheet.rows.size { fail error.not_found("That hour isn't over yet.") }
-    hour_view(sheet, at.index)
+    hour_view(state, name, sheet, at.index)
   })
 }
 
@@ -77,7 +79,7 @@ fn show_week(caller: SignedIn<Text>, request: Request, name: Name, week: Week) -
     access.permit(state, caller.id, :see_counts)
     sheet = state.sheet(name, place.find_week(state, name, week), now)
     (start, end) = sheet.span(week)
-    HourList { hours: List.filled_by(end - start, i => hour_view(sheet, start + i)) }
+    HourList { hours: List.filled_by(end - start, i => hour_view(state, name, sheet, start + i)) }
   })
 }
 

@@ -71,8 +71,8 @@ fn set_up_customer(name: Str) -> Customer {
 
   expect counter.post("{day}/2/gap", `{"cause":"outage"}`).status() == 201
 
-  for (hour, basis) in [(2, "estimated"), (3, "observed")] {
-    ruling = "\{\"reason\":\"{name}\",\"{basis}\":{figures(5, 4, 6)}}"
+  for (hour, revision, basis) in [(2, 1, "estimated"), (3, 2, "observed")] {
+    ruling = "\{\"revision\":{revision},\"reason\":\"{name}\",\"{basis}\":{figures(5, 4, 6)}}"
     expect biologist.post("{day}/{hour}/ruling", ruling).status() == 201
   }
 

@@ -3,21 +3,26 @@ import error
 import json { Json }
 import time { Date }
 import server/http { Request, Response, SignedIn }
+import server/saved_state { Tx }
 import server/verbs { Verbs }
 import ./access
 import ./hours
-import ./place
+import ./place { Place }
 import ./season { HourOfDay, Name }
-import ./state { database, Reason }
+import ./state { database, Reason, State }
 import ./wire { SentFigures }
 
 pub fn add_routes(edit router: http.Router<Text>) {
   router.write("POST /seasons/:name/hours/:date/:hour/ruling", make_ruling)
 }
 
-// A ruling always gives its figures. If it could just say "accept", a neighbor's count that came in
-// meanwhile would have it accept an estimate that the biologist never saw.
-data NewRuling is Json { observed: SentFigures?, estimated: SentFigures?, reason: Reason }
+// The biologist names the revision that they read, so they never rule on what they haven't seen.
+data NewRuling is Json {
+  revision: Int,
+  observed: SentFigures?,
+  estimated: SentFigures?,
+  reason: Reason,
+}
 
 fn make_ruling(
   caller: SignedIn<Text>,
@@ -29,16 +34,32 @@ fn make_ruling(
 ) -> Response {
   database.write(request, caller, (state, tx) => {
     access.permit(state, tx.user_id, :rule)
-    at = place.find_open_hour(state, name, date, hour, tx.now)
-    value = wire.read_value(at.season, new.observed, new.estimated)
-    next = state.hour(name, at.index).after_ruling(value) catch refusal {
-      fail match refusal {
-        :not_observed => error.conflict("A gap can only be estimated.", code: "not_observed")
-        :nothing_to_rule => error.conflict("That hour isn't in doubt.", code: "nothing_to_rule")
-      }
-    }
-
-    state.record(tx, name, at.index, next, new.reason)
-    hours.receipt(at, next)
+    take_ruling(edit state, tx, place.find_open_hour(state, name, date, hour, tx.now), new)
   })
+}
+
+fn take_ruling(edit state: State, tx: Tx, at: Place, new: NewRuling) -> Response {
+  claim if succeeds {
+    new.revision == (old state).hour_revision(at.name, at.season, at.index)
+  }
+
+  claim if fails { identical(state, old state) }
+
+  value = wire.read_value(at.season, new.observed, new.estimated)
+  next = state.hour(at.name, at.index).after_ruling(value) catch refusal {
+    fail match refusal {
+      :not_observed => error.conflict("A gap can only be estimated.", code: "not_observed")
+      :nothing_to_rule => error.conflict("That hour isn't in doubt.", code: "nothing_to_rule")
+    }
+  }
+
+  if new.revision != state.hour_revision(at.name, at.season, at.index) {
+    fail error.conflict(
+      "The hour or its neighbors have changed since that revision.",
+      code: "stale",
+    )
+  }
+
+  state.record(tx, at.name, at.index, next, new.reason)
+  hours.receipt(at, next)
 }

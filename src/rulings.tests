@@ -1,4 +1,5 @@
-import server/scenarios
+import tasks
+import server/scenarios { kill, start }
 import ./fall
 import ./team { count, figures, path, refusal, reread, rule, select, Team, with_team }
 
@@ -61,7 +62,8 @@ test "a ruling's figures have to agree with each other" with scenarios {
 
     fish = figures(5, 0, 9)
     for bases in ["", ",\"observed\":{fish},\"estimated\":{fish}"] {
-      reply = team.biologist.post("{path(1, 0)}/ruling", "\{\"reason\":\"why\"{bases}}")
+      reply =
+        team.biologist.post("{path(1, 0)}/ruling", "\{\"revision\":0,\"reason\":\"why\"{bases}}")
       expect refusal(reply) == "400 bad_basis"
     }
   })
@@ -96,6 +98,10 @@ test "an estimate for a gap doesn't replace readings that came in late" with sce
     late = fall.accept(team, seen)
     expect late.status() == 409 and late.text_at("error") == "stale"
     expect fall.look(team, 2, 6).status == "disputed" and fall.history_size(team, 2, 6) == 3
+
+    unnamed = "\{\"reason\":\"why\",\"estimated\":{seen.estimate()}}"
+    expect team.biologist.post("{fall.path(2, 6)}/ruling", unnamed).body
+      == team.manager.post("/seasons/fall/weeks/1/certification", `{}`).body
     expect fall.rule(team, fall.look(team, 2, 6), seen.estimate()).status() == 201
   })
 }
@@ -113,6 +119,52 @@ test "an estimate isn't accepted once its count is corrected, though other hours
     expect after.estimate() == fall.figures(4, 2, 6)
     expect fall.count(team, 1, 7, 50).status() == 201
     expect fall.accept(team, after).status() == 201
+  })
+}
+
+test "a gap's revision follows its sources' figures, and not their steps or a restart"
+    with scenarios {
+  fall.with_season(3, none, 8, team => {
+    _ = fall.count(team, 1, 6, 400)
+    seen = fall.look_at_week(team, 1)
+    for up in [4, 400] { _ = fall.count(team, 1, 6, up) }
+    _ = fall.select(team, 1)
+    kill()
+    start([])
+    expect fall.accept(team, seen[30]).status() == 201
+
+    // That makes the count exact, so only its low and its high are different.
+    _ = fall.reread(team, 1, 6, 400)
+    expect refusal(fall.accept(team, seen[54])) == "409 stale"
+  })
+}
+
+test "a stale ruling gets any other refusal first" with scenarios {
+  with_team(team => {
+    _ = count(team.counter, 1, 0, 5, 0)
+    for (client, day, basis, fish, answer) in [
+      (team.manager, 2, "estimated", figures(5, 0, 9), "403 wrong_role"),
+      (team.biologist, 2, "estimated", figures(5, 6, 9), "400 bad_figure"),
+      (team.biologist, 2, "observed", figures(5, 0, 9), "409 not_observed"),
+      (team.biologist, 1, "estimated", figures(5, 0, 9), "409 nothing_to_rule"),
+      (team.biologist, 2, "estimated", figures(5, 0, 9), "409 stale"),
+    ] {
+      body = "\{\"revision\":-1,\"reason\":\"why\",\"{basis}\":{fish}}"
+      expect refusal(client.post("{path(day, 0)}/ruling", body)) == answer
+    }
+  })
+}
+
+test "of two rulings on one revision at the same time, one is stale" with scenarios {
+  fall.with_season(2, none, 8, team => {
+    seen = fall.look(team, 2, 6)
+    replies = simulate(
+      only: [],
+      () => tasks.map_index(2, i => fall.rule(team, seen, fall.figures(i, 0, 1))),
+    )
+    winner = if replies[0].status() == 201 { 0 } else { 1 }
+    expect replies[winner].status() == 201 and refusal(replies[1 - winner]) == "409 stale"
+    expect fall.look(team, 2, 6).estimate() == fall.figures(winner, 0, 1)
   })
 }
 

@@ -5,11 +5,13 @@ import json { Json }
 import server/saved_state { Tx }
 import server/store
 import ./backlog { Backlog }
+import ./estimate
 import ./fish { Part, Value }
 import ./hour { Hour }
 import ./priority { Candidate }
 import ./season { HourIndex, Name, Season, Week, week_of }
 import ./sheet { recorded, recorded_totals, Sheet }
+import ./source { Source }
 import ./total { Total }
 
 // A reviewer is the spec's second reader.
@@ -220,6 +222,34 @@ pub fn State.revision(self, name: Name, season: Season, week: Week) -> Int {
   var steps = 0
   for index in start..end { steps += @history.count_under((name, index)) }
   steps
+}
+
+// The hours that the service would now estimate this one from, if it were a gap.
+pub fn State.sources(self, name: Name, season: Season, index: HourIndex) -> List<Source> {
+  var known = List<Value?>.filled(season.hour_count(), none)
+  for other in estimate.within_reach(index, known.size) {
+    known[other] = @hour(name, other).value(season.margins)
+  }
+
+  estimate.neighbors(known, index).map(other => Source {
+    index: other,
+    fish: (known[other] else panic("a neighbor is observed")).fish,
+  })
+}
+
+// What a ruling on the hour has to name. It changes with each of the hour's steps, and while it's
+// a gap that can be ruled on, with its sources.
+pub fn State.hour_revision(self, name: Name, season: Season, index: HourIndex) -> Int {
+  // So once an hour has a reading, no revision from before its last step is good for a ruling.
+  claim result == @steps(name, index) or result >= source.least_fingerprint
+  claim if @hour(name, index) is :counted(_) | :selected(_) | :reread(_, _) | :ruled(_) {
+    result == @steps(name, index)
+  }
+
+  steps = @history.count_under((name, index))
+  is_gap = @hour(name, index) is :missing | :gap(_) | :filled(_)
+  if not is_gap or @is_certified(name, week_of(index)) { return steps }
+  steps + source.fingerprint(@sources(name, season, index))
 }
 
 spec fn State.steps(self, name: Name, index: Int) -> Int {

@@ -88,8 +88,11 @@ pub fn figures(up: Int, low: Int, high: Int) -> Text {
   "\{\"coho\":\{\"up\":{up},\"down\":0,\"net\":{up},\"low\":{low},\"high\":{high}},{chum}}"
 }
 
+// Reads the hour, and rules on it.
 pub fn rule(biologist: TestClient, day: Int, hour: Int, basis: Str, fish: Str) -> Reply {
-  biologist.post("{path(day, hour)}/ruling", "\{\"reason\":\"why\",\"{basis}\":{fish}}")
+  revision = biologist.get(path(day, hour)).int_at("revision")
+  body = "\{\"revision\":{revision},\"reason\":\"why\",\"{basis}\":{fish}}"
+  biologist.post("{path(day, hour)}/ruling", body)
 }
 
 // Counts 2 coho in each of the week's hours but the last, which is ruled to be 1 to 3. The first

@@ -1,0 +1,19 @@
+// The hours that a gap's estimate rests on.
+import sha256
+import ./fish { Figure }
+import ./season { HourIndex }
+
+// An observed hour, with the figures that it had at some moment.
+pub data Source { index: HourIndex, fish: List<Figure> }
+
+// It's far above any count of steps, and small enough for a client that reads JSON into floats.
+pub const least_fingerprint = 1 << 48
+
+// A number that differs, but for a chance in 2^48, if these hours or their figures do.
+pub fn fingerprint(sources: [Source]) -> Int {
+  claim result == 0 or result >= least_fingerprint
+
+  if sources.is_empty() { return 0 }
+  digest = sha256.sha256("{sources}").be64(0) else panic("a digest has 32 bytes")
+  least_fingerprint + Int(digest >> 16)
+}
