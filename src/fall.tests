@@ -88,3 +88,21 @@ pub fn source_days(hours: [Seen], day: Int) -> List<Int> {
   observed.filter(other => other < day).last_items(2)
     + observed.filter(other => other > day).first_items(2)
 }
+
+// Counts every hour as 0, but for those that are left out.
+pub fn count_quiet_hours(team: Team, days: Int, is_left_out: fn(Int, Int) -> Bool) {
+  for day in 1..=days {
+    for hour in 0..24 {
+      if not is_left_out(day, hour) { expect count(team, day, hour, 0).status() == 201 }
+    }
+  }
+}
+
+pub fn show_week(team: Team, week: Int) -> Reply { team.manager.get("/seasons/fall/weeks/{week}") }
+
+pub fn certify(team: Team, week: Int) -> Reply {
+  body = "\{\"revision\":{show_week(team, week).int_at("revision")}}"
+  team.manager.post("/seasons/fall/weeks/{week}/certification", body)
+}
+
+pub fn show_totals(team: Team) -> Reply { team.manager.get("/seasons/fall/totals") }

@@ -1,5 +1,6 @@
 import tasks
 import server/scenarios { TestClient, kill, start }
+import ./fall
 import ./team {
   certify_week, count, figures, make_ready, path, refusal, reread, rule, select, with_team,
 }
@@ -114,5 +115,27 @@ test "a manager can't certify a revision that has since changed" with scenarios 
     _ = rule(team.biologist, 10, 23, "estimated", figures(50, 40, 60))
     expect refusal(team.manager.post("/seasons/run/weeks/2/certification", body)) == "409 stale"
     expect certify_week(team.manager, 2).int_at("totals.coho.estimated.up") == 50
+  })
+}
+
+test "a late count that meets the target alone is reread before its week is certified"
+    with scenarios {
+  fall.with_season(1, 100, 8, team => {
+    for hour in 0..8 { _ = fall.count(team, 1, hour, 1) }
+    _ = fall.select(team, 8)
+    for hour in 0..8 { _ = fall.reread(team, 1, hour, 1) }
+    _ = fall.count(team, 1, 20, 400, "murky")
+    fall.count_quiet_hours(team, 1, (_, hour) => hour < 8 or hour == 20)
+
+    week = fall.show_week(team, 1)
+    expect week.json_at("totals.coho.low") == "308.00"
+    expect week.text_at("status") == "in_review" and week.int_at("backlog.hours_to_select") == 1
+    expect refusal(fall.certify(team, 1)) == "409 not_ready"
+
+    expect fall.select(team, 1).int_at("hours.0.hour") == 20
+    expect refusal(fall.certify(team, 1)) == "409 not_ready"
+    _ = fall.reread(team, 1, 20, 400)
+    certified = fall.certify(team, 1)
+    expect certified.status() == 201 and certified.json_at("totals.coho.low") == "408.00"
   })
 }
