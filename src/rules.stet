@@ -114,7 +114,7 @@ pub State is saved_state.Stored {
 
     certified_when_ready = certificates.all_changes(
       before.certificates,
-      ((name, week), from, _) => { from is not none or before.is_ready(name, week) },
+      ((name, week), from, _) => { from is not none or before.is_ready(name, week, tx.now) },
     )
 
     kept_certified_when_ready =

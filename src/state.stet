@@ -259,7 +259,14 @@ spec fn State.steps(self, name: Name, index: Int) -> Int {
 pub fn State.is_certified(self, name: Name, week: Week) -> Bool { @certificates.has((name, week)) }
 
 // An hour that isn't over is still missing, so a week that isn't over is never ready.
-pub fn State.is_ready(self, name: Name, week: Week) -> Bool {
+pub fn State.is_ready(self, name: Name, week: Week, now: Moment) -> Bool {
+  // Each of its decisive hours has had a second look.
+  claim if result and @seasons.row(name) is some(season) {
+    every candidate in priority.ranked(@sheet(name, season, now)) {
+      week_of(candidate.index) != week or candidate.priority.stake is not :decisive
+    }
+  }
+
   claim if result {
     @seasons.row(name) is some(season) and every index: HourIndex {
       if week_of(index) == week and index < season.hour_count() {

@@ -103,7 +103,7 @@ fn certify(
     access.permit(state, tx.user_id, :certify)
     season = place.find_week(state, name, week)
     place.check_uncertified(state, name, week)
-    if not state.is_ready(name, week) {
+    if not state.is_ready(name, week, tx.now) {
       fail error.conflict("The week isn't over, or has a backlog.", code: "not_ready")
     }
 

@@ -139,3 +139,48 @@ test "a late count that meets the target alone is reread before its week is cert
     expect certified.status() == 201 and certified.json_at("totals.coho.low") == "408.00"
   })
 }
+
+type Few = Int where 0 <= it <= 40
+type Tallies = List<(Few, Bool)> where it.size <= 4
+type Goal = Int where 1 <= it <= 120
+type Least = Int where 0 <= it <= 3
+
+// The early counts are all reread, and the late ones are murky or clear. A model finds the hours
+// that could change the outcome, from README.md.
+test "a week is certified only once no hour that was read once could change the outcome" (
+  early: Tallies,
+  late: Tallies,
+  target: Goal,
+  rereads_per_week: Least,
+) with scenarios {
+  set_time_limit(120s)
+  fall.with_season(1, target, rereads_per_week, team => {
+    for hour, (up, _) in early { _ = fall.count(team, 1, hour, up) }
+    _ = fall.select(team, 4)
+    for hour, (up, _) in early { _ = fall.reread(team, 1, hour, up) }
+    for i, (up, is_murky) in late {
+      _ = fall.count(team, 1, early.size + i, up, if is_murky { "murky" } else { "clear" })
+    }
+
+    fall.count_quiet_hours(team, 1, (_, hour) => hour < early.size + late.size)
+
+    ranges =
+      late.map(((up, is_murky)) => if is_murky { (75 * up, 125 * up) } else { (95 * up, 105 * up) })
+    needed = 100 * (target - early.sum(one => one.0))
+    (low, high) = (ranges.sum(range => range.0), ranges.sum(range => range.1))
+    decisive = ranges.count(((its_low, its_high)) => {
+      if low >= needed { return low - its_low < needed }
+      high >= needed and (low - its_low + its_high >= needed or high - its_high + its_low < needed)
+    })
+
+    to_select = max(rereads_per_week - early.size, decisive)
+    week = fall.show_week(team, 1)
+    expect week.int_at("backlog.hours_to_select") == to_select
+    if to_select == 0 {
+      expect week.text_at("status") == "ready" and fall.certify(team, 1).status() == 201
+    } else {
+      expect week.text_at("status") == "in_review"
+      expect refusal(fall.certify(team, 1)) == "409 not_ready"
+    }
+  })
+}
