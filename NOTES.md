@@ -6,7 +6,6 @@
 - **How uncertain is an hour?** The spec asks for a low and a high total, and gives no method. Here each season has a percentage for a clear count, a murky count and an estimate. The defaults (5, 25 and 50) are guesses that a biologist should look at. The totals add up each hour's low and high, so they're bounds under those percentages, and not a confidence interval. A count of 0 has no range at all, even in murky water, so such hours are read last and can make a target `missed`. Each could be given a least range in fish.
 - **May a target be called met before the season is certified?** Here it may, as soon as the low total reaches it, and the reply says whether that's final. Until then it can go back to undecided, as when fish slip back.
 - **Who approves an amendment?** Here a biologist proposes it, and a manager who is another person approves it. That may be the manager who certified the week.
-- **How many hours need a second reader?** Here each season sets a least number for each week, 8 by default. Hours that could change the outcome are selected first, but a week can be certified while others like them have only been read once. If its first eight hours are selected before the rest are counted, a target can be finally `met` on one murky count that nobody reread. Certification could wait for every `decisive` hour, but near the target that may be most of them.
 - **May a biologist stand in for the second reader?** Here they may, so that a lost recording can't hold up a week. So one biologist can select eight hours and rule on them, and the week is certified with no second reading at all. A counter who becomes a biologist may also rule on a dispute over their own count. Either could be refused, but a small team might then be unable to finish a week.
 - **How blind should a second reading be?** Here a reviewer sees the hours in ranked order, with their stakes, which says something of the counts, and one who sends false readings can work a count out (README.md says how closely). Showing them by date and without stakes would hide most of that, but they'd no longer know which to read first.
 - **Is the ladder counted around the clock?** Here it is, so every hour without a count is a gap that needs a ruling.
@@ -17,7 +16,7 @@
 2. An estimated fish is never shown as an observed one.
 3. The target is never declared met unless the low total reaches it.
 4. Second readers get the hours that could change the outcome first, never read their own count, and aren't shown the first one.
-5. A week isn't certified until its rereads are done and a biologist has ruled on each difference and estimate.
+5. A week isn't certified until its rereads are done, each of its decisive hours has had a second look, and a biologist has ruled on each difference and estimate.
 6. A certified week's totals are those of its hours, and it changes only by an amendment that a second person has approved.
 7. Nothing that was recorded is lost, and each entry says who made it.
 8. A ruling never replaces a reading that its biologist wasn't shown.

@@ -75,7 +75,7 @@ Hours are selected in this order:
 
 An hour ranks by the species for which it ranks highest. What it could change, or make up, includes the estimates that are made from it. Once a biologist has ruled on an estimate, that no longer moves with the hour.
 
-A week can be certified when `rereads_per_week` of its hours have been selected, none is waiting for a reader, and every difference and gap has a ruling.
+A week can be certified when `rereads_per_week` of its hours (8 by default) have been selected, and so has each one that's `decisive`, none is waiting for a reader, and every difference and gap has a ruling. Stakes are judged at that moment. So an hour that only becomes decisive later, as when a count in another week is corrected, doesn't reopen its week, and a final result can rest on it unread.
 
 ## What a reviewer can learn
 

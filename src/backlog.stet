@@ -1,6 +1,8 @@
 // What has to be done before a week can be certified.
 import json { Json }
 import ./hour { Hour }
+import ./priority { Candidate }
+import ./season { Week, week_of }
 
 pub data Backlog is Json {
   hours_to_select: Int,
@@ -24,13 +26,22 @@ pub spec fn is_done(hours: [Hour], rereads_per_week: Int) -> Bool {
       or not hours.any(hour => hour is :counted(_)))
 }
 
-pub fn Backlog.new(hours: [Hour], rereads_per_week: Size) -> Backlog {
-  claim result.is_clear() == is_done(hours, rereads_per_week)
+// How many of the week's hours are decisive, and not yet selected.
+pub fn decisive_to_select(ranking: [Candidate], week: Week) -> Size {
+  ranking.count(candidate => {
+    week_of(candidate.index) == week
+      and candidate.priority.stake is :decisive
+      and not candidate.is_selected
+  })
+}
+
+pub fn Backlog.new(hours: [Hour], rereads_per_week: Size, decisive: Size) -> Backlog {
+  claim result.is_clear() == (is_done(hours, rereads_per_week) and decisive == 0)
 
   selected = hours.count(hour => hour is :selected(_) | :reread(_, _) | :ruled(_))
   selectable = hours.count(hour => hour is :counted(_))
   Backlog {
-    hours_to_select: min(max(rereads_per_week - selected, 0), selectable),
+    hours_to_select: max(min(rereads_per_week - selected, selectable), decisive),
     hours_to_reread: hours.count(hour => hour is :selected(_)),
     differences_to_rule: hours.count(hour => hour.status() is :disputed),
     gaps_to_rule: hours.count(hour => hour is :missing | :gap(_)),

@@ -278,11 +278,13 @@ pub fn State.is_ready(self, name: Name, week: Week, now: Moment) -> Bool {
   claim result
     == (@seasons.row(name) is some(season)
       and 168 * (week - 1) < season.hour_count()
-      and backlog.is_done(@stored_week(name, season, week), season.rereads_per_week))
+      and backlog.is_done(@stored_week(name, season, week), season.rereads_per_week)
+      and backlog.decisive_to_select(priority.ranked(@sheet(name, season, now)), week) == 0)
 
   season = @seasons.get(name) else return false
   if week > season.week_count() { return false }
-  Backlog(@week_hours(name, season, week), season.rereads_per_week).is_clear()
+  decisive = backlog.decisive_to_select(priority.ranked(@sheet(name, season, now)), week)
+  Backlog(@week_hours(name, season, week), season.rereads_per_week, decisive).is_clear()
 }
 
 // The week's hours, worked out apart from the calendar's own functions.

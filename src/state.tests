@@ -181,6 +181,15 @@ test "a week isn't certified until eight of its hours have had a second look" {
     == (rereads == 8 or not is_other_counted)
 }
 
+// The other hours add 46, so a count of 57 meets the target of 100, and one of 20 can't.
+test "a week isn't certified while it has a decisive hour, though no rereads are asked for" {
+  up = each(20, 57)
+  var state = with_ready_week()
+  state.seasons.put("run", Season { ..run_of(state), rereads_per_week: 0 })
+  state.hours.put(("run", 23), :counted(Count { water: :clear, fish: coho(up) }))
+  expect is_allowed(state, "manager", after => certify_as(edit after, "manager")) == (up == 20)
+}
+
 test "a week is certified with the totals of its hours" {
   right = total_of(0, 48)
   for totals in [

@@ -5,8 +5,9 @@ import time { Date }
 import server/http { Request, Response, SignedIn }
 import server/verbs { Verbs }
 import ./access
-import ./backlog { Backlog }
+import ./backlog { Backlog, decisive_to_select }
 import ./place
+import ./priority { Candidate }
 import ./season { Name, Week }
 import ./sheet { Sheet }
 import ./state { Certificate, database, Signature, State }
@@ -32,7 +33,8 @@ data WeekView is Json {
   totals: Map<Name, TotalView>,
 }
 
-fn week_view(state: State, name: Name, sheet: Sheet, week: Week) -> WeekView {
+// `ranking` is the sheet's. It's only needed for a week that isn't certified.
+fn week_view(state: State, name: Name, sheet: Sheet, ranking: [Candidate], week: Week) -> WeekView {
   // A certified week shows its certificate, whatever has happened around it.
   claim (result.status is :certified) == (state.certificates.row((name, week)) is not none)
   claim if state.certificates.row((name, week)) is some(certificate) {
@@ -44,7 +46,8 @@ fn week_view(state: State, name: Name, sheet: Sheet, week: Week) -> WeekView {
   season = sheet.season
   (start, end) = season.span(week)
   certificate = state.certificates.get((name, week))
-  backlog = Backlog(sheet.week_rows(week).map(row => copy row.hour), season.rereads_per_week)
+  hours = sheet.week_rows(week).map(row => copy row.hour)
+  backlog = Backlog(hours, season.rereads_per_week, decisive_to_select(ranking, week))
   status: WeekStatus = if certificate is not none {
     :certified
   } else if sheet.rows.size < end {
@@ -75,8 +78,12 @@ fn list(caller: SignedIn<Text>, request: Request, name: Name) -> WeekList {
   database.read(request, state => {
     access.permit(state, caller.id, :see_counts)
     sheet = state.sheet(name, place.find_season(state, name), now)
+    ranking = priority.ranked(sheet)
     WeekList {
-      weeks: List.filled_by(sheet.season.week_count(), i => week_view(state, name, sheet, i + 1)),
+      weeks: List.filled_by(
+        sheet.season.week_count(),
+        i => week_view(state, name, sheet, ranking, i + 1),
+      ),
     }
   })
 }
@@ -85,7 +92,14 @@ fn show(caller: SignedIn<Text>, request: Request, name: Name, week: Week) -> Wee
   now = Clock.now()
   database.read(request, state => {
     access.permit(state, caller.id, :see_counts)
-    week_view(state, name, state.sheet(name, place.find_week(state, name, week), now), week)
+    sheet = state.sheet(name, place.find_week(state, name, week), now)
+    ranking = if state.is_certified(name, week) {
+      List<Candidate>()
+    } else {
+      priority.ranked(sheet)
+    }
+
+    week_view(state, name, sheet, ranking, week)
   })
 }
 
@@ -113,6 +127,6 @@ fn certify(
 
     totals = state.week_totals(name, season, week)
     state.certificates.insert((name, week), Certificate { by: state.signature(tx), totals })
-    http.json_of(201, week_view(state, name, state.sheet(name, season, tx.now), week))
+    http.json_of(201, week_view(state, name, state.sheet(name, season, tx.now), [], week))
   })
 }

@@ -140,6 +140,25 @@ test "a late count that meets the target alone is reread before its week is cert
   })
 }
 
+test "a decisive hour holds up only its own week, and doesn't reopen one that's certified"
+    with scenarios {
+  fall.with_season(8, 100, 0, team => {
+    fall.count_quiet_hours(team, 8, (_, _) => false)
+    _ = fall.count(team, 8, 0, 400)
+    weeks = team.manager.get("/seasons/fall/weeks")
+    expect [0, 1].map(i => weeks.int_at("weeks.{i}.backlog.hours_to_select")) == [0, 1]
+
+    // Either count would meet the target without the other.
+    _ = fall.count(team, 1, 0, 400)
+    certified = fall.certify(team, 1)
+    expect certified.status() == 201
+    _ = fall.count(team, 8, 0, 0)
+    expect fall.show_week(team, 1).body == certified.body
+    expect fall.certify(team, 2).status() == 201
+    expect fall.show_totals(team).json_at("is_final") == "true"
+  })
+}
+
 type Few = Int where 0 <= it <= 40
 type Tallies = List<(Few, Bool)> where it.size <= 4
 type Goal = Int where 1 <= it <= 120
