@@ -106,3 +106,19 @@ pub fn certify(team: Team, week: Int) -> Reply {
 }
 
 pub fn show_totals(team: Team) -> Reply { team.manager.get("/seasons/fall/totals") }
+
+// The season's coho, as in "4 observed, 24 estimated, 15.80 to 40.20".
+pub fn totals_in(reply: Reply) -> Text {
+  coho = "totals.coho"
+  "{reply.int_at("{coho}.observed.net")} observed, {reply.int_at("{coho}.estimated.net")} estimated, "
+    + "{reply.json_at("{coho}.low")} to {reply.json_at("{coho}.high")}"
+}
+
+// Proposes these figures for one hour, and approves them.
+pub fn amend(team: Team, day: Int, hour: Int, basis: Str, fish: Str) {
+  change = "\{\"date\":\"{date(day)}\",\"hour\":{hour},\"{basis}\":{fish}}"
+  body = "\{\"reason\":\"why\",\"hours\":[{change}]}"
+  id = team.biologist.post("/seasons/fall/weeks/{(day + 6) / 7}/amendments", body).text_at("id")
+  decision = team.manager.post("/seasons/fall/amendments/{id}/decision", `{"verdict":"approved"}`)
+  expect decision.status() == 201
+}
