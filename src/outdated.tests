@@ -2,6 +2,7 @@
 import server/scenarios { kill, start }
 import ./fall { Seen }
 import ./team { refusal, Team }
+import ./wire { FishView }
 
 // Hour 6 of each of the first week's days but the first, from one reading.
 fn six_gaps(team: Team) -> List<Seen> {
@@ -103,5 +104,135 @@ test "a certified week keeps an outdated estimate, and isn't final until that's 
     totals = fall.show_totals(team)
     expect fall.totals_in(totals) == "3 observed, 1 estimated, 2.85 to 6.30"
     expect totals.json_at("is_final") == "true"
+  })
+}
+
+// The rest of this file does any work on hour 6 of the days around a week's end, and compares the
+// server with a model. That keeps what each ruling's biologist could see, and follows README.md.
+
+type Day = Int where 6 <= it <= 9
+type Few = Int where 18 <= it <= 22  // A count of 20 has a range of 19 to 21.
+type Week = Int where 1 <= it <= 2
+
+type Work =
+  | count(Day, Few)
+  | gap(Day)
+  | rule(Day)
+  | estimate_a_selected_hour
+  | certify(Week)
+  | amend(Day, Few, is_observed: Bool)
+
+type Spell = List<Work> where it.size <= 12
+
+// For each gap that has a ruling, its sources' days and figures at the time.
+type Rulings = Map<Int, List<(Int, FishView)>>
+
+const ruled_fish = fall.figures(500, 500, 500)
+
+fn all_hours(team: Team) -> List<Seen> { fall.look_at_week(team, 1) + fall.look_at_week(team, 2) }
+
+fn observed_on(hours: [Seen], day: Int) -> FishView? { hours[24 * day - 18].observed?.coho }
+
+fn sources_of(hours: [Seen], day: Int) -> List<(Int, FishView)> {
+  fall.source_days(hours, day)
+    .map(other => (other, observed_on(hours, other) else panic("a source is observed")))
+}
+
+fn is_certified(team: Team, week: Int) -> Bool {
+  fall.show_week(team, week).text_at("status") == "certified"
+}
+
+// Some of it is refused.
+fn carry_out(team: Team, work: Work, edit rulings: Rulings) {
+  match work {
+    :count(day, up) => if fall.count(team, day, 6, up).status() == 201 {
+      _ = rulings.swap_remove(day)
+    }
+    :gap(day) => _ = fall.report_gap(team, day, 6)
+    :rule(day) => {
+      _ = fall.report_gap(team, day, 6)
+      hours = all_hours(team)
+      was_selected = team.biologist.get("{fall.path(day, 6)}/history").contains(`"selected"`)
+      if fall.rule(team, hours[24 * day - 18], ruled_fish).status() == 201 and not was_selected {
+        rulings[day] = sources_of(hours, day)
+      }
+    }
+    :estimate_a_selected_hour => {
+      _ = fall.select(team, 1)
+      for seen in all_hours(team).filter(seen => seen.status == "selected") {
+        expect fall.rule(team, seen, ruled_fish).status() == 201
+      }
+    }
+    :certify(week) => {
+      is_held_up = outdated_days(all_hours(team), rulings, week).size > 0
+      if fall.certify(team, week).status() == 201 { expect not is_held_up }
+    }
+    :amend(day, up, is_observed) => if is_certified(team, (day + 6) / 7) {
+      basis = if is_observed { "observed" } else { "estimated" }
+      fall.amend(team, day, 6, basis, fall.figures(up, up, up))
+      _ = rulings.swap_remove(day)
+    }
+  }
+}
+
+fn outdated_days(hours: [Seen], rulings: Rulings, week: Int) -> List<Int> {
+  outdated = rulings.filter((_, sources) => sources.any(((day, then)) => {
+    now = observed_on(hours, day) else return true
+    (low, high) = (then.low else panic("it has a range"), then.high else panic("it has a range"))
+    not (low.units <= 100 * now.net <= high.units)
+  }))
+
+  outdated.keys().filter(day => (day + 6) / 7 == week).sorted()
+}
+
+fn expect_as_modeled(team: Team, rulings: Rulings) {
+  hours = all_hours(team)
+  var is_final = true, reopened = List<Int>()
+  for week in 1..=2 {
+    (shown, outdated) = (fall.show_week(team, week), outdated_days(hours, rulings, week))
+    if is_certified(team, week) {
+      listed = outdated.map(day => "\{\"date\":\"{fall.date(day)}\",\"hour\":6}")
+      expect shown.json_at("outdated_estimates") == "[{listed.join(",")}]"
+      is_final = is_final and outdated.is_empty()
+    } else {
+      gaps = fall.look_at_week(team, week).count(seen => seen.status == "gap")
+      expect shown.int_at("backlog.gaps_to_rule") == gaps + outdated.size
+      is_final = false
+      reopened.extend(outdated)
+    }
+  }
+
+  for day in 1..=9 {
+    seen = hours[24 * day - 18]
+    expect (seen.status == "outdated") == reopened.has(day)
+    if reopened.has(day) {
+      ups = sources_of(hours, day).map(source => source.1.up)
+      mean = if ups.is_empty() { none } else { some((2 * ups.sum() + ups.size) / (2 * ups.size)) }
+      expect seen.estimated?.coho.up == mean
+    } else if rulings.has(day) {
+      expect seen.status == "ruled" and seen.estimate() == ruled_fish
+    }
+  }
+
+  totals = fall.show_totals(team)
+  expect totals.json_at("is_final") == "{is_final}"
+  expect totals.int_at("totals.coho.estimated.up")
+    == hours.sum(seen => seen.estimated?.coho.up else 0)
+}
+
+test "no ruling outlasts the figures that it came from, and no other is reopened" (spell: Spell)
+    with scenarios {
+  set_time_limit(5m)
+  fall.with_season(9, none, 0, team => {
+    fall.count_quiet_hours(team, 9, (_, hour) => hour == 6)
+    for day in 1..=9 {
+      _ = fall.count(team, day, 6, if day >= 6 { 20 } else { 0 })
+    }
+
+    var rulings = Rulings()
+    for work in spell {
+      carry_out(team, work, edit rulings)
+      expect_as_modeled(team, rulings)
+    }
   })
 }
