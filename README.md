@@ -68,6 +68,11 @@ Any list of fish has to give each of the season's species. A season has up to 36
 
 The percentages are the season's `margins`. A target is met when the low total reaches it, and missed when every hour of the season has a figure and the high total is short of it.
 
+A ruling on a gap keeps its *sources*: the hours that the service would have estimated it from, whatever figures the biologist gave. It's *outdated* while a source is no longer observed, or has a net, for any species, outside the low and high that it had then.
+- In a week that isn't certified, the hour's status is `outdated`, and it's a gap again until it's ruled on or counted, or its sources are put back. That adds nothing to its history or the week's revision.
+- A certified week keeps its figures and statuses, and lists such hours in `outdated_estimates`. The season's `is_final` is false while any is listed. An amended hour is never outdated.
+- Rulings that were stored before sources were kept have none, and never become outdated.
+
 Hours are selected in this order:
 1. `decisive`: settling the hour at one end of its range would change an outcome, or a target that's met wouldn't be without this hour's fish. The widest range comes first.
 2. `contested`: the hour is uncertain about a species whose target is undecided. The one that could make up the largest share of the shortfall comes first.
@@ -75,7 +80,7 @@ Hours are selected in this order:
 
 An hour ranks by the species for which it ranks highest. What it could change, or make up, includes the estimates that are made from it. Once a biologist has ruled on an estimate, that no longer moves with the hour.
 
-A week can be certified when `rereads_per_week` of its hours (8 by default) have been selected, and so has each one that's `decisive`, none is waiting for a reader, and every difference and gap has a ruling. Stakes are judged at that moment. So an hour that only becomes decisive later, as when a count in another week is corrected, doesn't reopen its week, and a final result can rest on it unread.
+A week can be certified when `rereads_per_week` of its hours (8 by default) have been selected, and so has each one that's `decisive`, none is waiting for a reader, and every difference and gap has a ruling that isn't outdated. Stakes are judged at that moment. So an hour that only becomes decisive later, as when a count in another week is corrected, doesn't reopen its week, and a final result can rest on it unread.
 
 ## What a reviewer can learn
 

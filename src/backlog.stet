@@ -35,8 +35,13 @@ pub fn decisive_to_select(ranking: [Candidate], week: Week) -> Size {
   })
 }
 
-pub fn Backlog.new(hours: [Hour], rereads_per_week: Size, decisive: Size) -> Backlog {
-  claim result.is_clear() == (is_done(hours, rereads_per_week) and decisive == 0)
+pub fn Backlog.new(
+  hours: [Hour],
+  rereads_per_week: Size,
+  decisive: Size,
+  outdated: Size,
+) -> Backlog {
+  claim result.is_clear() == (is_done(hours, rereads_per_week) and decisive == 0 and outdated == 0)
 
   selected = hours.count(hour => hour is :selected(_) | :reread(_, _) | :ruled(_))
   selectable = hours.count(hour => hour is :counted(_))
@@ -44,7 +49,7 @@ pub fn Backlog.new(hours: [Hour], rereads_per_week: Size, decisive: Size) -> Bac
     hours_to_select: max(min(rereads_per_week - selected, selectable), decisive),
     hours_to_reread: hours.count(hour => hour is :selected(_)),
     differences_to_rule: hours.count(hour => hour.status() is :disputed),
-    gaps_to_rule: hours.count(hour => hour is :missing | :gap(_)),
+    gaps_to_rule: hours.count(hour => hour is :missing | :gap(_)) + outdated,
   }
 }
 

@@ -1,8 +1,10 @@
 // The stages that one hour's record goes through. A list of fish has an item for each of the
 // season's species, in the season's order.
 import json { Json }
+import server/store
 import ./fish { Figure, Part, Passage, Percent, Value }
 import ./season { Margins }
+import ./source { Source }
 
 pub type Water = clear | murky
 pub Water is Json
@@ -21,18 +23,37 @@ fn Count.figures(self, margins: Margins) -> List<Figure> {
   @fish.map(passage => passage.give_or_take(margin))
 }
 
+// A biologist's estimate for a gap, with the hours that the service would have made it from.
+pub data Filling { fish: List<Figure>, sources: List<Source> }
+
+// The first version kept no sources, so those rulings never become outdated.
+pub Filling is store.Row {
+  version = 2
+  fn upgrade(take old: List<Figure>) -> Filling { Filling { fish: old, sources: [] } }
+}
+
 pub type Hour =
   | missing  // Nothing has been reported.
   | gap(Cause)
   | counted(Count)
   | selected(Count)  // It's waiting for a second reader.
   | reread(first: Count, second: List<Passage>)
-  | filled(List<Figure>)  // A biologist has ruled on a gap's estimate.
-  | ruled(Value)          // A biologist has ruled on an hour that was selected.
+  | filled(Filling)  // A biologist has ruled on a gap's estimate.
+  | ruled(Value)     // A biologist has ruled on an hour that was selected.
   | amended(amendment: Text, value: Value)
 
-// The stage as people see it.
-pub type Status = missing | gap | counted | selected | agreed | disputed | ruled | amended
+// The stage as people see it. Only a sheet can tell that a ruling is `outdated`.
+pub type Status =
+  | missing
+  | gap
+  | counted
+  | selected
+  | agreed
+  | disputed
+  | ruled
+  | outdated
+  | amended
+
 pub Status is Json
 
 pub fn Hour.status(self) -> Status {
@@ -65,7 +86,7 @@ pub spec fn Hour.adds(self, margins: Margins, species: Int, part: Part) -> Int {
       if first.fish == second { return second[species].part(:observed, exact, exact, part) }
       if part is :low { min(once, exact) } else if part is :high { max(once, exact) } else { once }
     }
-    :filled(fish) => Value { basis: :estimated, fish }.part(species, part)
+    :filled(filling) => Value { basis: :estimated, fish: filling.fish }.part(species, part)
     :ruled(value) | :amended(_, value) => value.part(species, part)
   }
 }
@@ -90,7 +111,7 @@ pub fn Hour.value(self, margins: Margins) -> Value? {
     :missing | :gap(_) => none
     :counted(count) | :selected(count) => Value { basis: :observed, fish: count.figures(margins) }
     :reread(first, second) => Value { basis: :observed, fish: compare(first, second, margins) }
-    :filled(fish) => Value { basis: :estimated, fish }
+    :filled(filling) => Value { basis: :estimated, fish: filling.fish }
     :ruled(value) | :amended(_, value) => value
   }
 }
@@ -110,11 +131,12 @@ fn compare(first: Count, second: [Passage], margins: Margins) -> List<Figure> {
 
 pub type RulingRefusal = not_observed | nothing_to_rule
 
-pub fn Hour.after_ruling(self, value: Value) -> Hour {
+// Only a gap keeps its `sources`.
+pub fn Hour.after_ruling(self, value: Value, sources: List<Source>) -> Hour {
   match self {
     :missing | :gap(_) | :filled(_) => {
       if value.basis is :observed { fail RulingRefusal.not_observed }
-      :filled(value.fish)
+      :filled(Filling { fish: value.fish, sources })
     }
     :counted(_) | :amended(_, _) => fail RulingRefusal.nothing_to_rule
     :reread(first, second) if first.fish == second => fail RulingRefusal.nothing_to_rule

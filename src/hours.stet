@@ -46,7 +46,7 @@ fn hour_view(state: State, name: Name, sheet: Sheet, index: HourIndex) -> HourVi
   HourView {
     date: season.date_of(index),
     hour: index % hours_per_day,
-    status: row.hour.status(),
+    status: row.status(),
     revision: state.hour_revision(name, season, index),
     observed: wire.show_if(:observed, season, row.value),
     estimated: wire.show_if(:estimated, season, row.value),

@@ -1,7 +1,8 @@
 // What becomes of a ruling on a gap when the hours that it came from change.
+import tasks
 import server/scenarios { kill, start }
 import ./fall { Seen }
-import ./team { refusal, Team }
+import ./team { figures, path, refusal, rule, Team, with_team }
 import ./wire { FishView }
 
 // Hour 6 of each of the first week's days but the first, from one reading.
@@ -104,6 +105,46 @@ test "a certified week keeps an outdated estimate, and isn't final until that's 
     totals = fall.show_totals(team)
     expect fall.totals_in(totals) == "3 observed, 1 estimated, 2.85 to 6.30"
     expect totals.json_at("is_final") == "true"
+  })
+}
+
+fn count_chum(team: Team, up: Int, down: Int) {
+  fish = "\{\"coho\":\{\"up\":5,\"down\":0},\"chum\":\{\"up\":{up},\"down\":{down}}}"
+  body = "\{\"water\":\"clear\",\"reason\":\"why\",\"fish\":{fish}}"
+  expect team.counter.post("{path(1, 0)}/count", body).status() == 201
+}
+
+test "a ruling follows each species' net, whatever figures it gave" with scenarios {
+  with_team(team => {
+    count_chum(team, 20, 0)
+    expect rule(team.biologist, 2, 0, "estimated", figures(70, 70, 70)).status() == 201
+    count_chum(team, 120, 100)
+    expect team.biologist.get(path(2, 0)).text_at("status") == "ruled"
+    count_chum(team, 20, 2)
+    expect team.biologist.get(path(2, 0)).text_at("status") == "outdated"
+
+    // A counter can't throw the ruling away, since it may hold again.
+    expect refusal(team.counter.post("{path(2, 0)}/gap", `{"cause":"outage"}`)) == "409 ruled"
+  })
+}
+
+test "of a certification and a correction in the next week, the estimate is flagged either way"
+    with scenarios {
+  fall.with_season(8, none, 0, team => {
+    fall.count_quiet_hours(team, 7, (day, hour) => day == 7 and hour == 6)
+    _ = fall.count(team, 8, 6, 300)
+    _ = fall.accept(team, fall.look(team, 7, 6))
+    replies = simulate(only: [], () => tasks.map_index(2, i => {
+      if i == 0 { fall.certify(team, 1) } else { fall.count(team, 8, 6, 3) }
+    }))
+
+    expect replies[1].status() == 201
+    week = fall.show_week(team, 1)
+    if replies[0].status() == 201 {
+      expect week.int_at("outdated_estimates.size") == 1
+    } else {
+      expect refusal(replies[0]) == "409 not_ready" and week.int_at("backlog.gaps_to_rule") == 1
+    }
   })
 }
 

@@ -119,7 +119,7 @@ test "the ranking matches a plain model" (
     )
   }
 
-  ranking = ranked(Sheet(Season { first_day: day, last_day: day, species }, hours))
+  ranking = ranked(Sheet(Season { first_day: day, last_day: day, species }, hours, []))
   expect ranking.map(candidate => Int(candidate.index)) == expected.map(one => one.2)
 
   // There's an `expect` for each stake, so that the summary says if one was never reached.
@@ -164,14 +164,14 @@ fn Run.sheet(self) -> Sheet {
   last_day = first_day.plus_days(@days.size - 1) else panic("that's a date")
   untargeted = List.filled_by(3, i => Species { name: "run-{i}", target: none })
   season = Season { first_day, last_day, species: untargeted, margins: @margins }
-  totals = Sheet(season, hours).season_totals()
+  totals = Sheet(season, hours, []).season_totals()
   species = List.filled_by(3, i => {
     (offset, is_near_high) = @targets[i] else return copy untargeted[i]
     end = if is_near_high { totals[i].high } else { totals[i].low }
     Species { name: "run-{i}", target: max(end.units / 100 + offset, 1) }
   })
 
-  Sheet(Season { ..season, species }, hours)
+  Sheet(Season { ..season, species }, hours, [])
 }
 
 // Each species' low and high total, in hundredths.
@@ -182,7 +182,7 @@ fn ends_of(sheet: Sheet) -> List<(Int, Int)> {
 fn ends_if_settled(sheet: Sheet, index: Size, fish: [Passage]) -> List<(Int, Int)> {
   var hours = sheet.rows.map(row => copy row.hour)
   hours[index] = agreed(fish)
-  ends_of(Sheet(sheet.season, hours))
+  ends_of(Sheet(sheet.season, hours, []))
 }
 
 fn verdict_on(sheet: Sheet, species: Size, ends: (Int, Int)) -> Str {

@@ -60,6 +60,18 @@ pub State is saved_state.Stored {
       tx.keeps_rule("a selection keeps the first count", selections_keep_counts)
     proved require kept_selections_keep_counts
 
+    fillings_keep_sources = hours.all_changes(before.hours, ((name, index), _, to) => {
+      if to is some(:filled(filling)) {
+        seasons.get(name) is some(season) and filling.sources == before.sources(name, season, index)
+      } else {
+        true
+      }
+    })
+
+    kept_fillings_keep_sources =
+      tx.keeps_rule("a ruling on a gap keeps its sources as they were", fillings_keep_sources)
+    proved require kept_fillings_keep_sources
+
     agreements_stand = hours.all_changes(before.hours, (_, from, to) => {
       if from is some(:reread(first, second)) and first.fish == second {
         to is some(:amended(_, _))

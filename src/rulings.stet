@@ -46,7 +46,8 @@ fn take_ruling(edit state: State, tx: Tx, at: Place, new: NewRuling) -> Response
   claim if fails { identical(state, old state) }
 
   value = wire.read_value(at.season, new.observed, new.estimated)
-  next = state.hour(at.name, at.index).after_ruling(value) catch refusal {
+  sources = state.sources(at.name, at.season, at.index)
+  next = state.hour(at.name, at.index).after_ruling(value, sources) catch refusal {
     fail match refusal {
       :not_observed => error.conflict("A gap can only be estimated.", code: "not_observed")
       :nothing_to_rule => error.conflict("That hour isn't in doubt.", code: "nothing_to_rule")

@@ -25,8 +25,7 @@ test "a ruling settles a difference, and may be revised" with scenarios {
   })
 }
 
-test "an accepted estimate stays an estimate, and only the hour's own count moves it"
-    with scenarios {
+test "an accepted estimate stays an estimate, and a new neighbor doesn't move it" with scenarios {
   with_team(team => {
     _ = count(team.counter, 1, 0, 21, 0)
     proposed = team.biologist.get(path(2, 0)).json_at("estimated")

@@ -1,13 +1,28 @@
 // A season's hours so far, each with its value once the gaps have been estimated.
 import ./estimate
 import ./fish { Figure, Part, Value }
-import ./hour { Hour }
-import ./season { Season, Week }
+import ./hour { Hour, Status }
+import ./season { hours_per_week, Season, Week }
 import ./total { Total }
 
 // An hour has no value if it's a gap with no neighbors. Only an estimate by the service has
 // `neighbors`.
-pub data Row { hour: Hour, value: Value?, neighbors: List<Size> = [] }
+pub data Row {
+  hour: Hour,
+  value: Value?,
+  neighbors: List<Size> = [],
+  is_outdated: Bool = false,  // It has a ruling, with a source that no longer holds.
+  is_certified: Bool = false,
+}
+
+// An outdated ruling leaves a gap again, unless its week is certified.
+pub fn Row.is_reopened(self) -> Bool { @is_outdated and not @is_certified }
+
+pub fn Row.is_gap(self) -> Bool { @hour is :missing | :gap(_) or @is_reopened() }
+
+pub fn Row.status(self) -> Status {
+  if @is_reopened() { :outdated } else { @hour.status() }
+}
 
 pub spec fn Row.part(self, species: Int, part: Part) -> Int {
   if @value is some(value) { value.part(species, part) } else { 0 }
@@ -24,50 +39,94 @@ pub spec fn recorded(season: Season, hours: [Hour], species: Int, part: Part) ->
 // What the service's estimates for the gaps add to it.
 pub spec fn Sheet.guessed(self, species: Int, part: Part) -> Int {
   opaque
-  @rows.sum(row => if row.hour is :missing | :gap(_) { row.part(species, part) } else { 0 })
+  @rows.sum(row => if row.is_gap() { row.part(species, part) } else { 0 })
 }
 
-pub fn Sheet.new(season: Season, hours: [Hour]) -> Sheet {
+// What the rulings that are gaps again would have added.
+pub spec fn Sheet.withdrawn(self, species: Int, part: Part) -> Int {
+  opaque
+  @rows.sum(row => if row.is_reopened() {
+    row.hour.adds(@season.margins, species, part)
+  } else {
+    0
+  })
+}
+
+// By README.md, where `known` has each hour's own value.
+spec fn is_outdated_by_rule(hour: Hour, known: [Value?]) -> Bool {
+  hour is :filled(filling) and any source in filling.sources {
+    not (known.get(source.index) is some(some(now))
+      and now.basis is :observed
+      and every species, then in source.fish {
+        now.fish.get(species) is some(figure)
+          and then.low.units <= 100 * (figure.passage.up - figure.passage.down) <= then.high.units
+      })
+  }
+}
+
+fn is_outdated(hour: Hour, known: [Value?]) -> Bool {
+  claim result == is_outdated_by_rule(hour, known)
+
+  hour is :filled(filling) and not filling.sources.all(source => source.holds(known[source.index]))
+}
+
+pub fn Sheet.new(season: Season, hours: [Hour], certified: [Week]) -> Sheet {
   claim result.season == season and result.rows.size == hours.size
-  claim every index, hour in hours { result.rows[index].hour == hour }
+  claim every index, hour in hours {
+    row = result.rows[index]
+    row.hour == hour
+      and row.is_outdated == is_outdated(hour, hours.map(each => each.value(season.margins)))
+      and row.is_certified == certified.any(week => week == index / 168 + 1)
+  }
 
   // Only a gap depends on other hours, and what it gets is never shown as observed.
   claim every index, hour in hours {
-    if hour is :missing | :gap(_) {
+    if result.rows[index].is_gap() {
       result.rows[index].value?.basis != :observed
     } else {
       result.rows[index].value == hour.value(season.margins)
     }
   }
 
-  claim every index, hour in hours {
-    if hour is :missing | :gap(_) {
+  claim every index, row in result.rows {
+    if row.is_gap() {
       known = hours.map(each => each.value(season.margins))
-      neighbors = estimate.neighbors(known, index)
-      result.rows[index] == Row { hour, value: estimated(season, known, neighbors), neighbors }
+      row.neighbors == estimate.neighbors(known, index)
+        and row.value == estimated(season, known, row.neighbors)
     }
   }
 
   claim every species: Size, part: Part {
     result.rows.sum(row => row.part(species, part))
-      == recorded(season, hours, species, part) + result.guessed(species, part)
+      == recorded(season, hours, species, part)
+        - result.withdrawn(species, part)
+        + result.guessed(species, part)
   }
 
   claim every species: Size {
     result.guessed(species, :observed_up) == 0 and result.guessed(species, :observed_down) == 0
   }
 
+  claim every species: Size {
+    result.withdrawn(species, :observed_up) == 0 and result.withdrawn(species, :observed_down) == 0
+  }
+
   known = hours.map(hour => hour.value(season.margins))
   var rows = List<Row>()
   for index, hour in hours {
-    rows.push(
-      if known[index] is some(value) {
-        Row { hour, value }
-      } else {
-        neighbors = estimate.neighbors(known, index)
-        Row { hour, value: estimated(season, known, neighbors), neighbors }
-      }
-    )
+    var row = Row {
+      hour,
+      value: known[index],
+      is_outdated: is_outdated(hour, known),
+      is_certified: certified.any(week => week == index / hours_per_week + 1),
+    }
+
+    if row.is_gap() {
+      row.neighbors = estimate.neighbors(known, index)
+      row.value = estimated(season, known, row.neighbors)
+    }
+
+    rows.push(row)
   }
 
   Sheet { season, rows }
@@ -115,6 +174,17 @@ pub fn Sheet.week_rows(self, week: Week) -> [Row] {
 
   (start, end) = @span(week)
   @rows[start..end]
+}
+
+// The week's hours whose rulings are outdated, earliest first.
+pub fn Sheet.outdated(self, week: Week) -> List<Size> {
+  (start, end) = @span(week)
+  var found = List<Size>()
+  for index in start..end {
+    if @rows[index].is_outdated { found.push(index) }
+  }
+
+  found
 }
 
 pub fn Sheet.season_totals(self) -> List<Total> { totals_of(@season, @rows) }

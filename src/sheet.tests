@@ -2,8 +2,9 @@
 // nothing of the code's.
 import time { Date }
 import ./fish { Amount, Passage }
-import ./hour { Count, Water }
+import ./hour { Count, Filling, Water }
 import ./season { Margins, Species }
+import ./source { Source }
 
 // What happened at midnight on one day. The other hours are never reported.
 type Day =
@@ -11,18 +12,24 @@ type Day =
   | once(Water, Passage)
   | twice(Water, Passage, Passage)
   | agreed(Water, Passage)
-  | ruled_gap(Figure)
+  | ruled_gap(Figure, Sources)
   | ruled_count(Figure)
+
+// A ruling's sources: which days they were, and the figure that each had then.
+type Sources = List<(u8, Figure)> where it.size <= 2
 
 type Days = List<Day> where 1 <= it.size <= 20
 
-fn hour_of(day: Day) -> Hour {
+fn hour_of(day: Day, day_count: Int) -> Hour {
   match day {
     :outage => :gap(:outage)
     :once(water, seen) => :counted(Count { water, fish: [seen] })
     :twice(water, seen, again) => :reread(Count { water, fish: [seen] }, [again])
     :agreed(water, seen) => :reread(Count { water, fish: [seen] }, [seen])
-    :ruled_gap(figure) => :filled([figure])
+    :ruled_gap(figure, days) => {
+      sources = days.map(((at, then)) => Source { index: 24 * (Int(at) % day_count), fish: [then] })
+      :filled(Filling { fish: [figure], sources })
+    }
     :ruled_count(figure) => :ruled(Value { basis: :observed, fish: [figure] })
   }
 }
@@ -46,7 +53,7 @@ fn own_figure(day: Day, margins: Margins) -> Plain? {
       (first, second) = (try own_figure(:once(water, seen), margins), 100 * (again.up - again.down))
       Plain { ..first, low: min(first.low, second), high: max(first.high, second) }
     }
-    :ruled_gap(Figure { passage, low, high }) | :ruled_count(Figure { passage, low, high }) => {
+    :ruled_gap(Figure { passage, low, high }, _) | :ruled_count(Figure { passage, low, high }) => {
       Plain {
         is_seen: day is :ruled_count(_),
         up: passage.up,
@@ -58,8 +65,17 @@ fn own_figure(day: Day, margins: Margins) -> Plain? {
   }
 }
 
-fn model(days: [Day], at: Int, margins: Margins) -> Plain? {
-  if own_figure(days[at], margins) is some(own) { return own }
+fn has_moved_on(days: [Day], at: Int, margins: Margins) -> Bool {
+  days[at] is :ruled_gap(_, sources) and sources.any(((other, then)) => {
+    now = own_figure(days[Int(other) % days.size], margins) else return true
+    net = 100 * (now.up - now.down)
+    not now.is_seen or net < then.low.units or net > then.high.units
+  })
+}
+
+fn model(days: [Day], at: Int, margins: Margins, certified: [Week]) -> Plain? {
+  stands = certified.any(week => week == at / 7 + 1) or not has_moved_on(days, at, margins)
+  if stands and own_figure(days[at], margins) is some(own) { return own }
   (before, after) = (days[..at].last_items(7), days[at + 1..].first_items(7))
   seen = [copy before.reversed(), copy after].flat_map(side => {
     copy side.filter_map(day => own_figure(day, margins)).filter(one => one.is_seen).first_items(2)
@@ -78,6 +94,7 @@ fn model(days: [Day], at: Int, margins: Margins) -> Plain? {
 test "the totals match a plain model, and the weeks add up to the season" (
   days: Days,
   margins: Margins,
+  certified: List<Week>,
 ) {
   first_day = Date.of(2027, 9, 1) else panic("that's a date")
   last_day = first_day.plus_days(days.size - 1) else panic("that's a date")
@@ -89,14 +106,15 @@ test "the totals match a plain model, and the weeks add up to the season" (
   }
 
   hours = List.filled_by(24 * days.size, i => if i % 24 == 0 {
-    hour_of(days[i / 24])
+    hour_of(days[i / 24], days.size)
   } else {
     Hour.missing
   })
 
-  sheet = Sheet(season, hours)
+  sheet = Sheet(season, hours, certified)
 
-  expected = List.filled_by(days.size, at => model(days, at, margins)).filter_map(one => one)
+  expected =
+    List.filled_by(days.size, at => model(days, at, margins, certified)).filter_map(one => one)
   whole = sheet.season_totals()[0]
   for (tally, is_seen) in [(whole.observed, true), (whole.estimated, false)] {
     part = expected.filter(one => one.is_seen == is_seen)

@@ -1,10 +1,17 @@
 // The hours that a gap's estimate rests on.
 import sha256
-import ./fish { Figure }
+import ./fish { Figure, Value }
 import ./season { HourIndex }
 
 // An observed hour, with the figures that it had at some moment.
 pub data Source { index: HourIndex, fish: List<Figure> }
+
+// Whether the hour, which has this value now, is still observed and within its old range.
+pub fn Source.holds(self, now: Value?) -> Bool {
+  now is some(value) and value.basis is :observed and every species, then in @fish {
+    then.low.units <= 100 * value.fish[species].passage.net() <= then.high.units
+  }
+}
 
 // It's far above any count of steps, and small enough for a client that reads JSON into floats.
 pub const least_fingerprint = 1 << 48

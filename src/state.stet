@@ -124,7 +124,15 @@ pub fn State.hours_so_far(self, name: Name, season: Season, now: Moment) -> List
 }
 
 pub fn State.sheet(self, name: Name, season: Season, now: Moment) -> Sheet {
-  Sheet(season, @hours_so_far(name, season, now))
+  Sheet(season, @hours_so_far(name, season, now), @certified_weeks(name))
+}
+
+pub fn State.certified_weeks(self, name: Name) -> List<Week> {
+  claim every week: Week {
+    result.has(week) == (@certificates.row((name, week)) is not none)
+  }
+
+  @certificates.all().under(name).map(row => row.key().1)
 }
 
 // Oldest first.
@@ -260,6 +268,12 @@ pub fn State.is_certified(self, name: Name, week: Week) -> Bool { @certificates.
 
 // An hour that isn't over is still missing, so a week that isn't over is never ready.
 pub fn State.is_ready(self, name: Name, week: Week, now: Moment) -> Bool {
+  claim if result and @seasons.row(name) is some(season) {
+    every index, row in @sheet(name, season, now).rows {
+      index / 168 + 1 != week or index >= season.hour_count() or not row.is_outdated
+    }
+  }
+
   // Each of its decisive hours has had a second look.
   claim if result and @seasons.row(name) is some(season) {
     every candidate in priority.ranked(@sheet(name, season, now)) {
@@ -279,12 +293,15 @@ pub fn State.is_ready(self, name: Name, week: Week, now: Moment) -> Bool {
     == (@seasons.row(name) is some(season)
       and 168 * (week - 1) < season.hour_count()
       and backlog.is_done(@stored_week(name, season, week), season.rereads_per_week)
+      and @sheet(name, season, now).outdated(week).is_empty()
       and backlog.decisive_to_select(priority.ranked(@sheet(name, season, now)), week) == 0)
 
   season = @seasons.get(name) else return false
   if week > season.week_count() { return false }
-  decisive = backlog.decisive_to_select(priority.ranked(@sheet(name, season, now)), week)
-  Backlog(@week_hours(name, season, week), season.rereads_per_week, decisive).is_clear()
+  sheet = @sheet(name, season, now)
+  decisive = backlog.decisive_to_select(priority.ranked(sheet), week)
+  outdated = sheet.outdated(week).size
+  Backlog(@week_hours(name, season, week), season.rereads_per_week, decisive, outdated).is_clear()
 }
 
 // The week's hours, worked out apart from the calendar's own functions.

@@ -3,7 +3,7 @@
 
 import time { Date }
 import ./fish { Amount, Figure, Passage }
-import ./hour { Count }
+import ./hour { Count, Filling }
 import ./season { Species }
 import ./total { Tally }
 
@@ -44,6 +44,10 @@ test "a season never changes" {
 fn coho(up: fish.Fish) -> List<Passage> { [Passage { up, down: 0 }] }
 
 const first_count: Count = Count { water: :clear, fish: coho(20) }
+
+fn filled(fish: List<Figure>, sources: List<Source> = []) -> Hour {
+  :filled(Filling { fish, sources })
+}
 
 fn record_as(edit state: State, user_id: Str, hour: Hour) {
   state.record(saved_state.fake_tx(user_id, Moment.epoch()), "run", 0, hour, none)
@@ -107,12 +111,40 @@ test "a second reading follows a selection, is another person's, and keeps the f
 test "only a biologist rules, and a gap never becomes observed by a ruling" {
   user = each(Role.all).name
   observed = Hour.ruled(Value { basis: :observed, fish: [] })
-  expect may_step(with_team(), user, :filled([])) == (user == "biologist")
+  expect may_step(with_team(), user, filled([])) == (user == "biologist")
   expect not may_step(with_team(), user, observed)
 
   var disputed = with_team()
   record_as(edit disputed, "reviewer", :reread(first_count, coho(21)))
   expect may_step(disputed, user, observed) == (user == "biologist")
+}
+
+// The season gets a second day, whose first hour is counted as exactly 20.
+fn with_neighbor() -> State {
+  var state = with_ready_week()
+  last_day = Date.of(2027, 2, 2) else panic("that's a date")
+  state.seasons.put("run", Season { ..run_of(state), last_day })
+  for index in 25..48 { state.hours.put(("run", index), filled(exactly(2))) }
+  state.hours.put(("run", 24), :reread(first_count, coho(20)))
+  state
+}
+
+test "a ruling on a gap keeps its sources as they were" {
+  right = Source { index: 24, fish: exactly(20) }
+  sources = each(
+    List<Source>(),
+    [Source { ..right, index: 25 }],
+    [Source { ..right, fish: exactly(21) }],
+    [right],
+  )
+  expect may_step(with_neighbor(), "biologist", filled(exactly(9), sources)) == (sources == [right])
+}
+
+test "a week isn't certified while it has an outdated estimate" {
+  then = each(20, 21)
+  var state = with_neighbor()
+  state.hours.put(("run", 0), filled(exactly(2), [Source { index: 24, fish: exactly(then) }]))
+  expect is_allowed(state, "manager", after => certify_as(edit after, "manager")) == (then == 20)
 }
 
 test "nobody rules on two readings that agree" {
@@ -151,7 +183,7 @@ fn total_of(observed: Int, estimated: Int) -> Total {
 // Each of the week's 24 hours is estimated at exactly 2 fish.
 fn with_ready_week() -> State {
   var state = with_team()
-  for index in 0..24 { state.hours.put(("run", index), :filled(exactly(2))) }
+  for index in 0..24 { state.hours.put(("run", index), filled(exactly(2))) }
   state
 }
 
@@ -215,7 +247,7 @@ test "a week is certified once its own hours are ready, whatever the other weeks
   state.seasons.put("run", Season { ..run_of(state), last_day })
   open_hour = each(0, 167, 168, 191)
   for index in 0..192 {
-    if index != open_hour { state.hours.put(("run", index), :filled(exactly(2))) }
+    if index != open_hour { state.hours.put(("run", index), filled(exactly(2))) }
   }
 
   expect is_allowed(state, "manager", after => certify_with(edit after, "manager", [
@@ -375,6 +407,6 @@ test "an amendment isn't approved if it's stale, or leaves its week, or doesn't 
 
 test "a clock that's set back hides no recorded hour" {
   var state = with_team()
-  state.hours.put(("run", 5), :filled([]))
+  state.hours.put(("run", 5), filled([]))
   expect state.sheet("run", run_of(state), Moment.epoch()).rows.size == 6
 }

@@ -16,7 +16,7 @@ pub fn add_routes(edit router: http.Router<Text>) { router.read("GET /seasons/:n
 data TargetView { target: Int, outcome: Outcome }
 
 data SeasonTotals is Json {
-  is_final: Bool,  // Every week is certified.
+  is_final: Bool,  // Every week is certified, and has no outdated estimate.
   hours_without_estimate: Int,
   hours_to_come: Int,
   totals: Map<Name, TotalView>,
@@ -33,14 +33,16 @@ fn show(caller: SignedIn<Text>, request: Request, name: Name) -> SeasonTotals {
 
 fn season_totals(state: State, name: Name, season: Season, now: Moment) -> SeasonTotals {
   spec hours = state.hours_so_far(name, season, now)
+  spec made = Sheet(season, hours, state.certified_weeks(name))
 
-  // Each number is what the stored hours add, and the estimates for their gaps.
+  // Each number is what the stored hours add, with estimates for their gaps and reopened rulings.
   claim every i, species in season.species {
     result.totals.get(species.name) is some(shown)
       and shown.observed.has_exact_net()
       and shown.estimated.has_exact_net()
       and every part: Part {
-        shown.part(part) == recorded(season, hours, i, part) + Sheet(season, hours).guessed(i, part)
+        shown.part(part)
+          == recorded(season, hours, i, part) - made.withdrawn(i, part) + made.guessed(i, part)
       }
   }
 
@@ -57,7 +59,10 @@ fn season_totals(state: State, name: Name, season: Season, now: Moment) -> Seaso
   }
 
   claim result.hours_to_come == season.hour_count() - hours.size
-  claim result.hours_without_estimate == Sheet(season, hours).rows.count(row => row.value is none)
+  claim result.hours_without_estimate == made.rows.count(row => row.value is none)
+  claim if result.is_final {
+    every row in made.rows { not row.is_outdated }
+  }
 
   // Each target is judged by its own species' total, as that's shown.
   claim every species in season.species {
@@ -79,12 +84,14 @@ fn season_totals(state: State, name: Name, season: Season, now: Moment) -> Seaso
   totals = sheet.season_totals()
   prove every i, total in totals {
     every part: Part {
-      total.part(part) == recorded(season, hours, i, part) + sheet.guessed(i, part)
+      total.part(part)
+        == recorded(season, hours, i, part) - sheet.withdrawn(i, part) + sheet.guessed(i, part)
     }
   }
 
   SeasonTotals {
-    is_final: state.certificates.count_under(name) == season.week_count(),
+    is_final: state.certificates.count_under(name) == season.week_count()
+      and not sheet.rows.any(row => row.is_outdated),
     hours_without_estimate: sheet.rows.count(row => row.value is none),
     hours_to_come: season.hour_count() - sheet.rows.size,
     totals: wire.show_totals(season, totals),

@@ -8,7 +8,7 @@ import ./access
 import ./backlog { Backlog, decisive_to_select }
 import ./place
 import ./priority { Candidate }
-import ./season { Name, Week }
+import ./season { hours_per_day, Name, Week }
 import ./sheet { Sheet }
 import ./state { Certificate, database, Signature, State }
 import ./wire { TotalView }
@@ -21,6 +21,8 @@ pub fn add_routes(edit router: http.Router<Text>) {
 
 type WeekStatus = not_over | in_review | ready | certified
 
+data HourName { date: Date, hour: Int }
+
 data WeekView is Json {
   week: Int,
   first_day: Date,
@@ -30,6 +32,7 @@ data WeekView is Json {
   backlog: Backlog?,
   certified_by: Signature?,
   last_amendment: Text?,
+  outdated_estimates: List<HourName>?,
   totals: Map<Name, TotalView>,
 }
 
@@ -47,7 +50,10 @@ fn week_view(state: State, name: Name, sheet: Sheet, ranking: [Candidate], week:
   (start, end) = season.span(week)
   certificate = state.certificates.get((name, week))
   hours = sheet.week_rows(week).map(row => copy row.hour)
-  backlog = Backlog(hours, season.rereads_per_week, decisive_to_select(ranking, week))
+  outdated = sheet.outdated(week)
+    .map(index => HourName { date: season.date_of(index), hour: index % hours_per_day })
+  backlog =
+    Backlog(hours, season.rereads_per_week, decisive_to_select(ranking, week), outdated.size)
   status: WeekStatus = if certificate is not none {
     :certified
   } else if sheet.rows.size < end {
@@ -67,6 +73,7 @@ fn week_view(state: State, name: Name, sheet: Sheet, ranking: [Candidate], week:
     backlog: if certificate is none { backlog } else { none },
     certified_by: certificate?.by,
     last_amendment: certificate?.amendment,
+    outdated_estimates: if certificate is none { none } else { outdated },
     totals: wire.show_totals(season, certificate?.totals else sheet.week_totals(week)),
   }
 }
