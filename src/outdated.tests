@@ -31,6 +31,19 @@ fn with_typo(scene: fn(Team)) {
   })
 }
 
+test "a count that meets the target is still decisive once its estimates are accepted"
+    with scenarios {
+  with_typo(team => {
+    expect fall.totals_in(fall.show_totals(team))
+      == "400 observed, 2400 estimated, 1580.00 to 4020.00"
+    expect outcome(team) == "met"
+    expect fall.show_week(team, 1).int_at("backlog.hours_to_select") == 1
+    expect refusal(fall.certify(team, 1)) == "409 not_ready"
+    expect fall.select(team, 1).json_at("hours")
+      == `[{"date":"2026-09-01","hour":6,"water":"clear","stake":"decisive"}]`
+  })
+}
+
 test "estimates that were accepted from a typo are made again when it's corrected" with scenarios {
   with_typo(team => {
     revision = fall.show_week(team, 1).int_at("revision")
