@@ -1,7 +1,9 @@
 import time { Date }
 import ./fish { Amount, Passage }
-import ./hour { Count, Hour }
-import ./season { Margins, Species }
+import ./hour { Count, Filling, Hour }
+import ./season { Margins, Species, Week }
+import ./sheet { Row }
+import ./source { Source }
 
 // For a target of 100, and an hour of 15 to 25 fish.
 fn stake_of(low: Amount, high: Amount, is_complete: Bool) -> Stake {
@@ -136,16 +138,44 @@ test "the ranking matches a plain model" (
 // Those seasons have one day, so nothing in them is estimated. These have gaps, and find what an
 // hour could change by settling it and making the whole sheet again.
 
-type Midnight = outage | unreported | reported(Report)
+type Midnight = outage | unreported | reported(Report) | large_ruling | ruled(up: [Few; 3], Past)
+
+// A ruling's sources are the days before and after it. The one before may have had another count.
+type Past = unchanged | empty | other(Report)
+
 type Midnights = List<Midnight> where 2 <= it.size <= 16
 
 // A target is near its low total or its high one. The other hours of each day either had no fish,
 // or are unreported.
-data Run { days: Midnights, margins: Margins, targets: [(Offset, Bool)?; 3], is_rest_counted: Bool }
+data Run {
+  days: Midnights,
+  margins: Margins,
+  targets: [(Offset, Bool)?; 3],
+  is_rest_counted: Bool,
+  is_week_1_certified: Bool,
+}
 
 fn agreed(fish: [Passage]) -> Hour { :reread(Count { water: :clear, fish: copy fish }, copy fish) }
 
 const no_fish = List.filled(3, Passage { up: 0, down: 0 })
+
+fn Run.source(self, day: Int, past: Past) -> Source? {
+  :reported(report) = try @days.get(day) else return none
+  hour = match past {
+    :unchanged => report.hour()
+    :empty => agreed(no_fish)
+    :other(then) => then.hour()
+  }
+
+  Source { index: 24 * day, fish: (try hour.value(@margins)).fish }
+}
+
+fn Run.ruling(self, day: Int, ups: [Few], past: Past) -> Hour {
+  :filled(Filling {
+    fish: ups.map(up => Passage { up, down: 0 }.give_or_take(10)),
+    sources: [@source(day - 1, past), @source(day + 1, :unchanged)].filter_map(one => copy one),
+  })
+}
 
 fn Run.sheet(self) -> Sheet {
   hours = List<Hour>.filled_by(24 * @days.size, index => {
@@ -157,21 +187,24 @@ fn Run.sheet(self) -> Sheet {
       :outage => Hour.gap(:outage)
       :unreported => Hour.missing
       :reported(report) => report.hour()
+      :large_ruling => @ruling(index / 24, [40, 40, 40], :unchanged)
+      :ruled(ups, past) => @ruling(index / 24, ups, past)
     }
   })
 
+  certified: List<Week> = if @is_week_1_certified { [1] } else { [] }
   first_day = Date.of(2027, 9, 1) else panic("that's a date")
   last_day = first_day.plus_days(@days.size - 1) else panic("that's a date")
   untargeted = List.filled_by(3, i => Species { name: "run-{i}", target: none })
   season = Season { first_day, last_day, species: untargeted, margins: @margins }
-  totals = Sheet(season, hours, []).season_totals()
+  totals = Sheet(season, hours, certified).season_totals()
   species = List.filled_by(3, i => {
     (offset, is_near_high) = @targets[i] else return copy untargeted[i]
     end = if is_near_high { totals[i].high } else { totals[i].low }
     Species { name: "run-{i}", target: max(end.units / 100 + offset, 1) }
   })
 
-  Sheet(Season { ..season, species }, hours, [])
+  Sheet(Season { ..season, species }, hours, certified)
 }
 
 // Each species' low and high total, in hundredths.
@@ -182,7 +215,18 @@ fn ends_of(sheet: Sheet) -> List<(Int, Int)> {
 fn ends_if_settled(sheet: Sheet, index: Size, fish: [Passage]) -> List<(Int, Int)> {
   var hours = sheet.rows.map(row => copy row.hour)
   hours[index] = agreed(fish)
-  ends_of(Sheet(sheet.season, hours, []))
+  ends_of(Sheet(sheet.season, hours, if sheet.rows[0].is_certified { [1] } else { [] }))
+}
+
+// For a reading within the hour's margin, README.md takes each ruling to stay as it is now.
+fn with_rulings_fixed(sheet: Sheet) -> Sheet {
+  rows = sheet.rows.map(row => {
+    :filled(filling) = row.hour else return copy row
+    fixed = Hour.filled(Filling { ..filling, sources: [] })
+    Row { ..row, hour: if row.status() is :outdated { Hour.missing } else { fixed } }
+  })
+
+  Sheet { ..sheet, rows }
 }
 
 fn verdict_on(sheet: Sheet, species: Size, ends: (Int, Int)) -> Str {
@@ -210,7 +254,7 @@ test "no hour that isn't called decisive can change an outcome" (run: Run, up: F
   for candidate in ranked(sheet) {
     if candidate.priority.stake is :decisive { continue }
     reading = within_margin(sheet, candidate.index, Passage { up, down })
-    settled = ends_if_settled(sheet, candidate.index, reading)
+    settled = ends_if_settled(with_rulings_fixed(sheet), candidate.index, reading)
     emptied = ends_if_settled(sheet, candidate.index, no_fish)
     for species in 0..3 {
       outcome = verdict_on(sheet, species, now[species])
@@ -230,7 +274,7 @@ fn place_among_gaps(sheet: Sheet, index: Size, species: Size) -> (Int, Int) {
   settled = ends.map(((wanted, end)) => {
     reading = within_margin(sheet, index, wanted)
     fraction = end - 100 * reading[species].net()
-    (total_low, total_high) = ends_if_settled(sheet, index, reading)[species]
+    (total_low, total_high) = ends_if_settled(with_rulings_fixed(sheet), index, reading)[species]
     (total_low + fraction, total_high + fraction)
   })
 
