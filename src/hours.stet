@@ -50,7 +50,7 @@ fn hour_view(state: State, name: Name, sheet: Sheet, index: HourIndex) -> HourVi
     revision: state.hour_revision(name, season, index),
     observed: wire.show_if(:observed, season, row.value),
     estimated: wire.show_if(:estimated, season, row.value),
-    estimated_from: if days.is_empty() { none } else { days },
+    estimated_from: if row.is_gap() and not days.is_empty() { days } else { none },
   }
 }
 

@@ -1,15 +1,22 @@
 // How far the estimates that are made from an hour would move, if a second reading changed it.
 import ./estimate
-import ./fish { Figure, Passage }
+import ./fish { Figure, Passage, Value }
 import ./hour { Count }
 import ./sheet { Sheet }
+import ./source { Source }
 
 // What's added to one species' low and high totals, in hundredths.
 pub data Shift { low: Int = 0, high: Int = 0 }
 
+fn Shift.add(edit self, before: Figure, after: Figure) {
+  @low += after.low.units - before.low.units
+  @high += after.high.units - before.high.units
+}
+
 // For the hour settled at either end of its range, and for it having had no fish at all. An
 // estimate rises with each neighbor's upstream and falls with its downstream, so any other reading
-// within the margin moves it by something between the first two.
+// within the margin moves it by something between the first two. Only the last one takes in
+// rulings.
 pub data Influence {
   at_lowest: Shift = Shift {},
   at_highest: Shift = Shift {},
@@ -20,14 +27,57 @@ pub data Influence {
 pub fn of_hour(sheet: Sheet, index: Size, count: Count) -> List<Influence> {
   claim result.size == count.fish.size
 
-  gaps = estimate.within_reach(index, sheet.rows.size)
-    .filter(other => sheet.rows[other].neighbors.has(index))
+  nearby = estimate.within_reach(index, sheet.rows.size)
+  gaps =
+    nearby.filter(other => sheet.rows[other].is_gap() and sheet.rows[other].neighbors.has(index))
+  emptied = effect_of_no_fish(sheet, nearby, index)
   margin = count.margin(sheet.season.margins)
   List.filled_by(count.fish.size, species => Influence {
     at_lowest: shift(sheet, gaps, index, species, count.fish[species].lowest_reading(margin)),
     at_highest: shift(sheet, gaps, index, species, count.fish[species].highest_reading(margin)),
-    without: shift(sheet, gaps, index, species, Passage { up: 0, down: 0 }),
+    without: emptied.shift(sheet, index, species),
   })
+}
+
+const no_fish = Passage { up: 0, down: 0 }
+
+// What would change around an hour if it had no fish of any species: the hours that would be
+// estimated afresh, and those whose outdated rulings would hold again.
+data Emptied { gaps: List<Size> = [], restored: List<Size> = [] }
+
+fn effect_of_no_fish(sheet: Sheet, nearby: [Size], index: Size) -> Emptied {
+  var emptied = Emptied {}
+  for other in nearby {
+    row = sheet.rows[other]
+    if row.is_open_ruling()
+        and row.hour is :filled(filling)
+        and filling.sources.any(source => source.index == index) {
+      if not filling.sources.all(source => holds_without(sheet, source, index)) {
+        emptied.gaps.push(other)
+      } else if row.is_outdated {
+        emptied.restored.push(other)
+      }
+    } else if row.is_gap() and row.neighbors.has(index) {
+      emptied.gaps.push(other)
+    }
+  }
+
+  emptied
+}
+
+fn holds_without(sheet: Sheet, source: Source, index: Size) -> Bool {
+  if source.index != index { return source.holds(sheet.rows[source.index].value) }
+  source.holds(Value { basis: :observed, fish: source.fish.map(_ => no_fish.give_or_take(0)) })
+}
+
+fn Emptied.shift(self, sheet: Sheet, index: Size, species: Size) -> Shift {
+  var moved = shift(sheet, @gaps, index, species, no_fish)
+  for other in @restored {
+    :filled(filling) = sheet.rows[other].hour else panic("only a ruling is restored")
+    moved.add(figure_at(sheet, other, species), filling.fish[species])
+  }
+
+  moved
 }
 
 // Estimates these gaps again, with their neighbor at `index` taken to be exactly `settled`.
@@ -38,10 +88,8 @@ fn shift(sheet: Sheet, gaps: [Size], index: Size, species: Size, settled: Passag
       if neighbor == index { settled.give_or_take(0) } else { figure_at(sheet, neighbor, species) }
     })
 
-    before = figure_at(sheet, gap, species)
     after = estimate.from_neighbors(figures, sheet.season.margins.estimate)
-    moved.low += after.low.units - before.low.units
-    moved.high += after.high.units - before.high.units
+    moved.add(figure_at(sheet, gap, species), after)
   }
 
   moved

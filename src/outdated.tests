@@ -121,6 +121,30 @@ test "a certified week keeps an outdated estimate, and isn't final until that's 
   })
 }
 
+test "a target doesn't rest on an hour through the rulings of a certified week" with scenarios {
+  fall.with_season(8, 60, 0, team => {
+    fall.count_quiet_hours(team, 8, (day, hour) => day >= 7 and hour == 6)
+    _ = fall.count(team, 8, 6, 30)
+    _ = fall.rule(team, fall.look(team, 7, 6), fall.figures(60, 60, 60))
+    expect not team.biologist.get(fall.path(7, 6)).contains("estimated_from")
+    expect fall.show_week(team, 2).int_at("backlog.hours_to_select") == 1
+    expect fall.certify(team, 1).status() == 201
+    expect fall.show_week(team, 2).int_at("backlog.hours_to_select") == 0
+  })
+}
+
+test "a target rests on an hour through its rulings, though nearer days have since been counted"
+    with scenarios {
+  fall.with_season(4, 60, 0, team => {
+    fall.count_quiet_hours(team, 4, (_, hour) => hour == 6)
+    _ = fall.count(team, 1, 6, 30)
+    _ = fall.rule(team, fall.look(team, 4, 6), fall.figures(60, 60, 60))
+    for day in [2, 3] { _ = fall.count(team, day, 6, 0) }
+    expect fall.look(team, 4, 6).status == "ruled"
+    expect fall.show_week(team, 1).int_at("backlog.hours_to_select") == 1
+  })
+}
+
 fn count_chum(team: Team, up: Int, down: Int) {
   fish = "\{\"coho\":\{\"up\":5,\"down\":0},\"chum\":\{\"up\":{up},\"down\":{down}}}"
   body = "\{\"water\":\"clear\",\"reason\":\"why\",\"fish\":{fish}}"

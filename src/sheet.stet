@@ -5,8 +5,8 @@ import ./hour { Hour, Status }
 import ./season { hours_per_week, Season, Week }
 import ./total { Total }
 
-// An hour has no value if it's a gap with no neighbors. Only an estimate by the service has
-// `neighbors`.
+// An hour has no value if it's a gap with no neighbors. Only a gap has `neighbors`, or a ruling
+// that could become one again.
 pub data Row {
   hour: Hour,
   value: Value?,
@@ -17,6 +17,8 @@ pub data Row {
 
 // An outdated ruling leaves a gap again, unless its week is certified.
 pub fn Row.is_reopened(self) -> Bool { @is_outdated and not @is_certified }
+
+pub fn Row.is_open_ruling(self) -> Bool { @hour is :filled(_) and not @is_certified }
 
 pub fn Row.is_gap(self) -> Bool { @hour is :missing | :gap(_) or @is_reopened() }
 
@@ -121,10 +123,8 @@ pub fn Sheet.new(season: Season, hours: [Hour], certified: [Week]) -> Sheet {
       is_certified: certified.any(week => week == index / hours_per_week + 1),
     }
 
-    if row.is_gap() {
-      row.neighbors = estimate.neighbors(known, index)
-      row.value = estimated(season, known, row.neighbors)
-    }
+    if row.is_gap() or row.is_open_ruling() { row.neighbors = estimate.neighbors(known, index) }
+    if row.is_gap() { row.value = estimated(season, known, row.neighbors) }
 
     rows.push(row)
   }
