@@ -28,6 +28,12 @@ pub spec fn is_done(hours: [Hour], rereads_per_week: Int) -> Bool {
 
 // How many of the week's hours are decisive, and not yet selected.
 pub fn decisive_to_select(ranking: [Candidate], week: Week) -> Size {
+  claim (result == 0) == every candidate in ranking {
+    week_of(candidate.index) != week
+      or candidate.priority.stake is not :decisive
+      or candidate.is_selected
+  }
+
   ranking.count(candidate => {
     week_of(candidate.index) == week
       and candidate.priority.stake is :decisive

@@ -38,6 +38,7 @@ data HourView is Json {
 
 fn hour_view(state: State, name: Name, sheet: Sheet, index: HourIndex) -> HourView {
   require index < sheet.rows.size
+  claim result.revision == state.hour_revision(name, sheet.season, index)
   claim wire.shows_fish(result.observed, :observed, sheet.season, sheet.rows[index].value)
   claim wire.shows_fish(result.estimated, :estimated, sheet.season, sheet.rows[index].value)
 

@@ -178,6 +178,11 @@ pub fn Sheet.week_rows(self, week: Week) -> [Row] {
 
 // The week's hours whose rulings are outdated, earliest first.
 pub fn Sheet.outdated(self, week: Week) -> List<Size> {
+  claim every index, row in @rows {
+    result.any(found => found == index)
+      == (row.is_outdated and index / 168 + 1 == week and index < @season.hour_count())
+  }
+
   (start, end) = @span(week)
   var found = List<Size>()
   for index in start..end {

@@ -132,7 +132,7 @@ pub fn State.certified_weeks(self, name: Name) -> List<Week> {
     result.has(week) == (@certificates.row((name, week)) is not none)
   }
 
-  @certificates.all().under(name).map(row => row.key().1)
+  List<Week>.filled_by(53, i => i + 1).filter(week => @is_certified(name, week))
 }
 
 // Oldest first.
@@ -234,8 +234,16 @@ pub fn State.revision(self, name: Name, season: Season, week: Week) -> Int {
 
 // The hours that the service would now estimate this one from, if it were a gap.
 pub fn State.sources(self, name: Name, season: Season, index: HourIndex) -> List<Source> {
+  claim every source in result {
+    @hour(name, source.index).value(season.margins) == Value { basis: :observed, fish: source.fish }
+  }
+
   var known = List<Value?>.filled(season.hour_count(), none)
   for other in estimate.within_reach(index, known.size) {
+    invariant every i, value in known {
+      value is none or (i < 366 * 24 and value == @hour(name, i).value(season.margins))
+    }
+
     known[other] = @hour(name, other).value(season.margins)
   }
 
@@ -277,7 +285,9 @@ pub fn State.is_ready(self, name: Name, week: Week, now: Moment) -> Bool {
   // Each of its decisive hours has had a second look.
   claim if result and @seasons.row(name) is some(season) {
     every candidate in priority.ranked(@sheet(name, season, now)) {
-      week_of(candidate.index) != week or candidate.priority.stake is not :decisive
+      week_of(candidate.index) != week
+        or candidate.index >= season.hour_count()
+        or candidate.priority.stake is not :decisive
     }
   }
 
@@ -298,10 +308,20 @@ pub fn State.is_ready(self, name: Name, week: Week, now: Moment) -> Bool {
 
   season = @seasons.get(name) else return false
   if week > season.week_count() { return false }
-  sheet = @sheet(name, season, now)
+  (hours, sheet) = (@week_hours(name, season, week), @sheet(name, season, now))
   decisive = backlog.decisive_to_select(priority.ranked(sheet), week)
   outdated = sheet.outdated(week).size
-  Backlog(@week_hours(name, season, week), season.rereads_per_week, decisive, outdated).is_clear()
+  if not Backlog(hours, season.rereads_per_week, decisive, outdated).is_clear() { return false }
+  prove backlog.is_done(hours, season.rereads_per_week) and decisive == 0 and outdated == 0
+  prove every index: HourIndex {
+    if week_of(index) == week and index < season.hour_count() {
+      hours[index - 168 * (week - 1)] == @stored_hour(name, index)
+        and backlog.is_settled(@stored_hour(name, index))
+    }
+  }
+
+  prove every index, row in sheet.rows { row.hour == @stored_hour(name, index) }
+  true
 }
 
 // The week's hours, worked out apart from the calendar's own functions.
