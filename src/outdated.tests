@@ -145,6 +145,18 @@ test "a target rests on an hour through its rulings, though nearer days have sin
   })
 }
 
+test "a ruling's sources are at most seven days away" with scenarios {
+  fall.with_season(9, none, 0, team => {
+    _ = fall.count(team, 1, 6, 400)
+    for day in [8, 9] {
+      _ = fall.rule(team, fall.look(team, day, 6), fall.figures(9, 9, 9))
+    }
+
+    _ = fall.count(team, 1, 6, 4)
+    expect [8, 9].map(day => fall.look(team, day, 6).status) == ["outdated", "ruled"]
+  })
+}
+
 fn count_chum(team: Team, up: Int, down: Int) {
   fish = "\{\"coho\":\{\"up\":5,\"down\":0},\"chum\":\{\"up\":{up},\"down\":{down}}}"
   body = "\{\"water\":\"clear\",\"reason\":\"why\",\"fish\":{fish}}"

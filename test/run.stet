@@ -66,6 +66,18 @@ fn check(holds: Bool, what: LogLine) {
   if not holds { fail error.other(what) }
 }
 
+data Seen is Json { date: Date, hour: Int, revision: Int, estimated: json.RawJson? }
+data HourList is Json { hours: List<Seen> }
+data Ruling is Json { revision: Int, estimated: json.RawJson, reason: Text }
+
+fn accept_estimates(biologist: web.Client, week: Int) {
+  for seen in biologist.get_json<HourList>("/seasons/big/weeks/{week}/hours").hours {
+    estimated = seen.estimated else continue
+    ruling = json.encode(Ruling { revision: seen.revision, estimated, reason: "accepted" })
+    send(biologist, "POST", "/seasons/big/hours/{seen.date}/{seen.hour}/ruling", ruling)
+  }
+}
+
 fn main() {
   var server = start()
   manager = enter("/login", "manager").1
@@ -135,5 +147,17 @@ fn main() {
     "estimated is wrong",
   )
   check(totals.at("targets").at(species(19)).at("outcome").text() == "met", "the outcome is wrong")
+
+  // Every estimate is accepted, and then a source of one in week 52 is corrected.
+  for week in 2..=53 { accept_estimates(biologist, week) }
+  correction =
+    "\{\"water\":\"murky\",\"reason\":\"a slip\",\"fish\":{for_each_species(`{"up":1,"down":1}`)}}"
+  send(counter, "POST", "/seasons/big/hours/{date_of(360 * 24)}/0/count", correction)
+  weeks = manager.get_json<json.Tree>("/seasons/big/weeks").at("weeks")
+  for week in 2..=53 {
+    gaps = weeks.item(week - 1).at("backlog").at("gaps_to_rule").int()
+    check(gaps == if week == 52 { 1 } else { 0 }, "the wrong estimates are outdated")
+  }
+
   check(exec.stop(server, :term, 10s) is :exited(0), "the server didn't stop cleanly")
 }
