@@ -48,7 +48,7 @@ Bodies are JSON. `S` is `/seasons/:name`, and `H` is `S/hours/:date/:hour`, with
 | `GET /people`, `/seasons` | every role | |
 | `GET S/rereads` | every role | The hours that wait for a second reader, most important first |
 | `GET S/totals` | all but reviewers | Each species' totals, and whether its target is `met`, `undecided` or `missed` |
-| `GET S/weeks`, `S/weeks/:week` | all but reviewers | Status, totals, revision and what's left to do |
+| `GET S/weeks`, `S/weeks/:week` | all but reviewers | Status, totals and revision, and what's left to do or, once it's certified, `outdated_estimates` |
 | `GET S/weeks/:week/hours`, `H`, `H/history` | all but reviewers | Each hour's status, revision and figures, and who did what to it |
 | `GET S/amendments?from=NEXT`, `S/amendments/:id` | all but reviewers | With the week's totals before and after |
 
@@ -66,7 +66,9 @@ Any list of fish has to give each of the season's species. A season has up to 36
 | a gap | estimated: the mean of the same hour on the two nearest observed days each side, within seven days | its net, give or take 50%, stretched to take in each of those days' ranges |
 | ruled on or amended | what the biologist gave | what the biologist gave |
 
-The percentages are the season's `margins`. A target is met when the low total reaches it, and missed when every hour of the season has a figure and the high total is short of it.
+The percentages are the season's `margins`, so the totals are bounds under those, and not a confidence interval. A target is met when the low total reaches it, and missed when every hour of the season has a figure and the high total is short of it. Either can change until `is_final` is true, and after that only by an amendment.
+
+**A counter who couldn't see should report a gap, and not 0.** A count of 0 has no range, even in murky water, so it's taken as certain.
 
 A ruling on a gap keeps its *sources*: the hours that the service would have estimated it from, whatever figures the biologist gave. It's *outdated* while a source is no longer observed, or has a net, for any species, outside the low and high that it had then.
 - In a week that isn't certified, the hour's status is `outdated`, and it's a gap again until it's ruled on or counted, or its sources are put back. That adds nothing to its history or the week's revision.
@@ -98,25 +100,29 @@ The proofs cover calls that return, and take the store's word for its tables.
 
 Proved for every route that saves, and also checked on each change:
 - Only a manager certifies a week. None of its hours is then waiting for a reader or a ruling, and `rereads_per_week` of them have been reread or ruled on after selection, or else every counted hour has.
+- At that moment, none of the week's rulings is outdated, and none of its hours that were read just once is ranked `decisive`.
 - A certificate's totals are the sums of its week's hours, when it's made and after each amendment.
 - A certified week's hours and totals change only as an amendment is approved. A biologist proposes it, and a manager who is another person decides it, once.
 - A proposal changes hours of one certified week, each once. Its totals before are the certificate's, and its totals after are what its changes come to.
 - An approval makes all of its changes and no others, and moves the totals with them. It's never saved once the week's revision or totals differ from those proposed from. That rests on the route testing the proposal again at each approval.
 - Only a counter counts, a reviewer rereads and a biologist rules. A selection and a second reading both keep the first count. A reviewer never rereads an hour whose history shows that they counted it.
-- A ruling can't make a gap observed, or overrule two readings that agree.
+- A ruling can't make a gap observed, or overrule two readings that agree. A ruling on a gap is stored with its sources, which are observed hours with the figures that they had. That they're the nearest ones is only tested.
 - An hour's history and a season's settings are never rewritten.
 
 Checked on each change, but not proved: each step of an hour is added to its history, and each new entry says what its hour became and who made it.
+
+Proved of the ruling route: it saves nothing unless it's sent the hour's present revision. For an hour that has a reading, that's its number of steps, which no earlier revision of the hour can equal short of 2^48 steps. That a gap's revision follows its sources is only tested, and rests on a 48-bit hash of them.
 
 A server that refused everything would keep these rules, so the tests take valid requests through every step. src/state.tests breaks each rule on purpose.
 
 ### Figures
 
 Proved, from the stored hours to the record that `GET S/totals` returns:
-- Each number is what the stored hours add by the table above, plus the estimates for their gaps. No recorded hour is left out, and no estimate is among the observed fish.
+- Each number is what the stored hours add by the table above, plus the estimates for their gaps. No recorded hour is left out, but for a ruling that's outdated in an uncertified week, which is estimated as a gap. No estimate is among the observed fish.
+- A ruling is outdated exactly when its stored sources make it so by the rule above, and `is_final` is never true while one is.
 - Each net is upstream minus downstream, and the two nets together lie between the low and the high.
 - A target is `met` exactly when its own species' low total, as shown, reaches it. It's `missed` exactly when every hour has a figure and the high total is short of it.
-- A gap's neighbors are the two nearest observed days on each side, within seven days, and it has an estimate whenever there's one. The estimate is their rounded mean, with the range in the table. No other hour depends on its neighbors, and a dispute never raises an hour's low.
+- A gap's neighbors are the two nearest observed days on each side, within seven days, and it has an estimate whenever there's one. The estimate is their rounded mean, with the range in the table. Apart from an outdated ruling, no other hour depends on its neighbors, and a dispute never raises an hour's low.
 
 Proved of what's sent: each figure in a count, a second reading, a ruling or an amendment is read as it was given, under its own species.
 
@@ -125,7 +131,7 @@ Proved of the other replies: an hour and an amendment show each figure in the fi
 ### Second readings
 
 Proved:
-- The ranking has every hour that was read just once, and no other. Given how far each would move the estimates that are made from it, it has the stake that's described above, over all the species, and they're in that order, ties included. How far it would move them is only tested.
+- The ranking has every hour that was read just once, and no other. Given how far each would move the estimates and rulings that are made from it, it has the stake that's described above, over all the species, and they're in that order, ties included. How far it would move them is only tested.
 - A selection takes the top of that ranking, leaving out hours that are already selected, certified or outside the week that was asked for. It selects and lists just those.
 - The queue and a selection's reply depend on the counts only through which hours are listed, their order, their water and their stakes. The reply to a second reading depends on the first only through whether they agree, and a refusal doesn't depend on its fish at all.
 
@@ -133,11 +139,11 @@ Proved:
 
 - That each handler passes the request's season, hour, caller and fish to those functions, and the JSON that's read into their records or made from them.
 - The calendar: how many hours a season has, which of them are over, and the date that's shown for each.
-- The totals of a week that isn't certified, its `status` and `backlog`, and `is_final`.
+- The totals of a week that isn't certified, its `status` and `backlog`, a certified week's `outdated_estimates`, and that `is_final` is otherwise true just when every week is certified.
 - Who may read what. A test tries every route as each role, and fails if a reviewer may call a new one. Another compares the replies that a reviewer gets under different first counts. Nothing checks how long a reply takes.
 - That a fresh proposal can be approved, and that a pending one goes stale when another is.
 - What survives races, crashes and disk faults.
 
-The totals and the ranking are also compared with plain models. One settles each hour and estimates the whole season again, to check that only a `decisive` hour can change an outcome within its margin. test/run.stet takes the largest season through the built server.
+The totals and the ranking are also compared with plain models. One settles each hour and estimates the whole season again, to check that only a `decisive` hour can undo a met target by having no fish, or change an outcome within its margin while the rulings stay as they are. Others draw work on a running server, and check which rulings are stale or outdated, and which weeks are ready. test/run.stet takes the largest season through the built server.
 
 The service tells people apart by their accounts, so it can't stop a manager from giving one person two.

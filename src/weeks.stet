@@ -110,7 +110,7 @@ fn show(caller: SignedIn<Text>, request: Request, name: Name, week: Week) -> Wee
   })
 }
 
-// The manager names the revision that they read, so they never sign figures that they haven't seen.
+// The manager names the revision that they read, so they never sign steps that they haven't seen.
 data Certification is Json { revision: Int }
 
 fn certify(
