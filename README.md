@@ -106,12 +106,12 @@ Proved for every route that saves, and also checked on each change:
 - A proposal changes hours of one certified week, each once. Its totals before are the certificate's, and its totals after are what its changes come to.
 - An approval makes all of its changes and no others, and moves the totals with them. It's never saved once the week's revision or totals differ from those proposed from. That rests on the route testing the proposal again at each approval.
 - Only a counter counts, a reviewer rereads and a biologist rules. A selection and a second reading both keep the first count. A reviewer never rereads an hour whose history shows that they counted it.
-- A ruling can't make a gap observed, or overrule two readings that agree. A ruling on a gap is stored with its sources, which are observed hours with the figures that they had. That they're the nearest ones is only tested.
+- A ruling can't make a gap observed, or overrule two readings that agree. A ruling on a gap is stored with its sources, which are observed hours with the figures that they had. That they're the nearest ones, with none left out, is only tested.
 - An hour's history and a season's settings are never rewritten.
 
 Checked on each change, but not proved: each step of an hour is added to its history, and each new entry says what its hour became and who made it.
 
-Proved of the ruling route: it saves nothing unless it's sent the hour's present revision. For an hour that has a reading, that's its number of steps, which no earlier revision of the hour can equal short of 2^48 steps. That a gap's revision follows its sources is only tested, and rests on a 48-bit hash of them.
+Proved of the ruling route: it saves nothing unless it's sent the hour's present revision. For an hour that has a reading, that's its number of steps, which no revision from an earlier step can equal, short of 2^48 steps. That a gap's revision follows its sources is only tested, and rests on a 48-bit hash of them.
 
 A server that refused everything would keep these rules, so the tests take valid requests through every step. src/state.tests breaks each rule on purpose.
 
