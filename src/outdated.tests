@@ -183,8 +183,13 @@ test "of a certification and a correction in the next week, the estimate is flag
     fall.count_quiet_hours(team, 7, (day, hour) => day == 7 and hour == 6)
     _ = fall.count(team, 8, 6, 300)
     _ = fall.accept(team, fall.look(team, 7, 6))
+    body = "\{\"revision\":{fall.show_week(team, 1).int_at("revision")}}"
     replies = simulate(only: [], () => tasks.map_index(2, i => {
-      if i == 0 { fall.certify(team, 1) } else { fall.count(team, 8, 6, 3) }
+      if i == 0 {
+        team.manager.post("/seasons/fall/weeks/1/certification", body)
+      } else {
+        fall.count(team, 8, 6, 3)
+      }
     }))
 
     expect replies[1].status() == 201

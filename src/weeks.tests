@@ -91,11 +91,13 @@ test "of a certification and a new ruling at the same time, only one goes throug
   with_team(team => {
     make_ready(team, 2)
     body = "\{\"revision\":{team.manager.get("/seasons/run/weeks/2").int_at("revision")}}"
+    revision = team.biologist.get(path(10, 23)).int_at("revision")
+    ruling = "\{\"revision\":{revision},\"reason\":\"why\",\"estimated\":{figures(50, 40, 60)}}"
     replies = simulate(only: [], () => tasks.map_index(2, i => {
       if i == 0 {
         team.manager.post("/seasons/run/weeks/2/certification", body)
       } else {
-        rule(team.biologist, 10, 23, "estimated", figures(50, 40, 60))
+        team.biologist.post("{path(10, 23)}/ruling", ruling)
       }
     }))
 
