@@ -2,20 +2,21 @@
 
 ## Open questions about the spec
 
-- **Should a target still rest on an hour through rulings that are certified?** Here it doesn't, as the owner asked. So if a count's accepted estimates are in the week before it, and that week is certified first, the count can turn `routine` and be certified unread. Counting those rulings too would close that.
-- **Should the ends of an hour's range take in rulings that would become outdated, or hold again?** Here only the test of having no fish does. It matters only for a count that was corrected after the ruling. Such an hour may not be `decisive`, though a reading within its new margin would reopen the ruling and change an outcome.
-- **Should a week's revision move when a ruling holds again?** Here it doesn't, as the owner asked. So if a manager reads a week while it's held up by an outdated estimate, and the source in another week is then put back, that revision certifies the biologist's figures and not the ones that were shown.
+- **How far should a certified ruling that's already outdated count in the test of having no fish?** It still has the biologist's figures in the totals, where an uncertified one has the service's. Here it's replaced only for the hours that are its sources, or that it would now be estimated from. Replacing it for every hour could make all of the season's counts `decisive`, even those of 0.
+- **Should an hour stay `decisive` if replacing a certified ruling would make up for its fish?** Here it doesn't, since those rulings are treated as uncertified ones are. It takes a ruling far below the service's estimate. If that count were then corrected, the target would stop being met until the ruling was amended, and the season wouldn't be final meanwhile.
+- **Should a proposal without `with_audits` be held to all of a week's readings too?** Here it isn't. So a biologist can list just the agreed hours that suit them, or amend a waiting hour before it's read. It still takes a manager's approval, and any other dispute still keeps the season from being final.
 
 ## Rules that must always hold
 
 1. Net passage is exactly upstream minus downstream.
 2. An estimated fish is never shown as an observed one.
 3. The target is never declared met unless the low total reaches it.
-4. Second readers get the hours that could change the outcome first, never read their own count, and aren't shown the first one.
+4. Second readers get the hours that could change the outcome first, never read their own count, and aren't shown the first one. An audit's reading is as independent and as blind as any other.
 5. A week isn't certified until its rereads are done, each of its decisive hours has had a second look, and a biologist has ruled on each difference and estimate. None of those estimates is outdated.
-6. A certified week's totals are those of its hours, and it changes only by an amendment that a second person has approved.
+6. A certified week's totals are those of its hours, and it changes only by an amendment that a second person has approved, whatever an audit finds.
 7. Nothing that was recorded is lost, and each entry says who made it.
 8. A ruling never replaces a reading that its biologist wasn't shown.
+9. A season is never final while an audit is waiting for its reader, or has found a difference that no approved amendment has settled. An amendment that was proposed before the reading can't settle it.
 
 ## Other rules
 
@@ -38,6 +39,10 @@
 - Approving an amendment makes the week's other pending ones stale. They can still be rejected, and have to be proposed again.
 - An amendment may replace an estimate with observed fish, as when a recording is found, and needs no second reader. It can still be approved after its biologist has left.
 - An amendment can move the estimates in a neighboring week that isn't certified, and can make rulings outdated, even in its own week.
+- The reply to an audit's reading says `agreed` or `disputed`, as for any second reading, though the hour stays `counted`. Another reading of that hour is refused as `certified`.
+- An audit takes only hours that were read once and never amended, so an hour gets at most one audit reading. A withdrawal when nothing is waiting succeeds, with `withdrawn` 0.
+- `with_audits` is judged when the proposal is made. An audit that's selected or read later, of another hour, isn't added to it and doesn't stop its approval.
+- `rereads_to_settle` is for each target alone, and counts toward `missed` only once every hour has a figure. It counts an audited hour until that's amended, whatever the audit found. An audit goes by rank over all the species, so it may take more hours than that.
 - A season's dates, species, targets and margins can't be changed once it's opened.
 - Nobody sets their own role. Accounts aren't deleted, since the records name them. Someone who forgets their password joins again under a new name.
 - Among hours that rank the same, murky water comes first, and then the earlier hour. A selection can be made at any time, so one that's made early in a week doesn't see the week's later counts. Any of those that's decisive has to be selected as well.
