@@ -72,6 +72,7 @@ The percentages are the season's `margins`, so the totals are bounds under those
 
 A ruling on a gap keeps its *sources*: the hours that the service would have estimated it from, whatever figures the biologist gave. It's *outdated* while a source is no longer observed, or has a net, for any species, outside the low and high that it had then.
 - In a week that isn't certified, the hour's status is `outdated`, and it's a gap again until it's ruled on or counted, or its sources are put back. That adds nothing to its history or the week's revision.
+- **A week's revision doesn't move when a ruling holds again.** So if a manager reads a week while it's held up, and a source in another week is then put back, that revision certifies the biologist's figures and not the ones that were shown.
 - A certified week keeps its figures and statuses, and lists such hours in `outdated_estimates`. The season's `is_final` is false while any is listed. An amended hour is never outdated.
 - Rulings that were stored before sources were kept have none, and never become outdated.
 
@@ -80,7 +81,9 @@ Hours are selected in this order:
 2. `contested`: the hour is uncertain about a species whose target is undecided. The one that could make up the largest share of the shortfall comes first.
 3. `routine`: the widest range comes first.
 
-An hour ranks by the species for which it ranks highest. What it could change, or make up, includes the estimates that are made from it. Once a biologist has ruled on an estimate, that no longer moves within the hour's range. But in judging whether a met target rests on the hour, the rulings in uncertified weeks that would be outdated without its fish are taken as replaced by the service's estimates.
+An hour ranks by the species for which it ranks highest. What it could change, or make up, includes the estimates that are made from it. Once a biologist has ruled on an estimate, that no longer moves within the hour's range. But in judging whether a met target rests on the hour, the rulings that would be outdated without its fish are taken as replaced by the service's estimates, even in certified weeks.
+
+**The ends of an hour's range take rulings as fixed.** So a count that was corrected after a ruling may not be `decisive`, though a reading within its new margin would reopen that ruling and change an outcome.
 
 A week can be certified when `rereads_per_week` of its hours (8 by default) have been selected, and so has each one that's `decisive`, none is waiting for a reader, and every difference and gap has a ruling that isn't outdated. Stakes are judged at that moment. So an hour that only becomes decisive later, as when a count in another week is corrected, doesn't reopen its week, and a final result can rest on it unread.
 

@@ -121,7 +121,7 @@ test "a certified week keeps an outdated estimate, and isn't final until that's 
   })
 }
 
-test "a target doesn't rest on an hour through the rulings of a certified week" with scenarios {
+test "a target rests on an hour through the rulings of a certified week" with scenarios {
   fall.with_season(8, 60, 0, team => {
     fall.count_quiet_hours(team, 8, (day, hour) => day >= 7 and hour == 6)
     _ = fall.count(team, 8, 6, 30)
@@ -129,7 +129,44 @@ test "a target doesn't rest on an hour through the rulings of a certified week" 
     expect not team.biologist.get(fall.path(7, 6)).contains("estimated_from")
     expect fall.show_week(team, 2).int_at("backlog.hours_to_select") == 1
     expect fall.certify(team, 1).status() == 201
-    expect fall.show_week(team, 2).int_at("backlog.hours_to_select") == 0
+    expect fall.show_week(team, 2).int_at("backlog.hours_to_select") == 1
+  })
+}
+
+test "the one count that meets a target is reread, though its estimates were certified first"
+    with scenarios {
+  fall.with_season(8, 100, 0, team => {
+    fall.count_quiet_hours(team, 8, (_, hour) => hour == 6)
+    for day in 1..=7 { _ = fall.report_gap(team, day, 6) }
+    _ = fall.count(team, 8, 6, 400)
+    for day in 1..=7 {
+      seen = fall.look(team, day, 6)
+      expect seen.estimate() == fall.figures(400, 200, 600)
+      expect fall.accept(team, seen).status() == 201
+    }
+
+    expect fall.certify(team, 1).status() == 201
+    expect fall.totals_in(fall.show_totals(team))
+      == "400 observed, 2800 estimated, 1780.00 to 4620.00"
+    expect outcome(team) == "met"
+    expect fall.show_week(team, 2).int_at("backlog.hours_to_select") == 1
+    expect refusal(fall.certify(team, 2)) == "409 not_ready"
+    expect fall.select(team, 1).json_at("hours")
+      == `[{"date":"2026-09-08","hour":6,"water":"clear","stake":"decisive"}]`
+  })
+}
+
+test "a certified ruling that's outdated puts only the hours that it's tied to at stake"
+    with scenarios {
+  fall.with_season(8, 60, 0, team => {
+    fall.count_quiet_hours(team, 8, (day, hour) => day >= 7 and hour == 6)
+    _ = fall.count(team, 8, 6, 30)
+    _ = fall.rule(team, fall.look(team, 7, 6), fall.figures(60, 60, 60))
+    expect fall.certify(team, 1).status() == 201
+    _ = fall.count(team, 8, 6, 3)
+    expect fall.show_week(team, 1).int_at("outdated_estimates.size") == 1
+    expect fall.show_week(team, 2).int_at("backlog.hours_to_select") == 1
+    expect fall.select(team, 1).int_at("hours.0.hour") == 6
   })
 }
 

@@ -218,6 +218,24 @@ fn ends_if_settled(sheet: Sheet, index: Size, fish: [Passage]) -> List<(Int, Int
   ends_of(Sheet(sheet.season, hours, if sheet.rows[0].is_certified { [1] } else { [] }))
 }
 
+// For an hour that had no fish, README.md takes the rulings that are tied to it as if no week were
+// certified. Any other stays as it is in the totals.
+fn ends_if_emptied(sheet: Sheet, index: Size) -> List<(Int, Int)> {
+  uncertified = Sheet(sheet.season, sheet.rows.map(row => copy row.hour), [])
+  var hours = sheet.rows.map(row => copy row.hour)
+  for other, row in sheet.rows {
+    :filled(filling) = row.hour else continue
+    is_tied = filling.sources.any(source => source.index == index)
+      or uncertified.rows[other].neighbors.has(index)
+    if row.is_certified and not is_tied {
+      hours[other] = :filled(Filling { ..filling, sources: [] })
+    }
+  }
+
+  hours[index] = agreed(no_fish)
+  ends_of(Sheet(sheet.season, hours, []))
+}
+
 // For a reading within the hour's margin, README.md takes each ruling to stay as it is now.
 fn with_rulings_fixed(sheet: Sheet) -> Sheet {
   rows = sheet.rows.map(row => {
@@ -255,7 +273,7 @@ test "no hour that isn't called decisive can change an outcome" (run: Run, up: F
     if candidate.priority.stake is :decisive { continue }
     reading = within_margin(sheet, candidate.index, Passage { up, down })
     settled = ends_if_settled(with_rulings_fixed(sheet), candidate.index, reading)
-    emptied = ends_if_settled(sheet, candidate.index, no_fish)
+    emptied = ends_if_emptied(sheet, candidate.index)
     for species in 0..3 {
       outcome = verdict_on(sheet, species, now[species])
       expect verdict_on(sheet, species, settled[species]) == outcome
@@ -281,7 +299,7 @@ fn place_among_gaps(sheet: Sheet, index: Size, species: Size) -> (Int, Int) {
   needed = sheet.season.species[species].target else return (3, low - high)
   now = ends_of(sheet)[species]
   outcome = verdict_on(sheet, species, now)
-  without = verdict_on(sheet, species, ends_if_settled(sheet, index, no_fish)[species])
+  without = verdict_on(sheet, species, ends_if_emptied(sheet, index)[species])
   could_change = settled.any(then => verdict_on(sheet, species, then) != outcome)
   if could_change or (outcome == "met" and without != "met") { return (1, low - high) }
   if outcome != "undecided" or low == high { return (3, low - high) }

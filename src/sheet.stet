@@ -6,7 +6,7 @@ import ./season { hours_per_week, Season, Week }
 import ./total { Total }
 
 // An hour has no value if it's a gap with no neighbors. Only a gap has `neighbors`, or a ruling
-// that could become one again.
+// on one.
 pub data Row {
   hour: Hour,
   value: Value?,
@@ -17,8 +17,6 @@ pub data Row {
 
 // An outdated ruling leaves a gap again, unless its week is certified.
 pub fn Row.is_reopened(self) -> Bool { @is_outdated and not @is_certified }
-
-pub fn Row.is_open_ruling(self) -> Bool { @hour is :filled(_) and not @is_certified }
 
 pub fn Row.is_gap(self) -> Bool { @hour is :missing | :gap(_) or @is_reopened() }
 
@@ -123,7 +121,7 @@ pub fn Sheet.new(season: Season, hours: [Hour], certified: [Week]) -> Sheet {
       is_certified: certified.any(week => week == index / hours_per_week + 1),
     }
 
-    if row.is_gap() or row.is_open_ruling() { row.neighbors = estimate.neighbors(known, index) }
+    if row.is_gap() or hour is :filled(_) { row.neighbors = estimate.neighbors(known, index) }
     if row.is_gap() { row.value = estimated(season, known, row.neighbors) }
 
     rows.push(row)
