@@ -68,6 +68,8 @@ Any list of fish has to give each of the season's species. A season has up to 36
 
 The percentages are the season's `margins`, so the totals are bounds under those, and not a confidence interval. A target is met when the low total reaches it, and missed when every hour of the season has a figure and the high total is short of it. Either can change until `is_final` is true, and after that only by an amendment.
 
+An `undecided` target shows `rereads_to_settle`: the fewest `counted` or `selected` hours, certified or not, that would make it `met` or `missed` if each became exact at its net and no other figure moved. It's left out if no number would do.
+
 **A counter who couldn't see should report a gap, and not 0.** A count of 0 has no range, even in murky water, so it's taken as certain.
 
 A ruling on a gap keeps its *sources*: the hours that the service would have estimated it from, whatever figures the biologist gave. It's *outdated* while a source is no longer observed, or has a net, for any species, outside the low and high that it had then.

@@ -15,6 +15,16 @@ pub fn with_season(days: Int, target: Int?, rereads_per_week: Int, scene: fn(Tea
   })
 }
 
+// One day that's certified, whose first ten hours are each counted as 100 in murky water.
+pub fn with_close_season(target: Int, scene: fn(Team)) {
+  with_season(1, target, 0, team => {
+    for hour in 0..10 { _ = count(team, 1, hour, 100, "murky") }
+    count_quiet_hours(team, 1, (_, hour) => hour < 10)
+    expect certify(team, 1).int_at("revision") == 24
+    scene(team)
+  })
+}
+
 pub fn date(day: Int) -> Text { "2026-09-{day.zero_pad(2)}" }
 
 pub fn path(day: Int, hour: Int) -> Text { "/seasons/fall/hours/{date(day)}/{hour}" }

@@ -6,6 +6,7 @@ import ./access
 import ./fish { Part }
 import ./place
 import ./season { Name, Season, Species }
+import ./settle
 import ./sheet { recorded, Sheet }
 import ./state { database, State }
 import ./total { Outcome, Total }
@@ -13,7 +14,7 @@ import ./wire { TotalView }
 
 pub fn add_routes(edit router: http.Router<Text>) { router.read("GET /seasons/:name/totals", show) }
 
-data TargetView { target: Int, outcome: Outcome }
+data TargetView { target: Int, outcome: Outcome, rereads_to_settle: Int? }
 
 data SeasonTotals is Json {
   is_final: Bool,  // Every week is certified, and has no outdated estimate.
@@ -95,30 +96,45 @@ fn season_totals(state: State, name: Name, season: Season, now: Moment) -> Seaso
     hours_without_estimate: sheet.rows.count(row => row.value is none),
     hours_to_come: season.hour_count() - sheet.rows.size,
     totals: wire.show_totals(season, totals),
-    targets: judge(season, totals, sheet.is_complete()),
+    targets: judge(sheet, totals),
   }
 }
 
-fn judge(season: Season, totals: [Total], is_complete: Bool) -> Map<Name, TargetView> {
-  proved require totals.size == season.species.size
-  claim every i, species in season.species {
-    result.get(species.name) == judged(species, totals[i], is_complete)
+fn judge(sheet: Sheet, totals: [Total]) -> Map<Name, TargetView> {
+  proved require totals.size == sheet.season.species.size
+  claim every i, species in sheet.season.species {
+    is_judged(result.get(species.name), species, totals[i], sheet.is_complete())
   }
 
+  is_complete = sheet.is_complete()
   var targets = Map<Name, TargetView>()
-  for i, species in season.species {
-    invariant every j, other in season.species {
-      targets.get(other.name) == if j < i { judged(other, totals[j], is_complete) } else { none }
+  for i, species in sheet.season.species {
+    invariant every j, other in sheet.season.species {
+      if j < i {
+        is_judged(targets.get(other.name), other, totals[j], is_complete)
+      } else {
+        not targets.has(other.name)
+      }
     }
 
     target = species.target else continue
-    targets[species.name] = TargetView { target, outcome: totals[i].outcome(target, is_complete) }
+    outcome = totals[i].outcome(target, is_complete)
+    rereads_to_settle = if outcome is :undecided {
+      settle.rereads_needed(sheet, i, totals[i], target)
+    } else {
+      none
+    }
+
+    targets[species.name] = TargetView { target, outcome, rereads_to_settle }
   }
 
   targets
 }
 
-spec fn judged(species: Species, total: Total, is_complete: Bool) -> TargetView? {
-  target = try species.target
-  TargetView { target, outcome: total.outcome(target, is_complete) }
+spec fn is_judged(view: TargetView?, species: Species, total: Total, is_complete: Bool) -> Bool {
+  target = species.target else return view is none
+  view is some(shown)
+    and shown.target == target
+    and shown.outcome == total.outcome(target, is_complete)
+    and (shown.outcome is :undecided or shown.rereads_to_settle is none)
 }
