@@ -11,6 +11,7 @@ pub type Action =
   | rule
   | manage_team
   | certify
+  | audit
   | propose_amendment
   | decide_amendment
   | open_season
@@ -23,6 +24,7 @@ table may(role: Role, action: Action) -> Bool {
   :reviewer or :biologist or :manager | :select                       => true
   :reviewer                           | :reread                       => true
   :biologist                          | :rule or :propose_amendment   => true
+  :biologist or :manager              | :audit                        => true
   :manager                            | :certify or :decide_amendment => true
   :manager                            | :manage_team or :open_season  => true
   _                                   | _                             => false

@@ -114,8 +114,7 @@ fn propose(
   database.write(request, caller, (state, tx) => {
     access.permit(state, tx.user_id, :propose_amendment)
     season = place.find_week(state, name, week)
-    certificate = state.certificates.get((name, week))
-      else fail error.conflict("That week isn't certified.", code: "not_certified")
+    certificate = place.find_certificate(state, name, week)
     changes = read_changes(season, week, new.hours)
     id = tx.new_id()
 

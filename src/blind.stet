@@ -2,7 +2,8 @@
 // any two states, so it covers every other count too. Nothing calls this code.
 part of rereads
 
-// The same hours in the same order, with the same water and stakes. Their weights may differ.
+// The same hours in the same order, with the same water and stakes. Their weights may differ,
+// and so may which of them are audits.
 spec fn look_alike(one: [Candidate], other: [Candidate]) -> Bool {
   one.size == other.size and every i in 0..one.size {
     one[i].index == other[i].index
@@ -20,9 +21,10 @@ pub fn queue_tells_only_order_and_stakes(
 ) -> ProofOnly<Bool> {
   claim result
 
-  waiting = priority.ranked(one.sheet(name, season, now)).filter(candidate => candidate.is_selected)
-  other_waiting =
-    priority.ranked(other.sheet(name, season, now)).filter(candidate => candidate.is_selected)
+  waiting = priority.ranked(one.sheet(name, season, now))
+    .filter(candidate => candidate.is_selected or one.is_audit_waiting(name, candidate.index))
+  other_waiting = priority.ranked(other.sheet(name, season, now))
+    .filter(candidate => candidate.is_selected or other.is_audit_waiting(name, candidate.index))
   (reply, other_reply) = (queue(one, name, season, now), queue(other, name, season, now))
   spec listed = task_list(season, waiting)
   spec other_listed = task_list(season, other_waiting)

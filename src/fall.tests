@@ -132,3 +132,21 @@ pub fn amend(team: Team, day: Int, hour: Int, basis: Str, fish: Str) {
   decision = team.manager.post("/seasons/fall/amendments/{id}/decision", `{"verdict":"approved"}`)
   expect decision.status() == 201
 }
+
+pub fn is_final(team: Team) -> Bool { show_totals(team).json_at("is_final") == "true" }
+
+pub fn audit(team: Team, hours: Int) -> Reply {
+  team.biologist.post("/seasons/fall/audits", "\{\"hours\":{hours}}")
+}
+
+// How many of the week's audits are waiting, agreed and disputed.
+pub fn audit_counts(team: Team, week: Int) -> (Int, Int, Int) {
+  shown = show_week(team, week)
+  (shown.int_at("audits.waiting"), shown.int_at("audits.agreed"), shown.int_at("audits.disputed"))
+}
+
+// The hour of the day of each item in the reviewers' queue.
+pub fn queued(team: Team) -> List<Int> {
+  queue = team.reviewer.get("/seasons/fall/rereads")
+  List.filled_by(queue.int_at("hours.size"), i => queue.int_at("hours.{i}.hour"))
+}

@@ -5,11 +5,12 @@ import time { Date }
 import server/http { Request, Response, SignedIn }
 import server/verbs { Verbs }
 import ./access
+import ./audit { AuditStatus }
 import ./hour { Cause, Hour, Status, Water }
 import ./place { Place }
 import ./season { HourIndex, HourOfDay, hours_per_day, Name, Season, Week }
 import ./sheet { Sheet }
-import ./state { database, Entry, Signature, State }
+import ./state { AuditEntry, database, Entry, Signature, State }
 import ./wire { FishView }
 
 pub fn add_routes(edit router: http.Router<Text>) {
@@ -30,6 +31,7 @@ data HourView is Json {
   date: Date,
   hour: Int,
   status: Status,
+  audit: AuditStatus?,
   revision: Int,
   observed: Map<Name, FishView>?,
   estimated: Map<Name, FishView>?,
@@ -48,6 +50,7 @@ fn hour_view(state: State, name: Name, sheet: Sheet, index: HourIndex) -> HourVi
     date: season.date_of(index),
     hour: index % hours_per_day,
     status: row.status(),
+    audit: state.audit(name, index).map(audit => audit.status()),
     revision: state.hour_revision(name, season, index),
     observed: wire.show_if(:observed, season, row.value),
     estimated: wire.show_if(:estimated, season, row.value),
@@ -88,6 +91,7 @@ data EntryView is Json {
   status: Status,
   by: Signature,
   reason: Text?,
+  audit: Bool? = none,
   amendment: Text? = none,
   cause: Cause? = none,
   water: Water? = none,
@@ -125,6 +129,23 @@ fn entry_view(season: Season, entry: Entry) -> EntryView {
   }
 }
 
+fn audit_entry_view(season: Season, entry: AuditEntry) -> EntryView {
+  view = EntryView { status: :selected, by: entry.by, reason: entry.reason, audit: true }
+  match entry.audit {
+    :waiting => view
+    :agreed(fish) => EntryView {
+      ..view,
+      status: :agreed,
+      observed: wire.show_passages(season, fish),
+    }
+    :disputed(fish) => EntryView {
+      ..view,
+      status: :disputed,
+      observed: wire.show_passages(season, fish),
+    }
+  }
+}
+
 data History is Json { entries: List<EntryView> }
 
 fn show_history(
@@ -137,6 +158,12 @@ fn show_history(
   database.read(request, state => {
     access.permit(state, caller.id, :see_counts)
     at = place.find_hour(state, name, date, hour)
-    History { entries: state.entries(name, at.index).map(entry => entry_view(at.season, entry)) }
+    steps = state.entries(name, at.index).map(entry => entry_view(at.season, entry))
+    audit_steps =
+      state.audit_entries(name, at.index).map(entry => audit_entry_view(at.season, entry))
+
+    // An hour is only audited after its week is certified, and before it's first amended.
+    split = steps.find_where(step => step.status is :amended) else steps.size
+    History { entries: steps[..split] + audit_steps + steps[split..] }
   })
 }

@@ -19,6 +19,7 @@ import ./totals
 import ./rereads
 import ./rulings
 import ./weeks
+import ./audits
 import ./amendments
 import ./state { database }
 
@@ -32,6 +33,7 @@ fn add_routes(edit router: http.Router<Text>) {
   rereads.add_routes(edit router)
   rulings.add_routes(edit router)
   weeks.add_routes(edit router)
+  audits.add_routes(edit router)
   amendments.add_routes(edit router)
   router.health("/healthz", () => true)
 }

@@ -87,6 +87,9 @@ fn set_up_customer(name: Str) -> Customer {
   week = "/seasons/{name}-short/weeks/1"
   expect manager.post("{week}/certification", `{"revision":24}`).status() == 201
 
+  audits = "/seasons/{name}-short/audits"
+  expect biologist.post(audits, `{"hours":4,"week":1}`).status() == 200
+
   ids = ["observed", "estimated"].map(basis => {
     change = "\{\"date\":\"2027-02-01\",\"hour\":0,\"{basis}\":{figures(5, 4, 6)}}"
     biologist.post("{week}/amendments", "\{\"reason\":\"{name}\",\"hours\":[{change}]}")
@@ -99,6 +102,7 @@ fn set_up_customer(name: Str) -> Customer {
 
   (hour, accounts) = ("/seasons/:name/hours/:date/:hour", "/join /login /logout /password")
   (select, propose) = ("/seasons/:name/selections", "/seasons/:name/weeks/:week/amendments")
+  audit = "/seasons/:name/audits"
   Customer {
     people: [manager, biologist, reviewer, counter, stranger],
     refused: [
@@ -106,7 +110,7 @@ fn set_up_customer(name: Str) -> Customer {
       (counter, "POST PUT /* except {accounts} {hour}/count {hour}/gap"),
       (reviewer, "POST PUT /* except {accounts} {select} {hour}/reread"),
       (reviewer, "GET /* except /healthz /people /seasons /seasons/:name/rereads"),
-      (biologist, "POST PUT /* except {accounts} {select} {hour}/ruling {propose}"),
+      (biologist, "POST PUT /* except {accounts} {select} {hour}/ruling {audit} {propose}"),
       (manager, "POST {hour}/* {propose}"),
     ],
   }

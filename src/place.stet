@@ -2,7 +2,7 @@
 import error
 import time { Date }
 import ./season { HourIndex, HourOfDay, Name, Season, Week, week_of }
-import ./state { State }
+import ./state { Certificate, State }
 
 pub data Place { name: Name, season: Season, index: HourIndex }
 
@@ -32,6 +32,11 @@ pub fn find_open_hour(state: State, name: Name, date: Date, hour: HourOfDay, now
   }
 
   place
+}
+
+pub fn find_certificate(state: State, name: Name, week: Week) -> Certificate {
+  state.certificates.get((name, week))
+    else fail error.conflict("That week isn't certified.", code: "not_certified")
 }
 
 pub fn check_uncertified(state: State, name: Name, week: Week) {

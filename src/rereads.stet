@@ -24,10 +24,10 @@ pub fn add_routes(edit router: http.Router<Text>) {
 }
 
 // Reviewers see this, so it mustn't have any fish in it.
-data Task { date: Date, hour: Int, water: Water, stake: Stake }
-data TaskList is Json { hours: List<Task> }
+pub data Task { date: Date, hour: Int, water: Water, stake: Stake }
+pub data TaskList is Json { hours: List<Task> }
 
-fn task_list(season: Season, candidates: [Candidate]) -> TaskList {
+pub fn task_list(season: Season, candidates: [Candidate]) -> TaskList {
   claim result.hours.size == candidates.size
   claim every i, candidate in candidates {
     task = result.hours[i]
@@ -46,8 +46,8 @@ fn task_list(season: Season, candidates: [Candidate]) -> TaskList {
   TaskList { hours: tasks }
 }
 
-type BatchSize = Int where 1 <= it <= 1_000
-data NewSelection is Json { hours: BatchSize, week: Week? }
+pub type BatchSize = Int where 1 <= it <= 1_000
+pub data NewSelection is Json { hours: BatchSize, week: Week? }
 
 // Whether a selection from this week, or from any, may take the hour.
 spec fn is_open(state: State, name: Name, week: Week?, candidate: Candidate) -> Bool {
@@ -134,15 +134,21 @@ fn show_queue(caller: SignedIn<Text>, request: Request, name: Name) -> TaskList 
   })
 }
 
+spec fn is_queued(state: State, name: Name, candidate: Candidate) -> Bool {
+  candidate.is_selected or state.audits.row((name, candidate.index)) is some(:waiting)
+}
+
 // The order follows the totals as they are now, and not as they were at the selection.
 fn queue(state: State, name: Name, season: Season, now: Moment) -> TaskList {
   claim result == task_list(
     season,
-    priority.ranked(state.sheet(name, season, now)).filter(candidate => candidate.is_selected),
+    priority.ranked(state.sheet(name, season, now))
+      .filter(candidate => is_queued(state, name, candidate)),
   )
 
-  ranked = priority.ranked(state.sheet(name, season, now))
-  task_list(season, ranked.filter(candidate => candidate.is_selected))
+  waiting = priority.ranked(state.sheet(name, season, now))
+    .filter(candidate => candidate.is_selected or state.is_audit_waiting(name, candidate.index))
+  task_list(season, waiting)
 }
 
 data NewReread is Json { fish: Map<Name, SentPassage> }

@@ -14,6 +14,12 @@ table may_record(role: Role, from: Hour, to: Hour) -> Bool {
   _                                   | _                                  | _                      => false
 }
 
+// The same for an hour's audit.
+table may_audit(role: Role, from: Audit?, to: Audit?) -> Bool {
+  :biologist or :manager | none | some(:waiting) => true
+  _                      | _    | _              => false
+}
+
 // Returns the amendment's proposal, if it was pending before a change and is approved after it.
 fn just_approved(before: State, after: State, name: Name, id: Str) -> Proposal? {
   pending = try before.amendments.get((name, id))
@@ -27,7 +33,8 @@ pub State is saved_state.Stored {
   // This runs after every change. If a rule is broken, nothing is saved.
   fn rules(before: State, after: State, edit tx: Tx) {
     // A new table won't compile until it's listed here.
-    State { people, seasons, hours, history, certificates, amendments } = after
+    State { people, seasons, hours, history, certificates, amendments, audits, audit_history } =
+      after
     role = before.role_of(tx.user_id)
 
     // Only an account that the operator names in MANAGER_NAME has a `tx.role` above 0.
@@ -234,5 +241,49 @@ pub State is saved_state.Stored {
       amendments_take_two,
     )
     proved require kept_amendments_take_two
+
+    audits_are_in_order = audits.all_changes(before.audits, (_, from, to) => {
+      role is some(mine) and may_audit(mine, from, to)
+    })
+
+    kept_audits_are_in_order = tx.keeps_rule(
+      "each step of an audit is taken in order, by the right role",
+      audits_are_in_order,
+    )
+    proved require kept_audits_are_in_order
+
+    audits_are_of_counts = audits.all_changes(before.audits, ((name, index), _, to) => {
+      to is none
+        or (hours.get((name, index)) is some(:counted(_))
+          and before.is_certified(name, week_of(index)))
+    })
+
+    kept_audits_are_of_counts =
+      tx.keeps_rule("only a counted hour of a certified week is audited", audits_are_of_counts)
+    proved require kept_audits_are_of_counts
+
+    audits_are_signed = audits.all_changes(before.audits, ((name, index), _, to) => {
+      number = before.audit_history.count_under((name, index))
+      audit_history.get((name, index, number)) is some(entry) and entry.audit == to
+    })
+
+    tx.guard_rule("each step of an audit is in its hour's history", audits_are_signed)
+
+    audit_entries_are_true = audit_history.all_changes(
+      before.audit_history,
+      ((name, index, _), _, to) => {
+        to is some(entry)
+          and entry.by.id == tx.user_id
+          and after.audit(name, index) == entry.audit
+          and before.audit(name, index) != entry.audit
+      },
+    )
+
+    tx.guard_rule("an entry says what its audit became, and who made it", audit_entries_are_true)
+
+    audit_history_is_fixed = audit_history.all_old_rows(before.audit_history, _ => false)
+    kept_audit_history_is_fixed =
+      tx.keeps_rule("an audit's history is never rewritten", audit_history_is_fixed)
+    proved require kept_audit_history_is_fixed
   }
 }

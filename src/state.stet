@@ -4,6 +4,7 @@ part rules
 import json { Json }
 import server/saved_state { Tx }
 import server/store
+import ./audit { Audit }
 import ./backlog { Backlog }
 import ./estimate
 import ./fish { Part, Value }
@@ -29,6 +30,9 @@ pub data Signature is Json { id: Text, name: Text, at: Moment }
 
 // What an hour became, at one step of its history.
 pub data Entry { hour: Hour, by: Signature, reason: Reason? }
+
+// The same for an hour's audit.
+pub data AuditEntry { audit: Audit, by: Signature, reason: Reason? }
 
 // `amendment` is the last one that was approved. Earlier totals are kept in the amendments.
 pub data Certificate { by: Signature, totals: List<Total>, amendment: Text? = none }
@@ -74,6 +78,10 @@ pub type State {
 
   pub certificates: store.Table<(Name, Week), Certificate> = store.Table(),
   pub amendments: store.Table<(Name, Text), Amendment> = store.Table(),  // by season and id
+
+  // These are apart from `hours` and `history`, which the figures and revisions are made from.
+  pub readonly audits: store.Table<(Name, HourIndex), Audit> = store.Table(),
+  pub readonly audit_history: store.Table<(Name, HourIndex, Int), AuditEntry> = store.Table(),
 }
 
 pub State is store.Tables
@@ -218,6 +226,87 @@ spec fn State.only_adds_steps_to(self, earlier: State) -> Bool {
   identical(self, State { ..earlier, hours: @hours, history: @history })
     and every key: (Name, HourIndex, Int) {
       earlier.history.row(key) is none or identical(@history.row(key), earlier.history.row(key))
+    }
+}
+
+pub fn State.audit(self, name: Name, index: HourIndex) -> Audit? { @audits.get((name, index)) }
+
+pub fn State.is_audit_waiting(self, name: Name, index: HourIndex) -> Bool {
+  @audit(name, index) is some(:waiting)
+}
+
+// The week's audits with their hours, earliest first.
+pub fn State.week_audits(self, name: Name, season: Season, week: Week) -> List<(HourIndex, Audit)> {
+  (start, end) = season.span(week)
+  var found = List<(HourIndex, Audit)>()
+  for index in start..end {
+    if @audit(name, index) is some(audit) { found.push((index, audit)) }
+  }
+
+  found
+}
+
+// Whether any of the season's audits is waiting for its reader, or has found a difference.
+pub fn State.has_open_audit(self, name: Name) -> Bool {
+  claim every index: HourIndex {
+    if @audits.row((name, index)) is some(:waiting | :disputed(_)) { result }
+  }
+
+  @audits.all().under(name).values().any(audit => audit is not :agreed(_))
+}
+
+// Oldest first.
+pub fn State.audit_entries(self, name: Name, index: HourIndex) -> List<AuditEntry> {
+  @audit_history.all().under((name, index)).values()
+}
+
+pub fn State.record_audit(
+  edit self,
+  tx: Tx,
+  name: Name,
+  index: HourIndex,
+  audit: Audit,
+  reason: Reason?,
+) {
+  entry = AuditEntry { audit, by: @signature(tx), reason }
+  @audit_history.insert((name, index, @audit_history.count_under((name, index))), entry)
+  @audits.put((name, index), audit)
+}
+
+pub fn State.audit_all(edit self, tx: Tx, name: Name, chosen: [Candidate]) {
+  claim @only_adds_audit_steps_to(old self)
+  claim every season: Name, index: HourIndex {
+    identical(@audits.row((season, index)), (old @audits).row((season, index)))
+      or ((old @audits).row((season, index)) is none
+        and @audits.row((season, index)) is some(:waiting)
+        and @hours.row((season, index)) is some(:counted(_))
+        and @is_certified(season, week_of(index)))
+  }
+
+  claim every index: HourIndex {
+    if chosen.any(candidate => candidate.index == index) {
+      @audits.row((name, index)) is some(:waiting)
+    } else {
+      identical(@audits.row((name, index)), (old @audits).row((name, index)))
+    }
+  }
+
+  for candidate in chosen {
+    if @hour(name, candidate.index) is not :counted(_)
+        or not @is_certified(name, week_of(candidate.index))
+        or @audit(name, candidate.index) is not none {
+      panic("a chosen hour is counted and certified, and has no audit")
+    }
+
+    @record_audit(tx, name, candidate.index, :waiting, "{candidate.priority.stake}")
+  }
+}
+
+spec fn State.only_adds_audit_steps_to(self, earlier: State) -> Bool {
+  identical(self, State { ..earlier, audits: @audits, audit_history: @audit_history })
+    and every key: (Name, HourIndex, Int) {
+      earlier.audit_history.row(key) is none
+        or identical(@audit_history.row(key), earlier.audit_history.row(key))
     }
 }
 

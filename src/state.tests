@@ -410,3 +410,49 @@ test "a clock that's set back hides no recorded hour" {
   state.hours.put(("run", 5), filled([]))
   expect state.sheet("run", run_of(state), Moment.epoch()).rows.size == 6
 }
+
+// The week's first hour is counted, and the rest are ruled on.
+fn with_certified_count() -> State {
+  var state = with_ready_week()
+  record_as(edit state, "counter", :counted(first_count))
+  certify_as(edit state, "manager")
+  state
+}
+
+fn audit_as(edit state: State, user_id: Str, audit: Audit, index: HourIndex = 0) {
+  state.record_audit(saved_state.fake_tx(user_id, Moment.epoch()), "run", index, audit, none)
+}
+
+fn may_audit_step(before: State, user_id: Str, audit: Audit) -> Bool {
+  is_allowed(before, user_id, state => audit_as(edit state, user_id, audit))
+}
+
+fn with_audit(audit: Audit) -> State {
+  var state = with_certified_count()
+  audit_as(edit state, "manager", audit)
+  state
+}
+
+test "a biologist or a manager audits a counted hour of a certified week" {
+  user = each(Role.all).name
+  expect may_audit_step(with_certified_count(), user, :waiting)
+    == (user == "biologist" or user == "manager")
+  expect not is_allowed(
+    with_certified_count(),
+    user,
+    state => audit_as(edit state, user, :waiting, 1),
+  )
+  expect not may_audit_step(with_audit(:disputed(coho(21))), user, :waiting)
+
+  var uncertified = with_certified_count()
+  uncertified.certificates.remove(("run", 1))
+  expect not may_audit_step(uncertified, user, :waiting)
+}
+
+test "each step of an audit is signed by whoever took it, and stays in the history" {
+  (before, waiting) = (with_certified_count(), with_audit(:waiting))
+  expect not is_allowed(before, "manager", state => state.audits.put(("run", 0), :waiting))
+  expect not is_allowed(before, "manager", state => audit_as(edit state, "biologist", :waiting))
+  expect not may_audit_step(waiting, "manager", :waiting)
+  expect not is_allowed(waiting, "manager", state => state.audit_history.remove(("run", 0, 0)))
+}

@@ -5,7 +5,7 @@ import server/verbs { Verbs }
 import ./access
 import ./fish { Part }
 import ./place
-import ./season { Name, Season, Species }
+import ./season { HourIndex, Name, Season, Species }
 import ./settle
 import ./sheet { recorded, Sheet }
 import ./state { database, State }
@@ -17,7 +17,7 @@ pub fn add_routes(edit router: http.Router<Text>) { router.read("GET /seasons/:n
 data TargetView { target: Int, outcome: Outcome, rereads_to_settle: Int? }
 
 data SeasonTotals is Json {
-  is_final: Bool,  // Every week is certified, and has no outdated estimate.
+  is_final: Bool,  // Every week is certified, and has no outdated estimate or open audit.
   hours_without_estimate: Int,
   hours_to_come: Int,
   totals: Map<Name, TotalView>,
@@ -65,6 +65,10 @@ fn season_totals(state: State, name: Name, season: Season, now: Moment) -> Seaso
     every row in made.rows { not row.is_outdated }
   }
 
+  claim if result.is_final {
+    every index: HourIndex { state.audits.row((name, index)) is none | some(:agreed(_)) }
+  }
+
   // Each target is judged by its own species' total, as that's shown.
   claim every species in season.species {
     if species.target is some(target) {
@@ -92,7 +96,8 @@ fn season_totals(state: State, name: Name, season: Season, now: Moment) -> Seaso
 
   SeasonTotals {
     is_final: state.certificates.count_under(name) == season.week_count()
-      and not sheet.rows.any(row => row.is_outdated),
+      and not sheet.rows.any(row => row.is_outdated)
+      and not state.has_open_audit(name),
     hours_without_estimate: sheet.rows.count(row => row.value is none),
     hours_to_come: season.hour_count() - sheet.rows.size,
     totals: wire.show_totals(season, totals),

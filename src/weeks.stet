@@ -8,7 +8,7 @@ import ./access
 import ./backlog { Backlog, decisive_to_select }
 import ./place
 import ./priority { Candidate }
-import ./season { hours_per_day, Name, Week }
+import ./season { hours_per_day, Name, Season, Week }
 import ./sheet { Sheet }
 import ./state { Certificate, database, Signature, State }
 import ./wire { TotalView }
@@ -23,6 +23,17 @@ type WeekStatus = not_over | in_review | ready | certified
 
 data HourName { date: Date, hour: Int }
 
+data AuditCounts { waiting: Int, agreed: Int, disputed: Int }
+
+fn count_audits(state: State, name: Name, season: Season, week: Week) -> AuditCounts {
+  audits = state.week_audits(name, season, week)
+  AuditCounts {
+    waiting: audits.count(((_, audit)) => audit is :waiting),
+    agreed: audits.count(((_, audit)) => audit is :agreed(_)),
+    disputed: audits.count(((_, audit)) => audit is :disputed(_)),
+  }
+}
+
 data WeekView is Json {
   week: Int,
   first_day: Date,
@@ -33,6 +44,7 @@ data WeekView is Json {
   certified_by: Signature?,
   last_amendment: Text?,
   outdated_estimates: List<HourName>?,
+  audits: AuditCounts?,
   totals: Map<Name, TotalView>,
 }
 
@@ -74,6 +86,7 @@ fn week_view(state: State, name: Name, sheet: Sheet, ranking: [Candidate], week:
     certified_by: certificate?.by,
     last_amendment: certificate?.amendment,
     outdated_estimates: if certificate is none { none } else { outdated },
+    audits: if certificate is none { none } else { count_audits(state, name, season, week) },
     totals: wire.show_totals(season, certificate?.totals else sheet.week_totals(week)),
   }
 }

@@ -1,0 +1,18 @@
+// A second reading of an hour whose week is certified. It's kept apart from the hour, so that it
+// moves no figure and no revision.
+import json { Json }
+import ./fish { Passage }
+
+// A reading keeps its fish.
+pub type Audit = waiting | agreed(List<Passage>) | disputed(List<Passage>)
+
+pub type AuditStatus = waiting | agreed | disputed
+pub AuditStatus is Json
+
+pub fn Audit.status(self) -> AuditStatus {
+  match self {
+    :waiting => :waiting
+    :agreed(_) => :agreed
+    :disputed(_) => :disputed
+  }
+}

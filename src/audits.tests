@@ -1,0 +1,101 @@
+// Audits of certified hours. Most of these start from a close season, of 750 to 1,250 fish against
+// a target of 820.
+import tasks
+import server/scenarios { Reply }
+import ./fall { audit, audit_counts, is_final, queued }
+import ./team { refusal, Team }
+
+fn with_close_season(scene: fn(Team)) { fall.with_close_season(820, scene) }
+
+fn hours_in(reply: Reply) -> List<Int> {
+  List.filled_by(reply.int_at("hours.size"), i => reply.int_at("hours.{i}.hour"))
+}
+
+test "an audit queues certified hours, and keeps the season from being final" with scenarios {
+  with_close_season(team => {
+    (totals, hours) = (fall.show_totals(team), fall.look_at_week(team, 1))
+    expect is_final(team) and audit_counts(team, 1) == (0, 0, 0)
+
+    reply = audit(team, 3)
+    listed = [0, 1, 2].map(
+      hour => "\{\"date\":\"2026-09-01\",\"hour\":{hour},\"water\":\"murky\",\"stake\":\"contested\"}"
+    )
+    expect reply.status() == 200 and reply.json_at("hours") == "[{listed.join(",")}]"
+    expect team.reviewer.get("/seasons/fall/rereads").body == reply.body
+    expect fall.select(team, 5).int_at("hours.size") == 0
+
+    expect fall.show_totals(team).body == totals.body.replace("true", "false")
+    expect fall.look_at_week(team, 1) == hours
+    expect fall.show_week(team, 1).int_at("revision") == 24 and audit_counts(team, 1) == (3, 0, 0)
+    expect team.counter.get(fall.path(1, 2)).text_at("audit") == "waiting"
+    expect not team.counter.get(fall.path(1, 3)).contains("audit")
+
+    history = team.counter.get("{fall.path(1, 0)}/history")
+    expect not history.json_at("entries.0").contains("audit")
+    expect history.text_at("entries.1.status") == "selected"
+      and history.json_at("entries.1.audit") == "true"
+      and history.text_at("entries.1.by.name") == "bea"
+  })
+}
+
+test "an audit is asked for by a biologist or a manager, within a selection's limits"
+    with scenarios {
+  with_close_season(team => {
+    for client in [team.counter, team.reviewer] {
+      expect refusal(client.post("/seasons/fall/audits", `{"hours":1}`)) == "403 wrong_role"
+    }
+
+    expect audit(team, 0).status() == 400 and audit(team, 1_001).status() == 400
+    expect team.manager.post("/seasons/fall/audits", `{"hours":1,"week":2}`).status() == 404
+    expect hours_in(team.manager.post("/seasons/fall/audits", `{"hours":2,"week":1}`)) == [0, 1]
+    expect audit(team, 1_000).int_at("hours.size") == 22
+    expect audit(team, 1).int_at("hours.size") == 0
+  })
+}
+
+test "an audit takes only counted hours of certified weeks, which rank among the selected ones"
+    with scenarios {
+  fall.with_season(8, none, 0, team => {
+    fall.count_quiet_hours(team, 8, (_, _) => false)
+    for (day, hour, up) in [
+      (1, 0, 90),
+      (1, 1, 80),
+      (1, 2, 70),
+      (1, 3, 50),
+      (8, 4, 60),
+      (8, 5, 40),
+    ] {
+      _ = fall.count(team, day, hour, up)
+    }
+
+    _ = fall.select(team, 1)
+    _ = fall.reread(team, 1, 0, 90)
+    expect audit(team, 9).int_at("hours.size") == 0
+    expect fall.certify(team, 1).status() == 201
+    fall.amend(team, 1, 1, "observed", fall.figures(80, 0, 160))
+
+    expect refusal(team.manager.post("/seasons/fall/audits", `{"hours":1,"week":2}`))
+      == "409 not_certified"
+    expect not fall.show_week(team, 2).contains("audits")
+    expect hours_in(audit(team, 2)) == [2, 3]
+    expect hours_in(fall.select(team, 2)) == [4, 5]
+    expect queued(team) == [2, 4, 3, 5]
+  })
+}
+
+test "an audit can keep to a week" with scenarios {
+  fall.with_season(8, none, 0, team => {
+    fall.count_quiet_hours(team, 8, (_, _) => false)
+    for week in [1, 2] { _ = fall.certify(team, week) }
+    reply = team.manager.post("/seasons/fall/audits", `{"hours":30,"week":2}`)
+    expect reply.int_at("hours.size") == 24
+    expect audit_counts(team, 1) == (0, 0, 0) and audit_counts(team, 2) == (24, 0, 0)
+  })
+}
+
+test "audits at the same time get different hours" with scenarios {
+  with_close_season(team => {
+    hours = simulate(only: [], () => tasks.map_index(2, _ => audit(team, 1).int_at("hours.0.hour")))
+    expect hours.sorted() == [0, 1]
+  })
+}
