@@ -2,9 +2,14 @@
 // moves no figure and no revision.
 import json { Json }
 import ./fish { Passage }
+import ./hour { Count }
 
 // A reading keeps its fish.
 pub type Audit = waiting | agreed(List<Passage>) | disputed(List<Passage>)
+
+pub fn Audit.of_reading(first: Count, second: List<Passage>) -> Audit {
+  if first.fish == second { :agreed(second) } else { :disputed(second) }
+}
 
 pub type AuditStatus = waiting | agreed | disputed
 pub AuditStatus is Json

@@ -1,9 +1,9 @@
 // Audits of certified hours. Most of these start from a close season, of 750 to 1,250 fish against
 // a target of 820.
 import tasks
-import server/scenarios { Reply }
+import server/scenarios { kill, Reply, start }
 import ./fall { audit, audit_counts, is_final, queued }
-import ./team { refusal, Team }
+import ./team { give_role, hire, refusal, Team }
 
 fn with_close_season(scene: fn(Team)) { fall.with_close_season(820, scene) }
 
@@ -97,5 +97,80 @@ test "audits at the same time get different hours" with scenarios {
   with_close_season(team => {
     hours = simulate(only: [], () => tasks.map_index(2, _ => audit(team, 1).int_at("hours.0.hour")))
     expect hours.sorted() == [0, 1]
+  })
+}
+
+fn history_of(team: Team, hour: Int) -> List<Text> {
+  history = team.counter.get("{fall.path(1, hour)}/history")
+  List.filled_by(history.int_at("entries.size"), i => history.text_at("entries.{i}.status"))
+}
+
+// Audits as many hours as there are readings, and rereads them in order.
+fn audit_and_read(team: Team, readings: [Int]) {
+  expect audit(team, readings.size).int_at("hours.size") == readings.size
+  for hour, up in readings { expect fall.reread(team, 1, hour, up).status() == 201 }
+}
+
+test "readings that agree leave the season final, and as it was" with scenarios {
+  with_close_season(team => {
+    (totals, hours) = (fall.show_totals(team).body, fall.look_at_week(team, 1))
+    audit_and_read(team, [100, 100, 100])
+    kill()
+    start([])
+
+    expect fall.show_totals(team).body == totals and is_final(team)
+    expect fall.look_at_week(team, 1) == hours and queued(team).is_empty()
+    expect fall.show_week(team, 1).int_at("revision") == 24 and audit_counts(team, 1) == (0, 3, 0)
+    for hour in 0..3 {
+      shown = team.counter.get(fall.path(1, hour))
+      expect shown.text_at("status") == "counted" and shown.text_at("audit") == "agreed"
+      expect history_of(team, hour) == ["counted", "selected", "agreed"]
+    }
+
+    expect hours_in(audit(team, 1)) == [3]
+  })
+}
+
+test "a reading that differs moves no figure, and keeps the season from being final"
+    with scenarios {
+  with_close_season(team => {
+    totals = fall.show_totals(team).body
+    _ = audit(team, 1)
+    expect fall.reread(team, 1, 0, 40).body == `{"date":"2026-09-01","hour":0,"status":"disputed"}`
+    expect fall.show_totals(team).body == totals.replace("true", "false")
+    expect audit_counts(team, 1) == (0, 0, 1)
+
+    history = team.counter.get("{fall.path(1, 0)}/history")
+    expect history.text_at("entries.2.status") == "disputed"
+      and history.json_at("entries.2.audit") == "true"
+      and history.text_at("entries.2.by.name") == "rae"
+      and history.json_at("entries.2.observed") == `{"coho":{"up":40,"down":0,"net":40}}`
+  })
+}
+
+test "an audit opens its hour to one reading, and to nothing else" with scenarios {
+  with_close_season(team => {
+    _ = audit(team, 1)
+    expect refusal(fall.reread(team, 1, 1, 100)) == "409 certified"
+    expect refusal(fall.count(team, 1, 0, 90)) == "409 certified"
+    expect refusal(fall.rule(team, fall.look(team, 1, 0), fall.figures(9, 9, 9))) == "409 certified"
+
+    replies = simulate(only: [], () => tasks.map_index(2, i => fall.reread(team, 1, 0, 100 - i)))
+    winner = if replies[0].status() == 201 { 0 } else { 1 }
+    expect replies[winner].status() == 201 and refusal(replies[1 - winner]) == "409 certified"
+    expect audit_counts(team, 1) == (0, 1 - winner, winner)
+  })
+}
+
+test "a counter who becomes a reviewer can't audit their own count" with scenarios {
+  fall.with_season(1, none, 0, team => {
+    ann = hire(team.manager, "ann", "counter")
+    _ = fall.count(Team { ..team, counter: ann.client }, 1, 0, 100)
+    fall.count_quiet_hours(team, 1, (_, hour) => hour == 0)
+    _ = fall.certify(team, 1)
+    _ = audit(team, 1)
+    _ = give_role(team.manager, ann, "reviewer")
+    expect refusal(fall.reread(Team { ..team, reviewer: ann.client }, 1, 0, 100)) == "403 own_count"
+    expect fall.reread(team, 1, 0, 90).status() == 201
   })
 }

@@ -2,6 +2,7 @@
 // every word in each part of a path, and doesn't finish on paths that have three. A new route is
 // covered by main.tests, which fails if a reviewer may call one that isn't listed there.
 import server/scenarios { Reply }
+import ./fall
 import ./team { coho, count, path, reread, select, with_team }
 
 // A reply's status, the names of its headers, and its body.
@@ -84,4 +85,31 @@ test "a reviewer can see the stakes of other hours move with a first count" with
 
 fn last_queue(replies: [Text]) -> Text {
   replies.last_where(reply => reply.contains("stake")) else panic("the queue was read")
+}
+
+// All that a reviewer is sent about one hour, which is either audited or selected as usual.
+fn reading_session(up: Int, is_audit: Bool) -> List<Text> {
+  var replies = List<Text>()
+  fall.with_season(1, none, 0, team => {
+    _ = fall.count(team, 1, 0, up)
+    fall.count_quiet_hours(team, 1, (_, hour) => hour == 0)
+    if is_audit { expect fall.certify(team, 1).status() == 201 }
+    _ = if is_audit { fall.audit(team, 1) } else { fall.select(team, 1) }
+
+    hour = fall.path(1, 0)
+    for route in ["/seasons/fall/rereads", hour, "{hour}/history"] {
+      replies.push(seen(team.reviewer.get(route)))
+    }
+
+    replies.push(seen(team.reviewer.post("{hour}/reread", "\{\"fish\":{coho(11, 0)}}")))
+    replies.push(seen(fall.reread(team, 1, 0, 12)))
+    replies.push(seen(team.reviewer.get("/seasons/fall/rereads")))
+  })
+
+  replies
+}
+
+test "an audit tells a reviewer just what any second reading does" with scenarios {
+  expect reading_session(12, true) == reading_session(12, false)
+  expect reading_session(11, true) == reading_session(73_737, false)
 }

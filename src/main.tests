@@ -89,6 +89,10 @@ fn set_up_customer(name: Str) -> Customer {
 
   audits = "/seasons/{name}-short/audits"
   expect biologist.post(audits, `{"hours":4,"week":1}`).status() == 200
+  for (hour, up) in [(0, 9), (1, 8)] {
+    reread = "/seasons/{name}-short/hours/2027-02-01/{hour}/reread"
+    expect reviewer.post(reread, "\{\"fish\":{coho(up, 1)}}").status() == 201
+  }
 
   ids = ["observed", "estimated"].map(basis => {
     change = "\{\"date\":\"2027-02-01\",\"hour\":0,\"{basis}\":{figures(5, 4, 6)}}"

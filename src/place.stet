@@ -26,12 +26,15 @@ pub fn find_hour(state: State, name: Name, date: Date, hour: HourOfDay) -> Place
 // Like `find_hour`, for a change to the hour.
 pub fn find_open_hour(state: State, name: Name, date: Date, hour: HourOfDay, now: Moment) -> Place {
   place = find_hour(state, name, date, hour)
-  check_uncertified(state, name, week_of(place.index))
+  check_open(state, place, now)
+  place
+}
+
+pub fn check_open(state: State, place: Place, now: Moment) {
+  check_uncertified(state, place.name, week_of(place.index))
   if place.index >= place.season.hours_ended(now) {
     fail error.conflict("That hour isn't over yet.", code: "not_over")
   }
-
-  place
 }
 
 pub fn find_certificate(state: State, name: Name, week: Week) -> Certificate {

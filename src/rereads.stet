@@ -9,7 +9,8 @@ import server/http { Request, Response, SignedIn }
 import server/saved_state { Tx }
 import server/verbs { Verbs }
 import ./access
-import ./hour { Hour, Water }
+import ./audit { Audit, AuditStatus }
+import ./hour { Hour, Status, Water }
 import ./hours
 import ./place { Place }
 import ./priority { Candidate, Stake }
@@ -163,13 +164,15 @@ fn report_reread(
 ) -> Response {
   database.write(request, caller, (state, tx) => {
     access.permit(state, tx.user_id, :reread)
-    at = place.find_open_hour(state, name, date, hour, tx.now)
+    at = place.find_hour(state, name, date, hour)
+    if not state.is_audit_waiting(name, at.index) { place.check_open(state, at, tx.now) }
     take_reread(edit state, tx, at, new)
   })
 }
 
 fn take_reread(edit state: State, tx: Tx, at: Place, new: NewReread) -> Response {
-  :selected(first) = state.hour(at.name, at.index)
+  is_audit = state.is_audit_waiting(at.name, at.index)
+  (:selected(first), false) | (:counted(first), true) = (state.hour(at.name, at.index), is_audit)
     else fail error.conflict("That hour isn't waiting for a second reader.", code: "not_selected")
 
   // A counter may have become a reviewer since.
@@ -177,7 +180,13 @@ fn take_reread(edit state: State, tx: Tx, at: Place, new: NewReread) -> Response
     fail error.forbidden("Nobody rereads their own count.", code: "own_count")
   }
 
-  next = Hour.reread(first, wire.read_passages(at.season, new.fish))
-  state.record(tx, at.name, at.index, next, none)
-  hours.receipt(at, next)
+  second = wire.read_passages(at.season, new.fish)
+  reread = Hour.reread(first, second)
+  if is_audit {
+    state.record_audit(tx, at.name, at.index, Audit.of_reading(first, second), none)
+  } else {
+    state.record(tx, at.name, at.index, reread, none)
+  }
+
+  hours.receipt(at, reread)
 }

@@ -16,8 +16,9 @@ table may_record(role: Role, from: Hour, to: Hour) -> Bool {
 
 // The same for an hour's audit.
 table may_audit(role: Role, from: Audit?, to: Audit?) -> Bool {
-  :biologist or :manager | none | some(:waiting) => true
-  _                      | _    | _              => false
+  :biologist or :manager | none           | some(:waiting)                  => true
+  :reviewer              | some(:waiting) | some(:agreed(_) | :disputed(_)) => true
+  _                      | _              | _                               => false
 }
 
 // Returns the amendment's proposal, if it was pending before a change and is approved after it.
@@ -261,6 +262,19 @@ pub State is saved_state.Stored {
     kept_audits_are_of_counts =
       tx.keeps_rule("only a counted hour of a certified week is audited", audits_are_of_counts)
     proved require kept_audits_are_of_counts
+
+    audits_are_independent = audits.all_changes(before.audits, ((name, index), _, to) => {
+      some(:agreed(second) | :disputed(second)) = to else return true
+      hours.get((name, index)) is some(:counted(first))
+        and (to is some(:agreed(_))) == (first.fish == second)
+        and not before.has_counted(tx.user_id, name, index)
+    })
+
+    kept_audits_are_independent = tx.keeps_rule(
+      "an audit's reading is another person's, and agrees only if it's the same as the first",
+      audits_are_independent,
+    )
+    proved require kept_audits_are_independent
 
     audits_are_signed = audits.all_changes(before.audits, ((name, index), _, to) => {
       number = before.audit_history.count_under((name, index))

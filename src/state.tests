@@ -456,3 +456,18 @@ test "each step of an audit is signed by whoever took it, and stays in the histo
   expect not may_audit_step(waiting, "manager", :waiting)
   expect not is_allowed(waiting, "manager", state => state.audit_history.remove(("run", 0, 0)))
 }
+
+test "an audit is read once, by a reviewer who didn't count it, and says truly whether they agree" {
+  (user, same, other) = (each(Role.all).name, coho(20), coho(21))
+  var waiting = with_audit(:waiting)
+  for reading in [Audit.agreed(same), Audit.disputed(other)] {
+    expect may_audit_step(waiting, user, reading) == (user == "reviewer")
+    expect not may_audit_step(with_certified_count(), user, reading)
+    expect not may_audit_step(with_audit(:disputed(coho(22))), user, reading)
+  }
+
+  expect not may_audit_step(waiting, user, :agreed(other))
+  expect not may_audit_step(waiting, user, :disputed(same))
+  waiting.people.put("counter", Person { name: "counter", role: :reviewer })
+  expect not may_audit_step(waiting, "counter", :agreed(same))
+}
