@@ -12,6 +12,7 @@ pub type Action =
   | manage_team
   | certify
   | audit
+  | withdraw_audits
   | propose_amendment
   | decide_amendment
   | open_season
@@ -25,6 +26,7 @@ table may(role: Role, action: Action) -> Bool {
   :reviewer                           | :reread                       => true
   :biologist                          | :rule or :propose_amendment   => true
   :biologist or :manager              | :audit                        => true
+  :manager                            | :withdraw_audits              => true
   :manager                            | :certify or :decide_amendment => true
   :manager                            | :manage_team or :open_season  => true
   _                                   | _                             => false

@@ -1,4 +1,6 @@
-// The routes that send certified hours to a second reader. rereads.stet takes the readings.
+// The routes that send certified hours to a second reader, or call them back. rereads.stet takes
+// the readings.
+import json { Json }
 import server/http { Request, Response, SignedIn }
 import server/verbs { Verbs }
 import ./access
@@ -6,10 +8,11 @@ import ./place
 import ./priority { Candidate }
 import ./rereads { NewSelection, task_list, TaskList }
 import ./season { HourIndex, Name, Season, Week, week_of }
-import ./state { database, State }
+import ./state { database, Reason, State }
 
 pub fn add_routes(edit router: http.Router<Text>) {
   router.write("POST /seasons/:name/audits", select_hours)
+  router.write("POST /seasons/:name/audits/withdrawal", withdraw)
 }
 
 // Whether an audit of this week, or of any, may take the hour.
@@ -61,5 +64,16 @@ fn select_hours(
     chosen = choose(state, name, season, new, tx.now)
     state.audit_all(tx, name, chosen)
     http.json_of(200, task_list(season, chosen))
+  })
+}
+
+data Withdrawal is Json { reason: Reason }
+data Withdrawn is Json { withdrawn: Int }
+
+fn withdraw(caller: SignedIn<Text>, request: Request, name: Name, sent: Withdrawal) -> Response {
+  database.write(request, caller, (state, tx) => {
+    access.permit(state, tx.user_id, :withdraw_audits)
+    _ = place.find_season(state, name)
+    http.json_of(200, Withdrawn { withdrawn: state.withdraw_audits(tx, name, sent.reason) })
   })
 }

@@ -174,3 +174,51 @@ test "a counter who becomes a reviewer can't audit their own count" with scenari
     expect fall.reread(team, 1, 0, 90).status() == 201
   })
 }
+
+test "a withdrawal ends the waiting audits, and their hours can be audited again" with scenarios {
+  with_close_season(team => {
+    _ = audit(team, 3)
+    _ = fall.reread(team, 1, 0, 100)
+    route = "/seasons/fall/audits/withdrawal"
+    expect refusal(team.biologist.post(route, `{"reason":"why"}`)) == "403 wrong_role"
+    expect team.manager.post(route, `{"reason":" "}`).status() == 400
+
+    expect fall.withdraw(team).body == `{"withdrawn":2}`
+    expect queued(team).is_empty() and is_final(team) and audit_counts(team, 1) == (0, 1, 0)
+    expect not team.counter.get(fall.path(1, 1)).contains("audit")
+    expect refusal(fall.reread(team, 1, 1, 100)) == "409 certified"
+    expect fall.withdraw(team).body == `{"withdrawn":0}`
+
+    expect hours_in(audit(team, 1)) == [1]
+    expect history_of(team, 1) == ["counted", "selected", "withdrawn", "selected"]
+    history = team.counter.get("{fall.path(1, 1)}/history")
+    expect history.json_at("entries.2.audit") == "true"
+      and history.text_at("entries.2.by.name") == "meg"
+      and history.text_at("entries.2.reason") == "the tapes are lost"
+    expect fall.look(team, 1, 1).revision == 1 and fall.show_week(team, 1).int_at("revision") == 24
+  })
+}
+
+test "a withdrawal leaves another season's audits" with scenarios {
+  with_close_season(team => {
+    _ = audit(team, 1)
+    reply = team.manager.post("/seasons/run/audits/withdrawal", `{"reason":"why"}`)
+    expect reply.int_at("withdrawn") == 0 and queued(team) == [0]
+    expect team.manager.post("/seasons/none/audits/withdrawal", `{"reason":"why"}`).status() == 404
+  })
+}
+
+test "of a withdrawal and a reading at the same time, a difference is never lost" with scenarios {
+  with_close_season(team => {
+    _ = audit(team, 1)
+    replies = simulate(only: [], () => tasks.map_index(2, i => {
+      if i == 0 { fall.withdraw(team) } else { fall.reread(team, 1, 0, 40) }
+    }))
+
+    if replies[1].status() == 201 {
+      expect replies[0].int_at("withdrawn") == 0 and not is_final(team)
+    } else {
+      expect replies[0].int_at("withdrawn") == 1 and refusal(replies[1]) == "409 certified"
+    }
+  })
+}

@@ -150,3 +150,7 @@ pub fn queued(team: Team) -> List<Int> {
   queue = team.reviewer.get("/seasons/fall/rereads")
   List.filled_by(queue.int_at("hours.size"), i => queue.int_at("hours.{i}.hour"))
 }
+
+pub fn withdraw(team: Team) -> Reply {
+  team.manager.post("/seasons/fall/audits/withdrawal", `{"reason":"the tapes are lost"}`)
+}

@@ -53,6 +53,7 @@ pub type Status =
   | ruled
   | outdated
   | amended
+  | withdrawn  // This is only for an audit's step in a history.
 
 pub Status is Json
 

@@ -131,7 +131,8 @@ fn entry_view(season: Season, entry: Entry) -> EntryView {
 
 fn audit_entry_view(season: Season, entry: AuditEntry) -> EntryView {
   view = EntryView { status: :selected, by: entry.by, reason: entry.reason, audit: true }
-  match entry.audit {
+  audit = entry.audit else return EntryView { ..view, status: :withdrawn }
+  match audit {
     :waiting => view
     :agreed(fish) => EntryView {
       ..view,

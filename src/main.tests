@@ -94,6 +94,9 @@ fn set_up_customer(name: Str) -> Customer {
     expect reviewer.post(reread, "\{\"fish\":{coho(up, 1)}}").status() == 201
   }
 
+  expect manager.post("{audits}/withdrawal", "\{\"reason\":\"{name}\"}").status() == 200
+  expect manager.post(audits, `{"hours":2}`).status() == 200
+
   ids = ["observed", "estimated"].map(basis => {
     change = "\{\"date\":\"2027-02-01\",\"hour\":0,\"{basis}\":{figures(5, 4, 6)}}"
     biologist.post("{week}/amendments", "\{\"reason\":\"{name}\",\"hours\":[{change}]}")

@@ -18,6 +18,7 @@ table may_record(role: Role, from: Hour, to: Hour) -> Bool {
 table may_audit(role: Role, from: Audit?, to: Audit?) -> Bool {
   :biologist or :manager | none           | some(:waiting)                  => true
   :reviewer              | some(:waiting) | some(:agreed(_) | :disputed(_)) => true
+  :manager               | some(:waiting) | none                            => true
   _                      | _              | _                               => false
 }
 

@@ -31,8 +31,8 @@ pub data Signature is Json { id: Text, name: Text, at: Moment }
 // What an hour became, at one step of its history.
 pub data Entry { hour: Hour, by: Signature, reason: Reason? }
 
-// The same for an hour's audit.
-pub data AuditEntry { audit: Audit, by: Signature, reason: Reason? }
+// The same for an hour's audit, which is none if it was withdrawn.
+pub data AuditEntry { audit: Audit?, by: Signature, reason: Reason? }
 
 // `amendment` is the last one that was approved. Earlier totals are kept in the amendments.
 pub data Certificate { by: Signature, totals: List<Total>, amendment: Text? = none }
@@ -265,12 +265,12 @@ pub fn State.record_audit(
   tx: Tx,
   name: Name,
   index: HourIndex,
-  audit: Audit,
+  audit: Audit?,
   reason: Reason?,
 ) {
   entry = AuditEntry { audit, by: @signature(tx), reason }
   @audit_history.insert((name, index, @audit_history.count_under((name, index))), entry)
-  @audits.put((name, index), audit)
+  if audit is some(next) { @audits.put((name, index), next) } else { @audits.remove((name, index)) }
 }
 
 pub fn State.audit_all(edit self, tx: Tx, name: Name, chosen: [Candidate]) {
@@ -300,6 +300,27 @@ pub fn State.audit_all(edit self, tx: Tx, name: Name, chosen: [Candidate]) {
 
     @record_audit(tx, name, candidate.index, :waiting, "{candidate.priority.stake}")
   }
+}
+
+// Returns how many were waiting.
+pub fn State.withdraw_audits(edit self, tx: Tx, name: Name, reason: Reason) -> Size {
+  claim @only_adds_audit_steps_to(old self)
+  claim every season: Name, index: HourIndex {
+    if season == name and (old @audits).row((season, index)) is some(:waiting) {
+      @audits.row((season, index)) is none
+    } else {
+      identical(@audits.row((season, index)), (old @audits).row((season, index)))
+    }
+  }
+
+  var withdrawn = 0
+  for (_, index) in @audits.all().under(name).keys() {
+    if not @is_audit_waiting(name, index) { continue }
+    @record_audit(tx, name, index, none, reason)
+    withdrawn += 1
+  }
+
+  withdrawn
 }
 
 spec fn State.only_adds_audit_steps_to(self, earlier: State) -> Bool {

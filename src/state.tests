@@ -419,11 +419,11 @@ fn with_certified_count() -> State {
   state
 }
 
-fn audit_as(edit state: State, user_id: Str, audit: Audit, index: HourIndex = 0) {
+fn audit_as(edit state: State, user_id: Str, audit: Audit?, index: HourIndex = 0) {
   state.record_audit(saved_state.fake_tx(user_id, Moment.epoch()), "run", index, audit, none)
 }
 
-fn may_audit_step(before: State, user_id: Str, audit: Audit) -> Bool {
+fn may_audit_step(before: State, user_id: Str, audit: Audit?) -> Bool {
   is_allowed(before, user_id, state => audit_as(edit state, user_id, audit))
 }
 
@@ -470,4 +470,10 @@ test "an audit is read once, by a reviewer who didn't count it, and says truly w
   expect not may_audit_step(waiting, user, :disputed(same))
   waiting.people.put("counter", Person { name: "counter", role: :reviewer })
   expect not may_audit_step(waiting, "counter", :agreed(same))
+}
+
+test "only a manager withdraws an audit, and only before it's read" {
+  (user, audit) = (each(Role.all).name, each(Audit.waiting, :agreed(coho(20)), :disputed(coho(21))))
+  expect may_audit_step(with_audit(audit), user, none) == (user == "manager" and audit is :waiting)
+  expect not is_allowed(with_audit(audit), user, state => state.audits.remove(("run", 0)))
 }
