@@ -128,6 +128,7 @@ fn propose(
       changes,
       totals_before: certificate.totals,
       totals_after,
+      already_reread: state.reread_in_audits(name, changes),
     }
 
     amendment = Amendment { proposal, decision: none }
@@ -170,9 +171,13 @@ fn decide(
 }
 
 fn apply(edit state: State, tx: Tx, name: Name, id: Str, proposal: Proposal) {
-  // Otherwise the totals that the manager is approving wouldn't be the ones that result.
+  // Otherwise the totals that the manager is approving wouldn't be the ones that result, or a
+  // reading that the biologist never saw would be overruled.
   if not state.is_current(name, id, proposal) {
-    fail error.conflict("The week has been amended since this was proposed.", code: "stale")
+    fail error.conflict(
+      "The week has been amended, or one of these hours reread, since this was proposed.",
+      code: "stale",
+    )
   }
 
   var certificate =
@@ -181,6 +186,7 @@ fn apply(edit state: State, tx: Tx, name: Name, id: Str, proposal: Proposal) {
   certificate.amendment = id
   state.certificates.put((name, proposal.week), certificate)
   state.amend_all(tx, name, id, proposal)
+  state.end_audits(name, proposal.changes)
 }
 
 fn show(caller: SignedIn<Text>, request: Request, name: Name, id: Str) -> AmendmentView {

@@ -222,3 +222,94 @@ test "of a withdrawal and a reading at the same time, a difference is never lost
     }
   })
 }
+
+fn propose(team: Team, hour: Int, up: Int) -> Text {
+  fall.propose(team, 1, hour, "observed", fall.figures(up, up, up))
+}
+
+test "an approved amendment ends its hour's audit, in any state" with scenarios {
+  with_close_season(team => {
+    _ = audit(team, 3)
+    for hour, up in [100, 40] { _ = fall.reread(team, 1, hour, up) }
+    for hour, left in [(1, 0, 1), (1, 0, 0), (0, 0, 0)] {
+      id = propose(team, hour, 70)
+      expect not is_final(team)
+      expect fall.approve(team, id).status() == 201 and audit_counts(team, 1) == left
+      expect not team.counter.get(fall.path(1, hour)).contains("audit")
+    }
+
+    expect is_final(team) and queued(team).is_empty()
+    expect refusal(fall.reread(team, 1, 2, 100)) == "409 certified"
+    fall.amend(team, 1, 1, "observed", fall.figures(40, 40, 40))
+    expect history_of(team, 1) == ["counted", "selected", "disputed", "amended", "amended"]
+  })
+}
+
+test "an amendment is stale once one of its own hours has been reread" with scenarios {
+  up = each(90, 100)
+  with_close_season(team => {
+    ids = [0, 9].map(hour => propose(team, hour, 70))
+    expect hours_in(audit(team, 1)) == [0]
+
+    // The counter's id is in the hour's history.
+    counter = team.counter.get("{fall.path(1, 0)}/history").text_at("entries.0.by.id")
+    expect team.manager.put("/people/{counter}", `{"role":"reviewer"}`).status() == 200
+    expect refusal(fall.reread(Team { ..team, reviewer: team.counter }, 1, 0, up))
+      == "403 own_count"
+    expect fall.reread(team, 1, 0, up).status() == 201
+
+    expect refusal(fall.approve(team, ids[0])) == "409 stale"
+    expect fall.approve(team, ids[1]).status() == 201
+    expect is_final(team) == (up == 100)
+  })
+}
+
+test "no other step of an audit makes an amendment stale" with scenarios {
+  with_close_season(team => {
+    _ = audit(team, 1)
+    id = propose(team, 0, 70)
+    _ = fall.withdraw(team)
+    expect hours_in(audit(team, 2)) == [0, 1]
+    expect fall.approve(team, id).status() == 201 and queued(team) == [1]
+  })
+}
+
+test "of an approval and a reading of its hour at the same time, only one goes through"
+    with scenarios {
+  with_close_season(team => {
+    _ = audit(team, 1)
+    id = propose(team, 0, 100)
+    replies = simulate(only: [], () => tasks.map_index(2, i => {
+      if i == 0 { fall.approve(team, id) } else { fall.reread(team, 1, 0, 40) }
+    }))
+
+    if replies[0].status() == 201 {
+      expect refusal(replies[1]) == "409 certified" and is_final(team)
+    } else {
+      expect refusal(replies[0]) == "409 stale" and not is_final(team)
+    }
+  })
+}
+
+test "a ruling is outdated by an audit's difference only once that's amended" with scenarios {
+  fall.with_season(8, none, 0, team => {
+    fall.count_quiet_hours(team, 8, (day, hour) => day >= 7 and hour == 6)
+    _ = fall.report_gap(team, 7, 6)
+    _ = fall.count(team, 8, 6, 300)
+    _ = fall.accept(team, fall.look(team, 7, 6))
+    expect fall.certify(team, 1).int_at("totals.coho.estimated.net") == 100
+    expect refusal(team.biologist.post("/seasons/fall/audits", `{"hours":1,"week":2}`))
+      == "409 not_certified"
+
+    expect fall.certify(team, 2).status() == 201
+    expect audit(team, 1).json_at("hours")
+      == `[{"date":"2026-09-08","hour":6,"water":"clear","stake":"routine"}]`
+    expect fall.reread(team, 8, 6, 3).status() == 201
+    expect fall.show_week(team, 1).json_at("outdated_estimates") == "[]"
+
+    fall.amend(team, 8, 6, "observed", fall.figures(3, 3, 3))
+    expect fall.show_week(team, 1).json_at("outdated_estimates")
+      == `[{"date":"2026-09-07","hour":6}]`
+    expect not is_final(team)
+  })
+}

@@ -124,13 +124,23 @@ pub fn totals_in(reply: Reply) -> Text {
     + "{reply.json_at("{coho}.low")} to {reply.json_at("{coho}.high")}"
 }
 
-// Proposes these figures for one hour, and approves them.
+// An item in a proposal's `hours`.
+pub fn change(day: Int, hour: Int, basis: Str, fish: Str) -> Text {
+  "\{\"date\":\"{date(day)}\",\"hour\":{hour},\"{basis}\":{fish}}"
+}
+
+// Proposes these figures for one hour, and returns the amendment's id.
+pub fn propose(team: Team, day: Int, hour: Int, basis: Str, fish: Str) -> Text {
+  body = "\{\"reason\":\"why\",\"hours\":[{change(day, hour, basis, fish)}]}"
+  team.biologist.post("/seasons/fall/weeks/{(day + 6) / 7}/amendments", body).text_at("id")
+}
+
+pub fn approve(team: Team, id: Str) -> Reply {
+  team.manager.post("/seasons/fall/amendments/{id}/decision", `{"verdict":"approved"}`)
+}
+
 pub fn amend(team: Team, day: Int, hour: Int, basis: Str, fish: Str) {
-  change = "\{\"date\":\"{date(day)}\",\"hour\":{hour},\"{basis}\":{fish}}"
-  body = "\{\"reason\":\"why\",\"hours\":[{change}]}"
-  id = team.biologist.post("/seasons/fall/weeks/{(day + 6) / 7}/amendments", body).text_at("id")
-  decision = team.manager.post("/seasons/fall/amendments/{id}/decision", `{"verdict":"approved"}`)
-  expect decision.status() == 201
+  expect approve(team, propose(team, day, hour, basis, fish)).status() == 201
 }
 
 pub fn is_final(team: Team) -> Bool { show_totals(team).json_at("is_final") == "true" }

@@ -29,6 +29,12 @@ fn just_approved(before: State, after: State, name: Name, id: Str) -> Proposal? 
   if pending.decision is none and decision.verdict is :approved { pending.proposal } else { none }
 }
 
+// Whether the hour has an amendment that a change has just approved.
+fn is_just_amended(before: State, after: State, name: Name, index: HourIndex) -> Bool {
+  after.hours.get((name, index)) is some(:amended(id, _))
+    and just_approved(before, after, name, id) is not none
+}
+
 pub State is saved_state.Stored {
   keeps_members = true
 
@@ -244,8 +250,9 @@ pub State is saved_state.Stored {
     )
     proved require kept_amendments_take_two
 
-    audits_are_in_order = audits.all_changes(before.audits, (_, from, to) => {
-      role is some(mine) and may_audit(mine, from, to)
+    audits_are_in_order = audits.all_changes(before.audits, ((name, index), from, to) => {
+      (role is some(mine) and may_audit(mine, from, to))
+        or (to is none and is_just_amended(before, after, name, index))
     })
 
     kept_audits_are_in_order = tx.keeps_rule(
@@ -264,6 +271,14 @@ pub State is saved_state.Stored {
       tx.keeps_rule("only a counted hour of a certified week is audited", audits_are_of_counts)
     proved require kept_audits_are_of_counts
 
+    amendments_end_audits = hours.all_changes(before.hours, (key, _, to) => {
+      to is not some(:amended(_, _)) or not audits.has(key)
+    })
+
+    kept_amendments_end_audits =
+      tx.keeps_rule("an amendment of an hour ends its audit", amendments_end_audits)
+    proved require kept_amendments_end_audits
+
     audits_are_independent = audits.all_changes(before.audits, ((name, index), _, to) => {
       some(:agreed(second) | :disputed(second)) = to else return true
       hours.get((name, index)) is some(:counted(first))
@@ -279,7 +294,8 @@ pub State is saved_state.Stored {
 
     audits_are_signed = audits.all_changes(before.audits, ((name, index), _, to) => {
       number = before.audit_history.count_under((name, index))
-      audit_history.get((name, index, number)) is some(entry) and entry.audit == to
+      (audit_history.get((name, index, number)) is some(entry) and entry.audit == to)
+        or is_just_amended(before, after, name, index)
     })
 
     tx.guard_rule("each step of an audit is in its hour's history", audits_are_signed)

@@ -47,6 +47,7 @@ pub data Proposal {
   changes: List<Change>,
   totals_before: List<Total>,
   totals_after: List<Total>,
+  already_reread: List<HourIndex> = [],  // those of its hours whose audits had been read
 }
 
 // There's at least one change, each is to an hour of this week, and no hour has two.
@@ -323,6 +324,27 @@ pub fn State.withdraw_audits(edit self, tx: Tx, name: Name, reason: Reason) -> S
   withdrawn
 }
 
+// Their histories need no entry for this, since they get the amendment's.
+pub fn State.end_audits(edit self, name: Name, changes: [Change]) {
+  claim identical(self, State { ..old self, audits: @audits })
+  claim every season: Name, index: HourIndex {
+    if season == name and changes.any(change => change.index == index) {
+      @audits.row((season, index)) is none
+    } else {
+      identical(@audits.row((season, index)), (old @audits).row((season, index)))
+    }
+  }
+
+  for change in changes { @audits.remove((name, change.index)) }
+}
+
+// Those of these hours whose audits have been read. An hour only gets one such reading.
+pub fn State.reread_in_audits(self, name: Name, changes: [Change]) -> List<HourIndex> {
+  changes
+    .map(change => change.index)
+    .filter(index => @audit(name, index) is some(:agreed(_) | :disputed(_)))
+}
+
 spec fn State.only_adds_audit_steps_to(self, earlier: State) -> Bool {
   identical(self, State { ..earlier, audits: @audits, audit_history: @audit_history })
     and every key: (Name, HourIndex, Int) {
@@ -505,14 +527,22 @@ spec fn State.amended_hour(self, name: Name, index: Int, id: Str, changes: [Chan
   :amended(id, changes[at].value)
 }
 
-// Whether the proposal starts from its certified week as that is now, changes only that week's
-// hours, and has the totals that they come to.
+// Whether the proposal starts from its certified week and its hours' readings as they are now,
+// changes only that week's hours, and has the totals that they come to.
 pub fn State.is_current(self, name: Name, id: Str, proposal: Proposal) -> Bool {
+  // So an amendment never ends an audit whose reading came after it was proposed.
+  claim every change in proposal.changes {
+    if result and @audits.row((name, change.index)) is some(:agreed(_) | :disputed(_)) {
+      proposal.already_reread.has(change.index)
+    }
+  }
+
   season = @seasons.get(name) else return false
   certificate = @certificates.get((name, proposal.week)) else return false
   hours = @hours_with(name, season, proposal.week, id, proposal.changes)
   are_for_week(proposal.changes, season, proposal.week)
     and proposal.revision == @revision(name, season, proposal.week)
+    and proposal.already_reread == @reread_in_audits(name, proposal.changes)
     and proposal.totals_before == certificate.totals
     and proposal.totals_after == recorded_totals(season, hours)
 }

@@ -477,3 +477,32 @@ test "only a manager withdraws an audit, and only before it's read" {
   expect may_audit_step(with_audit(audit), user, none) == (user == "manager" and audit is :waiting)
   expect not is_allowed(with_audit(audit), user, state => state.audits.remove(("run", 0)))
 }
+
+// Approves an amendment of the first hour alone.
+fn is_approval_allowed(audit: Audit, already_reread: List<HourIndex>, ends_audit: Bool) -> Bool {
+  var before = with_audit(audit)
+  proposal = Proposal {
+    ..fair_proposal("biologist"),
+    revision: 1,
+    changes: changes_at([0]),
+    totals_before: before.week_totals("run", run_of(before), 1),
+    totals_after: [total_of(50, 46)],
+    already_reread,
+  }
+
+  add_proposal(edit before, proposal)
+  is_allowed(before, "manager", state => {
+    decide_as(edit state, "manager", :approved)
+    amend_hours(edit state, [0])
+    amend_totals(edit state, total_of(50, 46))
+    if ends_audit { state.end_audits("run", proposal.changes) }
+  })
+}
+
+test "an amendment ends its hour's audit, and isn't approved if the reading came after it" {
+  audit = each(Audit.waiting, :agreed(coho(20)), :disputed(coho(21)))
+  known: List<HourIndex> = if audit is :waiting { [] } else { [0] }
+  expect is_approval_allowed(audit, known, ends_audit: true)
+  expect not is_approval_allowed(audit, known, ends_audit: false)
+  expect is_approval_allowed(audit, [], ends_audit: true) == (audit is :waiting)
+}
