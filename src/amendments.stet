@@ -6,8 +6,9 @@ import server/http { Request, Response, SignedIn }
 import server/saved_state { Tx }
 import server/verbs { Verbs }
 import ./access
+import ./fish { Passage, Value }
 import ./place
-import ./season { HourOfDay, hours_per_day, hours_per_week, Name, Season, Week, week_of }
+import ./season { HourIndex, HourOfDay, hours_per_day, hours_per_week, Name, Season, Week, week_of }
 import ./sheet { recorded_totals }
 import ./state {
   Amendment, are_for_week, Change, database, Decision, Proposal, Reason, Signature, State, Verdict,
@@ -75,8 +76,12 @@ fn view(season: Season, id: Str, amendment: Amendment) -> AmendmentView {
 }
 
 data SentChange { date: Date, hour: HourOfDay, observed: SentFigures?, estimated: SentFigures? }
-type SentChanges = List<SentChange> where 1 <= it.size <= hours_per_week, "must list 1 to 168 hours"
-data NewAmendment is Json { reason: Reason, hours: SentChanges }
+type SentChanges = List<SentChange> where it.size <= hours_per_week, "must list 1 to 168 hours"
+
+data NewAmendment { reason: Reason, hours: SentChanges = [], with_audits: Bool = false }
+  where with_audits or not hours.is_empty(), "must list 1 to 168 hours, or say with_audits"
+
+NewAmendment is Json
 
 fn wrong_week() -> error.Error {
   error.bad_request("An hour isn't in that week.", code: "wrong_week")
@@ -84,7 +89,7 @@ fn wrong_week() -> error.Error {
 
 fn read_changes(season: Season, week: Week, sent: SentChanges) -> List<Change> {
   claim if succeeds {
-    result.size == sent.size and are_for_week(result, season, week)
+    result.size == sent.size and (sent.is_empty() or are_for_week(result, season, week))
   }
 
   var changes = List<Change>()
@@ -104,6 +109,54 @@ fn read_changes(season: Season, week: Week, sent: SentChanges) -> List<Change> {
   changes
 }
 
+// Adds each other hour of the week whose audit agreed. Nobody may keep just the readings that suit
+// them, so every audit of the week has to be among the changes.
+fn with_audits(
+  state: State,
+  name: Name,
+  season: Season,
+  week: Week,
+  listed: [Change],
+) -> List<Change> {
+  claim if succeeds {
+    result.size >= listed.size and result[..listed.size] == listed
+  }
+
+  claim if succeeds {
+    every index: HourIndex {
+      if week_of(index) == week
+          and index < season.hour_count()
+          and state.audits.row((name, index)) is some(audit) {
+        listed.any(change => change.index == index)
+          or (audit is :agreed(fish) and result.has(Change { index, value: exactly(fish) }))
+      }
+    }
+  }
+
+  var changes = copy listed
+  for (index, audit) in state.week_audits(name, season, week) {
+    if listed.any(change => change.index == index) { continue }
+    :agreed(fish) = audit else fail error.conflict(
+      "An audit that's waiting or disputed is left out.",
+      code: "not_ready",
+    )
+    changes.push(Change { index, value: exactly(fish) })
+  }
+
+  if changes.is_empty() {
+    fail error.conflict("That would change no hour.", code: "not_ready")
+  }
+
+  changes
+}
+
+fn exactly(fish: [Passage]) -> Value {
+  claim result.basis is :observed and result.fish.size == fish.size
+  claim every i, figure in result.fish { figure.passage == fish[i] and figure.low == figure.high }
+
+  Value { basis: :observed, fish: fish.map(passage => passage.give_or_take(0)) }
+}
+
 fn propose(
   caller: SignedIn<Text>,
   request: Request,
@@ -115,7 +168,8 @@ fn propose(
     access.permit(state, tx.user_id, :propose_amendment)
     season = place.find_week(state, name, week)
     certificate = place.find_certificate(state, name, week)
-    changes = read_changes(season, week, new.hours)
+    listed = read_changes(season, week, new.hours)
+    changes = if new.with_audits { with_audits(state, name, season, week, listed) } else { listed }
     id = tx.new_id()
 
     // No hour of a certified week depends on its neighbors, so only these hours move.

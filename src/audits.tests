@@ -313,3 +313,69 @@ test "a ruling is outdated by an audit's difference only once that's amended" wi
     expect not is_final(team)
   })
 }
+
+fn exact_change(hour: Int, up: Int) -> Text {
+  fall.change(1, hour, "observed", fall.figures(up, up, up))
+}
+
+test "readings that agree settle a close season, once they're taken in" with scenarios {
+  with_close_season(team => {
+    audit_and_read(team, [100, 100, 100])
+    (route, body) = ("/seasons/fall/weeks/1/amendments", `{"reason":"why","with_audits":true}`)
+    proposed = team.biologist.post(route, body)
+    expect proposed.json_at("hours")
+      == "[{[0, 1, 2].map(hour => exact_change(hour, 100)).join(",")}]"
+    expect fall.show_totals(team).text_at("targets.coho.outcome") == "undecided"
+    expect fall.approve(team, proposed.text_at("id")).status() == 201
+
+    for hour in 0..3 {
+      shown = team.counter.get(fall.path(1, hour))
+      expect shown.text_at("status") == "amended" and not shown.contains("audit")
+    }
+
+    totals = fall.show_totals(team)
+    expect fall.totals_in(totals) == "1000 observed, 0 estimated, 825.00 to 1175.00"
+    expect totals.json_at("targets.coho") == `{"target":820,"outcome":"met"}` and is_final(team)
+    expect refusal(team.biologist.post(route, body)) == "409 not_ready"
+  })
+}
+
+test "the readings that agree aren't taken in without one that doesn't" with scenarios {
+  with_close_season(team => {
+    audit_and_read(team, [100, 40, 100])
+    expect fall.totals_in(fall.show_totals(team)) == "1000 observed, 0 estimated, 750.00 to 1250.00"
+    expect not is_final(team)
+    expect refusal(fall.propose_with_audits(team, 1, [])) == "409 not_ready"
+
+    proposed = fall.propose_with_audits(team, 1, [exact_change(1, 40)])
+    expect hours_in(proposed) == [1, 0, 2]
+    expect fall.approve(team, proposed.text_at("id")).status() == 201
+    totals = fall.show_totals(team)
+    expect fall.totals_in(totals) == "940 observed, 0 estimated, 765.00 to 1115.00"
+      and is_final(team)
+    expect totals.json_at("targets.coho")
+      == `{"target":820,"outcome":"undecided","rereads_to_settle":3}`
+  })
+}
+
+test "a waiting hour has to be listed too, and a listed hour keeps the figures that it's given"
+    with scenarios {
+  with_close_season(team => {
+    audit_and_read(team, [100, 100])
+    _ = audit(team, 1)
+    expect refusal(fall.propose_with_audits(team, 1, [exact_change(5, 7)])) == "409 not_ready"
+    listed = [exact_change(2, 7), exact_change(1, 8)]
+    expect fall.propose_with_audits(team, 1, listed).json_at("hours")
+      == "[{listed.join(",")},{exact_change(0, 100)}]"
+  })
+}
+
+test "a proposal needs hours unless it's with audits" with scenarios {
+  with_close_season(team => {
+    audit_and_read(team, [100])
+    for rest in ["", `,"hours":[]`, `,"with_audits":false`] {
+      reply = team.biologist.post("/seasons/fall/weeks/1/amendments", "\{\"reason\":\"why\"{rest}}")
+      expect reply.status() == 400
+    }
+  })
+}

@@ -164,3 +164,8 @@ pub fn queued(team: Team) -> List<Int> {
 pub fn withdraw(team: Team) -> Reply {
   team.manager.post("/seasons/fall/audits/withdrawal", `{"reason":"the tapes are lost"}`)
 }
+
+pub fn propose_with_audits(team: Team, week: Int, changes: [Text]) -> Reply {
+  body = "\{\"reason\":\"why\",\"with_audits\":true,\"hours\":[{changes.join(",")}]}"
+  team.biologist.post("/seasons/fall/weeks/{week}/amendments", body)
+}

@@ -95,12 +95,12 @@ fn set_up_customer(name: Str) -> Customer {
   }
 
   expect manager.post("{audits}/withdrawal", "\{\"reason\":\"{name}\"}").status() == 200
-  expect manager.post(audits, `{"hours":2}`).status() == 200
 
-  ids = ["observed", "estimated"].map(basis => {
-    change = "\{\"date\":\"2027-02-01\",\"hour\":0,\"{basis}\":{figures(5, 4, 6)}}"
-    biologist.post("{week}/amendments", "\{\"reason\":\"{name}\",\"hours\":[{change}]}")
-      .text_at("id")
+  // The first settles the dispute, and takes in the hour that agreed.
+  ids = [("observed", true), ("estimated", false)].map(((basis, with_audits)) => {
+    change = "\{\"date\":\"2027-02-01\",\"hour\":1,\"{basis}\":{figures(5, 4, 6)}}"
+    body = "\{\"reason\":\"{name}\",\"with_audits\":{with_audits},\"hours\":[{change}]}"
+    biologist.post("{week}/amendments", body).text_at("id")
   })
 
   decision = "\{\"verdict\":\"approved\",\"reason\":\"{name}\"}"
