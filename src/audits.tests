@@ -379,3 +379,112 @@ test "a proposal needs hours unless it's with audits" with scenarios {
     }
   })
 }
+
+// The rest of this file does any work on the close season's first hours, and compares the server
+// with a model, which follows README.md.
+
+type Early = Int where 0 <= it <= 2
+type Batch = Int where 1 <= it <= 2
+
+type Work =
+  | audit(Batch)
+  | read(Early, agrees: Bool)
+  | withdraw
+  | propose(Early)
+  | propose_with_audits(Early?)
+  | approve(newest: Bool)
+
+type Spell = List<Work> where it.size <= 14
+
+// A proposal's hours, each with its exact count.
+data Pending { id: Text, changes: List<(Int, Int)>, is_stale: Bool = false }
+
+type Model {
+  audits: Map<Int, Text> = Map(),
+  amended: Map<Int, Int> = Map(),
+  pending: List<Pending> = [],
+}
+
+fn Model.hours(self, state: Str) -> List<Int> {
+  @audits.filter((_, its) => its == state).keys().sorted()
+}
+
+fn Model.carry_out(edit self, team: Team, work: Work) {
+  match work {
+    // The ten murky hours tie, and so do the empty ones after them.
+    :audit(size) => {
+      free = List
+        .filled_by(24, hour => hour)
+        .filter(hour => not @audits.has(hour) and not @amended.has(hour))
+      expect hours_in(audit(team, size)) == free.first_items(size)
+      for hour in free.first_items(size) { @audits[hour] = "waiting" }
+    }
+    :read(hour, agrees) => {
+      reply = fall.reread(team, 1, hour, if agrees { 100 } else { 40 })
+      if not @hours("waiting").has(hour) {
+        expect refusal(reply) == "409 certified"
+        return
+      }
+
+      expect reply.status() == 201
+      @audits[hour] = if agrees { "agreed" } else { "disputed" }
+      for edit one in @pending {
+        if one.changes.any(change => change.0 == hour) { one.is_stale = true }
+      }
+    }
+    :withdraw => {
+      expect fall.withdraw(team).int_at("withdrawn") == @hours("waiting").size
+      @audits.retain((_, state) => state != "waiting")
+    }
+    :propose(hour) => @pending.push(Pending { id: propose(team, hour, 70), changes: [(hour, 70)] })
+    :propose_with_audits(listed) => {
+      own: List<Int> = if listed is some(hour) { [hour] } else { [] }
+      reply = fall.propose_with_audits(team, 1, own.map(hour => exact_change(hour, 70)))
+      changes = own.map(hour => (hour, 70))
+        + @hours("agreed").filter(hour => not own.has(hour)).map(hour => (hour, 100))
+      if changes.is_empty()
+          or (@hours("waiting") + @hours("disputed")).any(hour => not own.has(hour)) {
+        expect refusal(reply) == "409 not_ready"
+        return
+      }
+
+      expect hours_in(reply) == changes.map(change => change.0)
+      @pending.push(Pending { id: reply.text_at("id"), changes })
+    }
+    :approve(newest) => {
+      if @pending.is_empty() { return }
+      one = @pending.remove(if newest { @pending.size - 1 } else { 0 })
+      reply = fall.approve(team, one.id)
+      if one.is_stale {
+        expect refusal(reply) == "409 stale"
+        return
+      }
+
+      expect reply.status() == 201
+      for edit other in @pending { other.is_stale = true }
+      for (hour, up) in one.changes {
+        @amended[hour] = up
+        _ = @audits.swap_remove(hour)
+      }
+    }
+  }
+}
+
+test "only an approval moves a figure, and no open audit is final" (spell: Spell) with scenarios {
+  set_time_limit(5m)
+  with_close_season(team => {
+    // The first step makes the others likely to find something to do.
+    var model = Model {}
+    for work in [Work.audit(2)] + spell {
+      model.carry_out(team, work)
+      (waiting, disputed) = (model.hours("waiting"), model.hours("disputed"))
+      expect queued(team) == waiting
+      expect audit_counts(team, 1) == (waiting.size, model.hours("agreed").size, disputed.size)
+      expect is_final(team) == (waiting.is_empty() and disputed.is_empty())
+
+      (exact, murky) = (model.amended.values().sum(), 10 - model.amended.size)
+      expect fall.totals_in(fall.show_totals(team))
+        == "{exact + 100 * murky} observed, 0 estimated, {exact + 75 * murky}.00 to {exact + 125 * murky}.00"
+    }
+  })
+}
