@@ -6,6 +6,7 @@ import server/http { Request, Response, SignedIn }
 import server/saved_state { Tx }
 import server/verbs { Verbs }
 import ./access
+import ./audit { Audit }
 import ./fish { Passage, Value }
 import ./place
 import ./season { HourIndex, HourOfDay, hours_per_day, hours_per_week, Name, Season, Week, week_of }
@@ -118,23 +119,33 @@ fn with_audits(
   week: Week,
   listed: [Change],
 ) -> List<Change> {
+  require listed.is_empty() or are_for_week(listed, season, week)
+  claim if succeeds { result.is_empty() or are_for_week(result, season, week) }
   claim if succeeds {
     result.size >= listed.size and result[..listed.size] == listed
   }
 
   claim if succeeds {
     every index: HourIndex {
-      if week_of(index) == week
-          and index < season.hour_count()
-          and state.audits.row((name, index)) is some(audit) {
-        listed.any(change => change.index == index)
-          or (audit is :agreed(fish) and result.has(Change { index, value: exactly(fish) }))
+      if week_of(index) == week and index < season.hour_count() {
+        is_taken_in(state.audits.row((name, index)), index, listed, result)
       }
     }
   }
 
+  (start, end) = season.span(week)
   var changes = copy listed
-  for (index, audit) in state.week_audits(name, season, week) {
+  for index in start..end {
+    invariant changes.size >= listed.size and changes[..listed.size] == listed
+    invariant every i in listed.size..changes.size { changes[i].index < index }
+    invariant changes.is_empty() or are_for_week(changes, season, week)
+    invariant every done: HourIndex {
+      if start <= done < index {
+        is_taken_in(state.audits.row((name, done)), done, listed, changes)
+      }
+    }
+
+    audit = state.audit(name, index) else continue
     if listed.any(change => change.index == index) { continue }
     :agreed(fish) = audit else fail error.conflict(
       "An audit that's waiting or disputed is left out.",
@@ -143,11 +154,14 @@ fn with_audits(
     changes.push(Change { index, value: exactly(fish) })
   }
 
-  if changes.is_empty() {
-    fail error.conflict("That would change no hour.", code: "not_ready")
-  }
-
   changes
+}
+
+spec fn is_taken_in(audit: Audit?, index: Int, listed: [Change], changes: [Change]) -> Bool {
+  audit is none
+    or listed.any(change => change.index == index)
+    or (audit is some(:agreed(fish))
+      and changes.any(change => change.index == index and change.value == exactly(fish)))
 }
 
 fn exactly(fish: [Passage]) -> Value {
@@ -170,6 +184,10 @@ fn propose(
     certificate = place.find_certificate(state, name, week)
     listed = read_changes(season, week, new.hours)
     changes = if new.with_audits { with_audits(state, name, season, week, listed) } else { listed }
+    if changes.is_empty() {
+      fail error.conflict("That would change no hour.", code: "not_ready")
+    }
+
     id = tx.new_id()
 
     // No hour of a certified week depends on its neighbors, so only these hours move.

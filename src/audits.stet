@@ -73,7 +73,7 @@ data Withdrawn is Json { withdrawn: Int }
 fn withdraw(caller: SignedIn<Text>, request: Request, name: Name, sent: Withdrawal) -> Response {
   database.write(request, caller, (state, tx) => {
     access.permit(state, tx.user_id, :withdraw_audits)
-    _ = place.find_season(state, name)
-    http.json_of(200, Withdrawn { withdrawn: state.withdraw_audits(tx, name, sent.reason) })
+    withdrawn = state.withdraw_audits(tx, name, place.find_season(state, name), sent.reason)
+    http.json_of(200, Withdrawn { withdrawn })
   })
 }

@@ -64,14 +64,14 @@ pub fn selection_tells_only_order_and_stakes(
 }
 
 // How far an hour and its audit have come, without any of their fish.
-spec fn stage(state: State, at: Place) -> (Status, AuditStatus?) {
+fn stage(state: State, at: Place) -> (Status, AuditStatus?) {
   (
     state.hour(at.name, at.index).status(),
     state.audit(at.name, at.index).map(audit => audit.status()),
   )
 }
 
-spec fn has_second_reading(state: State, at: Place) -> Bool {
+fn has_second_reading(state: State, at: Place) -> Bool {
   state.hour(at.name, at.index) is :reread(_, _)
     or state.audit(at.name, at.index) is some(:agreed(_) | :disputed(_))
 }
@@ -87,11 +87,11 @@ pub fn reread_tells_only_the_status(
   claim result
 
   (name, index) = (at.name, at.index)
-  spec were_alike = stage(one, at) == stage(other, at)
+  were_alike = stage(one, at) == stage(other, at)
     and one.has_counted(tx.user_id, name, index) == other.has_counted(tx.user_id, name, index)
   reply = answer(() => take_reread(edit one, tx, at, new))
   other_reply = answer(() => take_reread(edit other, tx, at, new))
-  spec are_alike = stage(one, at) == stage(other, at)
-  spec is_final = has_second_reading(one, at) and has_second_reading(other, at)
+  are_alike = stage(one, at) == stage(other, at)
+  is_final = has_second_reading(one, at) and has_second_reading(other, at)
   proof_only(not were_alike or identical(reply, other_reply) or (is_final and not are_alike))
 }

@@ -171,6 +171,10 @@ fn report_reread(
 }
 
 fn take_reread(edit state: State, tx: Tx, at: Place, new: NewReread) -> Response {
+  claim if (old state).is_audit_waiting(at.name, at.index) {
+    state.only_adds_audit_steps_to(old state)
+  }
+
   is_audit = state.is_audit_waiting(at.name, at.index)
   (:selected(first), false) | (:counted(first), true) = (state.hour(at.name, at.index), is_audit)
     else fail error.conflict("That hour isn't waiting for a second reader.", code: "not_selected")

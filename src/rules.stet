@@ -261,8 +261,8 @@ pub State is saved_state.Stored {
     )
     proved require kept_audits_are_in_order
 
-    audits_are_of_counts = audits.all_changes(before.audits, ((name, index), _, to) => {
-      to is none
+    audits_are_of_counts = audits.all_changes(before.audits, ((name, index), from, _) => {
+      from is not none
         or (hours.get((name, index)) is some(:counted(_))
           and before.is_certified(name, week_of(index)))
     })

@@ -236,15 +236,9 @@ pub fn State.is_audit_waiting(self, name: Name, index: HourIndex) -> Bool {
   @audit(name, index) is some(:waiting)
 }
 
-// The week's audits with their hours, earliest first.
-pub fn State.week_audits(self, name: Name, season: Season, week: Week) -> List<(HourIndex, Audit)> {
+pub fn State.week_audits(self, name: Name, season: Season, week: Week) -> List<Audit> {
   (start, end) = season.span(week)
-  var found = List<(HourIndex, Audit)>()
-  for index in start..end {
-    if @audit(name, index) is some(audit) { found.push((index, audit)) }
-  }
-
-  found
+  @audits.all().from((name, start)).through((name, end - 1)).values()
 }
 
 // Whether any of the season's audits is waiting for its reader, or has found a difference.
@@ -304,18 +298,35 @@ pub fn State.audit_all(edit self, tx: Tx, name: Name, chosen: [Candidate]) {
 }
 
 // Returns how many were waiting.
-pub fn State.withdraw_audits(edit self, tx: Tx, name: Name, reason: Reason) -> Size {
+pub fn State.withdraw_audits(
+  edit self,
+  tx: Tx,
+  name: Name,
+  season: Season,
+  reason: Reason,
+) -> Size {
   claim @only_adds_audit_steps_to(old self)
-  claim every season: Name, index: HourIndex {
-    if season == name and (old @audits).row((season, index)) is some(:waiting) {
-      @audits.row((season, index)) is none
+  claim every other: Name, index: HourIndex {
+    if other == name
+        and index < season.hour_count()
+        and (old @audits).row((other, index)) is some(:waiting) {
+      @audits.row((other, index)) is none
     } else {
-      identical(@audits.row((season, index)), (old @audits).row((season, index)))
+      identical(@audits.row((other, index)), (old @audits).row((other, index)))
     }
   }
 
   var withdrawn = 0
-  for (_, index) in @audits.all().under(name).keys() {
+  for index in 0..season.hour_count() {
+    invariant @only_adds_audit_steps_to(old self)
+    invariant every other: Name, at: HourIndex {
+      if other == name and at < index and (old @audits).row((other, at)) is some(:waiting) {
+        @audits.row((other, at)) is none
+      } else {
+        identical(@audits.row((other, at)), (old @audits).row((other, at)))
+      }
+    }
+
     if not @is_audit_waiting(name, index) { continue }
     @record_audit(tx, name, index, none, reason)
     withdrawn += 1
@@ -345,7 +356,7 @@ pub fn State.reread_in_audits(self, name: Name, changes: [Change]) -> List<HourI
     .filter(index => @audit(name, index) is some(:agreed(_) | :disputed(_)))
 }
 
-spec fn State.only_adds_audit_steps_to(self, earlier: State) -> Bool {
+pub spec fn State.only_adds_audit_steps_to(self, earlier: State) -> Bool {
   identical(self, State { ..earlier, audits: @audits, audit_history: @audit_history })
     and every key: (Name, HourIndex, Int) {
       earlier.audit_history.row(key) is none

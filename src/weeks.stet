@@ -28,9 +28,9 @@ data AuditCounts { waiting: Int, agreed: Int, disputed: Int }
 fn count_audits(state: State, name: Name, season: Season, week: Week) -> AuditCounts {
   audits = state.week_audits(name, season, week)
   AuditCounts {
-    waiting: audits.count(((_, audit)) => audit is :waiting),
-    agreed: audits.count(((_, audit)) => audit is :agreed(_)),
-    disputed: audits.count(((_, audit)) => audit is :disputed(_)),
+    waiting: audits.count(audit => audit is :waiting),
+    agreed: audits.count(audit => audit is :agreed(_)),
+    disputed: audits.count(audit => audit is :disputed(_)),
   }
 }
 
