@@ -78,14 +78,71 @@ fn accept_estimates(biologist: web.Client, week: Int) {
   }
 }
 
+fn open_season(manager: web.Client, name: Str, rereads_per_week: Int) {
+  listed = List.filled_by(20, i => "\{\"name\":\"{species(i)}\",\"target\":1000000000}").join(",")
+  plan =
+    `"first_day":"2024-01-01","last_day":"2024-12-31",` + "\"rereads_per_week\":{rereads_per_week}"
+  send(manager, "POST", "/seasons", "\{\"name\":\"{name}\",{plan},\"species\":[{listed}]}")
+}
+
+fn rereads_to_settle(manager: web.Client) -> Int {
+  totals = manager.get_json<json.Tree>("/seasons/close/totals")
+  totals.at("targets").at(species(19)).at("rereads_to_settle").int()
+}
+
+// Another season as large, which ends undecided, and has every hour audited.
+fn audit_a_close_season(
+  manager: web.Client,
+  counter: web.Client,
+  reviewer: web.Client,
+  biologist: web.Client,
+) {
+  open_season(manager, "close", 0)
+  fish = for_each_species(`{"up":120000,"down":0}`)
+  _ = tasks.map_index(366 * 24, 32, index => {
+    body = "\{\"water\":\"murky\",\"fish\":{fish}}"
+    send(counter, "POST", "/seasons/close/hours/{date_of(index)}/{index % 24}/count", body)
+  })
+
+  for week in 1..=53 {
+    revision = if week == 53 { 48 } else { 168 }
+    send(manager, "POST", "/seasons/close/weeks/{week}/certification", "\{\"revision\":{revision}}")
+  }
+
+  // The low total is 209,440,000 short, and each hour would add 30,000.
+  check(rereads_to_settle(manager) == 6_982, "rereads_to_settle is wrong")
+  for _ in 0..9 {
+    send(biologist, "POST", "/seasons/close/audits", `{"hours":1000}`)
+  }
+
+  queue = reviewer.get_json<json.Tree>("/seasons/close/rereads")
+  check(queue.at("hours").items().count() == 366 * 24, "audits are missing from the queue")
+  for index in 0..168 {
+    send(
+      reviewer,
+      "POST",
+      "/seasons/close/hours/{date_of(index)}/{index % 24}/reread",
+      "\{\"fish\":{fish}}",
+    )
+  }
+
+  reason = "\"reason\":\"{"a".repeat(2000)}\""
+  withdrawal: Text = "\{{reason}}"
+  reply = manager.post_json<json.Tree>("/seasons/close/audits/withdrawal", withdrawal)
+  check(reply.at("withdrawn").int() == 366 * 24 - 168, "the wrong audits were withdrawn")
+
+  body: Text = "\{{reason},\"with_audits\":true}"
+  id = biologist.post_json<json.Tree>("/seasons/close/weeks/1/amendments", body).at("id").text()
+  send(manager, "POST", "/seasons/close/amendments/{id}/decision", `{"verdict":"approved"}`)
+  check(rereads_to_settle(manager) == 6_982 - 168, "the readings weren't taken in")
+}
+
 fn main() {
   var server = start()
   manager = enter("/login", "manager").1
   (counter, reviewer, biologist) =
     (hire(manager, "counter"), hire(manager, "reviewer"), hire(manager, "biologist"))
-  listed = List.filled_by(20, i => "\{\"name\":\"{species(i)}\",\"target\":1000000000}").join(",")
-  dates = `"first_day":"2024-01-01","last_day":"2024-12-31"`
-  send(manager, "POST", "/seasons", "\{\"name\":\"big\",{dates},\"species\":[{listed}]}")
+  open_season(manager, "big", 8)
 
   // Every tenth day is left to be estimated.
   fish = for_each_species(`{"up":1000000,"down":1}`)
@@ -159,5 +216,6 @@ fn main() {
     check(gaps == if week == 52 { 1 } else { 0 }, "the wrong estimates are outdated")
   }
 
+  audit_a_close_season(manager, counter, reviewer, biologist)
   check(exec.stop(server, :term, 10s) is :exited(0), "the server didn't stop cleanly")
 }
