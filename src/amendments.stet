@@ -78,11 +78,18 @@ fn view(season: Season, id: Str, amendment: Amendment) -> AmendmentView {
 
 data SentChange { date: Date, hour: HourOfDay, observed: SentFigures?, estimated: SentFigures? }
 type SentChanges = List<SentChange> where it.size <= hours_per_week, "must list 1 to 168 hours"
+data NewAmendment is Json { reason: Reason, hours: SentChanges?, with_audits: Bool = false }
 
-data NewAmendment { reason: Reason, hours: SentChanges = [], with_audits: Bool = false }
-  where with_audits or not hours.is_empty(), "must list 1 to 168 hours, or say with_audits"
-
-NewAmendment is Json
+// Only a proposal with audits may list none.
+fn NewAmendment.listed_hours(self) -> SentChanges {
+  if @with_audits { return @hours else [] }
+  hours = error.check_field("hours", @hours, "is needed")
+  error.check_field(
+    "hours",
+    if hours.is_empty() { none } else { hours },
+    "must list 1 to 168 hours",
+  )
+}
 
 fn wrong_week() -> error.Error {
   error.bad_request("An hour isn't in that week.", code: "wrong_week")
@@ -178,11 +185,12 @@ fn propose(
   week: Week,
   new: NewAmendment,
 ) -> Response {
+  sent = new.listed_hours()
   database.write(request, caller, (state, tx) => {
     access.permit(state, tx.user_id, :propose_amendment)
     season = place.find_week(state, name, week)
     certificate = place.find_certificate(state, name, week)
-    listed = read_changes(season, week, new.hours)
+    listed = read_changes(season, week, sent)
     changes = if new.with_audits { with_audits(state, name, season, week, listed) } else { listed }
     if changes.is_empty() {
       fail error.conflict("That would change no hour.", code: "not_ready")

@@ -375,7 +375,7 @@ test "a proposal needs hours unless it's with audits" with scenarios {
     audit_and_read(team, [100])
     for rest in ["", `,"hours":[]`, `,"with_audits":false`] {
       reply = team.biologist.post("/seasons/fall/weeks/1/amendments", "\{\"reason\":\"why\"{rest}}")
-      expect reply.status() == 400
+      expect refusal(reply) == "400 bad_request" and reply.text_at("field") == "hours"
     }
   })
 }
