@@ -1,6 +1,6 @@
 # Certifying the Salmon Count
 
-An HTTP service that takes fish ladder counts through rereading and certification. Counters report each hour. The service estimates the gaps, keeps a low and a high total for each species, and sends the hours that matter most to a second reader. A biologist rules on differences and estimates, and a manager certifies each week.
+An HTTP service that takes fish ladder counts through rereading and certification. Counters report each hour. The service estimates the gaps, keeps a low and a high total for each species, and sends the hours that matter most to a second reader. A biologist rules on differences and estimates, and a manager certifies each week. If a season ends too close to call, certified hours can be audited.
 
 ## Running it
 
@@ -27,6 +27,41 @@ call $meg POST /seasons/fall/selections '{"hours":8}'
 
 The totals show 96 coho observed and 96 estimated, for the same hour of the next day. The low total is 114, so the target of 150 is `undecided`, and that hour is selected as `decisive`.
 
+### Settling a close season
+
+This goes on in the same shell. Ten murky hours of 100 give a total of 750 to 1,250, against a target of 820.
+
+```sh
+hire() {
+  joined=$(curl -s 127.0.0.1:8080/join --json "{\"name\":\"$1\",\"password\":\"another password\"}")
+  call $meg PUT /people/$(echo "$joined" | field id) "{\"role\":\"$2\"}" >/dev/null
+  echo "$joined" | field token
+}
+rae=$(hire rae reviewer); bea=$(hire bea biologist)
+S=/seasons/close
+
+call $meg POST /seasons '{"name":"close","first_day":"2026-09-01","last_day":"2026-09-01",
+  "rereads_per_week":0,"species":[{"name":"coho","target":820}]}'
+for hour in $(seq 0 23); do
+  call $cal POST $S/hours/2026-09-01/$hour/count \
+    '{"water":"murky","fish":{"coho":{"up":'$((hour < 10 ? 100 : 0))',"down":0}}}'
+done
+call $meg POST $S/weeks/1/certification '{"revision":24}'
+call $meg GET $S/totals                     # final and undecided, with rereads_to_settle 3
+
+call $bea POST $S/audits '{"hours":3}'      # hours 0, 1 and 2
+for hour in 0 1 2; do
+  call $rae POST $S/hours/2026-09-01/$hour/reread '{"fish":{"coho":{"up":100,"down":0}}}'
+done
+
+proposed=$(call $bea POST $S/weeks/1/amendments '{"reason":"audited","with_audits":true}')
+id=$(echo "$proposed" | cut -d '"' -f 4)
+call $meg POST $S/amendments/$id/decision '{"verdict":"approved"}'
+call $meg GET $S/totals                     # 825.00 to 1175.00, met and final
+```
+
+Had a reading differed, the proposal would have had to list that hour, with the biologist's figures for it.
+
 ## Routes
 
 Bodies are JSON. `S` is `/seasons/:name`, and `H` is `S/hours/:date/:hour`, with an hour from 0 to 23. A `?` marks a field that may be left out. A refusal looks like `{"error":"certified","message":"…"}`, and a write may carry an `idempotency-key` header.
@@ -43,18 +78,20 @@ Bodies are JSON. `S` is `/seasons/:name`, and `H` is `S/hours/:date/:hour`, with
 | `POST H/reread` | reviewer | `fish` |
 | `POST H/ruling` | biologist | `revision`, from the hour as it was read, `reason`, and either `observed` or `estimated`: `{SPECIES: {up, down, low, high}}`. To accept an estimate, send it back as it was shown |
 | `POST S/weeks/:week/certification` | manager | `revision`, from the week as it was read |
-| `POST S/weeks/:week/amendments` | biologist | `reason`, `hours`: `[{date, hour, observed or estimated}]` |
+| `POST S/audits` | biologist, manager | `hours`, `week?`, as for a selection, but of certified weeks |
+| `POST S/audits/withdrawal` | manager | `reason`. Ends the season's waiting audits, and replies with how many were `withdrawn` |
+| `POST S/weeks/:week/amendments` | biologist | `reason`, `hours`: `[{date, hour, observed or estimated}]`, `with_audits?`. If that's true, `hours` may be empty or left out |
 | `POST S/amendments/:id/decision` | manager | `verdict`: `approved` or `rejected`, `reason?` |
 | `GET /people`, `/seasons` | every role | |
-| `GET S/rereads` | every role | The hours that wait for a second reader, most important first |
+| `GET S/rereads` | every role | The hours that wait for a second reader, audits included, most important first |
 | `GET S/totals` | all but reviewers | Each species' totals, and whether its target is `met`, `undecided` or `missed` |
-| `GET S/weeks`, `S/weeks/:week` | all but reviewers | Status, totals and revision, and what's left to do or, once it's certified, `outdated_estimates` |
+| `GET S/weeks`, `S/weeks/:week` | all but reviewers | Status, totals and revision, and what's left to do or, once it's certified, `outdated_estimates` and `audits` |
 | `GET S/weeks/:week/hours`, `H`, `H/history` | all but reviewers | Each hour's status, revision and figures, and who did what to it |
 | `GET S/amendments?from=NEXT`, `S/amendments/:id` | all but reviewers | With the week's totals before and after |
 
 A ruling is refused as `stale` if its hour has had another step since that revision, or if it's a gap, and the hours that it would be estimated from, or their figures, are different. An hour's revision is a number to send back, and a later one needn't be larger.
 
-Any list of fish has to give each of the season's species. A season has up to 366 days and 20 species, an hour up to 1,000,000 fish each way, and a selection up to 1,000 hours. `GET /healthz` is a readiness check.
+Any list of fish has to give each of the season's species. A season has up to 366 days and 20 species, an hour up to 1,000,000 fish each way, and a selection or an audit up to 1,000 hours. `GET /healthz` is a readiness check.
 
 ## How the figures are made
 
@@ -83,11 +120,20 @@ Hours are selected in this order:
 2. `contested`: the hour is uncertain about a species whose target is undecided. The one that could make up the largest share of the shortfall comes first.
 3. `routine`: the widest range comes first.
 
-An hour ranks by the species for which it ranks highest. What it could change, or make up, includes the estimates that are made from it. Once a biologist has ruled on an estimate, that no longer moves within the hour's range. But in judging whether a met target rests on the hour, the rulings that would be outdated without its fish are taken as replaced by the service's estimates, even in certified weeks.
+An hour ranks by the species for which it ranks highest. What it could change, or make up, includes the estimates that are made from it. Once a biologist has ruled on an estimate, that no longer moves within the hour's range. But in judging whether a met target rests on the hour, the rulings that would be outdated without its fish are taken as replaced by the service's estimates, even in certified weeks. A certified one that's already outdated counts only for its sources and its neighbors.
 
 **The ends of an hour's range take rulings as fixed.** So a count that was corrected after a ruling may not be `decisive`, though a reading within its new margin would reopen that ruling and change an outcome.
 
-A week can be certified when `rereads_per_week` of its hours (8 by default) have been selected, and so has each one that's `decisive`, none is waiting for a reader, and every difference and gap has a ruling that isn't outdated. Stakes are judged at that moment. So an hour that only becomes decisive later, as when a count in another week is corrected, doesn't reopen its week, and a final result can rest on it unread.
+A week can be certified when `rereads_per_week` of its hours (8 by default) have been selected, and so has each one that's `decisive`, none is waiting for a reader, and every difference and gap has a ruling that isn't outdated. Stakes are judged at that moment. So an hour that only becomes decisive later, as when a count in another week is corrected, doesn't reopen its week, and a final result can rest on it unread, unless someone asks for an audit.
+
+## Audits
+
+An audit takes the highest ranked `counted` hours of certified weeks that have no audit. They join the reviewers' queue, and are reread once, by the same route and rules as any other.
+- The hour shows `audit`: `waiting`, `agreed` or `disputed`, and its week counts those in `audits`. Each step is in the hour's history, with `audit` true.
+- No step moves a figure, a stake, a revision or a status. But `is_final` is false while any audit is `waiting` or `disputed`.
+- A withdrawn hour can be audited again. An audit that's been read ends only when an amendment of its hour is approved, which also ends a waiting one.
+- A proposal `with_audits` gets each `agreed` hour of the week that it doesn't list, earliest first, as observed and exact. It's refused as `not_ready` if it leaves out a `waiting` or `disputed` hour of the week, or would change no hour.
+- An amendment is `stale` if one of its own hours has been reread since it was proposed.
 
 ## What a reviewer can learn
 
@@ -95,7 +141,7 @@ A reviewer is never sent a number of fish, but the second reading isn't wholly b
 - **The order of the hours that are selected.** A range is a share of the count, so the order follows the counts' sizes: clear first counts of 5, 80, 0, 33 and 12 are listed as 80, 33, 12, 5, 0.
 - **Each selected hour's stake.** The targets and margins are known to every role, so a stake bounds the count and the season's total. Stakes and order follow the totals, so a reviewer can also watch them move after their own readings, and narrow those bounds. One who sends false readings for a few dozen other hours can find a first count to within a fish, though each of those shows as a dispute in their name.
 - **Whether they agreed,** in the reply to a second reading. By then it's recorded, and they can't send another.
-- **How the work stands:** which hours have been counted and in what water, which are waiting, which weeks are certified, and whether they counted an hour themselves.
+- **How the work stands:** which hours have been counted and in what water, which are waiting, which weeks are certified and so which hours are audits, and whether they counted an hour themselves.
 
 ## What's proved, and what's only tested
 
@@ -112,11 +158,15 @@ Proved for every route that saves, and also checked on each change:
 - An approval makes all of its changes and no others, and moves the totals with them. It's never saved once the week's revision or totals differ from those proposed from. That rests on the route testing the proposal again at each approval.
 - Only a counter counts, a reviewer rereads and a biologist rules. A selection and a second reading both keep the first count. A reviewer never rereads an hour whose history shows that they counted it.
 - A ruling can't make a gap observed, or overrule two readings that agree. A ruling on a gap is stored with its sources, which are observed hours with the figures that they had. That they're the nearest ones, with none left out, is only tested.
-- An hour's history and a season's settings are never rewritten.
+- Only a biologist or a manager starts an audit, and only of a counted hour in a certified week. It's read once, by a reviewer whose count isn't in the hour's history, and is `agreed` exactly when the two readings are the same.
+- An audit ends only as an amendment of its hour is approved, which always ends it, or by a manager while it's waiting. An amendment isn't approved over a reading that came after its proposal.
+- An hour's history, with its audit's steps, and a season's settings are never rewritten.
 
-Checked on each change, but not proved: each step of an hour is added to its history, and each new entry says what its hour became and who made it.
+Checked on each change, but not proved: each step of an hour or its audit is added to its history, and each new entry says what that became and who made it.
 
 Proved of the ruling route: it saves nothing unless it's sent the hour's present revision. For an hour that has a reading, that's its number of steps, which no revision from an earlier step can equal, short of 2^48 steps. That a gap's revision follows its sources is only tested, and rests on a 48-bit hash of them.
+
+Proved of audits: the functions that start, read and withdraw them change only the audits' own tables. A proposal `with_audits` that isn't refused keeps the hours that it lists first, and has every audited hour of its week, with each unlisted one agreed, observed and exact. That it gets no others, and their order, is only tested.
 
 A server that refused everything would keep these rules, so the tests take valid requests through every step. src/state.tests breaks each rule on purpose.
 
@@ -124,7 +174,7 @@ A server that refused everything would keep these rules, so the tests take valid
 
 Proved, from the stored hours to the record that `GET S/totals` returns:
 - Each number is what the stored hours add by the table above, plus the estimates for their gaps. No recorded hour is left out, but for a ruling that's outdated in an uncertified week, which is estimated as a gap. No estimate is among the observed fish.
-- A ruling is outdated exactly when its stored sources make it so by the rule above, and `is_final` is never true while one is.
+- A ruling is outdated exactly when its stored sources make it so by the rule above, and `is_final` is never true while one is, or while an audit is `waiting` or `disputed`.
 - Each net is upstream minus downstream, and the two nets together lie between the low and the high.
 - A target is `met` exactly when its own species' low total, as shown, reaches it. It's `missed` exactly when every hour has a figure and the high total is short of it.
 - A gap's neighbors are the two nearest observed days on each side, within seven days, and it has an estimate whenever there's one. The estimate is their rounded mean, with the range in the table. Apart from an outdated ruling, no other hour depends on its neighbors, and a dispute never raises an hour's low.
@@ -137,18 +187,21 @@ Proved of the other replies: an hour and an amendment show each figure in the fi
 
 Proved:
 - The ranking has every hour that was read just once, and no other. Given how far each would move the estimates and rulings that are made from it, it has the stake that's described above, over all the species, and they're in that order, ties included. How far it would move them is only tested.
-- A selection takes the top of that ranking, leaving out hours that are already selected, certified or outside the week that was asked for. It selects and lists just those.
-- The queue and a selection's reply depend on the counts only through which hours are listed, their order, their water and their stakes. The reply to a second reading depends on the first only through whether they agree, and a refusal doesn't depend on its fish at all.
+- A selection takes the top of that ranking, leaving out hours that are already selected, certified or outside the week that was asked for. It selects and lists just those. An audit chooses in the same way among the counted hours of certified weeks that have no audit.
+- The queue is that ranking's hours that are selected or have a waiting audit.
+- The queue and a selection's reply depend on the counts only through which hours are listed, their order, their water and their stakes. The reply to a second reading, an audit's included, depends on the first only through whether they agree, and a refusal doesn't depend on its fish at all.
 
 ### Only tested
 
 - That each handler passes the request's season, hour, caller and fish to those functions, and the JSON that's read into their records or made from them.
 - The calendar: how many hours a season has, which of them are over, and the date that's shown for each.
-- The totals of a week that isn't certified, its `status` and `backlog`, a certified week's `outdated_estimates`, and that `is_final` is otherwise true just when every week is certified.
+- The totals of a week that isn't certified, its `status` and `backlog`, a certified week's `outdated_estimates` and `audits`, and that `is_final` is otherwise true just when every week is certified.
+- `rereads_to_settle`, which is compared with trying every set of a day's hours.
+- How an audit is shown in an hour and its history, and the number that a withdrawal replies with.
 - Who may read what. A test tries every route as each role, and fails if a reviewer may call a new one. Another compares the replies that a reviewer gets under different first counts. Nothing checks how long a reply takes.
 - That a fresh proposal can be approved, and that a pending one goes stale when another is.
 - What survives races, crashes and disk faults.
 
-The totals and the ranking are also compared with plain models. One settles each hour and estimates the whole season again, to check that only a `decisive` hour can undo a met target by having no fish, or change an outcome within its margin while the rulings stay as they are. Others draw work on a running server, and check which rulings are stale or outdated, and which weeks are ready. test/run.stet takes the largest season through the built server.
+The totals and the ranking are also compared with plain models. One settles each hour and estimates the whole season again, to check that only a `decisive` hour can undo a met target by having no fish, with the rulings that are tied to it taken as uncertified, or change an outcome within its margin while the rulings stay as they are. Others draw work on a running server, and check which rulings are stale or outdated, which weeks are ready, and what audits and amendments do. test/run.stet takes the largest season through the built server, and audits every hour of another.
 
 The service tells people apart by their accounts, so it can't stop a manager from giving one person two.
