@@ -543,8 +543,9 @@ spec fn State.amended_hour(self, name: Name, index: Int, id: Str, changes: [Chan
 pub fn State.is_current(self, name: Name, id: Str, proposal: Proposal) -> Bool {
   // So an amendment never ends an audit whose reading came after it was proposed.
   claim every change in proposal.changes {
-    if result and @audits.row((name, change.index)) is some(:agreed(_) | :disputed(_)) {
+    if result {
       proposal.already_reread.has(change.index)
+        == (@audits.row((name, change.index)) is some(:agreed(_) | :disputed(_)))
     }
   }
 
