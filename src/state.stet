@@ -318,7 +318,6 @@ pub fn State.withdraw_audits(
 
   var withdrawn = 0
   for index in 0..season.hour_count() {
-    invariant @only_adds_audit_steps_to(old self)
     invariant every other: Name, at: HourIndex {
       if other == name and at < index and (old @audits).row((other, at)) is some(:waiting) {
         @audits.row((other, at)) is none
