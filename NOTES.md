@@ -2,9 +2,8 @@
 
 ## Open questions about the spec
 
-- **How far should a certified ruling that's already outdated count in the test of having no fish?** It still has the biologist's figures in the totals, where an uncertified one has the service's. Here it's replaced only for the hours that are its sources, or that it would now be estimated from. Replacing it for every hour could make all of the season's counts `decisive`, even those of 0.
-- **Should an hour stay `decisive` if replacing a certified ruling would make up for its fish?** Here it doesn't, since those rulings are treated as uncertified ones are. It takes a ruling far below the service's estimate. If that count were then corrected, the target would stop being met until the ruling was amended, and the season wouldn't be final meanwhile.
-- **Should a proposal without `with_audits` be held to all of a week's readings too?** Here it isn't. So a biologist can list just the agreed hours that suit them, or amend a waiting hour before it's read. It still takes a manager's approval, and any other dispute still keeps the season from being final.
+- **Should a season whose last week is short, and certified, be able to run longer?** Here it can't, and the move is refused as `certified`. The new days would join that week with no count or ruling, against rules 5 and 6. So while a run may be late, leave a short last week uncertified. Allowing it would take a way to reopen a week, with a second person's approval.
+- **Should a season be able to end before an hour that has a record?** Here it can't, even if that's only a gap or a ruling on one. The record would drop out of every reply, against rule 7, and couldn't come back, since added days start with nothing reported. So one stray report after the ladder has closed keeps its day in the season, and the hours up to it need rulings.
 
 ## Rules that must always hold
 
@@ -13,10 +12,12 @@
 3. The target is never declared met unless the low total reaches it.
 4. Second readers get the hours that could change the outcome first, never read their own count, and aren't shown the first one. An audit's reading is as independent and as blind as any other.
 5. A week isn't certified until its rereads are done, each of its decisive hours has had a second look, and a biologist has ruled on each difference and estimate. None of those estimates is outdated.
-6. A certified week's totals are those of its hours, and it changes only by an amendment that a second person has approved, whatever an audit finds.
-7. Nothing that was recorded is lost, and each entry says who made it.
+6. A certified week's totals are those of its hours, and it changes only by an amendment that a second person has approved, whatever an audit finds. Moving the season's last day neither adds to its hours nor takes any away.
+7. Nothing that was recorded is lost, or left beyond its season's last day, and each entry says who made it.
 8. A ruling never replaces a reading that its biologist wasn't shown.
 9. A season is never final while an audit is waiting for its reader, or has found a difference that no approved amendment has settled. An amendment that was proposed before the reading can't settle it.
+10. Only a manager moves a season's last day, and each move says who made it and why.
+11. A target is never missed while an hour up to the present last day has no figure.
 
 ## Other rules
 
@@ -27,6 +28,7 @@
 - An hour with no estimate adds nothing to any total, and the reply says how many there are. A target can be met while there are some, but not missed.
 - The ends of an hour's range needn't be whole fish, so an hour can be `decisive` by a fraction of one. Its estimates are made again from the nearest whole fish within its margin, each way.
 - "Without this hour's fish" means with none of any species. So a ruling that would be outdated by one species is replaced for all of them, and one that's outdated now but would then hold is counted as it was given.
+- An hour isn't `decisive` if replacing a certified ruling with the service's estimate would make up for its fish. If that count is then corrected, the target may stop being met until the ruling is amended.
 - Two readings agree only if every species has the same upstream and the same downstream.
 - A reviewer can't reread an hour that they ever counted. Someone who was a counter, a biologist or a manager may have seen other people's counts before they became a reviewer.
 - A biologist may rule on a gap, a difference or a selected hour that can't be reread, and may revise a ruling until the week is certified. A ruling on a gap is always an estimate. Only its sources can make it outdated, and not a nearer day that's counted later. A ruling on a selected hour, or on a gap with no neighbors, has no sources.
@@ -41,8 +43,10 @@
 - An amendment can move the estimates in a neighboring week that isn't certified, and can make rulings outdated, even in its own week.
 - The reply to an audit's reading says `agreed` or `disputed`, as for any second reading, though the hour stays `counted`. Another reading of that hour is refused as `certified`.
 - An audit takes only hours that were read once and never amended, so an hour gets at most one audit reading. A withdrawal when nothing is waiting succeeds, with `withdrawn` 0.
+- A proposal without `with_audits` may list any of its week's hours, whatever their audits found, and may amend a waiting hour before it's read.
 - `with_audits` is judged when the proposal is made. An audit that's selected or read later, of another hour, isn't added to it and doesn't stop its approval.
 - `rereads_to_settle` is for each target alone, and counts toward `missed` only once every hour has a figure. It counts an audited hour until that's amended, whatever the audit found. An audit goes by rank over all the species, so it may take more hours than that.
-- A season's dates, species, targets and margins can't be changed once it's opened.
+- Once a season is opened, its last day is the only setting that can change.
+- Sending the present last day still takes a manager and a reason, and succeeds even if the last week is certified.
 - Nobody sets their own role. Accounts aren't deleted, since the records name them. Someone who forgets their password joins again under a new name.
 - Among hours that rank the same, murky water comes first, and then the earlier hour. A selection can be made at any time, so one that's made early in a week doesn't see the week's later counts. Any of those that's decisive has to be selected as well.
