@@ -41,8 +41,18 @@ pub State is saved_state.Stored {
   // This runs after every change. If a rule is broken, nothing is saved.
   fn rules(before: State, after: State, edit tx: Tx) {
     // A new table won't compile until it's listed here.
-    State { people, seasons, hours, history, certificates, amendments, audits, audit_history } =
-      after
+    State {
+      people,
+      seasons,
+      moves,
+      hours,
+      history,
+      certificates,
+      amendments,
+      audits,
+      audit_history,
+    } = after
+
     role = before.role_of(tx.user_id)
 
     // Only an account that the operator names in MANAGER_NAME has a `tx.role` above 0.
@@ -55,9 +65,55 @@ pub State is saved_state.Stored {
     proved require kept_roles_are_given
 
     // Otherwise a target or a margin could be moved under a certified week.
-    seasons_are_fixed = seasons.all_old_rows(before.seasons, _ => false)
-    kept_seasons_are_fixed = tx.keeps_rule("a season never changes", seasons_are_fixed)
-    proved require kept_seasons_are_fixed
+    settings_are_fixed = seasons.all_changes(before.seasons, (_, from, to) => {
+      season = from else return true
+      to is some(moved) and season.ending_on(moved.last_day) == moved
+    })
+
+    kept_settings_are_fixed =
+      tx.keeps_rule("a season changes only in its last day", settings_are_fixed)
+    proved require kept_settings_are_fixed
+
+    moves_are_listed = seasons.all_changes(before.seasons, (name, from, _) => {
+      number = before.moves.count_under(name)
+      from is none or (moves.has((name, number)) and not before.moves.has((name, number)))
+    })
+
+    kept_moves_are_listed = tx.keeps_rule("each move of a last day is listed", moves_are_listed)
+    proved require kept_moves_are_listed
+
+    moves_are_true = moves.all_changes(before.moves, ((name, _), earlier, now) => {
+      earlier is none
+        and now is some(move)
+        and role == :manager
+        and move.by.id == tx.user_id
+        and move.from != move.to
+        and before.seasons.get(name)?.last_day == move.from
+        and seasons.get(name)?.last_day == move.to
+    })
+
+    kept_moves_are_true = tx.keeps_rule(
+      "a move is a manager's, says who made it and what it changed, and is never rewritten",
+      moves_are_true,
+    )
+    proved require kept_moves_are_true
+
+    moves_keep_records = seasons.all_changes(before.seasons, (name, from, to) => {
+      from is none or (to is some(moved) and after.has_records_within(name, moved))
+    })
+
+    kept_moves_keep_records =
+      tx.keeps_rule("a move leaves no record beyond the last day", moves_keep_records)
+    proved require kept_moves_keep_records
+
+    moves_keep_weeks = seasons.all_changes(before.seasons, (name, from, to) => {
+      season = from else return true
+      to is some(moved) and after.keeps_certified_weeks(name, season, moved)
+    })
+
+    kept_moves_keep_weeks =
+      tx.keeps_rule("a move leaves each certified week with the same hours", moves_keep_weeks)
+    proved require kept_moves_keep_weeks
 
     steps_are_in_order = hours.all_changes(before.hours, (_, from, to) => {
       role is some(mine) and may_record(mine, from else :missing, to else :missing)

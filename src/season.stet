@@ -52,6 +52,19 @@ pub data Season {
 
 pub Season is Json
 
+// Returns none unless the season would still last 1 to 366 days.
+pub fn Season.ending_on(self, last_day: Date) -> Season? {
+  claim (result is not none) == (1 <= time.days_between(@first_day, last_day) + 1 <= 366)
+  claim if result is some(moved) {
+    moved.last_day == last_day
+      and moved.first_day == @first_day
+      and Season { ..moved, last_day: @last_day } == self
+  }
+
+  if not (0 <= time.days_between(@first_day, last_day) < max_days) { return none }
+  Season { ..self, last_day }
+}
+
 pub fn Season.hour_count(self) -> Int {
   (time.days_between(@first_day, @last_day) + 1) * hours_per_day
 }

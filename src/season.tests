@@ -26,3 +26,11 @@ test "an hour ends by the ladder's clock" {
   expect fall().hours_ended(moment("2027-09-01T09:00:00Z")) == 1
   expect fall().hours_ended(moment("9999-01-01T00:00:00Z")) == 192
 }
+
+test "a season can end on any of its first 366 days" {
+  expect fall().ending_on(date("2027-09-01"))?.hour_count() == 24
+  expect fall().ending_on(date("2028-08-31"))?.week_count() == 53
+  for day in ["0001-01-01", "2027-08-31", "2028-09-01", "9999-12-31"] {
+    expect fall().ending_on(date(day)) is none
+  }
+}

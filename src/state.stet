@@ -2,6 +2,7 @@
 part rules
 
 import json { Json }
+import time { Date }
 import server/saved_state { Tx }
 import server/store
 import ./audit { Audit }
@@ -27,6 +28,9 @@ pub type Reason = Text
 
 // Who did something, and when.
 pub data Signature is Json { id: Text, name: Text, at: Moment }
+
+// A change of a season's last day.
+pub data Move is Json { from: Date, to: Date, reason: Reason, by: Signature }
 
 // What an hour became, at one step of its history.
 pub data Entry { hour: Hour, by: Signature, reason: Reason? }
@@ -72,6 +76,7 @@ pub data Amendment { proposal: Proposal, decision: Decision? }
 pub type State {
   pub people: store.Table<Text, Person> = store.Table(),  // by account id
   pub seasons: store.Table<Name, Season> = store.Table(),
+  pub moves: store.Table<(Name, Int), Move> = store.Table(),  // numbered from 0 in each season
 
   // Only `record` edits these two. An hour's entries are numbered from 0.
   pub readonly hours: store.Table<(Name, HourIndex), Hour> = store.Table(),
@@ -94,6 +99,16 @@ pub fn State.role_of(self, id: Str) -> Role? { (try @people.get(id)).role }
 pub fn State.signature(self, tx: Tx) -> Signature {
   person = @people.get(tx.user_id) else panic("only someone on the team is permitted to sign")
   Signature { id: tx.user_id, name: person.name, at: tx.now }
+}
+
+// Whether every hour that has a record would be in the season, if it had this calendar.
+pub fn State.has_records_within(self, name: Name, season: Season) -> Bool {
+  @hours.all().under(name).keys().all(((_, index)) => index < season.hour_count())
+}
+
+// Whether each certified week has the same hours in both calendars.
+pub fn State.keeps_certified_weeks(self, name: Name, season: Season, moved: Season) -> Bool {
+  @certified_weeks(name).all(week => moved.span(week) == season.span(week))
 }
 
 pub fn State.hour(self, name: Name, index: HourIndex) -> Hour {

@@ -1,10 +1,9 @@
 // These tests break each rule in `State.rules` on purpose. The routes never do, so nothing else
 // would notice if a rule were weakened or removed.
 
-import time { Date }
 import ./fish { Amount, Figure, Passage }
 import ./hour { Count, Filling }
-import ./season { Species }
+import ./season { Margins, Species }
 import ./total { Tally }
 
 // Each role has one person, whose id is the role's name. There's a season called "run".
@@ -34,7 +33,7 @@ test "a role is given by another person, who is a manager" {
     == (user == "manager" and id == "stranger")
 }
 
-test "a season never changes" {
+test "a season is never removed, and its other settings never change" {
   expect not is_allowed(with_team(), "manager", state => state.seasons.remove("run"))
   expect not is_allowed(with_team(), "manager", state => {
     _ = state.seasons.update("run", season => season.utc_offset_minutes = 60)
@@ -505,4 +504,88 @@ test "an amendment ends its hour's audit, and isn't approved if the reading came
   expect is_approval_allowed(audit, known, ends_audit: true)
   expect not is_approval_allowed(audit, known, ends_audit: false)
   expect is_approval_allowed(audit, [], ends_audit: true) == (audit is :waiting)
+}
+
+fn february(day: Int) -> Date { Date.of(2027, 2, day) else panic("that's a date") }
+
+fn end_on(edit state: State, day: Int) {
+  state.seasons.put("run", Season { ..run_of(state), last_day: february(day) })
+}
+
+fn move_as(edit state: State, user_id: Str, day: Int) {
+  from = run_of(state).last_day
+  move = Move { from, to: february(day), reason: "why", by: signed_by(state, user_id) }
+  state.moves.put(("run", state.moves.count_under("run")), move)
+  end_on(edit state, day)
+}
+
+fn may_move(before: State, day: Int) -> Bool {
+  is_allowed(before, "manager", state => move_as(edit state, "manager", day))
+}
+
+test "only a manager moves a last day, in their own name" {
+  (user, signer) = (each(Role.all).name, each(Role.all).name)
+  expect is_allowed(with_team(), user, state => move_as(edit state, signer, 2))
+    == (user == "manager" and signer == user)
+}
+
+test "a move changes no other setting" {
+  season = Season { ..run_of(with_team()), last_day: february(2) }
+  for moved in [
+    Season { ..season, first_day: february(2) },
+    Season { ..season, utc_offset_minutes: 60 },
+    Season { ..season, species: [Species { name: "coho", target: 99 }] },
+    Season { ..season, margins: Margins { clear: 0 } },
+    Season { ..season, rereads_per_week: 0 },
+    season,
+  ] {
+    is_kept = is_allowed(with_team(), "manager", state => {
+      move_as(edit state, "manager", 2)
+      state.seasons.put("run", moved)
+    })
+
+    expect is_kept == (moved == season)
+  }
+}
+
+test "each move is listed as it was made, and stays so" {
+  var before = with_team()
+  move_as(edit before, "manager", 2)
+  expect not is_allowed(before, "manager", state => end_on(edit state, 3))
+  expect not may_move(before, 2)
+  expect not is_allowed(before, "manager", state => state.moves.remove(("run", 0)))
+  expect not is_allowed(before, "manager", state => {
+    _ = state.moves.update(("run", 0), move => move.reason = "an afterthought")
+  })
+
+  (number, from, to) = (each(0, 1, 2), each(1, 2), each(3, 4))
+  by = signed_by(before, "manager")
+  is_kept = is_allowed(before, "manager", state => {
+    end_on(edit state, 3)
+    state.moves.put(("run", number), Move {
+      from: february(from),
+      to: february(to),
+      reason: "why",
+      by,
+    })
+  })
+
+  expect is_kept == (number == 1 and from == 2 and to == 3)
+}
+
+test "a move leaves no record beyond the last day" {
+  index = each(23, 24, 71)
+  var state = with_team()
+  end_on(edit state, 3)
+  state.hours.put(("run", index), each(Hour.gap(:outage), Hour.counted(first_count), filled([])))
+  expect may_move(state, 1) == (index == 23)
+}
+
+// The week has no hours stored, so that the rule on records doesn't refuse these moves first.
+test "a move leaves each certified week with the same hours" {
+  (from, to) = each((6, 5), (6, 7), (6, 14), (7, 6), (7, 8), (8, 7), (8, 6))
+  var state = with_team()
+  end_on(edit state, from)
+  certify_as(edit state, "manager")
+  expect may_move(state, to) == (from >= 7 and to >= 7)
 }
