@@ -16,6 +16,7 @@ pub type Action =
   | propose_amendment
   | decide_amendment
   | open_season
+  | move_last_day
 
 table may(role: Role, action: Action) -> Bool {
   _                                   | :see_plans                    => true
@@ -29,6 +30,7 @@ table may(role: Role, action: Action) -> Bool {
   :manager                            | :withdraw_audits              => true
   :manager                            | :certify or :decide_amendment => true
   :manager                            | :manage_team or :open_season  => true
+  :manager                            | :move_last_day                => true
   _                                   | _                             => false
 }
 

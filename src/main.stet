@@ -13,6 +13,7 @@ import server/saved_state
 import ./accounts
 import ./people
 import ./seasons
+import ./last_day
 import ./counts
 import ./hours
 import ./totals
@@ -27,6 +28,7 @@ fn add_routes(edit router: http.Router<Text>) {
   accounts.add_routes(edit router)
   people.add_routes(edit router)
   seasons.add_routes(edit router)
+  last_day.add_routes(edit router)
   counts.add_routes(edit router)
   hours.add_routes(edit router)
   totals.add_routes(edit router)

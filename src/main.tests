@@ -57,6 +57,8 @@ fn set_up_customer(name: Str) -> Customer {
   passwords = "\{\"old_password\":\"{name}-p password\",\"new_password\":\"a better password\"}"
   expect sign_up("{name}-p").client.post("/password", passwords).status() == 200
   expect open_season(manager, name).status() == 201
+  move = "\{\"last_day\":\"2027-02-11\",\"reason\":\"{name}\"}"
+  expect manager.post("/seasons/{name}/last_day", move).status() == 200
 
   day = "/seasons/{name}/hours/2027-02-01"
   count = "\{\"water\":\"murky\",\"reason\":\"{name}\",\"fish\":{coho(9, 1)}}"

@@ -1,0 +1,205 @@
+// Moves of a season's last day.
+import server/scenarios { kill, Reply, start }
+import ./fall { is_final }
+import ./team { hire, refusal, Team }
+
+fn move_to(team: Team, date: Str, reason: Str = "why") -> Reply {
+  team.manager.post("/seasons/fall/last_day", "\{\"last_day\":\"{date}\",\"reason\":\"{reason}\"}")
+}
+
+fn end_on(team: Team, day: Int) -> Reply { move_to(team, fall.date(day)) }
+
+fn show_moves(team: Team) -> Reply { team.counter.get("/seasons/fall/last_day") }
+
+// As in "100 observed, 0 estimated, 95.00 to 105.00, missed".
+fn standing(team: Team) -> Text {
+  totals = fall.show_totals(team)
+  "{fall.totals_in(totals)}, {totals.text_at("targets.coho.outcome")}"
+}
+
+fn week_count(team: Team) -> Int { team.manager.get("/seasons/fall/weeks").int_at("weeks.size") }
+
+// Counts the first days, with 100 fish in hour 6 of the last of them and none in any other.
+fn count_through(team: Team, days: Int) {
+  fall.count_quiet_hours(team, days, (day, hour) => day == days and hour == 6)
+  expect fall.count(team, days, 6, 100).status() == 201
+}
+
+const one_count = "100 observed, 0 estimated, 95.00 to 105.00, missed"
+
+test "a later last day lets a late run count toward the target" with scenarios {
+  fall.with_season(1, 150, 0, team => {
+    count_through(team, 1)
+    expect standing(team) == one_count
+    expect refusal(fall.count(team, 2, 6, 80)) == "404 not_found"
+
+    expect end_on(team, 2).status() == 200
+    expect standing(team) == "100 observed, 100 estimated, 145.00 to 255.00, undecided"
+    week = fall.show_week(team, 1)
+    expect week.text_at("last_day") == "2026-09-02" and week.int_at("revision") == 24
+    expect week.int_at("backlog.gaps_to_rule") == 24
+    expect fall.look_at_week(team, 1).count(seen => seen.status == "missing") == 24
+
+    expect fall.count(team, 2, 6, 80).status() == 201
+    expect standing(team) == "180 observed, 0 estimated, 171.00 to 189.00, met"
+    expect fall.select(team, 2).json_at("hours.1")
+      == `{"date":"2026-09-02","hour":6,"water":"clear","stake":"decisive"}`
+  })
+}
+
+test "an earlier last day drops the estimates for days when the ladder was closed" with scenarios {
+  fall.with_season(10, 400, 0, team => {
+    count_through(team, 1)
+    expect standing(team) == "100 observed, 700 estimated, 445.00 to 1155.00, met"
+    expect fall.show_totals(team).int_at("hours_without_estimate") == 48
+
+    expect end_on(team, 1).status() == 200
+    expect standing(team) == one_count
+    expect fall.show_totals(team).int_at("hours_without_estimate") == 0
+    expect refusal(fall.show_week(team, 2)) == "404 not_found"
+    expect refusal(fall.count(team, 2, 0, 0)) == "404 not_found"
+    expect fall.certify(team, 1).int_at("revision") == 24 and is_final(team)
+  })
+}
+
+test "a final season that gains a week isn't final, and each move outlasts a restart"
+    with scenarios {
+  fall.with_season(7, 150, 0, team => {
+    count_through(team, 7)
+    certified = fall.certify(team, 1).body
+    expect standing(team) == one_count and is_final(team)
+
+    expect move_to(team, "2026-09-08", "the run is late").status() == 200
+    expect fall.show_week(team, 1).body == certified
+    expect fall.show_week(team, 2).int_at("backlog.gaps_to_rule") == 24
+    expect standing(team) == "100 observed, 50 estimated, 95.00 to 210.00, undecided"
+    expect not is_final(team)
+
+    max = hire(team.manager, "max", "manager")
+    moved = move_to(Team { ..team, manager: max.client }, "2026-09-07", "it was over")
+    expect moved.status() == 200 and standing(team) == one_count and is_final(team)
+
+    kill()
+    start([])
+    shown = show_moves(team)
+    expect shown.body == moved.body and shown.text_at("last_day") == "2026-09-07"
+    changes = List.filled_by(shown.int_at("changes.size"), i => {
+      ["from", "to", "reason", "by.name"]
+        .map(field => shown.text_at("changes.{i}.{field}"))
+        .join(", ")
+    })
+
+    expect changes == [
+      "2026-09-07, 2026-09-08, the run is late, meg",
+      "2026-09-08, 2026-09-07, it was over, max",
+    ]
+    expect shown.text_at("changes.1.by.id") == max.id
+      and shown.text_at("changes.1.by.at").starts_with("2027-03-01T")
+
+    again = end_on(team, 7)
+    expect again.status() == 200 and again.body == shown.body
+    expect refusal(team.reviewer.get("/seasons/fall/last_day")) == "403 wrong_role"
+    expect team.reviewer.get("/seasons").text_at("seasons.0.last_day") == "2026-09-07"
+    expect team.manager.get("/seasons/run/last_day").body
+      == `{"last_day":"2027-02-10","changes":[]}`
+  })
+}
+
+test "a move takes a manager, a reason, and a season of 1 to 366 days" with scenarios {
+  fall.with_season(2, 150, 0, team => {
+    for date in ["2026-08-31", "2027-09-02", "9999-12-31", "2026-09-31"] {
+      expect refusal(move_to(team, date)) == "400 bad_request"
+    }
+
+    for (rest, code) in [
+      ("", "bad_request"),
+      (`,"reason":" "`, "bad_request"),
+      (`,"reason":"why","first_day":"2026-09-02"`, "unknown_name"),
+    ] {
+      body = "\{\"last_day\":\"2026-09-03\"{rest}}"
+      expect refusal(team.manager.post("/seasons/fall/last_day", body)) == "400 {code}"
+    }
+
+    for client in [team.counter, team.reviewer, team.biologist] {
+      for day in [2, 3] {
+        expect refusal(end_on(Team { ..team, manager: client }, day)) == "403 wrong_role"
+      }
+    }
+
+    expect refusal(team.manager.get("/seasons/none/last_day")) == "404 not_found"
+    expect show_moves(team).body == `{"last_day":"2026-09-02","changes":[]}`
+    expect move_to(team, "2027-09-01").status() == 200 and week_count(team) == 53
+    expect team.reviewer.get("/seasons").text_at("seasons.0.last_day") == "2027-09-01"
+  })
+}
+
+test "a target isn't missed while an added hour has no figure, or isn't over" with scenarios {
+  fall.with_season(1, 5_000, 0, team => {
+    count_through(team, 1)
+    for (date, without_estimate, outcome) in [
+      ("2026-09-08", 0, "missed"),
+      ("2026-09-09", 24, "undecided"),
+      ("2026-09-01", 0, "missed"),
+    ] {
+      expect move_to(team, date).status() == 200
+      totals = fall.show_totals(team)
+      expect totals.int_at("hours_without_estimate") == without_estimate
+      expect totals.text_at("targets.coho.outcome") == outcome
+    }
+
+    // Scenes begin just after 09:00 on 2027-03-01.
+    season = `{"name":"now","first_day":"2027-02-28","last_day":"2027-02-28",`
+      + `"species":[{"name":"coho","target":1}]}`
+    expect team.manager.post("/seasons", season).status() == 201
+    for hour in 0..24 {
+      body = `{"water":"clear","fish":{"coho":{"up":0,"down":0}}}`
+      expect team.counter.post("/seasons/now/hours/2027-02-28/{hour}/count", body).status() == 201
+    }
+
+    expect team.manager.get("/seasons/now/totals").text_at("targets.coho.outcome") == "missed"
+    _ = team.manager.post("/seasons/now/last_day", `{"last_day":"2027-03-01","reason":"why"}`)
+    totals = team.manager.get("/seasons/now/totals")
+    expect totals.int_at("hours_to_come") == 15 and totals.int_at("hours_without_estimate") == 0
+    expect totals.text_at("targets.coho.outcome") == "undecided"
+  })
+}
+
+test "a season can't end before an hour that has a record" with scenarios {
+  record = each("count", "gap", "ruling")
+  fall.with_season(4, 150, 0, team => {
+    reply = match record {
+      "count" => fall.count(team, 3, 0, 0)
+      "gap" => fall.report_gap(team, 3, 0)
+      else => fall.rule(team, fall.look(team, 3, 0), fall.figures(0, 0, 0))
+    }
+
+    expect reply.status() == 201
+    expect refusal(end_on(team, 2)) == "409 recorded"
+    expect show_moves(team).body == `{"last_day":"2026-09-04","changes":[]}`
+    expect end_on(team, 3).status() == 200 and fall.history_size(team, 3, 0) == 1
+  })
+}
+
+test "a certified week neither gains nor loses a day" with scenarios {
+  fall.with_season(9, 150, 0, team => {
+    count_through(team, 9)
+    certified = fall.certify(team, 2).body
+    for day in [1, 7, 8, 10, 14, 21] { expect refusal(end_on(team, day)) == "409 certified" }
+    expect refusal(move_to(team, "2026-08-31")) == "400 bad_request"
+    expect end_on(team, 9).body == `{"last_day":"2026-09-09","changes":[]}`
+    expect fall.show_week(team, 2).body == certified
+  })
+}
+
+test "a move leaves a certified week's audits and pending amendments as they were" with scenarios {
+  fall.with_season(7, 150, 0, team => {
+    count_through(team, 7)
+    _ = fall.certify(team, 1)
+    _ = fall.audit(team, 1)
+    id = fall.propose(team, 1, 0, "observed", fall.figures(9, 9, 9))
+    expect end_on(team, 9).status() == 200
+    expect fall.queued(team) == [6] and fall.approve(team, id).status() == 201
+    expect end_on(team, 7).status() == 200 and not is_final(team)
+    expect fall.reread(team, 7, 6, 100).status() == 201 and is_final(team)
+  })
+}
