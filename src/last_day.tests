@@ -1,4 +1,5 @@
 // Moves of a season's last day.
+import tasks
 import server/scenarios { kill, Reply, start }
 import ./fall { is_final }
 import ./team { hire, refusal, Team }
@@ -201,5 +202,106 @@ test "a move leaves a certified week's audits and pending amendments as they wer
     expect fall.queued(team) == [6] and fall.approve(team, id).status() == 201
     expect end_on(team, 7).status() == 200 and not is_final(team)
     expect fall.reread(team, 7, 6, 100).status() == 201 and is_final(team)
+  })
+}
+
+test "of a move and a count on a day that it drops, only one goes through" with scenarios {
+  fall.with_season(2, 150, 0, team => {
+    replies = simulate(only: [], () => tasks.map_index(2, i => {
+      if i == 0 { end_on(team, 1) } else { fall.count(team, 2, 6, 100) }
+    }))
+
+    observed = fall.show_totals(team).int_at("totals.coho.observed.net")
+    if replies[0].status() == 200 {
+      expect refusal(replies[1]) == "404 not_found" and observed == 0
+    } else {
+      expect refusal(replies[0]) == "409 recorded" and observed == 100
+    }
+  })
+}
+
+test "of a certification and a move that adds to its week, only one goes through" with scenarios {
+  fall.with_season(1, 150, 0, team => {
+    count_through(team, 1)
+    replies = simulate(only: [], () => tasks.map_index(2, i => {
+      if i == 0 { return end_on(team, 2) }
+      team.manager.post("/seasons/fall/weeks/1/certification", `{"revision":24}`)
+    }))
+
+    if replies[0].status() == 200 {
+      expect refusal(replies[1]) == "409 not_ready" and not is_final(team)
+    } else {
+      expect refusal(replies[0]) == "409 certified" and is_final(team)
+    }
+  })
+}
+
+test "of two moves at the same time, the second starts where the first ended" with scenarios {
+  fall.with_season(1, 150, 0, team => {
+    statuses = simulate(only: [], () => tasks.map_index(2, i => end_on(team, 2 + i).status()))
+    shown = show_moves(team)
+    expect statuses == [200, 200] and shown.int_at("changes.size") == 2
+    expect shown.text_at("changes.1.from") == shown.text_at("changes.0.to")
+    expect shown.text_at("changes.1.to") == shown.text_at("last_day")
+  })
+}
+
+// The rest of this file mixes moves with work on hour 6 of any day.
+
+type Day = Int where 1 <= it <= 16
+type Few = Int where 0 <= it <= 200
+type Work = move(Day) | count(Day, Few) | gap(Day) | rule(Day, Few)
+type Spell = List<Work> where it.size <= 10
+
+fn Work.day(self) -> Day {
+  match self {
+    :move(day) | :count(day, _) | :gap(day) | :rule(day, _) => day
+  }
+}
+
+// Returns the reply's status.
+fn Work.carry_out(self, team: Team) -> Int {
+  match self {
+    :move(day) => end_on(team, day).status()
+    :count(day, up) => fall.count(team, day, 6, up).status()
+    :gap(day) => fall.report_gap(team, day, 6).status()
+    :rule(day, up) => {
+      if team.biologist.get(fall.path(day, 6)).status() == 404 { return 404 }
+      fall.rule(team, fall.look(team, day, 6), fall.figures(up, 0, up)).status()
+    }
+  }
+}
+
+// The season's settings, totals, weeks and hours, and then its ranking.
+fn everything_shown(team: Team) -> List<Text> {
+  routes = List.filled_by(week_count(team), i => "/seasons/fall/weeks/{i + 1}/hours")
+    + ["/seasons", "/seasons/fall/totals", "/seasons/fall/weeks"]
+  routes.map(route => team.manager.get(route).body) + [fall.select(team, 1_000).body]
+}
+
+test "a season that was moved is just like one that was opened with its last day" (
+  opened_with: Day,
+  spell: Spell,
+) with scenarios {
+  set_time_limit(5m)
+  var last_day: Day = opened_with, saved = List<Work>(), shown = List<Text>()
+  fall.with_season(opened_with, 300, 0, team => {
+    for work in spell {
+      status = work.carry_out(team)
+      if work is :move(day) {
+        expect status == if saved.any(done => done.day() > day) { 409 } else { 200 }
+        if status == 200 { last_day = day }
+      } else {
+        expect (status == 404) == (work.day() > last_day)
+        if status == 201 { saved.push(work) }
+      }
+    }
+
+    shown = everything_shown(team)
+  })
+
+  fall.with_season(last_day, 300, 0, team => {
+    for work in saved { expect work.carry_out(team) == 201 }
+    expect everything_shown(team) == shown
   })
 }
