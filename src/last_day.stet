@@ -42,6 +42,17 @@ fn move(caller: SignedIn<Text>, request: Request, name: Name, new: NewLastDay) -
 }
 
 fn make_move(edit state: State, tx: Tx, name: Name, new: NewLastDay) {
+  claim if fails or (old state).seasons.row(name)?.last_day == new.last_day {
+    identical(state, old state)
+  }
+
+  claim if succeeds { state.seasons.row(name)?.last_day == new.last_day }
+  claim state.differs_only_in_plans_of(old state, name)
+  claim every key: (Name, Int) {
+    identical(state.moves.row(key), (old state).moves.row(key))
+      or state.moves.row(key)?.reason == new.reason
+  }
+
   season = place.find_season(state, name)
   if new.last_day == season.last_day { return }
   moved = error.check_field(

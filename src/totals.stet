@@ -1,5 +1,6 @@
 // The route that shows a season's totals against its targets.
 import json { Json }
+import time
 import server/http { Request, SignedIn }
 import server/verbs { Verbs }
 import ./access
@@ -82,6 +83,16 @@ fn season_totals(state: State, name: Name, season: Season, now: Moment) -> Seaso
             and shown.high.units < 100 * target)
     } else {
       not result.targets.has(species.name)
+    }
+  }
+
+  // However the last day has moved, no hour up to it could still bring fish that nobody allowed
+  // for.
+  claim every species in season.species {
+    if result.targets.get(species.name)?.outcome == :missed {
+      every index in 0..24 * (time.days_between(season.first_day, season.last_day) + 1) {
+        made.rows.get(index) is some(row) and row.value is not none
+      }
     }
   }
 
