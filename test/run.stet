@@ -146,11 +146,21 @@ fn main() {
 
   // Every tenth day is left to be estimated.
   fish = for_each_species(`{"up":1000000,"down":1}`)
-  _ = tasks.map_index(366 * 24, 32, index => {
+  count = "\{\"water\":\"murky\",\"fish\":{fish}}"
+  _ = tasks.map_index(365 * 24, 32, index => {
     if index / 24 % 10 == 9 { return }
-    body = "\{\"water\":\"murky\",\"fish\":{fish}}"
-    send(counter, "POST", "/seasons/big/hours/{date_of(index)}/{index % 24}/count", body)
+    send(counter, "POST", "/seasons/big/hours/{date_of(index)}/{index % 24}/count", count)
   })
+
+  // The last day is dropped and added again, 50 times, before it's counted.
+  for i in 0..100 {
+    move = "\{\"last_day\":\"2024-12-{30 + i % 2}\",\"reason\":\"{"a".repeat(2000)}\"}"
+    send(manager, "POST", "/seasons/big/last_day", move)
+  }
+
+  for hour in 0..24 {
+    send(counter, "POST", "/seasons/big/hours/2024-12-31/{hour}/count", count)
+  }
 
   // All of the hours tie, so the earliest are selected.
   send(reviewer, "POST", "/seasons/big/selections", `{"hours":1000}`)
@@ -196,6 +206,8 @@ fn main() {
     manager.get_json<json.Tree>("/seasons/big/weeks/2/hours").at("hours").items().count() == 168,
     "hours are missing",
   )
+  moves = manager.get_json<json.Tree>("/seasons/big/last_day")
+  check(moves.at("changes").items().count() == 100, "moves are missing")
   totals = manager.get_json<json.Tree>("/seasons/big/totals")
   total = totals.at("totals").at(species(19))
   check(total.at("observed").at("net").int() == (366 - 36 - 7) * 24 * 999_999, "observed is wrong")
