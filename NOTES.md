@@ -4,6 +4,7 @@
 
 - **Should a season whose last week is short, and certified, be able to run longer?** Here it can't, and the move is refused as `certified`. The new days would join that week with no count or ruling, against rules 5 and 6. So while a run may be late, leave a short last week uncertified. Allowing it would take a way to reopen a week, with a second person's approval.
 - **Should a season be able to end before an hour that has a record?** Here it can't, even if that's only a gap or a ruling on one. The record would drop out of every reply, against rule 7, and couldn't come back, since added days start with nothing reported. So one stray report after the ladder has closed keeps its day in the season, and the hours up to it need rulings.
+- **Should a move be refused if it would make a certified hour `decisive`?** Here it isn't, since stakes are judged when a week is certified. So a manager could add days, certify a week whose hours no longer matter as much, and move back to a final result that rests on them unread. Both moves are listed, and an audit can still read those hours.
 
 ## Rules that must always hold
 

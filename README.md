@@ -72,6 +72,7 @@ Bodies are JSON. `S` is `/seasons/:name`, and `H` is `S/hours/:date/:hour`, with
 | `POST /logout`, `/password` | any account | The second takes `old_password` and `new_password` |
 | `PUT /people/:id` | manager | `role`: `counter`, `reviewer`, `biologist`, `manager` or null |
 | `POST /seasons` | manager | `name`, `first_day`, `last_day`, `species`: `[{name, target?}]`, `utc_offset_minutes?`, `margins?`: `{clear, murky, estimate}`, `rereads_per_week?` |
+| `POST S/last_day` | manager | `last_day`, `reason`. Replies as `GET S/last_day` does |
 | `POST H/count` | counter | `water`: `clear` or `murky`, `fish`: `{SPECIES: {up, down}}`, and a `reason` if it corrects a count |
 | `POST H/gap` | counter | `cause`: `murky_water` or `outage`, and a `reason` if it replaces a count |
 | `POST S/selections` | all but counters | `hours`: how many more to select, `week?` |
@@ -84,6 +85,7 @@ Bodies are JSON. `S` is `/seasons/:name`, and `H` is `S/hours/:date/:hour`, with
 | `POST S/amendments/:id/decision` | manager | `verdict`: `approved` or `rejected`, `reason?` |
 | `GET /people`, `/seasons` | every role | |
 | `GET S/rereads` | every role | The hours that wait for a second reader, audits included, most important first |
+| `GET S/last_day` | all but reviewers | `last_day`, and its `changes`, oldest first: `[{from, to, reason, by}]` |
 | `GET S/totals` | all but reviewers | Each species' totals, and whether its target is `met`, `undecided` or `missed` |
 | `GET S/weeks`, `S/weeks/:week` | all but reviewers | Status, totals and revision, and what's left to do or, once it's certified, `outdated_estimates` and `audits` |
 | `GET S/weeks/:week/hours`, `H`, `H/history` | all but reviewers | Each hour's status, revision and figures, and who did what to it |
@@ -103,7 +105,7 @@ Any list of fish has to give each of the season's species. A season has up to 36
 | a gap | estimated: the mean of the same hour on the two nearest observed days each side, within seven days | its net, give or take 50%, stretched to take in each of those days' ranges |
 | ruled on or amended | what the biologist gave | what the biologist gave |
 
-The percentages are the season's `margins`, so the totals are bounds under those, and not a confidence interval. A target is met when the low total reaches it, and missed when every hour of the season has a figure and the high total is short of it. Either can change until `is_final` is true, and after that only by an amendment.
+The percentages are the season's `margins`, so the totals are bounds under those, and not a confidence interval. A target is met when the low total reaches it, and missed when every hour of the season has a figure and the high total is short of it. Either can change until `is_final` is true, and after that only by an amendment, or a move of the last day that adds a week.
 
 An `undecided` target shows `rereads_to_settle`: the fewest `counted` or `selected` hours, certified or not, that would make it `met` or `missed` if each became exact at its net and no other figure moved. It's left out if no number would do.
 
@@ -124,7 +126,7 @@ An hour ranks by the species for which it ranks highest. What it could change, o
 
 **The ends of an hour's range take rulings as fixed.** So a count that was corrected after a ruling may not be `decisive`, though a reading within its new margin would reopen that ruling and change an outcome.
 
-A week can be certified when `rereads_per_week` of its hours (8 by default) have been selected, and so has each one that's `decisive`, none is waiting for a reader, and every difference and gap has a ruling that isn't outdated. Stakes are judged at that moment. So an hour that only becomes decisive later, as when a count in another week is corrected, doesn't reopen its week, and a final result can rest on it unread, unless someone asks for an audit.
+A week can be certified when `rereads_per_week` of its hours (8 by default) have been selected, and so has each one that's `decisive`, none is waiting for a reader, and every difference and gap has a ruling that isn't outdated. Stakes are judged at that moment. So an hour that only becomes decisive later, as when a count in another week is corrected or the last day is moved, doesn't reopen its week, and a final result can rest on it unread, unless someone asks for an audit.
 
 ## Audits
 
@@ -134,6 +136,14 @@ An audit takes the highest ranked `counted` hours of certified weeks that have n
 - A withdrawn hour can be audited again. An audit that's been read ends only when an amendment of its hour is approved, which also ends a waiting one.
 - A proposal `with_audits` gets each `agreed` hour of the week that it doesn't list, earliest first, as observed and exact. It's refused as `not_ready` if it leaves out a `waiting` or `disputed` hour of the week, or would change no hour.
 - An amendment is `stale` if one of its own hours has been reread since it was proposed.
+
+## Moving the last day
+
+A manager can move a season's last day either way, so long as it still lasts 1 to 366 days. Its weeks, estimates, totals and ranking then follow the new day. Added days start with nothing reported, and sending the present day changes nothing. Two kinds of move are refused, with a 409:
+- `certified`, if a certified week would gain or lose a day. **So once a short last week is certified, the season can't be made longer.** If the last week has all seven days, it can.
+- `recorded`, if an hour after the new day has a count, a gap or a ruling.
+
+**A move doesn't change a week's revision.** So if a manager reads a week while its unreported last days hold it up, and those are then dropped, that revision certifies the shorter week.
 
 ## What a reviewer can learn
 
@@ -160,11 +170,14 @@ Proved for every route that saves, and also checked on each change:
 - A ruling can't make a gap observed, or overrule two readings that agree. A ruling on a gap is stored with its sources, which are observed hours with the figures that they had. That they're the nearest ones, with none left out, is only tested.
 - Only a biologist or a manager starts an audit, and only of a counted hour in a certified week. It's read once, by a reviewer whose count isn't in the hour's history, and is `agreed` exactly when the two readings are the same.
 - An audit ends only as an amendment of its hour is approved, which always ends it, or by a manager while it's waiting. An amendment isn't approved over a reading that came after its proposal.
-- An hour's history, with its audit's steps, and a season's settings are never rewritten.
+- Only a manager moves a season's last day. Each move is stored with both days, a reason and that manager's id. It leaves no recorded hour beyond the last day, and each certified week with the same hours.
+- An hour's history, with its audit's steps, a season's moves, and its settings other than the last day are never rewritten.
 
 Checked on each change, but not proved: each step of an hour or its audit is added to its history, and each new entry says what that became and who made it.
 
 Proved of the ruling route: it saves nothing unless it's sent the hour's present revision. For an hour that has a reading, that's its number of steps, which no revision from an earlier step can equal, short of 2^48 steps. That a gap's revision follows its sources is only tested, and rests on a 48-bit hash of them.
+
+Proved of the function that moves a last day: unless it's refused, the season ends on the day that was sent, and any move that's stored has the reason that was sent. It changes no other season, and no hour, certificate, amendment or audit. A refusal, or sending the present day, changes nothing. That it refuses no other moves than those above is only tested.
 
 Proved of audits: the functions that start, read and withdraw them change only the audits' own tables. A proposal `with_audits` that isn't refused keeps the hours that it lists first, and has every audited hour of its week, with each unlisted one agreed, observed and exact. That it gets no others, and their order, is only tested.
 
@@ -176,7 +189,7 @@ Proved, from the stored hours to the record that `GET S/totals` returns:
 - Each number is what the stored hours add by the table above, plus the estimates for their gaps. No recorded hour is left out, but for a ruling that's outdated in an uncertified week, which is estimated as a gap. No estimate is among the observed fish.
 - A ruling is outdated exactly when its stored sources make it so by the rule above, and `is_final` is never true while one is, or while an audit is `waiting` or `disputed`.
 - Each net is upstream minus downstream, and the two nets together lie between the low and the high.
-- A target is `met` exactly when its own species' low total, as shown, reaches it. It's `missed` exactly when every hour has a figure and the high total is short of it.
+- A target is `met` exactly when its own species' low total, as shown, reaches it. It's `missed` exactly when every hour up to the present last day has a figure and the high total is short of it.
 - A gap's neighbors are the two nearest observed days on each side, within seven days, and it has an estimate whenever there's one. The estimate is their rounded mean, with the range in the table. Apart from an outdated ruling, no other hour depends on its neighbors, and a dispute never raises an hour's low.
 
 Proved of what's sent: each figure in a count, a second reading, a ruling or an amendment is read as it was given, under its own species.
@@ -197,11 +210,12 @@ Proved:
 - The calendar: how many hours a season has, which of them are over, and the date that's shown for each.
 - The totals of a week that isn't certified, its `status` and `backlog`, a certified week's `outdated_estimates` and `audits`, and that `is_final` is otherwise true just when every week is certified.
 - `rereads_to_settle`, which is compared with trying every set of a day's hours.
+- How a season's moves are listed, and their order.
 - How an audit is shown in an hour and its history, and the number that a withdrawal replies with.
 - Who may read what. A test tries every route as each role, and fails if a reviewer may call a new one. Another compares the replies that a reviewer gets under different first counts. Nothing checks how long a reply takes.
 - That a fresh proposal can be approved, and that a pending one goes stale when another is.
 - What survives races, crashes and disk faults.
 
-The totals and the ranking are also compared with plain models. One settles each hour and estimates the whole season again, to check that only a `decisive` hour can undo a met target by having no fish, with the rulings that are tied to it taken as uncertified, or change an outcome within its margin while the rulings stay as they are. Others draw work on a running server, and check which rulings are stale or outdated, which weeks are ready, and what audits and amendments do. test/run.stet takes the largest season through the built server, and audits every hour of another.
+The totals and the ranking are also compared with plain models. One settles each hour and estimates the whole season again, to check that only a `decisive` hour can undo a met target by having no fish, with the rulings that are tied to it taken as uncertified, or change an outcome within its margin while the rulings stay as they are. Others draw work on a running server, and check which rulings are stale or outdated, which weeks are ready, and what audits and amendments do. Another checks that a season that was moved shows just what one that was opened with its last day does. test/run.stet takes the largest season through the built server, and audits every hour of another.
 
 The service tells people apart by their accounts, so it can't stop a manager from giving one person two.

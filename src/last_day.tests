@@ -205,6 +205,19 @@ test "a move leaves a certified week's audits and pending amendments as they wer
   })
 }
 
+test "a move that makes a certified hour decisive doesn't reopen its week" with scenarios {
+  fall.with_season(7, 205, 0, team => {
+    fall.count_quiet_hours(team, 7, (_, _) => false)
+    for hour in 0..2 { _ = fall.count(team, 1, hour, 100) }
+    expect fall.show_week(team, 1).int_at("backlog.hours_to_select") == 2
+
+    // While some hours have no figure, no reading could make the target missed.
+    expect end_on(team, 30).status() == 200 and fall.certify(team, 1).status() == 201
+    expect end_on(team, 7).status() == 200 and is_final(team)
+    expect fall.audit(team, 1).text_at("hours.0.stake") == "decisive"
+  })
+}
+
 test "of a move and a count on a day that it drops, only one goes through" with scenarios {
   fall.with_season(2, 150, 0, team => {
     replies = simulate(only: [], () => tasks.map_index(2, i => {
