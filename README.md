@@ -155,58 +155,64 @@ A reviewer is never sent a number of fish, but the second reading isn't wholly b
 
 ## What's proved, and what's only tested
 
-The proofs cover calls that return, and take the store's word for its tables.
+The proofs say nothing of a request that crashes or never finishes, and they assume that the storage library works. Many of the rules below share two gaps:
+- **That the fish that are stored are the ones that were sent is only tested.** So is storing them under the right hour, and as observed or estimated. The rules are proved of what's stored.
+- **An hour's rank, and whether it's `decisive`, are only partly proved.** Both depend on how far the hour would move the estimates and rulings that are made from it, and working that out is only tested.
 
 ### Stored data
 
 Proved for every route that saves, and also checked on each change:
-- Only a manager certifies a week. None of its hours is then waiting for a reader or a ruling, and `rereads_per_week` of them have been reread or ruled on after selection, or else every counted hour has.
-- At that moment, none of the week's rulings is outdated, and none of its hours that were read just once is ranked `decisive`.
+- Only a manager certifies a week. At that moment, none of its hours is waiting for a reader or a ruling, none of its rulings is outdated, and none of its hours that were read just once is `decisive`.
+- At least `rereads_per_week` of its hours have then had a second look, or else every counted hour has. That's a second reading, or a ruling on a selected hour.
 - A certificate's totals are the sums of its week's hours, when it's made and after each amendment.
 - A certified week's hours and totals change only as an amendment is approved. A biologist proposes it, and a manager who is another person decides it, once.
-- A proposal changes hours of one certified week, each once. Its totals before are the certificate's, and its totals after are what its changes come to.
-- An approval makes all of its changes and no others, and moves the totals with them. It's never saved once the week's revision or totals differ from those proposed from. That rests on the route testing the proposal again at each approval.
+- A proposal lists hours of one certified week, and none twice. It holds the week's certified totals, and the totals that its changes would give.
+- An approval makes all of its changes and no others, and moves the totals with them. It's refused if the week's revision or totals have changed since the proposal, which is checked on every approval.
 - Only a counter counts, a reviewer rereads and a biologist rules. A selection and a second reading both keep the first count. A reviewer never rereads an hour whose history shows that they counted it.
-- A ruling can't make a gap observed, or overrule two readings that agree. A ruling on a gap is stored with its sources, which are observed hours with the figures that they had. That they're the nearest ones, with none left out, is only tested.
+- A ruling can't make a gap observed, or overrule two readings that agree.
+- A ruling on a gap is stored with its sources, which are observed hours with the figures that they had then. Finding all the right sources is only tested, and a ruling can't be outdated by one that was left out.
 - Only a biologist or a manager starts an audit, and only of a counted hour in a certified week. It's read once, by a reviewer whose count isn't in the hour's history, and is `agreed` exactly when the two readings are the same.
-- An audit ends only as an amendment of its hour is approved, which always ends it, or by a manager while it's waiting. An amendment isn't approved over a reading that came after its proposal.
+- Approving an amendment of an hour ends its audit. The only other way to end one is for a manager to withdraw it while it's waiting.
+- An amendment isn't approved if one of its hours has been reread since it was proposed.
 - Only a manager moves a season's last day. Each move is stored with both days, a reason and that manager's id. It leaves no recorded hour beyond the last day, and each certified week with the same hours.
-- An hour's history, with its audit's steps, a season's moves, and its settings other than the last day are never rewritten.
+- An hour's history and a season's list of moves are never rewritten. A season's settings never change, except for its last day.
 
-Checked on each change, but not proved: each step of an hour or its audit is added to its history, and each new entry says what that became and who made it.
+Checked on each change, but not proved: each step of an hour or its audit is added to its history, and the entry says what changed and who changed it.
 
-Proved of the ruling route: it saves nothing unless it's sent the hour's present revision. For an hour that has a reading, that's its number of steps, which no revision from an earlier step can equal, short of 2^48 steps. That a gap's revision follows its sources is only tested, and rests on a 48-bit hash of them.
+Proved of rulings: one is saved only if it names the hour's present revision. Once an hour has a reading, its revision is the number of steps in its history, so a biologist who read it before the last step is refused. That a gap's revision changes with its sources is only tested. It uses a hash, which could miss a change by a chance of 1 in 2^48.
 
-Proved of the function that moves a last day: unless it's refused, the season ends on the day that was sent, and any move that's stored has the reason that was sent. It changes no other season, and no hour, certificate, amendment or audit. A refusal, or sending the present day, changes nothing. That it refuses no other moves than those above is only tested.
+Proved of moving a last day: unless that's refused, the season ends on the day that was sent, and the move keeps the reason that was sent. It changes no other season, and no hour, certificate, amendment or audit. A refusal, or sending the present day, changes nothing. That every allowed move succeeds is only tested.
 
-Proved of audits: the functions that start, read and withdraw them change only the audits' own tables. A proposal `with_audits` that isn't refused keeps the hours that it lists first, and has every audited hour of its week, with each unlisted one agreed, observed and exact. That it gets no others, and their order, is only tested.
+Proved of audits: starting, reading or withdrawing one changes nothing but audits and their history. A proposal `with_audits` keeps the hours that it lists, and is refused unless it can take in every other audited hour of the week. Those have to be `agreed`, and go in as observed and exact. Their order, and that no other hour is added, are only tested.
 
 A server that refused everything would keep these rules, so the tests take valid requests through every step. src/state.tests breaks each rule on purpose.
 
 ### Figures
 
-Proved, from the stored hours to the record that `GET S/totals` returns:
-- Each number is what the stored hours add by the table above, plus the estimates for their gaps. No recorded hour is left out, but for a ruling that's outdated in an uncertified week, which is estimated as a gap. No estimate is among the observed fish.
+Proved of `GET S/totals`:
+- Each total adds up all the stored hours by the table above, with estimates for the gaps. An outdated ruling counts as a gap, unless its week is certified. No estimate is among the observed fish.
 - A ruling is outdated exactly when its stored sources make it so by the rule above, and `is_final` is never true while one is, or while an audit is `waiting` or `disputed`.
-- Each net is upstream minus downstream, and the two nets together lie between the low and the high.
+- Each net is upstream minus downstream, and the observed and estimated nets add up to a number between the low and the high.
 - A target is `met` exactly when its own species' low total, as shown, reaches it. It's `missed` exactly when every hour up to the present last day has a figure and the high total is short of it.
-- A gap's neighbors are the two nearest observed days on each side, within seven days, and it has an estimate whenever there's one. The estimate is their rounded mean, with the range in the table. Apart from an outdated ruling, no other hour depends on its neighbors, and a dispute never raises an hour's low.
+- A gap's neighbors are the two nearest observed days on each side, within seven days, and it has an estimate whenever there's one. The estimate is their rounded mean, with the range in the table. Only a gap or an outdated ruling takes its figures from its neighbors.
+- A dispute never raises an hour's low.
 
-Proved of what's sent: each figure in a count, a second reading, a ruling or an amendment is read as it was given, under its own species.
+Proved of the two functions that read fish from a request: they keep each figure as it was given, under its own species.
 
-Proved of the other replies: an hour and an amendment show each figure in the field for its basis, a history shows no estimate as observed, and a certified week shows its certificate's totals.
+Proved of the other replies: an hour and an amendment show observed fish as `observed` and estimated fish as `estimated`, a history shows no estimate as observed, and a certified week shows its certificate's totals.
 
 ### Second readings
 
 Proved:
-- The ranking has every hour that was read just once, and no other. Given how far each would move the estimates and rulings that are made from it, it has the stake that's described above, over all the species, and they're in that order, ties included. How far it would move them is only tested.
+- The ranking has every `counted` or `selected` hour, audited or not, and no other. Apart from the gap noted at the top, their stakes and their order follow the rules for selecting hours, over all the species, ties included.
 - A selection takes the top of that ranking, leaving out hours that are already selected, certified or outside the week that was asked for. It selects and lists just those. An audit chooses in the same way among the counted hours of certified weeks that have no audit.
 - The queue is that ranking's hours that are selected or have a waiting audit.
-- The queue and a selection's reply depend on the counts only through which hours are listed, their order, their water and their stakes. The reply to a second reading, an audit's included, depends on the first only through whether they agree, and a refusal doesn't depend on its fish at all.
+- The queue and a selection's reply tell a reviewer nothing about the counts but which hours are listed, their order, their water and their stakes.
+- The reply to a second reading, an audit's included, tells nothing about the first count's fish but whether the two agree. A refusal doesn't even tell that.
 
 ### Only tested
 
-- That each handler passes the request's season, hour, caller and fish to those functions, and the JSON that's read into their records or made from them.
+- Reading and writing JSON, and that each route gives the proved code the right season, hour and caller.
 - The calendar: how many hours a season has, which of them are over, and the date that's shown for each.
 - The totals of a week that isn't certified, its `status` and `backlog`, a certified week's `outdated_estimates` and `audits`, and that `is_final` is otherwise true just when every week is certified.
 - `rereads_to_settle`, which is compared with trying every set of a day's hours.
@@ -216,6 +222,6 @@ Proved:
 - That a fresh proposal can be approved, and that a pending one goes stale when another is.
 - What survives races, crashes and disk faults.
 
-The totals and the ranking are also compared with plain models. One settles each hour and estimates the whole season again, to check that only a `decisive` hour can undo a met target by having no fish, with the rulings that are tied to it taken as uncertified, or change an outcome within its margin while the rulings stay as they are. Others draw work on a running server, and check which rulings are stale or outdated, which weeks are ready, and what audits and amendments do. Another checks that a season that was moved shows just what one that was opened with its last day does. test/run.stet takes the largest season through the built server, and audits every hour of another.
+The totals and the ranking are also compared with plain models. One changes each hour in turn and estimates the whole season again, to check that every hour that should be `decisive` is. Others send random work to a running server, and check which rulings are stale or outdated, which weeks are ready, and what audits and amendments do. Another checks that a season that was moved shows just what one that was opened with its last day does. test/run.stet takes the largest season through the built server, and selects every hour of another for an audit.
 
 The service tells people apart by their accounts, so it can't stop a manager from giving one person two.
