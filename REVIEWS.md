@@ -37,3 +37,28 @@ The owner has accepted these in earlier tickets. Each was tried, and could still
 - Three audits turn README.md's close season into `met` and final with just one of them read, if a plain amendment makes all three hours exact.
 - A day of murky counts of 0 is certified as exactly 0, and `missed`.
 - A reviewer sees the order of the first counts, and can narrow one down by sending false readings of other hours and watching its stake.
+
+## 2027-01-09, a second review, at daa6f4f
+
+**No bug found.** This review kept to what the one above doesn't list. It found more ways to reach a misleading final result within the written rules, and those are below.
+
+Tried on the built server:
+- **Upgrades.** Data was written by builds of b5cad36, 1979dca and e51bb74, and opened by this one, both directly and through each version in turn. No total, revision, queue, history or amendment changed, and work went on afterward. The oldest build refuses the newer data, and leaves it whole.
+- **Several species.** 2,092 drawn seasons matched a separate model on totals, outcomes, the queue's order and stakes, and `hours_to_select`. They had 2 to 5 species, fish going down, and margins from 0 to 100, and 512 were still running. None of their weeks was certified.
+- **Accounts.** Logging out, changing a password, other spellings of an id or a name, and a `MANAGER_NAME` that someone already has. A stored reply isn't replayed to another caller, or to a biologist who has become a reviewer, even after a kill.
+- **Edges.** A season's last hour ending while the server runs, 1,100 corrections of one hour, 300 moves, and seasons whose names begin alike. A gap's revision changed with each figure of each of its four sources, at 20 species. README.md's examples give what it says.
+- **Storage.** A data folder reached through a link, and a disk that stops taking writes, lost no acknowledged count. If the folder is deleted, moved or replaced while in use, writes get a 503, though one more count can be acknowledged first. `/healthz` still says `ok` then.
+- **Load.** With 366 days, 20 species and two hours in three ruled on, the slowest read took 0.12 s. With 24 callers reading without a pause, nothing failed: a read took up to 7 s, and a certification up to 1.3 s.
+
+### For the owner to decide
+
+Worst first, with the same settings as in the review above.
+
+1. **An amendment can be approved after the count that it was made from has been corrected, and nothing flags it afterward.** Eight days, target 500, with hour 6 unreported on September 1 to 7, and 40 in hour 6 of September 8. The seven estimates of 40 are accepted, and week 1 is certified. The 40 is changed to 400 by mistake, so the biologist proposes amending the seven to 400 (200 to 600). The count is put back to 40, and the total is 178.00 to 462.00, `missed`. The approval still succeeds, and the season ends final and **`met`**, at 1,438.00 to 4,242.00, with 40 fish observed and 2,800 estimated. That follows "An amended hour is never outdated", but a ruling sent that late would be refused as `stale`. Should the approval be too?
+2. **An amendment can overrule an audit's reading that neither person was shown.** In README.md's close season, the biologist sees three audits `waiting`. All three are then reread as 10, against first counts of 100. The biologist, who hasn't looked again, proposes each as exactly 100. A proposal names no revision, and the amendment that the manager is shown doesn't mention the audits. The season ends final and **`met`**, at 825.00 to 1,175.00, with no `disputed` audit left. Only the hours' histories show the readings. Rule 8 in NOTES.md prevents this for rulings alone, and rule 9 only if the proposal came first.
+3. **A target can be met on a biologist's typo, which is never selected or audited.** One day, target 300. Hour 6 is counted as 40, reread as 41, and ruled as exactly 410. The season is certified, final and `met`, and an audit of every hour leaves that one out. Should a ruling outside both readings need a second person?
+4. **An accepted estimate outlives nearer counts that contradict it** (a rule in NOTES.md). Seven days, target 550. Hour 6 is 400 on September 1, and its estimate of 400 on September 7 is accepted. That hour of September 2 to 6 is then counted as 0, and the 400 is reread alike. The season ends final and `met`, at 600.00 to 1,000.00, though the service would now estimate 0 for that gap.
+5. **A met target can rest on an unread count, if a certified ruling is lower than the service's estimate** (a rule in NOTES.md). Eight days, target 2,200. Hour 6 is 400 on September 8, and that hour of September 1 is ruled as 0 before the days between are counted. September 2 and 3 then have 1,000 each in that hour, reread alike. With week 1 certified, the 400 is `routine`, and the season ends final and `met`. Amending it to 0 gives `missed`.
+6. **Correcting a source's up and down doesn't reopen its estimates, if the net is still in range.** Seven days, target 300. Six estimates are accepted from a count of 1,100 up and 1,000 down, which is corrected to 100 up and none down, and reread alike. The season ends final and `undecided`, at -5,600.00 to 7,000.00, with 6,000 fish estimated going down and none seen.
+7. **A season stays final while an amendment is pending.** One day, target 300, certified with 400. A proposal to make that 4 shows in neither the totals nor the week, which still say `met` and final.
+8. **Someone who forgets their password and joins again, as NOTES.md says to, can reread their own count** once the new account is made a reviewer.
