@@ -72,9 +72,13 @@ pub fn figures(up: Int, low: Int, high: Int) -> Text {
 pub fn Seen.estimate(self) -> Text { json.encode(@estimated else panic("it has an estimate")) }
 
 // Rules on the hour without reading it again.
-pub fn rule(team: Team, seen: Seen, fish: Str) -> Reply {
-  body = "\{\"revision\":{seen.revision},\"reason\":\"why\",\"estimated\":{fish}}"
+pub fn rule(team: Team, seen: Seen, fish: Str, basis: Str = "estimated") -> Reply {
+  body = "\{\"revision\":{seen.revision},\"reason\":\"why\",\"{basis}\":{fish}}"
   team.biologist.post("/seasons/fall/hours/{seen.date}/{seen.hour}/ruling", body)
+}
+
+pub fn rule_exactly(team: Team, day: Int, hour: Int, up: Int) -> Reply {
+  rule(team, look(team, day, hour), figures(up, up, up), "observed")
 }
 
 pub fn accept(team: Team, seen: Seen) -> Reply { rule(team, seen, seen.estimate()) }

@@ -5,17 +5,19 @@ import ./fall { Seen }
 import ./team { figures, path, refusal, rule, Team, with_team }
 import ./wire { FishView }
 
-// Hour 6 of each of the first week's days but the first, from one reading.
-fn six_gaps(team: Team) -> List<Seen> {
-  fall.look_at_week(team, 1).filter(seen => seen.hour == 6 and seen.date != fall.date(1))
+// Hour 6 of each of the first week's days but the one that's counted, from one reading.
+fn six_gaps(team: Team, counted_day: Int = 1) -> List<Seen> {
+  fall.look_at_week(team, 1).filter(seen => seen.hour == 6 and seen.date != fall.date(counted_day))
 }
 
-fn accept_six(team: Team) {
-  for seen in six_gaps(team) { expect fall.accept(team, seen).status() == 201 }
+fn accept_six(team: Team, counted_day: Int = 1) {
+  for seen in six_gaps(team, counted_day) { expect fall.accept(team, seen).status() == 201 }
 }
 
-fn expect_six(team: Team, status: Str, fish: Str) {
-  expect six_gaps(team).count(seen => seen.status == status and seen.estimate() == fish) == 6
+fn expect_six(team: Team, status: Str, fish: Str, counted_day: Int = 1) {
+  expect six_gaps(team, counted_day)
+      .count(seen => seen.status == status and seen.estimate() == fish)
+    == 6
 }
 
 fn outcome(team: Team) -> Text { fall.show_totals(team).text_at("targets.coho.outcome") }
@@ -91,6 +93,34 @@ test "a ruling is outdated only while its source is outside its old range, or is
     _ = fall.count(team, 1, 6, 400)
     expect_six(team, "ruled", fall.figures(400, 200, 600))
     expect fall.show_totals(team).int_at("totals.coho.estimated.net") == 2_400
+  })
+}
+
+test "estimates that were accepted during a dispute don't outlast the ruling on it" with scenarios {
+  fall.with_season(7, 600, 0, team => {
+    fall.count_quiet_hours(team, 7, (_, hour) => hour == 6)
+    _ = fall.count(team, 7, 6, 400)
+    _ = fall.select(team, 1)
+    expect fall.reread(team, 7, 6, 100).text_at("status") == "disputed"
+    accept_six(team, counted_day: 7)
+    expect_six(team, "ruled", fall.figures(400, 100, 600), counted_day: 7)
+    expect team.biologist.get(fall.path(7, 6)).json_at("observed") == fall.figures(400, 100, 420)
+
+    for (up, status, estimated) in [
+      (380, "ruled", 2_400),
+      (379, "outdated", 2_274),
+      (100, "outdated", 600),
+    ] {
+      expect fall.rule_exactly(team, 7, 6, up).status() == 201
+      expect six_gaps(team, counted_day: 7).all(seen => seen.status == status)
+      expect fall.show_totals(team).int_at("totals.coho.estimated.net") == estimated
+    }
+
+    expect fall.show_week(team, 1).int_at("backlog.gaps_to_rule") == 6
+    expect refusal(fall.certify(team, 1)) == "409 not_ready"
+    accept_six(team, counted_day: 7)
+    expect fall.totals_in(fall.certify(team, 1)) == "100 observed, 600 estimated, 400.00 to 1000.00"
+    expect outcome(team) == "undecided" and fall.is_final(team)
   })
 }
 
