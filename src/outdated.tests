@@ -124,6 +124,34 @@ test "estimates that were accepted during a dispute don't outlast the ruling on 
   })
 }
 
+type Reading = Int where 12 <= it <= 28
+
+// Day 2 is ruled on before day 1 is reread, and day 3 afterward. Both estimates are of the first
+// count, so the second reading shouldn't let one outlast the other.
+test "a dispute lets no estimate stand that's further from the ruling than its count's margin" (
+  first: Reading,
+  is_murky: Bool,
+  second: Reading,
+  rulings: [Reading; 4],
+) with scenarios {
+  if first == second { return }
+  fall.with_season(3, none, 0, team => {
+    _ = fall.count(team, 1, 6, first, if is_murky { "murky" } else { "clear" })
+    _ = fall.select(team, 1)
+    expect fall.accept(team, fall.look(team, 2, 6)).status() == 201
+    _ = fall.reread(team, 1, 6, second)
+    expect fall.accept(team, fall.look(team, 3, 6)).status() == 201
+    expect [2, 3].all(day => fall.look(team, day, 6).status == "ruled")
+
+    for up in rulings {
+      expect fall.rule_exactly(team, 1, 6, up).status() == 201
+      stands = 100 * (up - first).abs() <= first * if is_murky { 25 } else { 5 }
+      status = if stands { "ruled" } else { "outdated" }
+      for day in [2, 3] { expect fall.look(team, day, 6).status == status }
+    }
+  })
+}
+
 test "a certified week keeps an outdated estimate, and isn't final until that's amended"
     with scenarios {
   fall.with_season(8, none, 0, team => {
