@@ -112,10 +112,11 @@ An `undecided` target shows `rereads_to_settle`: the fewest `counted` or `select
 **A counter who couldn't see should report a gap, and not 0.** A count of 0 has no range, even in murky water, so it's taken as certain.
 
 A ruling on a gap keeps its *sources*: the hours that the service would have estimated it from, whatever figures the biologist gave. It's *outdated* while a source is no longer observed, or has a net, for any species, outside the low and high that it had then.
+- A source that was disputed then keeps the low and high of its first reading alone, though the hour and its estimates show a range that takes in the second.
 - In a week that isn't certified, the hour's status is `outdated`, and it's a gap again until it's ruled on or counted, or its sources are put back. That adds nothing to its history or the week's revision.
 - **A week's revision doesn't move when a ruling holds again.** So if a manager reads a week while it's held up, and a source in another week is then put back, that revision certifies the biologist's figures and not the ones that were shown.
 - A certified week keeps its figures and statuses, and lists such hours in `outdated_estimates`. The season's `is_final` is false while any is listed. An amended hour is never outdated.
-- Rulings that were stored before sources were kept have none, and never become outdated.
+- Stored rulings keep the sources that they were given. Those from before sources were kept have none, and never become outdated.
 
 Hours are selected in this order:
 1. `decisive`: settling the hour at one end of its range would change an outcome, or a target that's met wouldn't be without this hour's fish. The widest range comes first.
@@ -170,7 +171,7 @@ Proved for every route that saves, and also checked on each change:
 - An approval makes all of its changes and no others, and moves the totals with them. It's refused if the week's revision or totals have changed since the proposal, which is checked on every approval.
 - Only a counter counts, a reviewer rereads and a biologist rules. A selection and a second reading both keep the first count. A reviewer never rereads an hour whose history shows that they counted it.
 - A ruling can't make a gap observed, or overrule two readings that agree.
-- A ruling on a gap is stored with its sources, which are observed hours with the figures that they had then. Finding all the right sources is only tested, and a ruling can't be outdated by one that was left out.
+- A ruling on a gap is stored with its sources, which are observed hours with the figures that they had then, or their first reading's if they were disputed. Finding all the right sources is only tested, and a ruling can't be outdated by one that was left out.
 - Only a biologist or a manager starts an audit, and only of a counted hour in a certified week. It's read once, by a reviewer whose count isn't in the hour's history, and is `agreed` exactly when the two readings are the same.
 - Approving an amendment of an hour ends its audit. The only other way to end one is for a manager to withdraw it while it's waiting.
 - An amendment isn't approved if one of its hours has been reread since it was proposed.

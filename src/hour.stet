@@ -74,6 +74,11 @@ pub fn Hour.only_count(self) -> Count? {
   if self is :counted(count) | :selected(count) { count } else { none }
 }
 
+// The hour as it was before its second reading, if that differed.
+pub fn Hour.without_dispute(self) -> Hour {
+  if self is :reread(first, second) and first.fish != second { :selected(first) } else { self }
+}
+
 // What an hour's own record adds to a total, by the table in README.md. A gap's estimate is apart
 // from this.
 pub spec fn Hour.adds(self, margins: Margins, species: Int, part: Part) -> Int {

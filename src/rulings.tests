@@ -138,6 +138,16 @@ test "a gap's revision follows its sources' figures, and not their steps or a re
   })
 }
 
+test "an estimate that was read before its source was disputed is stale" with scenarios {
+  fall.with_season(2, none, 8, team => {
+    _ = fall.count(team, 1, 6, 400)
+    _ = fall.select(team, 1)
+    seen = fall.look(team, 2, 6)
+    _ = fall.reread(team, 1, 6, 100)
+    expect refusal(fall.accept(team, seen)) == "409 stale"
+  })
+}
+
 test "a stale ruling gets any other refusal first" with scenarios {
   with_team(team => {
     _ = count(team.counter, 1, 0, 5, 0)

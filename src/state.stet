@@ -406,8 +406,8 @@ pub fn State.revision(self, name: Name, season: Season, week: Week) -> Int {
   steps
 }
 
-// The hours that the service would now estimate this one from, if it were a gap.
-pub fn State.sources(self, name: Name, season: Season, index: HourIndex) -> List<Source> {
+// The hours that the service would now estimate this one from if it were a gap, as they're shown.
+fn State.neighbors(self, name: Name, season: Season, index: HourIndex) -> List<Source> {
   claim every source in result {
     @hour(name, source.index).value(season.margins) == Value { basis: :observed, fish: source.fish }
   }
@@ -427,8 +427,26 @@ pub fn State.sources(self, name: Name, season: Season, index: HourIndex) -> List
   })
 }
 
+// Those hours, with the figures that an estimate is held to. A disputed hour's range takes in its
+// second reading, but the estimate is made from the first, and mustn't outlast a ruling against it.
+pub fn State.sources(self, name: Name, season: Season, index: HourIndex) -> List<Source> {
+  claim every source in result {
+    (hour, kept) = (@hour(name, source.index), Value { basis: :observed, fish: source.fish })
+    if hour is :reread(first, second) and first.fish != second {
+      Hour.counted(first).value(season.margins) == kept
+    } else {
+      hour.value(season.margins) == kept
+    }
+  }
+
+  @neighbors(name, season, index).map(neighbor => {
+    value = @hour(name, neighbor.index).without_dispute().value(season.margins)
+    Source { ..neighbor, fish: (value else panic("a neighbor is observed")).fish }
+  })
+}
+
 // What a ruling on the hour has to name. It changes with each of the hour's steps, and while it's
-// a gap that can be ruled on, with its sources.
+// a gap that can be ruled on, with its neighbors.
 pub fn State.hour_revision(self, name: Name, season: Season, index: HourIndex) -> Int {
   // So once an hour has a reading, no revision from before its last step is good for a ruling.
   claim result == @steps(name, index) or result >= source.least_fingerprint
@@ -439,7 +457,7 @@ pub fn State.hour_revision(self, name: Name, season: Season, index: HourIndex) -
   steps = @history.count_under((name, index))
   is_gap = @hour(name, index) is :missing | :gap(_) | :filled(_)
   if not is_gap or @is_certified(name, week_of(index)) { return steps }
-  steps + source.fingerprint(@sources(name, season, index))
+  steps + source.fingerprint(@neighbors(name, season, index))
 }
 
 spec fn State.steps(self, name: Name, index: Int) -> Int {
