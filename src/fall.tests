@@ -133,10 +133,14 @@ pub fn change(day: Int, hour: Int, basis: Str, fish: Str) -> Text {
   "\{\"date\":\"{date(day)}\",\"hour\":{hour},\"{basis}\":{fish}}"
 }
 
+pub fn propose_changes(team: Team, week: Int, changes: [Text]) -> Reply {
+  body = "\{\"reason\":\"why\",\"hours\":[{changes.join(",")}]}"
+  team.biologist.post("/seasons/fall/weeks/{week}/amendments", body)
+}
+
 // Proposes these figures for one hour, and returns the amendment's id.
 pub fn propose(team: Team, day: Int, hour: Int, basis: Str, fish: Str) -> Text {
-  body = "\{\"reason\":\"why\",\"hours\":[{change(day, hour, basis, fish)}]}"
-  team.biologist.post("/seasons/fall/weeks/{(day + 6) / 7}/amendments", body).text_at("id")
+  propose_changes(team, (day + 6) / 7, [change(day, hour, basis, fish)]).text_at("id")
 }
 
 pub fn approve(team: Team, id: Str) -> Reply {
@@ -146,6 +150,8 @@ pub fn approve(team: Team, id: Str) -> Reply {
 pub fn amend(team: Team, day: Int, hour: Int, basis: Str, fish: Str) {
   expect approve(team, propose(team, day, hour, basis, fish)).status() == 201
 }
+
+pub fn outcome(team: Team) -> Text { show_totals(team).text_at("targets.coho.outcome") }
 
 pub fn is_final(team: Team) -> Bool { show_totals(team).json_at("is_final") == "true" }
 

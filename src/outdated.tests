@@ -1,7 +1,7 @@
 // What becomes of a ruling on a gap when the hours that it came from change.
 import tasks
 import server/scenarios { kill, start }
-import ./fall { Seen }
+import ./fall { outcome, Seen }
 import ./team { figures, path, refusal, rule, Team, with_team }
 import ./wire { FishView }
 
@@ -19,8 +19,6 @@ fn expect_six(team: Team, status: Str, fish: Str, counted_day: Int = 1) {
       .count(seen => seen.status == status and seen.estimate() == fish)
     == 6
 }
-
-fn outcome(team: Team) -> Text { fall.show_totals(team).text_at("targets.coho.outcome") }
 
 // One count of 400, and six estimates that were accepted from it.
 fn with_typo(scene: fn(Team)) {
