@@ -95,3 +95,74 @@ test "an estimate rests on the other hours of its proposal, as they're amended" 
     expect totals(team) == "10 observed, 0 estimated, 10.00 to 10.00" and is_final(team)
   })
 }
+
+// The rest of this file amends hour 6 of week 1's last days, while that hour of week 2 is reported
+// again. Each was first counted as 20, with a range of 19 to 21.
+
+type Day = Int where 5 <= it <= 7
+type Later = Int where 8 <= it <= 9
+type Few = Int where 18 <= it <= 22
+
+// Each day's exact count, or none for an estimate.
+type Proposed = Map<Day, Few?> where not it.is_empty()
+
+// Each day's count, or none for a gap.
+type Reported = Map<Later, Few?>
+
+fn report(team: Team, reported: Reported) {
+  for day in 8..=9 {
+    up = reported.get(day) else some(20)
+    _ = if up is some(fish) {
+      fall.count(team, day, 6, fish)
+    } else {
+      fall.report_gap(team, day, 6)
+    }
+  }
+}
+
+// The days whose estimates have a source that has moved, by README.md.
+fn outdated_days(proposed: Proposed, reported: Reported) -> List<Int> {
+  estimated = proposed.filter((_, up) => up is none).keys().map(day => Int(day)).sorted()
+  moved = reported.filter((_, up) => up is not some(19..=21)).keys().map(day => Int(day))
+  estimated.filter(day => {
+    observed_after = [6, 7, 8, 9].filter(other => other > day and not estimated.has(other))
+    observed_after.first_items(2).any(source => moved.has(source))
+  })
+}
+
+test "no amended estimate is approved or final unless the counts that it came from stand" (
+  proposed: Proposed,
+  meanwhile: Reported,
+  afterward: Reported,
+) with scenarios {
+  set_time_limit(5m)
+  fall.with_season(9, none, 0, team => {
+    fall.count_quiet_hours(team, 9, (_, hour) => hour == 6)
+    for day in 1..=9 { _ = fall.count(team, day, 6, 20) }
+    _ = fall.certify(team, 1)
+    changes = proposed.map((day, count) => {
+      up = count else return fall.change(day, 6, "estimated", fall.figures(20, 10, 30))
+      fall.change(day, 6, "observed", fall.figures(up, up, up))
+    })
+
+    id = fall.propose_changes(team, 1, changes).text_at("id")
+    report(team, meanwhile)
+    if not outdated_days(proposed, meanwhile).is_empty() {
+      late = fall.approve(team, id)
+      expect late.status() == 409 and late.text_at("error") == "stale"
+      report(team, Reported())
+    }
+
+    expect fall.approve(team, id).status() == 201
+    expect_outdated(team, [])
+
+    report(team, afterward)
+    expect_outdated(team, outdated_days(proposed, afterward))
+    for day, up in afterward {
+      if up is none { _ = fall.accept(team, fall.look(team, day, 6)) }
+    }
+
+    expect fall.certify(team, 2).status() == 201
+    expect is_final(team) == outdated_days(proposed, afterward).is_empty()
+  })
+}

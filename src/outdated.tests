@@ -312,7 +312,8 @@ type Work =
 
 type Spell = List<Work> where it.size <= 12
 
-// For each gap that has a ruling, its sources' days and figures at the time.
+// For each gap that has a ruling, or hour that was amended to an estimate, its sources' days and
+// figures at the time.
 type Rulings = Map<Int, List<(Int, FishView)>>
 
 const ruled_fish = fall.figures(500, 500, 500)
@@ -356,9 +357,13 @@ fn carry_out(team: Team, work: Work, edit rulings: Rulings) {
       if fall.certify(team, week).status() == 201 { expect not is_held_up }
     }
     :amend(day, up, is_observed) => if is_certified(team, (day + 6) / 7) {
-      basis = if is_observed { "observed" } else { "estimated" }
-      fall.amend(team, day, 6, basis, fall.figures(up, up, up))
-      _ = rulings.swap_remove(day)
+      if is_observed {
+        fall.amend(team, day, 6, "observed", fall.figures(up, up, up))
+        _ = rulings.swap_remove(day)
+      } else {
+        rulings[day] = sources_of(all_hours(team), day)
+        fall.amend(team, day, 6, "estimated", ruled_fish)
+      }
     }
   }
 }
@@ -398,7 +403,9 @@ fn expect_as_modeled(team: Team, rulings: Rulings) {
       mean = if ups.is_empty() { none } else { some((2 * ups.sum() + ups.size) / (2 * ups.size)) }
       expect seen.estimated?.coho.up == mean
     } else if rulings.has(day) {
-      expect seen.status == "ruled" and seen.estimate() == ruled_fish
+      was_amended = team.biologist.get("{fall.path(day, 6)}/history").contains(`"amended"`)
+      expect seen.status == if was_amended { "amended" } else { "ruled" }
+      expect seen.estimate() == ruled_fish
     }
   }
 
