@@ -19,6 +19,7 @@
 9. A season is never final while an audit is waiting for its reader, or has found a difference that no approved amendment has settled. An amendment that was proposed before the reading can't settle it.
 10. Only a manager moves a season's last day, and each move says who made it and why.
 11. A target is never missed while an hour up to the present last day has no figure.
+12. A season is never final while a ruled or amended estimate is outdated.
 
 ## Other rules
 
@@ -29,7 +30,7 @@
 - An hour with no estimate adds nothing to any total, and the reply says how many there are. A target can be met while there are some, but not missed.
 - The ends of an hour's range needn't be whole fish, so an hour can be `decisive` by a fraction of one. Its estimates are made again from the nearest whole fish within its margin, each way.
 - "Without this hour's fish" means with none of any species. So a ruling that would be outdated by one species is replaced for all of them, and one that's outdated now but would then hold is counted as it was given.
-- An hour isn't `decisive` if replacing a certified ruling with the service's estimate would make up for its fish. If that count is then corrected, the target may stop being met until the ruling is amended.
+- An hour isn't `decisive` if replacing a certified ruling or an amended estimate with the service's estimate would make up for its fish. If that count is then corrected, the target may stop being met until the ruling is amended.
 - Two readings agree only if every species has the same upstream and the same downstream.
 - A reviewer can't reread an hour that they ever counted. Someone who was a counter, a biologist or a manager may have seen other people's counts before they became a reviewer.
 - A biologist may rule on a gap, a difference or a selected hour that can't be reread, and may revise a ruling until the week is certified. A ruling on a gap is always an estimate. Only its sources can make it outdated, and not a nearer day that's counted later. A ruling on a selected hour, or on a gap with no neighbors, has no sources.
@@ -41,7 +42,8 @@
 - The manager who certified a week may approve its amendments.
 - Approving an amendment makes the week's other pending ones stale. They can still be rejected, and have to be proposed again.
 - An amendment may replace an estimate with observed fish, as when a recording is found, and needs no second reader. It can still be approved after its biologist has left.
-- An amendment can move the estimates in a neighboring week that isn't certified, and can make rulings outdated, even in its own week.
+- An amendment can move the estimates in a neighboring week that isn't certified, and can make rulings and amended estimates outdated, even in its own week.
+- An amended estimate has sources even if its hour had been counted. One with no neighbors has none.
 - The reply to an audit's reading says `agreed` or `disputed`, as for any second reading, though the hour stays `counted`. Another reading of that hour is refused as `certified`.
 - An audit takes only hours that were read once and never amended, so an hour gets at most one audit reading. A withdrawal when nothing is waiting succeeds, with `withdrawn` 0.
 - A proposal without `with_audits` may list any of its week's hours, whatever their audits found, and may amend a waiting hour before it's read.

@@ -115,15 +115,16 @@ A ruling on a gap keeps its *sources*: the hours that the service would have est
 - A source that was disputed then keeps the low and high of its first reading alone, though the hour and its estimates show a range that takes in the second.
 - In a week that isn't certified, the hour's status is `outdated`, and it's a gap again until it's ruled on or counted, or its sources are put back. That adds nothing to its history or the week's revision.
 - **A week's revision doesn't move when a ruling holds again.** So if a manager reads a week while it's held up, and a source in another week is then put back, that revision certifies the biologist's figures and not the ones that were shown.
-- A certified week keeps its figures and statuses, and lists such hours in `outdated_estimates`. The season's `is_final` is false while any is listed. An amended hour is never outdated.
-- Stored rulings keep the sources that they were given. Those from before sources were kept have none, and never become outdated.
+- A certified week keeps its figures and statuses, and lists such hours in `outdated_estimates`. The season's `is_final` is false while any is listed.
+- An hour that an amendment gives as `estimated` has sources too. They're taken when it's proposed, with the proposal's other hours taken as amended, and approval is `stale` while it would be outdated at once. After that it stays `amended`, and counts as a certified ruling does. An hour that's amended as `observed` is never outdated.
+- Stored rulings keep the sources that they were given. Rulings and amendments from before theirs were kept have none, and never become outdated.
 
 Hours are selected in this order:
 1. `decisive`: settling the hour at one end of its range would change an outcome, or a target that's met wouldn't be without this hour's fish. The widest range comes first.
 2. `contested`: the hour is uncertain about a species whose target is undecided. The one that could make up the largest share of the shortfall comes first.
 3. `routine`: the widest range comes first.
 
-An hour ranks by the species for which it ranks highest. What it could change, or make up, includes the estimates that are made from it. Once a biologist has ruled on an estimate, that no longer moves within the hour's range. But in judging whether a met target rests on the hour, the rulings that would be outdated without its fish are taken as replaced by the service's estimates, even in certified weeks. A certified one that's already outdated counts only for its sources and its neighbors.
+An hour ranks by the species for which it ranks highest. What it could change, or make up, includes the estimates that are made from it. Once a biologist has ruled on an estimate, that no longer moves within the hour's range. But in judging whether a met target rests on the hour, the rulings that would be outdated without its fish are taken as replaced by the service's estimates, even in certified weeks, and so are amended estimates. A certified one that's already outdated counts only for its sources and its neighbors.
 
 **The ends of an hour's range take rulings as fixed.** So a count that was corrected after a ruling may not be `decisive`, though a reading within its new margin would reopen that ruling and change an outcome.
 

@@ -1,4 +1,5 @@
 // What becomes of an estimate in an amendment when the hours that it came from change.
+import tasks
 import server/scenarios { kill, start }
 import ./fall { is_final, outcome }
 import ./team { Team }
@@ -93,6 +94,33 @@ test "an estimate rests on the other hours of its proposal, as they're amended" 
 
     fall.amend(team, 2, 6, "observed", fall.figures(5, 5, 5))
     expect totals(team) == "10 observed, 0 estimated, 10.00 to 10.00" and is_final(team)
+  })
+}
+
+test "of an approval and a correction at the same time, the estimates are refused or flagged"
+    with scenarios {
+  with_typo((team, id) => {
+    replies = simulate(only: [], () => tasks.map_index(2, i => {
+      if i == 0 { fall.approve(team, id) } else { fall.count(team, 8, 6, 40) }
+    }))
+
+    expect replies[1].status() == 201
+    if replies[0].status() == 201 {
+      expect_outdated(team, first_week)
+    } else {
+      expect replies[0].text_at("error") == "stale"
+      expect_outdated(team, [])
+    }
+  })
+}
+
+test "an amended estimate is held to a disputed source's first reading" with scenarios {
+  with_typo((team, _) => {
+    _ = fall.select(team, 1)
+    expect fall.reread(team, 8, 6, 40).text_at("status") == "disputed"
+    fall.amend(team, 7, 6, "estimated", fall.figures(400, 40, 600))
+    expect fall.rule_exactly(team, 8, 6, 40).status() == 201
+    expect_outdated(team, [7])
   })
 }
 

@@ -191,11 +191,12 @@ fn propose(
     season = place.find_week(state, name, week)
     certificate = place.find_certificate(state, name, week)
     listed = read_changes(season, week, sent)
-    changes = if new.with_audits { with_audits(state, name, season, week, listed) } else { listed }
-    if changes.is_empty() {
+    given = if new.with_audits { with_audits(state, name, season, week, listed) } else { listed }
+    if given.is_empty() {
       fail error.conflict("That would change no hour.", code: "not_ready")
     }
 
+    changes = state.with_sources(name, season, given)
     id = tx.new_id()
 
     // No hour of a certified week depends on its neighbors, so only these hours move.
@@ -239,7 +240,7 @@ fn decide(
       fail error.forbidden("Nobody decides on their own amendment.", code: "own_amendment")
     }
 
-    if new.verdict is :approved { apply(edit state, tx, name, id, proposal) }
+    if new.verdict is :approved { apply(edit state, tx, name, season, id, proposal) }
     decided = Amendment {
       proposal,
       decision: Decision { verdict: new.verdict, by: state.signature(tx), reason: new.reason },
@@ -250,12 +251,19 @@ fn decide(
   })
 }
 
-fn apply(edit state: State, tx: Tx, name: Name, id: Str, proposal: Proposal) {
+fn apply(edit state: State, tx: Tx, name: Name, season: Season, id: Str, proposal: Proposal) {
   // Otherwise the totals that the manager is approving wouldn't be the ones that result, or a
   // reading that the biologist never saw would be overruled.
   if not state.is_current(name, id, proposal) {
     fail error.conflict(
       "The week has been amended, or one of these hours reread, since this was proposed.",
+      code: "stale",
+    )
+  }
+
+  if not state.sources_hold(name, season, proposal.changes) {
+    fail error.conflict(
+      "An hour that one of these estimates rests on has changed since this was proposed.",
       code: "stale",
     )
   }

@@ -18,7 +18,7 @@ pub fn Count.margin(self, margins: Margins) -> Percent {
   if @water is :murky { margins.murky } else { margins.clear }
 }
 
-fn Count.figures(self, margins: Margins) -> List<Figure> {
+pub fn Count.figures(self, margins: Margins) -> List<Figure> {
   margin = @margin(margins)
   @fish.map(passage => passage.give_or_take(margin))
 }
@@ -32,6 +32,15 @@ pub Filling is store.Row {
   fn upgrade(take old: List<Figure>) -> Filling { Filling { fish: old, sources: [] } }
 }
 
+// What an amendment gave for an hour, with the sources that an estimate had when it was proposed.
+pub data Amended { value: Value, sources: List<Source> }
+
+// The first version kept no sources here either.
+pub Amended is store.Row {
+  version = 2
+  fn upgrade(take old: Value) -> Amended { Amended { value: old, sources: [] } }
+}
+
 pub type Hour =
   | missing  // Nothing has been reported.
   | gap(Cause)
@@ -40,7 +49,7 @@ pub type Hour =
   | reread(first: Count, second: List<Passage>)
   | filled(Filling)  // A biologist has ruled on a gap's estimate.
   | ruled(Value)     // A biologist has ruled on an hour that was selected.
-  | amended(amendment: Text, value: Value)
+  | amended(amendment: Text, Amended)
 
 // The stage as people see it. Only a sheet can tell that a ruling is `outdated`.
 pub type Status =
@@ -74,9 +83,18 @@ pub fn Hour.only_count(self) -> Count? {
   if self is :counted(count) | :selected(count) { count } else { none }
 }
 
-// The hour as it was before its second reading, if that differed.
-pub fn Hour.without_dispute(self) -> Hour {
-  if self is :reread(first, second) and first.fish != second { :selected(first) } else { self }
+// Returns none unless the hour has two readings that differ, and no ruling.
+pub fn Hour.disputed_count(self) -> Count? {
+  if self is :reread(first, second) and first.fish != second { first } else { none }
+}
+
+// The hours that a biologist's estimate rests on. Observed fish rest on no other hour.
+pub fn Hour.sources(self) -> [Source] {
+  match self {
+    :filled(filling) => filling.sources
+    :amended(_, amended) if amended.value.basis is :estimated => amended.sources
+    else => []
+  }
 }
 
 // What an hour's own record adds to a total, by the table in README.md. A gap's estimate is apart
@@ -93,7 +111,7 @@ pub spec fn Hour.adds(self, margins: Margins, species: Int, part: Part) -> Int {
       if part is :low { min(once, exact) } else if part is :high { max(once, exact) } else { once }
     }
     :filled(filling) => Value { basis: :estimated, fish: filling.fish }.part(species, part)
-    :ruled(value) | :amended(_, value) => value.part(species, part)
+    :ruled(value) | :amended(_, Amended { value, .. }) => value.part(species, part)
   }
 }
 
@@ -108,7 +126,7 @@ pub fn Hour.value(self, margins: Margins) -> Value? {
   claim (result is none) == (self is :missing | :gap(_))
   claim if self is :filled(_) { result?.basis == :estimated }
   claim if self is :counted(_) | :selected(_) | :reread(_, _) { result?.basis == :observed }
-  claim if self is :ruled(value) | :amended(_, value) { result == value }
+  claim if self is :ruled(value) | :amended(_, Amended { value, .. }) { result == value }
   claim if result is some(value) {
     every species: Size, part: Part { value.part(species, part) == @adds(margins, species, part) }
   }
@@ -118,7 +136,7 @@ pub fn Hour.value(self, margins: Margins) -> Value? {
     :counted(count) | :selected(count) => Value { basis: :observed, fish: count.figures(margins) }
     :reread(first, second) => Value { basis: :observed, fish: compare(first, second, margins) }
     :filled(filling) => Value { basis: :estimated, fish: filling.fish }
-    :ruled(value) | :amended(_, value) => value
+    :ruled(value) | :amended(_, Amended { value, .. }) => value
   }
 }
 

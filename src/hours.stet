@@ -6,7 +6,7 @@ import server/http { Request, Response, SignedIn }
 import server/verbs { Verbs }
 import ./access
 import ./audit { AuditStatus }
-import ./hour { Cause, Hour, Status, Water }
+import ./hour { Amended, Cause, Hour, Status, Water }
 import ./place { Place }
 import ./season { HourIndex, HourOfDay, hours_per_day, Name, Season, Week }
 import ./sheet { Sheet }
@@ -102,7 +102,7 @@ data EntryView is Json {
 // Shows only what this entry added to the hour.
 fn entry_view(season: Season, entry: Entry) -> EntryView {
   claim if entry.hour is :missing | :gap(_) | :filled(_) { result.observed is none }
-  claim if entry.hour is :ruled(value) | :amended(_, value) {
+  claim if entry.hour is :ruled(value) | :amended(_, Amended { value, .. }) {
     wire.shows_fish(result.observed, :observed, season, value)
       and wire.shows_fish(result.estimated, :estimated, season, value)
   }

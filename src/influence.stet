@@ -42,18 +42,19 @@ pub fn of_hour(sheet: Sheet, index: Size, count: Count) -> List<Influence> {
 const no_fish = Passage { up: 0, down: 0 }
 
 // What would change around an hour if it had no fish of any species: the hours that would be
-// estimated afresh, and those whose outdated rulings would hold again. A certified ruling counts as
-// any other does, since it would have to be amended.
+// estimated afresh, and those whose outdated rulings would hold again. A certified ruling or an
+// amended estimate counts as any other ruling does, since it would have to be amended.
 data Emptied { gaps: List<Size> = [], restored: List<Size> = [] }
 
 fn effect_of_no_fish(sheet: Sheet, nearby: [Size], index: Size) -> Emptied {
   var emptied = Emptied {}
   for other in nearby {
     row = sheet.rows[other]
-    if row.hour is :filled(filling) and filling.sources.any(source => source.index == index) {
-      if not filling.sources.all(source => holds_without(sheet, source, index)) {
+    sources = row.hour.sources()
+    if sources.any(source => source.index == index) {
+      if not sources.all(source => holds_without(sheet, source, index)) {
         emptied.gaps.push(other)
-      } else if row.is_outdated {
+      } else if row.is_reopened() {
         emptied.restored.push(other)
       }
     } else if (row.is_gap() or row.is_outdated) and row.neighbors.has(index) {

@@ -415,8 +415,10 @@ fn expect_as_modeled(team: Team, rulings: Rulings) {
     == hours.sum(seen => seen.estimated?.coho.up else 0)
 }
 
-test "no ruling outlasts the figures that it came from, and no other is reopened" (spell: Spell)
-    with scenarios {
+test "no ruling outlasts the figures that it came from, and no other is reopened" (
+  certified_first: Week?,
+  spell: Spell,
+) with scenarios {
   set_time_limit(5m)
   fall.with_season(9, none, 0, team => {
     fall.count_quiet_hours(team, 9, (_, hour) => hour == 6)
@@ -424,6 +426,7 @@ test "no ruling outlasts the figures that it came from, and no other is reopened
       _ = fall.count(team, day, 6, if day >= 6 { 20 } else { 0 })
     }
 
+    if certified_first is some(week) { expect fall.certify(team, week).status() == 201 }
     var rulings = Rulings()
     for work in spell {
       carry_out(team, work, edit rulings)

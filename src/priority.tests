@@ -1,6 +1,6 @@
 import time { Date }
-import ./fish { Amount, Passage }
-import ./hour { Count, Filling, Hour }
+import ./fish { Amount, Passage, Value }
+import ./hour { Amended, Count, Filling, Hour }
 import ./season { Margins, Species, Week }
 import ./sheet { Row }
 import ./source { Source }
@@ -327,4 +327,16 @@ test "the ranking among gaps matches a plain model" (run: Run) {
       :routine => expect expected[i].0.0 == 3
     }
   }
+}
+
+test "an amended estimate counts as a certified ruling does" (run: Run) {
+  ruled = Run { ..run, is_week_1_certified: true }.sheet()
+  hours = ruled.rows.map(row => {
+    (:filled(Filling { fish, sources }), true) =
+      (row.hour, row.is_certified) else return copy row.hour
+    Hour.amended("id", Amended { value: Value { basis: :estimated, fish }, sources })
+  })
+
+  amended = Sheet(ruled.season, hours, [1])
+  expect ranked(amended) == ranked(ruled) and amended.outdated(1) == ruled.outdated(1)
 }

@@ -133,7 +133,8 @@ pub State is saved_state.Stored {
 
     fillings_keep_sources = hours.all_changes(before.hours, ((name, index), _, to) => {
       if to is some(:filled(filling)) {
-        seasons.get(name) is some(season) and filling.sources == before.sources(name, season, index)
+        seasons.get(name) is some(season)
+          and filling.sources == before.sources(name, season, index, [])
       } else {
         true
       }
@@ -234,10 +235,10 @@ pub State is saved_state.Stored {
     proved require kept_certificates_hold
 
     certified_hours_hold = hours.all_changes(before.hours, ((name, index), _, to) => {
-      if to is some(:amended(id, value)) {
+      if to is some(:amended(id, _)) {
         just_approved(before, after, name, id) is some(proposal)
           and proposal.week == week_of(index)
-          and proposal.changes.has(Change { index, value })
+          and proposal.changes.any(change => change.index == index and to == change.hour(id))
       } else {
         not after.is_certified(name, week_of(index))
       }
@@ -257,6 +258,30 @@ pub State is saved_state.Stored {
     )
     proved require kept_proposals_add_up
 
+    proposals_keep_sources = amendments.all_changes(before.amendments, ((name, _), from, to) => {
+      from is not none
+        or (to is some(new)
+          and seasons.get(name) is some(season)
+          and new.proposal.changes == before.with_sources(name, season, new.proposal.changes))
+    })
+
+    kept_proposals_keep_sources =
+      tx.keeps_rule("a proposed estimate keeps its sources as they were", proposals_keep_sources)
+    proved require kept_proposals_keep_sources
+
+    approved_estimates_hold = amendments.all_changes(before.amendments, ((name, id), _, _) => {
+      proposal = just_approved(before, after, name, id) else return true
+      seasons.get(name) is some(season) and proposal.changes.all(change => {
+        change.sources.all(
+          source => source.holds(after.hour(name, source.index).value(season.margins))
+        )
+      })
+    })
+
+    kept_approved_estimates_hold =
+      tx.keeps_rule("an approval leaves none of its estimates outdated", approved_estimates_hold)
+    proved require kept_approved_estimates_hold
+
     approvals_are_current = amendments.all_changes(before.amendments, ((name, id), _, _) => {
       if just_approved(before, after, name, id) is some(proposal) {
         before.is_current(name, id, proposal)
@@ -271,9 +296,7 @@ pub State is saved_state.Stored {
 
     approvals_are_whole = amendments.all_changes(before.amendments, ((name, id), _, _) => {
       proposal = just_approved(before, after, name, id) else return true
-      proposal.changes.all(
-        change => hours.get((name, change.index)) == some(:amended(id, change.value))
-      )
+      proposal.changes.all(change => hours.get((name, change.index)) == change.hour(id))
         and certificates.get((name, proposal.week)) is some(certificate)
         and certificate.amendment == id
         and certificate.totals == proposal.totals_after

@@ -46,7 +46,7 @@ fn take_ruling(edit state: State, tx: Tx, at: Place, new: NewRuling) -> Response
   claim if fails { identical(state, old state) }
 
   value = wire.read_value(at.season, new.observed, new.estimated)
-  sources = state.sources(at.name, at.season, at.index)
+  sources = state.sources(at.name, at.season, at.index, changes: [])
   next = state.hour(at.name, at.index).after_ruling(value, sources) catch refusal {
     fail match refusal {
       :not_observed => error.conflict("A gap can only be estimated.", code: "not_observed")

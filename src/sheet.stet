@@ -5,13 +5,13 @@ import ./hour { Hour, Status }
 import ./season { hours_per_week, Season, Week }
 import ./total { Total }
 
-// An hour has no value if it's a gap with no neighbors. Only a gap has `neighbors`, or a ruling
-// on one.
+// An hour has no value if it's a gap with no neighbors. Only a gap has `neighbors`, or an
+// estimate with sources.
 pub data Row {
   hour: Hour,
   value: Value?,
   neighbors: List<Size> = [],
-  is_outdated: Bool = false,  // It has a ruling, with a source that no longer holds.
+  is_outdated: Bool = false,  // It's an estimate, with a source that no longer holds.
   is_certified: Bool = false,
 }
 
@@ -54,7 +54,13 @@ pub spec fn Sheet.withdrawn(self, species: Int, part: Part) -> Int {
 
 // By README.md, where `known` has each hour's own value.
 spec fn is_outdated_by_rule(hour: Hour, known: [Value?]) -> Bool {
-  hour is :filled(filling) and any source in filling.sources {
+  sources = match hour {
+    :filled(filling) => filling.sources
+    :amended(_, amended) if amended.value.basis is :estimated => amended.sources
+    else => return false
+  }
+
+  any source in sources {
     not (known.get(source.index) is some(some(now))
       and now.basis is :observed
       and every species, then in source.fish {
@@ -67,7 +73,7 @@ spec fn is_outdated_by_rule(hour: Hour, known: [Value?]) -> Bool {
 fn is_outdated(hour: Hour, known: [Value?]) -> Bool {
   claim result == is_outdated_by_rule(hour, known)
 
-  hour is :filled(filling) and not filling.sources.all(source => source.holds(known[source.index]))
+  not hour.sources().all(source => source.holds(known[source.index]))
 }
 
 pub fn Sheet.new(season: Season, hours: [Hour], certified: [Week]) -> Sheet {
@@ -121,7 +127,10 @@ pub fn Sheet.new(season: Season, hours: [Hour], certified: [Week]) -> Sheet {
       is_certified: certified.any(week => week == index / hours_per_week + 1),
     }
 
-    if row.is_gap() or hour is :filled(_) { row.neighbors = estimate.neighbors(known, index) }
+    if row.is_gap() or not hour.sources().is_empty() {
+      row.neighbors = estimate.neighbors(known, index)
+    }
+
     if row.is_gap() { row.value = estimated(season, known, row.neighbors) }
 
     rows.push(row)
@@ -174,7 +183,7 @@ pub fn Sheet.week_rows(self, week: Week) -> [Row] {
   @rows[start..end]
 }
 
-// The week's hours whose rulings are outdated, earliest first.
+// The week's hours whose estimates are outdated, earliest first.
 pub fn Sheet.outdated(self, week: Week) -> List<Size> {
   claim every index, row in @rows {
     result.any(found => found == index)

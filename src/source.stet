@@ -1,4 +1,4 @@
-// The hours that a gap's estimate rests on.
+// The hours that an estimate rests on.
 import sha256
 import ./fish { Figure, Value }
 import ./season { HourIndex }

@@ -9,7 +9,7 @@ import ./audit { Audit }
 import ./backlog { Backlog }
 import ./estimate
 import ./fish { Part, Value }
-import ./hour { Hour }
+import ./hour { Amended, Hour }
 import ./priority { Candidate }
 import ./season { HourIndex, Name, Season, Week, week_of }
 import ./sheet { recorded, recorded_totals, Sheet }
@@ -41,7 +41,11 @@ pub data AuditEntry { audit: Audit?, by: Signature, reason: Reason? }
 // `amendment` is the last one that was approved. Earlier totals are kept in the amendments.
 pub data Certificate { by: Signature, totals: List<Total>, amendment: Text? = none }
 
-pub data Change { index: HourIndex, value: Value }
+// Only an estimate has `sources`, and one that was stored before they were kept has none.
+pub data Change { index: HourIndex, value: Value, sources: List<Source> = [] }
+
+// What the hour becomes, if the amendment with this id is approved.
+fn Change.hour(self, id: Str) -> Hour { :amended(id, Amended { value: @value, sources: @sources }) }
 
 pub data Proposal {
   week: Week,
@@ -229,16 +233,13 @@ pub fn State.amend_all(edit self, tx: Tx, name: Name, id: Str, proposal: Proposa
   claim @only_adds_steps_to(old self)
   claim every season: Name, index: HourIndex {
     identical(@hours.row((season, index)), (old @hours).row((season, index)))
-      or (season == name
-        and @hours.row((season, index)) is some(:amended(by, value))
-        and by == id
-        and proposal.changes.has(Change { index, value }))
+      or (season == name and proposal.changes.any(change => {
+        change.index == index and @hours.row((season, index)) == change.hour(id)
+      }))
   }
 
   claim if has_no_repeats(proposal.changes) {
-    every change in proposal.changes {
-      @hours.row((name, change.index)) == some(:amended(id, change.value))
-    }
+    every change in proposal.changes { @hours.row((name, change.index)) == change.hour(id) }
   }
 
   claim if @seasons.row(name) is some(season) and has_no_repeats(proposal.changes) {
@@ -251,7 +252,7 @@ pub fn State.amend_all(edit self, tx: Tx, name: Name, id: Str, proposal: Proposa
   }
 
   for change in proposal.changes {
-    @record(tx, name, change.index, :amended(id, change.value), proposal.reason)
+    @record(tx, name, change.index, change.hour(id), proposal.reason)
   }
 }
 
@@ -406,19 +407,39 @@ pub fn State.revision(self, name: Name, season: Season, week: Week) -> Int {
   steps
 }
 
-// The hours that the service would now estimate this one from if it were a gap, as they're shown.
-fn State.neighbors(self, name: Name, season: Season, index: HourIndex) -> List<Source> {
+// The hour's own value, if these changes were approved.
+fn State.value_with(
+  self,
+  name: Name,
+  season: Season,
+  index: HourIndex,
+  changes: [Change],
+) -> Value? {
+  changes.first_where(change => change.index == index)?.value
+    else @hour(name, index).value(season.margins)
+}
+
+// The hours that the service would estimate this one from, if it were a gap and these changes were
+// approved, as they'd be shown.
+fn State.neighbors(
+  self,
+  name: Name,
+  season: Season,
+  index: HourIndex,
+  changes: [Change],
+) -> List<Source> {
   claim every source in result {
-    @hour(name, source.index).value(season.margins) == Value { basis: :observed, fish: source.fish }
+    @value_with(name, season, source.index, changes)
+      == Value { basis: :observed, fish: source.fish }
   }
 
   var known = List<Value?>.filled(season.hour_count(), none)
   for other in estimate.within_reach(index, known.size) {
     invariant every i, value in known {
-      value is none or (i < 366 * 24 and value == @hour(name, i).value(season.margins))
+      value is none or (i < 366 * 24 and value == @value_with(name, season, i, changes))
     }
 
-    known[other] = @hour(name, other).value(season.margins)
+    known[other] = @value_with(name, season, other, changes)
   }
 
   estimate.neighbors(known, index).map(other => Source {
@@ -429,20 +450,45 @@ fn State.neighbors(self, name: Name, season: Season, index: HourIndex) -> List<S
 
 // Those hours, with the figures that an estimate is held to. A disputed hour's range takes in its
 // second reading, but the estimate is made from the first, and mustn't outlast a ruling against it.
-pub fn State.sources(self, name: Name, season: Season, index: HourIndex) -> List<Source> {
+pub fn State.sources(
+  self,
+  name: Name,
+  season: Season,
+  index: HourIndex,
+  changes: [Change],
+) -> List<Source> {
   claim every source in result {
-    (hour, kept) = (@hour(name, source.index), Value { basis: :observed, fish: source.fish })
-    if hour is :reread(first, second) and first.fish != second {
+    kept = Value { basis: :observed, fish: source.fish }
+    if @hour(name, source.index) is :reread(first, second) and first.fish != second {
       Hour.counted(first).value(season.margins) == kept
     } else {
-      hour.value(season.margins) == kept
+      @value_with(name, season, source.index, changes) == kept
     }
   }
 
-  @neighbors(name, season, index).map(neighbor => {
-    value = @hour(name, neighbor.index).without_dispute().value(season.margins)
-    Source { ..neighbor, fish: (value else panic("a neighbor is observed")).fish }
+  @neighbors(name, season, index, changes).map(neighbor => {
+    first = @hour(name, neighbor.index).disputed_count() else return copy neighbor
+    Source { ..neighbor, fish: first.figures(season.margins) }
   })
+}
+
+// Gives each estimate its sources, with the other hours taken as amended.
+pub fn State.with_sources(self, name: Name, season: Season, changes: [Change]) -> List<Change> {
+  changes.map(change => Change {
+    ..change,
+    sources: if change.value.basis is :estimated {
+      @sources(name, season, change.index, changes)
+    } else {
+      []
+    },
+  })
+}
+
+// Whether none of these changes would be outdated as soon as they were approved.
+pub fn State.sources_hold(self, name: Name, season: Season, changes: [Change]) -> Bool {
+  changes.all(change => change.sources.all(source => {
+    source.holds(@value_with(name, season, source.index, changes))
+  }))
 }
 
 // What a ruling on the hour has to name. It changes with each of the hour's steps, and while it's
@@ -457,7 +503,7 @@ pub fn State.hour_revision(self, name: Name, season: Season, index: HourIndex) -
   steps = @history.count_under((name, index))
   is_gap = @hour(name, index) is :missing | :gap(_) | :filled(_)
   if not is_gap or @is_certified(name, week_of(index)) { return steps }
-  steps + source.fingerprint(@neighbors(name, season, index))
+  steps + source.fingerprint(@neighbors(name, season, index, []))
 }
 
 spec fn State.steps(self, name: Name, index: Int) -> Int {
@@ -563,7 +609,7 @@ pub fn State.hours_with(
   (start, end) = season.span(week)
   List.filled_by(max(end - start, 0), i => {
     if changes.first_where(change => change.index == start + i) is some(change) {
-      Hour.amended(id, change.value)
+      change.hour(id)
     } else {
       @hour(name, start + i)
     }
@@ -584,7 +630,7 @@ spec fn State.amended_week(
 
 spec fn State.amended_hour(self, name: Name, index: Int, id: Str, changes: [Change]) -> Hour {
   at = changes.find_where(change => change.index == index) else return @stored_hour(name, index)
-  :amended(id, changes[at].value)
+  :amended(id, Amended { value: changes[at].value, sources: changes[at].sources })
 }
 
 // Whether the proposal starts from its certified week and its hours' readings as they are now,

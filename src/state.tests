@@ -349,7 +349,9 @@ test "a biologist proposes an amendment, and another person, a manager, decides 
 
 fn amend_hours(edit state: State, indexes: [HourIndex], value: Value = new_value) {
   tx = saved_state.fake_tx("manager", Moment.epoch())
-  for index in indexes { state.record(tx, "run", index, :amended("a", value), none) }
+  for index in indexes {
+    state.record(tx, "run", index, :amended("a", Amended { value, sources: [] }), none)
+  }
 }
 
 fn amend_totals(edit state: State, total: Total) {
@@ -368,7 +370,7 @@ test "a certified week takes just what an amendment proposed, as it's approved" 
   })
 
   expect is_kept == (verdict is :approved and observed == 100 and basis is :observed)
-  expect not may_step(with_pending_amendment(), "manager", :amended("a", new_value))
+  expect not may_step(with_pending_amendment(), "manager", changes_at([0])[0].hour("a"))
 }
 
 test "an approval changes all of its hours and no others, and the totals with them" {
@@ -402,6 +404,48 @@ test "an amendment isn't approved if it's stale, or leaves its week, or doesn't 
 
     expect is_kept == (proposal == fair)
   }
+}
+
+// Week 1 is certified, and its first hour's only neighbor is in week 2.
+fn with_later_neighbor(up: fish.Fish) -> State {
+  var state = with_team()
+  end_on(edit state, 8)
+  for index in 0..168 { state.hours.put(("run", index), filled(exactly(2))) }
+  state.hours.put(("run", 168), :reread(Count { water: :clear, fish: coho(up) }, coho(up)))
+  certify_as(edit state, "manager")
+  state
+}
+
+fn proposed_estimate(sources: List<Source>) -> Proposal {
+  Proposal {
+    ..fair_proposal("biologist"),
+    changes: [Change { index: 0, value: Value { ..new_value, basis: :estimated }, sources }],
+    totals_before: [total_of(0, 336)],
+    totals_after: [total_of(0, 384)],
+  }
+}
+
+test "a proposed estimate keeps its sources as they were" {
+  right = Source { index: 168, fish: exactly(20) }
+  sources = each(List<Source>(), [Source { ..right, fish: exactly(21) }], [right])
+  expect is_allowed(
+    with_later_neighbor(20),
+    "biologist",
+    state => add_proposal(edit state, proposed_estimate(sources)),
+  ) == (sources == [right])
+}
+
+test "an approval keeps its estimates' sources, and leaves none of them outdated" {
+  (now, is_kept) = (each(20, 21), each(false, true))
+  proposal = proposed_estimate([Source { index: 168, fish: exactly(20) }])
+  change = if is_kept { proposal.changes[0] } else { Change { ..proposal.changes[0], sources: [] } }
+  var before = with_later_neighbor(now)
+  add_proposal(edit before, proposal)
+  expect is_allowed(before, "manager", state => {
+    decide_as(edit state, "manager", :approved)
+    state.record(saved_state.fake_tx("manager", Moment.epoch()), "run", 0, change.hour("a"), none)
+    amend_totals(edit state, proposal.totals_after[0])
+  }) == (now == 20 and is_kept)
 }
 
 test "a clock that's set back hides no recorded hour" {
