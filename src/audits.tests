@@ -370,6 +370,58 @@ test "a waiting hour has to be listed too, and a listed hour keeps the figures t
   })
 }
 
+// Adds a field to an item of `hours`.
+fn with_field(change: Str, name: Str, value: Str) -> Text {
+  "{change[..change.size - 1]},\"{name}\":{value}}"
+}
+
+// As a biologist sends it, who saw this audit.
+fn seen_change(hour: Int, up: Int, seen: Str?) -> Text {
+  status = seen else return exact_change(hour, up)
+  with_field(exact_change(hour, up), "audit", "\"{status}\"")
+}
+
+// As an amendment shows it, if the hour had this second reading.
+fn shown_change(hour: Int, up: Int, reading: Int?) -> Text {
+  fish = reading else return exact_change(hour, up)
+  seen = seen_change(hour, up, if fish == 100 { "agreed" } else { "disputed" })
+  with_field(seen, "audit_reading", "\{\"coho\":\{\"up\":{fish},\"down\":0,\"net\":{fish}}}")
+}
+
+test "a proposal names the readings that it would replace, and its manager is shown them"
+    with scenarios {
+  with_close_season(team => {
+    audit_and_read(team, [10, 10, 100])
+    for seen in [(none, none), (some("waiting"), some("waiting")), (some("disputed"), none)] {
+      late =
+        fall.propose_changes(team, 1, [seen_change(0, 100, seen.0), seen_change(1, 100, seen.1)])
+      expect late.status() == 409 and late.text_at("error") == "stale"
+    }
+
+    expect team.manager.get("/seasons/fall/amendments").int_at("amendments.size") == 0
+
+    listed = [seen_change(0, 10, "disputed"), seen_change(1, 10, "disputed"), exact_change(9, 100)]
+    proposed = fall.propose_with_audits(team, 1, listed)
+    shown = [
+      shown_change(0, 10, 10),
+      shown_change(1, 10, 10),
+      shown_change(9, 100, none),
+      shown_change(2, 100, 100),
+    ]
+
+    (id, hours) = (proposed.text_at("id"), "[{shown.join(",")}]")
+    expect proposed.json_at("hours") == hours
+    expect team.manager.get("/seasons/fall/amendments/{id}").json_at("hours") == hours
+    expect fall.approve(team, id).json_at("hours") == hours
+    kill()
+    start([])
+    expect team.manager.get("/seasons/fall/amendments").json_at("amendments.0.hours") == hours
+
+    expect fall.totals_in(fall.show_totals(team)) == "820 observed, 0 estimated, 670.00 to 970.00"
+    expect fall.outcome(team) == "undecided" and is_final(team)
+  })
+}
+
 test "a proposal needs hours unless it's with audits" with scenarios {
   with_close_season(team => {
     audit_and_read(team, [100])
