@@ -442,23 +442,47 @@ type Work =
   | audit(Batch)
   | read(Early, agrees: Bool)
   | withdraw
-  | propose(Early)
-  | propose_with_audits(Early?)
+  | look
+  | propose(Early, looks_first: Bool)
+  | propose_with_audits(Early?, looks_first: Bool)
   | approve(newest: Bool)
 
 type Spell = List<Work> where it.size <= 14
 
-// A proposal's hours, each with its exact count.
-data Pending { id: Text, changes: List<(Int, Int)>, is_stale: Bool = false }
+// A proposal's hours, each with its exact count, and how they're shown.
+data Pending { id: Text, changes: List<(Int, Int)>, shown: Text, is_stale: Bool = false }
 
 type Model {
   audits: Map<Int, Text> = Map(),
+  seen: Map<Int, Text> = Map(),  // the audits, when the biologist last looked
   amended: Map<Int, Int> = Map(),
   pending: List<Pending> = [],
 }
 
 fn Model.hours(self, state: Str) -> List<Int> {
   @audits.filter((_, its) => its == state).keys().sorted()
+}
+
+fn Model.reading(self, hour: Int) -> Int? {
+  if @hours("agreed").has(hour) { 100 } else if @hours("disputed").has(hour) { 40 } else { none }
+}
+
+fn Model.listed(self, hour: Int) -> Text { seen_change(hour, 70, @seen.get(hour)) }
+
+fn Model.is_behind(self, hour: Int) -> Bool {
+  (@seen.has(hour) or @reading(hour) is not none) and @seen.get(hour) != @audits.get(hour)
+}
+
+// Checks the reply to a proposal of these changes, which listed the hours in `own`.
+fn Model.expect_proposal(edit self, reply: Reply, own: [Int], changes: List<(Int, Int)>) {
+  if own.any(hour => @is_behind(hour)) {
+    expect reply.status() == 409 and reply.text_at("error") == "stale"
+    return
+  }
+
+  shown = "[{changes.map(((hour, up)) => shown_change(hour, up, @reading(hour))).join(",")}]"
+  expect reply.json_at("hours") == shown
+  @pending.push(Pending { id: reply.text_at("id"), changes, shown })
 }
 
 fn Model.carry_out(edit self, team: Team, work: Work) {
@@ -488,10 +512,15 @@ fn Model.carry_out(edit self, team: Team, work: Work) {
       expect fall.withdraw(team).int_at("withdrawn") == @hours("waiting").size
       @audits.retain((_, state) => state != "waiting")
     }
-    :propose(hour) => @pending.push(Pending { id: propose(team, hour, 70), changes: [(hour, 70)] })
-    :propose_with_audits(listed) => {
+    :look => @seen = @audits
+    :propose(hour, looks_first) => {
+      if looks_first { @seen = @audits }
+      @expect_proposal(fall.propose_changes(team, 1, [@listed(hour)]), [hour], [(hour, 70)])
+    }
+    :propose_with_audits(listed, looks_first) => {
+      if looks_first { @seen = @audits }
       own: List<Int> = if listed is some(hour) { [hour] } else { [] }
-      reply = fall.propose_with_audits(team, 1, own.map(hour => exact_change(hour, 70)))
+      reply = fall.propose_with_audits(team, 1, own.map(hour => @listed(hour)))
       changes = own.map(hour => (hour, 70))
         + @hours("agreed").filter(hour => not own.has(hour)).map(hour => (hour, 100))
       if changes.is_empty()
@@ -500,8 +529,7 @@ fn Model.carry_out(edit self, team: Team, work: Work) {
         return
       }
 
-      expect hours_in(reply) == changes.map(change => change.0)
-      @pending.push(Pending { id: reply.text_at("id"), changes })
+      @expect_proposal(reply, own, changes)
     }
     :approve(newest) => {
       if @pending.is_empty() { return }
@@ -512,7 +540,7 @@ fn Model.carry_out(edit self, team: Team, work: Work) {
         return
       }
 
-      expect reply.status() == 201
+      expect reply.status() == 201 and reply.json_at("hours") == one.shown
       for edit other in @pending { other.is_stale = true }
       for (hour, up) in one.changes {
         @amended[hour] = up
@@ -522,17 +550,24 @@ fn Model.carry_out(edit self, team: Team, work: Work) {
   }
 }
 
-test "only an approval moves a figure, and no open audit is final" (spell: Spell) with scenarios {
+test "only an approval moves a figure, none hides a reading, and no open audit is final" (
+  first_agrees: Bool?,
+  spell: Spell,
+) with scenarios {
   set_time_limit(5m)
   with_close_season(team => {
-    // The first step makes the others likely to find something to do.
-    var model = Model {}
-    for work in [Work.audit(2)] + spell {
+    // The first steps make the others likely to find something to do.
+    var model = Model {}, first: List<Work> = [:audit(2)]
+    if first_agrees is some(agrees) { first.push(:read(0, agrees)) }
+    for work in first + spell {
       model.carry_out(team, work)
       (waiting, disputed) = (model.hours("waiting"), model.hours("disputed"))
       expect queued(team) == waiting
       expect audit_counts(team, 1) == (waiting.size, model.hours("agreed").size, disputed.size)
       expect is_final(team) == (waiting.is_empty() and disputed.is_empty())
+      for one in model.pending {
+        expect team.manager.get("/seasons/fall/amendments/{one.id}").json_at("hours") == one.shown
+      }
 
       (exact, murky) = (model.amended.values().sum(), 10 - model.amended.size)
       expect fall.totals_in(fall.show_totals(team))
