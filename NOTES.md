@@ -20,6 +20,7 @@
 10. Only a manager moves a season's last day, and each move says who made it and why.
 11. A target is never missed while an hour up to the present last day has no figure.
 12. A season is never final while a ruled or amended estimate is outdated.
+13. An amendment never replaces an audit's reading that its biologist and its manager weren't shown.
 
 ## Other rules
 
@@ -47,6 +48,7 @@
 - The reply to an audit's reading says `agreed` or `disputed`, as for any second reading, though the hour stays `counted`. Another reading of that hour is refused as `certified`.
 - An audit takes only hours that were read once and never amended, so an hour gets at most one audit reading. A withdrawal when nothing is waiting succeeds, with `withdrawn` 0.
 - A proposal without `with_audits` may list any of its week's hours, whatever their audits found, and may amend a waiting hour before it's read.
+- An `audit` that's sent is checked even if it isn't needed, so `waiting` is stale once that audit has been withdrawn. An agreed hour that `with_audits` adds needs none, since it takes the reading's fish.
 - `with_audits` is judged when the proposal is made. An audit that's selected or read later, of another hour, isn't added to it and doesn't stop its approval.
 - `rereads_to_settle` is for each target alone, and counts toward `missed` only once every hour has a figure. It counts an audited hour until that's amended, whatever the audit found. An audit goes by rank over all the species, so it may take more hours than that.
 - Once a season is opened, its last day is the only setting that can change.

@@ -60,7 +60,7 @@ call $meg POST $S/amendments/$id/decision '{"verdict":"approved"}'
 call $meg GET $S/totals                     # 825.00 to 1175.00, met and final
 ```
 
-Had a reading differed, the proposal would have had to list that hour, with the biologist's figures for it.
+Had a reading differed, the proposal would have had to list that hour, with the biologist's figures for it and `"audit":"disputed"`.
 
 ## Routes
 
@@ -81,7 +81,7 @@ Bodies are JSON. `S` is `/seasons/:name`, and `H` is `S/hours/:date/:hour`, with
 | `POST S/weeks/:week/certification` | manager | `revision`, from the week as it was read |
 | `POST S/audits` | biologist, manager | `hours`, `week?`, as for a selection, but of certified weeks |
 | `POST S/audits/withdrawal` | manager | `reason`. Ends the season's waiting audits, and replies with how many were `withdrawn` |
-| `POST S/weeks/:week/amendments` | biologist | `reason`, `hours`: `[{date, hour, observed or estimated}]`, `with_audits?`. If that's true, `hours` may be empty or left out |
+| `POST S/weeks/:week/amendments` | biologist | `reason`, `hours`: `[{date, hour, observed or estimated, audit?}]`, `with_audits?`. If that's true, `hours` may be empty or left out |
 | `POST S/amendments/:id/decision` | manager | `verdict`: `approved` or `rejected`, `reason?` |
 | `GET /people`, `/seasons` | every role | |
 | `GET S/rereads` | every role | The hours that wait for a second reader, audits included, most important first |
@@ -137,7 +137,10 @@ An audit takes the highest ranked `counted` hours of certified weeks that have n
 - No step moves a figure, a stake, a revision or a status. But `is_final` is false while any audit is `waiting` or `disputed`.
 - A withdrawn hour can be audited again. An audit that's been read ends only when an amendment of its hour is approved, which also ends a waiting one.
 - A proposal `with_audits` gets each `agreed` hour of the week that it doesn't list, earliest first, as observed and exact. It's refused as `not_ready` if it leaves out a `waiting` or `disputed` hour of the week, or would change no hour.
+- A listed hour takes `audit`, as the biologist saw it, and needs it once its audit has been read. The proposal is refused as `stale` if that's needed and left out, or isn't the hour's present one. Any other refusal comes first.
+- Wherever an amendment is shown, each of its hours whose audit had been read when it was proposed has `audit`, and that reading's fish in `audit_reading`. They stay after the decision.
 - An amendment is `stale` if one of its own hours has been reread since it was proposed.
+- An amendment that was stored before readings were kept shows none. If it's still pending, it's `stale` unless it gives each reread hour as observed, with that reading's fish.
 
 ## Moving the last day
 

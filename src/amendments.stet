@@ -6,7 +6,7 @@ import server/http { Request, Response, SignedIn }
 import server/saved_state { Tx }
 import server/verbs { Verbs }
 import ./access
-import ./audit { Audit }
+import ./audit { Audit, AuditStatus }
 import ./fish { Passage, Value }
 import ./place
 import ./season { HourIndex, HourOfDay, hours_per_day, hours_per_week, Name, Season, Week, week_of }
@@ -32,6 +32,8 @@ data ChangeView {
   hour: Int,
   observed: Map<Name, FishView>?,
   estimated: Map<Name, FishView>?,
+  audit: AuditStatus?,
+  audit_reading: Map<Name, FishView>?,
 }
 
 data DecisionView { verdict: Verdict, by: Signature, reason: Text? }
@@ -70,13 +72,22 @@ fn view(season: Season, id: Str, amendment: Amendment) -> AmendmentView {
       hour: change.index % hours_per_day,
       observed: wire.show_if(:observed, season, change.value),
       estimated: wire.show_if(:estimated, season, change.value),
+      audit: change.reading?.status(),
+      audit_reading: change.reading?.fish().map(fish => wire.show_passages(season, fish)),
     }),
     totals_before: wire.show_totals(season, proposal.totals_before),
     totals_after: wire.show_totals(season, proposal.totals_after),
   }
 }
 
-data SentChange { date: Date, hour: HourOfDay, observed: SentFigures?, estimated: SentFigures? }
+data SentChange {
+  date: Date,
+  hour: HourOfDay,
+  observed: SentFigures?,
+  estimated: SentFigures?,
+  audit: AuditStatus?,  // as the biologist saw it
+}
+
 type SentChanges = List<SentChange> where it.size <= hours_per_week, "must list 1 to 168 hours"
 data NewAmendment is Json { reason: Reason, hours: SentChanges?, with_audits: Bool = false }
 
@@ -178,6 +189,35 @@ fn exactly(fish: [Passage]) -> Value {
   Value { basis: :observed, fish: fish.map(passage => passage.give_or_take(0)) }
 }
 
+// A proposal's changes, with the listed hours first.
+fn draft(
+  state: State,
+  name: Name,
+  season: Season,
+  week: Week,
+  sent: SentChanges,
+  takes_audits: Bool,
+) -> List<Change> {
+  var changes = read_changes(season, week, sent)
+  if takes_audits { changes = with_audits(state, name, season, week, changes) }
+  if changes.is_empty() {
+    fail error.conflict("That would change no hour.", code: "not_ready")
+  }
+
+  for i, one in sent {
+    if not is_up_to_date(one.audit, state.audit(name, changes[i].index)) {
+      fail error.conflict("An hour's audit isn't the one that was given for it.", code: "stale")
+    }
+  }
+
+  state.with_grounds(name, season, changes)
+}
+
+// A biologist needn't mention an audit until it's been read.
+fn is_up_to_date(seen: AuditStatus?, audit: Audit?) -> Bool {
+  if seen is none { audit is none | some(:waiting) } else { seen == audit?.status() }
+}
+
 fn propose(
   caller: SignedIn<Text>,
   request: Request,
@@ -190,13 +230,7 @@ fn propose(
     access.permit(state, tx.user_id, :propose_amendment)
     season = place.find_week(state, name, week)
     certificate = place.find_certificate(state, name, week)
-    listed = read_changes(season, week, sent)
-    given = if new.with_audits { with_audits(state, name, season, week, listed) } else { listed }
-    if given.is_empty() {
-      fail error.conflict("That would change no hour.", code: "not_ready")
-    }
-
-    changes = state.with_sources(name, season, given)
+    changes = draft(state, name, season, week, sent, new.with_audits)
     id = tx.new_id()
 
     // No hour of a certified week depends on its neighbors, so only these hours move.
@@ -253,10 +287,10 @@ fn decide(
 
 fn apply(edit state: State, tx: Tx, name: Name, season: Season, id: Str, proposal: Proposal) {
   // Otherwise the totals that the manager is approving wouldn't be the ones that result, or a
-  // reading that the biologist never saw would be overruled.
+  // reading that one of them never saw would be overruled.
   if not state.is_current(name, id, proposal) {
     fail error.conflict(
-      "The week has been amended, or one of these hours reread, since this was proposed.",
+      "The week has been amended since, or one of these hours has a reading that this doesn't show.",
       code: "stale",
     )
   }

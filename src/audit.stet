@@ -21,3 +21,8 @@ pub fn Audit.status(self) -> AuditStatus {
     :disputed(_) => :disputed
   }
 }
+
+// Returns none until it's been read.
+pub fn Audit.fish(self) -> List<Passage>? {
+  if self is :agreed(fish) | :disputed(fish) { fish } else { none }
+}

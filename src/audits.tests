@@ -324,7 +324,7 @@ test "readings that agree settle a close season, once they're taken in" with sce
     (route, body) = ("/seasons/fall/weeks/1/amendments", `{"reason":"why","with_audits":true}`)
     proposed = team.biologist.post(route, body)
     expect proposed.json_at("hours")
-      == "[{[0, 1, 2].map(hour => exact_change(hour, 100)).join(",")}]"
+      == "[{[0, 1, 2].map(hour => shown_change(hour, 100, 100)).join(",")}]"
     expect fall.show_totals(team).text_at("targets.coho.outcome") == "undecided"
     expect fall.approve(team, proposed.text_at("id")).status() == 201
 
@@ -347,7 +347,7 @@ test "the readings that agree aren't taken in without one that doesn't" with sce
     expect not is_final(team)
     expect refusal(fall.propose_with_audits(team, 1, [])) == "409 not_ready"
 
-    proposed = fall.propose_with_audits(team, 1, [exact_change(1, 40)])
+    proposed = fall.propose_with_audits(team, 1, [seen_change(1, 40, "disputed")])
     expect hours_in(proposed) == [1, 0, 2]
     expect fall.approve(team, proposed.text_at("id")).status() == 201
     totals = fall.show_totals(team)
@@ -364,28 +364,23 @@ test "a waiting hour has to be listed too, and a listed hour keeps the figures t
     audit_and_read(team, [100, 100])
     _ = audit(team, 1)
     expect refusal(fall.propose_with_audits(team, 1, [exact_change(5, 7)])) == "409 not_ready"
-    listed = [exact_change(2, 7), exact_change(1, 8)]
+    listed = [exact_change(2, 7), seen_change(1, 8, "agreed")]
     expect fall.propose_with_audits(team, 1, listed).json_at("hours")
-      == "[{listed.join(",")},{exact_change(0, 100)}]"
+      == "[{exact_change(2, 7)},{shown_change(1, 8, 100)},{shown_change(0, 100, 100)}]"
   })
-}
-
-// Adds a field to an item of `hours`.
-fn with_field(change: Str, name: Str, value: Str) -> Text {
-  "{change[..change.size - 1]},\"{name}\":{value}}"
 }
 
 // As a biologist sends it, who saw this audit.
 fn seen_change(hour: Int, up: Int, seen: Str?) -> Text {
-  status = seen else return exact_change(hour, up)
-  with_field(exact_change(hour, up), "audit", "\"{status}\"")
+  fall.change(1, hour, "observed", fall.figures(up, up, up), seen)
 }
 
 // As an amendment shows it, if the hour had this second reading.
 fn shown_change(hour: Int, up: Int, reading: Int?) -> Text {
   fish = reading else return exact_change(hour, up)
   seen = seen_change(hour, up, if fish == 100 { "agreed" } else { "disputed" })
-  with_field(seen, "audit_reading", "\{\"coho\":\{\"up\":{fish},\"down\":0,\"net\":{fish}}}")
+  observed = "\{\"coho\":\{\"up\":{fish},\"down\":0,\"net\":{fish}}}"
+  "{seen.trim_suffix("}")},\"audit_reading\":{observed}}"
 }
 
 test "a proposal names the readings that it would replace, and its manager is shown them"
@@ -419,6 +414,46 @@ test "a proposal names the readings that it would replace, and its manager is sh
 
     expect fall.totals_in(fall.show_totals(team)) == "820 observed, 0 estimated, 670.00 to 970.00"
     expect fall.outcome(team) == "undecided" and is_final(team)
+  })
+}
+
+test "a proposal that's behind gets any other refusal first" with scenarios {
+  with_close_season(team => {
+    audit_and_read(team, [10, 10])
+    behind = exact_change(0, 100)
+    for (other, answer) in [
+      (behind, "400 repeated_hour"),
+      (fall.change(2, 0, "observed", fall.figures(1, 1, 1)), "400 wrong_week"),
+      (fall.change(1, 1, "observed", fall.figures(1, 2, 3)), "400 bad_figure"),
+      (seen_change(1, 10, "withdrawn"), "400 bad_request"),
+      (exact_change(2, 100), "409 not_ready"),
+      (seen_change(1, 10, "disputed"), "409 stale"),
+    ] {
+      expect refusal(fall.propose_with_audits(team, 1, [behind, other])) == answer
+    }
+  })
+}
+
+test "of a proposal and a reading of its hour at the same time, the reading is never overruled"
+    with scenarios {
+  with_close_season(team => {
+    _ = audit(team, 1)
+    replies = simulate(only: [], () => tasks.map_index(2, i => {
+      if i == 0 {
+        fall.propose_changes(team, 1, [seen_change(0, 100, "waiting")])
+      } else {
+        fall.reread(team, 1, 0, 40)
+      }
+    }))
+
+    expect replies[1].status() == 201
+    last = if replies[0].status() == 201 {
+      fall.approve(team, replies[0].text_at("id"))
+    } else {
+      replies[0]
+    }
+
+    expect refusal(last) == "409 stale" and not is_final(team)
   })
 }
 

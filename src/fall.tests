@@ -129,8 +129,9 @@ pub fn totals_in(reply: Reply) -> Text {
 }
 
 // An item in a proposal's `hours`.
-pub fn change(day: Int, hour: Int, basis: Str, fish: Str) -> Text {
-  "\{\"date\":\"{date(day)}\",\"hour\":{hour},\"{basis}\":{fish}}"
+pub fn change(day: Int, hour: Int, basis: Str, fish: Str, seen_audit: Str? = none) -> Text {
+  rest = if seen_audit is some(status) { ",\"audit\":\"{status}\"" } else { "" }
+  "\{\"date\":\"{date(day)}\",\"hour\":{hour},\"{basis}\":{fish}{rest}}"
 }
 
 pub fn propose_changes(team: Team, week: Int, changes: [Text]) -> Reply {
@@ -138,9 +139,10 @@ pub fn propose_changes(team: Team, week: Int, changes: [Text]) -> Reply {
   team.biologist.post("/seasons/fall/weeks/{week}/amendments", body)
 }
 
-// Proposes these figures for one hour, and returns the amendment's id.
+// Reads one hour, proposes these figures for it, and returns the amendment's id.
 pub fn propose(team: Team, day: Int, hour: Int, basis: Str, fish: Str) -> Text {
-  propose_changes(team, (day + 6) / 7, [change(day, hour, basis, fish)]).text_at("id")
+  seen = json.parse(team.biologist.get(path(day, hour)).body).at("audit").opt_text()
+  propose_changes(team, (day + 6) / 7, [change(day, hour, basis, fish, seen)]).text_at("id")
 }
 
 pub fn approve(team: Team, id: Str) -> Reply {

@@ -100,7 +100,8 @@ fn set_up_customer(name: Str) -> Customer {
 
   // The first settles the dispute, and takes in the hour that agreed.
   ids = [("observed", true), ("estimated", false)].map(((basis, with_audits)) => {
-    change = "\{\"date\":\"2027-02-01\",\"hour\":1,\"{basis}\":{figures(5, 4, 6)}}"
+    change =
+      "\{\"date\":\"2027-02-01\",\"hour\":1,\"audit\":\"disputed\",\"{basis}\":{figures(5, 4, 6)}}"
     body = "\{\"reason\":\"{name}\",\"with_audits\":{with_audits},\"hours\":[{change}]}"
     biologist.post("{week}/amendments", body).text_at("id")
   })

@@ -258,16 +258,18 @@ pub State is saved_state.Stored {
     )
     proved require kept_proposals_add_up
 
-    proposals_keep_sources = amendments.all_changes(before.amendments, ((name, _), from, to) => {
+    proposals_keep_grounds = amendments.all_changes(before.amendments, ((name, _), from, to) => {
       from is not none
         or (to is some(new)
           and seasons.get(name) is some(season)
-          and new.proposal.changes == before.with_sources(name, season, new.proposal.changes))
+          and new.proposal.changes == before.with_grounds(name, season, new.proposal.changes))
     })
 
-    kept_proposals_keep_sources =
-      tx.keeps_rule("a proposed estimate keeps its sources as they were", proposals_keep_sources)
-    proved require kept_proposals_keep_sources
+    kept_proposals_keep_grounds = tx.keeps_rule(
+      "a proposal keeps its hours' sources and readings as they were",
+      proposals_keep_grounds,
+    )
+    proved require kept_proposals_keep_grounds
 
     approved_estimates_hold = amendments.all_changes(before.amendments, ((name, id), _, _) => {
       proposal = just_approved(before, after, name, id) else return true

@@ -41,8 +41,21 @@ pub data AuditEntry { audit: Audit?, by: Signature, reason: Reason? }
 // `amendment` is the last one that was approved. Earlier totals are kept in the amendments.
 pub data Certificate { by: Signature, totals: List<Total>, amendment: Text? = none }
 
-// Only an estimate has `sources`, and one that was stored before they were kept has none.
-pub data Change { index: HourIndex, value: Value, sources: List<Source> = [] }
+// The last two fields are its grounds, as they were when it was proposed. One that was stored
+// before those were kept has neither.
+pub data Change {
+  index: HourIndex,
+  value: Value,
+  sources: List<Source> = [],  // an estimate's
+  reading: Audit? = none,      // the hour's audit, if that had been read
+}
+
+// Whether it would replace this audit's reading with other fish, and doesn't show it.
+fn Change.hides(self, audit: Audit?) -> Bool {
+  fish = (audit else return false).fish() else return false
+  @reading != audit
+    and (@value.basis is :estimated or @value.fish.map(figure => figure.passage) != fish)
+}
 
 // What the hour becomes, if the amendment with this id is approved.
 fn Change.hour(self, id: Str) -> Hour { :amended(id, Amended { value: @value, sources: @sources }) }
@@ -265,6 +278,12 @@ spec fn State.only_adds_steps_to(self, earlier: State) -> Bool {
 
 pub fn State.audit(self, name: Name, index: HourIndex) -> Audit? { @audits.get((name, index)) }
 
+// The hour's audit, if it's been read.
+pub fn State.reading(self, name: Name, index: HourIndex) -> Audit? {
+  audit = try @audit(name, index)
+  if audit is :waiting { none } else { audit }
+}
+
 pub fn State.is_audit_waiting(self, name: Name, index: HourIndex) -> Bool {
   @audit(name, index) is some(:waiting)
 }
@@ -383,9 +402,7 @@ pub fn State.end_audits(edit self, name: Name, changes: [Change]) {
 
 // Those of these hours whose audits have been read. An hour only gets one such reading.
 pub fn State.reread_in_audits(self, name: Name, changes: [Change]) -> List<HourIndex> {
-  changes
-    .map(change => change.index)
-    .filter(index => @audit(name, index) is some(:agreed(_) | :disputed(_)))
+  changes.map(change => change.index).filter(index => @reading(name, index) is not none)
 }
 
 pub spec fn State.only_adds_audit_steps_to(self, earlier: State) -> Bool {
@@ -472,8 +489,8 @@ pub fn State.sources(
   })
 }
 
-// Gives each estimate its sources, with the other hours taken as amended.
-pub fn State.with_sources(self, name: Name, season: Season, changes: [Change]) -> List<Change> {
+// Gives each change its reading, and each estimate its sources, with the others taken as amended.
+pub fn State.with_grounds(self, name: Name, season: Season, changes: [Change]) -> List<Change> {
   changes.map(change => Change {
     ..change,
     sources: if change.value.basis is :estimated {
@@ -481,6 +498,7 @@ pub fn State.with_sources(self, name: Name, season: Season, changes: [Change]) -
     } else {
       []
     },
+    reading: @reading(name, change.index),
   })
 }
 
@@ -644,12 +662,22 @@ pub fn State.is_current(self, name: Name, id: Str, proposal: Proposal) -> Bool {
     }
   }
 
+  // Nor does it replace a reading that its manager isn't shown.
+  claim every change in proposal.changes {
+    if result and @audits.row((name, change.index)) is some(:agreed(fish) | :disputed(fish)) {
+      change.reading == @audits.row((name, change.index))
+        or (change.value.basis is :observed
+          and change.value.fish.map(figure => figure.passage) == fish)
+    }
+  }
+
   season = @seasons.get(name) else return false
   certificate = @certificates.get((name, proposal.week)) else return false
   hours = @hours_with(name, season, proposal.week, id, proposal.changes)
   are_for_week(proposal.changes, season, proposal.week)
     and proposal.revision == @revision(name, season, proposal.week)
     and proposal.already_reread == @reread_in_audits(name, proposal.changes)
+    and not proposal.changes.any(change => change.hides(@audit(name, change.index)))
     and proposal.totals_before == certificate.totals
     and proposal.totals_after == recorded_totals(season, hours)
 }

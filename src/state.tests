@@ -521,18 +521,26 @@ test "only a manager withdraws an audit, and only before it's read" {
   expect not is_allowed(with_audit(audit), user, state => state.audits.remove(("run", 0)))
 }
 
-// Approves an amendment of the first hour alone.
-fn is_approval_allowed(audit: Audit, already_reread: List<HourIndex>, ends_audit: Bool) -> Bool {
-  var before = with_audit(audit)
-  proposal = Proposal {
+// That 50 fish were observed in the first hour, proposed while it had this audit.
+fn proposal_over(audit: Audit) -> Proposal {
+  reading = if audit is :waiting { none } else { some(audit) }
+  Proposal {
     ..fair_proposal("biologist"),
     revision: 1,
-    changes: changes_at([0]),
-    totals_before: before.week_totals("run", run_of(before), 1),
+    changes: [Change { index: 0, value: new_value, reading }],
+    totals_before: with_audit(audit).week_totals("run", run_of(with_team()), 1),
     totals_after: [total_of(50, 46)],
-    already_reread,
+    already_reread: if reading is none { [] } else { [0] },
   }
+}
 
+// As it would have been stored before readings were kept.
+fn without_reading(proposal: Proposal) -> Proposal {
+  Proposal { ..proposal, changes: changes_at([0]) }
+}
+
+fn is_approval_allowed(audit: Audit, proposal: Proposal, ends_audit: Bool = true) -> Bool {
+  var before = with_audit(audit)
   add_proposal(edit before, proposal)
   is_allowed(before, "manager", state => {
     decide_as(edit state, "manager", :approved)
@@ -544,10 +552,25 @@ fn is_approval_allowed(audit: Audit, already_reread: List<HourIndex>, ends_audit
 
 test "an amendment ends its hour's audit, and isn't approved if the reading came after it" {
   audit = each(Audit.waiting, :agreed(coho(20)), :disputed(coho(21)))
-  known: List<HourIndex> = if audit is :waiting { [] } else { [0] }
-  expect is_approval_allowed(audit, known, ends_audit: true)
-  expect not is_approval_allowed(audit, known, ends_audit: false)
-  expect is_approval_allowed(audit, [], ends_audit: true) == (audit is :waiting)
+  expect is_approval_allowed(audit, proposal_over(audit))
+  expect not is_approval_allowed(audit, proposal_over(audit), ends_audit: false)
+  expect is_approval_allowed(audit, proposal_over(:waiting)) == (audit is :waiting)
+}
+
+test "a proposal keeps its hours' readings as they were" {
+  audit = each(Audit.agreed(coho(20)), :disputed(coho(50)))
+  fair = proposal_over(audit)
+  for proposal in [without_reading(fair), proposal_over(:disputed(coho(22))), fair] {
+    expect is_allowed(with_audit(audit), "biologist", state => add_proposal(edit state, proposal))
+      == (proposal == fair)
+  }
+}
+
+test "a stored proposal that doesn't show a reading is approved only if it gives that reading's fish" {
+  up = each(21, 50)
+  audit = Audit.disputed(coho(up))
+  expect is_approval_allowed(audit, without_reading(proposal_over(audit))) == (up == 50)
+  expect not is_approval_allowed(audit, proposal_over(:waiting))
 }
 
 fn february(day: Int) -> Date { Date.of(2027, 2, day) else panic("that's a date") }
