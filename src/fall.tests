@@ -1,5 +1,5 @@
 // Helpers for scenes in a season called "fall", which starts on 2026-09-01 and has coho alone. No
-// fish go down.
+// fish go down, unless a count says so.
 import json { Json }
 import server/scenarios { Reply }
 import ./team { Team, with_team }
@@ -29,11 +29,18 @@ pub fn date(day: Int) -> Text { "2026-09-{day.zero_pad(2)}" }
 
 pub fn path(day: Int, hour: Int) -> Text { "/seasons/fall/hours/{date(day)}/{hour}" }
 
-fn coho(up: Int) -> Text { "\"fish\":\{\"coho\":\{\"up\":{up},\"down\":0}}" }
+fn coho(up: Int, down: Int) -> Text { "\"fish\":\{\"coho\":\{\"up\":{up},\"down\":{down}}}" }
 
 // This gives a reason, so it can also correct a count.
-pub fn count(team: Team, day: Int, hour: Int, up: Int, water: Str = "clear") -> Reply {
-  body = "\{\"water\":\"{water}\",\"reason\":\"why\",{coho(up)}}"
+pub fn count(
+  team: Team,
+  day: Int,
+  hour: Int,
+  up: Int,
+  water: Str = "clear",
+  down: Int = 0,
+) -> Reply {
+  body = "\{\"water\":\"{water}\",\"reason\":\"why\",{coho(up, down)}}"
   team.counter.post("{path(day, hour)}/count", body)
 }
 
@@ -42,7 +49,7 @@ pub fn select(team: Team, hours: Int) -> Reply {
 }
 
 pub fn reread(team: Team, day: Int, hour: Int, up: Int) -> Reply {
-  team.reviewer.post("{path(day, hour)}/reread", "\{{coho(up)}}")
+  team.reviewer.post("{path(day, hour)}/reread", "\{{coho(up, 0)}}")
 }
 
 pub data Coho is Json { coho: FishView }

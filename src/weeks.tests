@@ -142,6 +142,29 @@ test "a late count that meets the target alone is reread before its week is cert
   })
 }
 
+test "a count that misses the target alone is reread before its week is certified" with scenarios {
+  target = each(150, 1_050, 1_051)
+  fall.with_season(1, target, 0, team => {
+    for hour in 0..10 { _ = fall.count(team, 1, hour, 100) }
+    _ = fall.count(team, 1, 10, 0, down: 1_000)
+    fall.count_quiet_hours(team, 1, (_, hour) => hour <= 10)
+    expect fall.totals_in(fall.show_totals(team)) == "0 observed, 0 estimated, -100.00 to 100.00"
+    expect fall.outcome(team) == "missed"
+
+    to_select = fall.show_week(team, 1).int_at("backlog.hours_to_select")
+    if target == 1_051 {
+      expect to_select == 0 and fall.certify(team, 1).status() == 201
+      return
+    }
+
+    expect to_select == 1
+    expect refusal(fall.certify(team, 1)) == "409 not_ready"
+    selected = fall.select(team, 2)
+    expect [0, 1].map(i => (selected.int_at("hours.{i}.hour"), selected.text_at("hours.{i}.stake")))
+      == [(10, "decisive"), (0, "routine")]
+  })
+}
+
 test "a decisive hour holds up only its own week, and doesn't reopen one that's certified"
     with scenarios {
   fall.with_season(8, 100, 0, team => {
