@@ -83,6 +83,17 @@ fn priority_of(
     }
   }
 
+  // No target is met, or missed, on the fish of one hour that isn't decisive.
+  claim if target is some(needed) and result.stake is not :decisive {
+    low = total.low.units - figure.low.units + influence.without.low
+    high = total.high.units - figure.high.units + influence.without.high
+    match total.outcome(needed, is_complete) {
+      :met => low >= 100 * needed
+      :missed => high < 100 * needed
+      :undecided => true
+    }
+  }
+
   claim result.stake == stake_by_rule(figure, influence, total, target, is_complete)
   claim result.weight
     == if result.stake is :contested and target is some(needed) {

@@ -83,7 +83,7 @@ fn model_place(ranges: [(Int, Int)], at: Size, target: Int?, is_complete: Bool) 
   others = ranges[..at] + ranges[at + 1..]
   now = verdict(ranges, needed, is_complete)
   could_change = [low, high].any(net => verdict(others + [(net, net)], needed, is_complete) != now)
-  if could_change or (now == "met" and verdict(others, needed, is_complete) != "met") {
+  if could_change or (now != "undecided" and verdict(others, needed, is_complete) != now) {
     return (1, low - high)
   }
 
@@ -277,7 +277,9 @@ test "no hour that isn't called decisive can change an outcome" (run: Run, up: F
     for species in 0..3 {
       outcome = verdict_on(sheet, species, now[species])
       expect verdict_on(sheet, species, settled[species]) == outcome
-      if outcome == "met" { expect verdict_on(sheet, species, emptied[species]) == "met" }
+      if outcome != "undecided" {
+        expect verdict_on(sheet, species, emptied[species]) == outcome
+      }
     }
   }
 }
@@ -301,7 +303,7 @@ fn place_among_gaps(sheet: Sheet, index: Size, species: Size) -> (Int, Int) {
   outcome = verdict_on(sheet, species, now)
   without = verdict_on(sheet, species, ends_if_emptied(sheet, index)[species])
   could_change = settled.any(then => verdict_on(sheet, species, then) != outcome)
-  if could_change or (outcome == "met" and without != "met") { return (1, low - high) }
+  if could_change or (outcome != "undecided" and without != outcome) { return (1, low - high) }
   if outcome != "undecided" or low == high { return (3, low - high) }
   (2, (now.0 - settled[1].0) * 1_000_000_000 / (100 * needed - now.0))
 }
