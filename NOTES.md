@@ -31,7 +31,7 @@
 - An hour with no estimate adds nothing to any total, and the reply says how many there are. A target can be met while there are some, but not missed.
 - The ends of an hour's range needn't be whole fish, so an hour can be `decisive` by a fraction of one. Its estimates are made again from the nearest whole fish within its margin, each way.
 - "Without this hour's fish" means with none of any species. So a ruling that would be outdated by one species is replaced for all of them, and one that's outdated now but would then hold is counted as it was given.
-- An hour isn't `decisive` if replacing a certified ruling or an amended estimate with the service's estimate would make up for its fish. If that count is then corrected, the target may stop being met until the ruling is amended.
+- An hour isn't `decisive` if replacing a certified ruling or an amended estimate with the service's estimate would make up for its fish. If that count is then corrected, the target may stop being met, or missed, until the estimate is amended.
 - Two readings agree only if every species has the same upstream and the same downstream.
 - A reviewer can't reread an hour that they ever counted. Someone who was a counter, a biologist or a manager may have seen other people's counts before they became a reviewer.
 - A biologist may rule on a gap, a difference or a selected hour that can't be reread, and may revise a ruling until the week is certified. A ruling on a gap is always an estimate. Only its sources can make it outdated, and not a nearer day that's counted later. A ruling on a selected hour, or on a gap with no neighbors, has no sources.

@@ -120,11 +120,11 @@ A ruling on a gap keeps its *sources*: the hours that the service would have est
 - Stored rulings keep the sources that they were given. Rulings and amendments from before theirs were kept have none, and never become outdated.
 
 Hours are selected in this order:
-1. `decisive`: settling the hour at one end of its range would change an outcome, or a target that's met wouldn't be without this hour's fish. The widest range comes first.
+1. `decisive`: settling the hour at one end of its range would change an outcome, or a target that's met or missed wouldn't be without this hour's fish. The widest range comes first.
 2. `contested`: the hour is uncertain about a species whose target is undecided. The one that could make up the largest share of the shortfall comes first.
 3. `routine`: the widest range comes first.
 
-An hour ranks by the species for which it ranks highest. What it could change, or make up, includes the estimates that are made from it. Once a biologist has ruled on an estimate, that no longer moves within the hour's range. But in judging whether a met target rests on the hour, the rulings that would be outdated without its fish are taken as replaced by the service's estimates, even in certified weeks, and so are amended estimates. A certified one that's already outdated counts only for its sources and its neighbors.
+An hour ranks by the species for which it ranks highest. What it could change, or make up, includes the estimates that are made from it. Once a biologist has ruled on an estimate, that no longer moves within the hour's range. But in judging whether a met or missed target rests on the hour, the rulings that would be outdated without its fish are taken as replaced by the service's estimates, even in certified weeks, and so are amended estimates. A certified one that's already outdated counts only for its sources and its neighbors.
 
 **The ends of an hour's range take rulings as fixed.** So a count that was corrected after a ruling may not be `decisive`, though a reading within its new margin would reopen that ruling and change an outcome.
 

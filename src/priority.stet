@@ -49,7 +49,11 @@ spec fn stake_by_rule(
 
   if is_complete and total.high.units < needed {
     is_missed_at_best = others_high + figure.high.units + at_highest.high < needed
-    return if is_missed_at_best { :routine } else { :decisive }
+    return if is_missed_at_best and others_high + without.high < needed {
+      :routine
+    } else {
+      :decisive
+    }
   }
 
   is_met_at_best = others_low + figure.high.units + at_highest.low >= needed
@@ -110,13 +114,16 @@ fn priority_of(
   shortfall = 100 * needed - total.low.units
   room = total.high.units - 100 * needed
 
+  // A count can be plain wrong, so also look at one whose fish the outcome rests on.
   match total.outcome(needed, is_complete) {
-    // A count can be plain wrong, so also look at one whose fish the outcome rests on.
     :met => {
       loss = max(-influence.at_lowest.low, figure.low.units - influence.without.low)
       if shortfall + loss > 0 { decisive } else { routine }
     }
-    :missed => if room + influence.at_highest.high >= 0 { decisive } else { routine }
+    :missed => {
+      gain = max(influence.at_highest.high, influence.without.high - figure.high.units)
+      if room + gain >= 0 { decisive } else { routine }
+    }
     :undecided => {
       gain = width + influence.at_highest.low
       could_be_missed = is_complete and room - width + influence.at_lowest.high < 0
