@@ -150,6 +150,30 @@ test "a dispute lets no estimate stand that's further from the ruling than its c
   })
 }
 
+test "estimates don't keep fish that were corrected away, though the net is the same"
+    with scenarios {
+  fall.with_season(7, 300, 0, team => {
+    fall.count_quiet_hours(team, 7, (_, hour) => hour == 6)
+    _ = fall.count(team, 7, 6, 1_100, down: 1_000)
+    accept_six(team, counted_day: 7)
+    for (down, status) in [(790, "ruled"), (789, "outdated"), (0, "outdated")] {
+      _ = fall.count(team, 7, 6, down + 100, down: down)
+      expect six_gaps(team, counted_day: 7).all(seen => seen.status == status)
+    }
+
+    expect fall.show_week(team, 1).int_at("backlog.gaps_to_rule") == 6
+    expect fall.totals_in(fall.show_totals(team))
+      == "100 observed, 600 estimated, 395.00 to 1005.00"
+
+    accept_six(team, counted_day: 7)
+    _ = fall.select(team, 1)
+    expect fall.reread(team, 7, 6, 100).text_at("status") == "agreed"
+    expect fall.totals_in(fall.certify(team, 1)) == "100 observed, 600 estimated, 400.00 to 1000.00"
+    expect fall.show_totals(team).int_at("totals.coho.estimated.down") == 0
+    expect outcome(team) == "met" and fall.is_final(team)
+  })
+}
+
 test "a certified week keeps an outdated estimate, and isn't final until that's amended"
     with scenarios {
   fall.with_season(8, none, 0, team => {
