@@ -66,6 +66,9 @@ spec fn is_outdated_by_rule(hour: Hour, known: [Value?]) -> Bool {
       and every species, then in source.fish {
         now.fish.get(species) is some(figure)
           and then.low.units <= 100 * (figure.passage.up - figure.passage.down) <= then.high.units
+          and 100 * (figure.passage.up - then.passage.up).abs() <= then.high.units - then.low.units
+          and 100 * (figure.passage.down - then.passage.down).abs()
+            <= then.high.units - then.low.units
       })
   }
 }

@@ -69,7 +69,11 @@ fn has_moved_on(days: [Day], at: Int, margins: Margins) -> Bool {
   days[at] is :ruled_gap(_, sources) and sources.any(((other, then)) => {
     now = own_figure(days[Int(other) % days.size], margins) else return true
     net = 100 * (now.up - now.down)
-    not now.is_seen or net < then.low.units or net > then.high.units
+    moved = 100 * max((now.up - then.passage.up).abs(), (now.down - then.passage.down).abs())
+    not now.is_seen
+      or net < then.low.units
+      or net > then.high.units
+      or moved > then.high.units - then.low.units
   })
 }
 
@@ -126,4 +130,41 @@ test "the totals match a plain model, and the weeks add up to the season" (
 
   weeks = List.filled_by(season.week_count(), i => sheet.week_totals(i + 1)[0])
   expect weeks.sum(week => week.low) == whole.low and weeks.sum(week => week.high) == whole.high
+}
+
+// Drawn counts are seldom near each other, so these are: a species' count, and its correction.
+type Few = Int where 0 <= it <= 12
+data Corrected { up: Few, down: Few, more_each_way: Few, more_up: Bool, is_reversed: Bool }
+
+fn Corrected.counts(self) -> (Passage, Passage) {
+  one = Passage { up: @up, down: @down }
+  other = Passage {
+    up: @up + @more_each_way + if @more_up { 1 } else { 0 },
+    down: @down + @more_each_way,
+  }
+
+  if @is_reversed { (other, one) } else { (one, other) }
+}
+
+test "an estimate stands just while every species is near its source's old figures, each way" (
+  species: [Corrected; 2],
+  margins: Margins,
+) {
+  first_day = Date.of(2027, 9, 1) else panic("that's a date")
+  last_day = Date.of(2027, 9, 2) else panic("that's a date")
+  names = ["coho", "chum"].map(name => Species { name, target: none })
+  then = species.map(one => one.counts().0.give_or_take(margins.murky))
+  var hours = List.filled(48, Hour.missing)
+  hours[0] = :counted(Count { water: :murky, fish: species.map(one => one.counts().1) })
+  hours[24] = :filled(Filling { fish: then, sources: [Source { index: 0, fish: then }] })
+
+  stands = species.all(one => {
+    (was, now) = one.counts()
+    doubt = (was.up + was.down) * margins.murky
+    (up, down) = (100 * (now.up - was.up), 100 * (now.down - was.down))
+    (up - down).abs() <= doubt and up.abs() <= 2 * doubt and down.abs() <= 2 * doubt
+  })
+
+  sheet = Sheet(Season { first_day, last_day, species: names, margins }, hours, [])
+  expect sheet.rows[24].status() == if stands { :ruled } else { :outdated }
 }
