@@ -111,7 +111,7 @@ An `undecided` target shows `rereads_to_settle`: the fewest `counted` or `select
 
 **A counter who couldn't see should report a gap, and not 0.** A count of 0 has no range, even in murky water, so it's taken as certain.
 
-A ruling on a gap keeps its *sources*: the hours that the service would have estimated it from, whatever figures the biologist gave. It's *outdated* while a source is no longer observed, or has a net, for any species, outside the low and high that it had then.
+A ruling on a gap keeps its *sources*: the hours that the service would have estimated it from, whatever figures the biologist gave. It's *outdated* while a source is no longer observed, or has, for any species, a net outside the low and high that it had then, or an up or a down that has moved by more than that range's width (high less low).
 - A source that was disputed then keeps the low and high of its first reading alone, though the hour and its estimates show a range that takes in the second.
 - In a week that isn't certified, the hour's status is `outdated`, and it's a gap again until it's ruled on or counted, or its sources are put back. That adds nothing to its history or the week's revision.
 - **A week's revision doesn't move when a ruling holds again.** So if a manager reads a week while it's held up, and a source in another week is then put back, that revision certifies the biologist's figures and not the ones that were shown.

@@ -280,14 +280,14 @@ fn count_chum(team: Team, up: Int, down: Int) {
   expect team.counter.post("{path(1, 0)}/count", body).status() == 201
 }
 
-test "a ruling follows each species' net, whatever figures it gave" with scenarios {
+test "a ruling follows each species' net, up and down, whatever figures it gave" with scenarios {
   with_team(team => {
     count_chum(team, 20, 0)
     expect rule(team.biologist, 2, 0, "estimated", figures(70, 70, 70)).status() == 201
-    count_chum(team, 120, 100)
-    expect team.biologist.get(path(2, 0)).text_at("status") == "ruled"
-    count_chum(team, 20, 2)
-    expect team.biologist.get(path(2, 0)).text_at("status") == "outdated"
+    for (up, down, status) in [(120, 100, "outdated"), (22, 2, "ruled"), (20, 2, "outdated")] {
+      count_chum(team, up, down)
+      expect team.biologist.get(path(2, 0)).text_at("status") == status
+    }
 
     // A counter can't throw the ruling away, since it may hold again.
     expect refusal(team.counter.post("{path(2, 0)}/gap", `{"cause":"outage"}`)) == "409 ruled"
