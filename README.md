@@ -162,7 +162,7 @@ A reviewer is never sent a number of fish, but the second reading isn't wholly b
 
 The proofs say nothing of a request that crashes or never finishes, and they assume that the storage library works. Many of the rules below share two gaps:
 - **That the fish that are stored are the ones that were sent is only tested.** So is storing them under the right hour, and as observed or estimated. The rules are proved of what's stored.
-- **An hour's rank, and whether it's `decisive`, are only partly proved.** Both depend on how far the hour would move the estimates and rulings that are made from it, and working that out is only tested.
+- **An hour's rank, and whether it's `decisive`, are only partly proved.** Both depend on how far the hour would move the estimates, rulings and amended estimates that are made from it, and working that out is only tested.
 
 ### Stored data
 
@@ -175,10 +175,11 @@ Proved for every route that saves, and also checked on each change:
 - An approval makes all of its changes and no others, and moves the totals with them. It's refused if the week's revision or totals have changed since the proposal, which is checked on every approval.
 - Only a counter counts, a reviewer rereads and a biologist rules. A selection and a second reading both keep the first count. A reviewer never rereads an hour whose history shows that they counted it.
 - A ruling can't make a gap observed, or overrule two readings that agree.
-- A ruling on a gap is stored with its sources, which are observed hours with the figures that they had then, or their first reading's if they were disputed. Finding all the right sources is only tested, and a ruling can't be outdated by one that was left out.
+- A ruling on a gap, or a proposed estimate, is stored with its sources. Those are observed hours with the figures that they had then, or that the proposal gives them, or their first reading's if they were disputed. Finding all the right sources is only tested, and an estimate can't be outdated by one that was left out.
+- An approval keeps each estimate's sources with its hour, and leaves none of its estimates outdated.
 - Only a biologist or a manager starts an audit, and only of a counted hour in a certified week. It's read once, by a reviewer whose count isn't in the hour's history, and is `agreed` exactly when the two readings are the same.
 - Approving an amendment of an hour ends its audit. The only other way to end one is for a manager to withdraw it while it's waiting.
-- An amendment isn't approved if one of its hours has been reread since it was proposed.
+- A proposal is stored with the reading of each of its hours whose audit has been read. It isn't approved if one of its hours has been reread since, or if it would replace a reading that it doesn't have with other fish.
 - Only a manager moves a season's last day. Each move is stored with both days, a reason and that manager's id. It leaves no recorded hour beyond the last day, and each certified week with the same hours.
 - An hour's history and a season's list of moves are never rewritten. A season's settings never change, except for its last day.
 
@@ -188,7 +189,9 @@ Proved of rulings: one is saved only if it names the hour's present revision. On
 
 Proved of moving a last day: unless that's refused, the season ends on the day that was sent, and the move keeps the reason that was sent. It changes no other season, and no hour, certificate, amendment or audit. A refusal, or sending the present day, changes nothing. That every allowed move succeeds is only tested.
 
-Proved of audits: starting, reading or withdrawing one changes nothing but audits and their history. A proposal `with_audits` keeps the hours that it lists, and is refused unless it can take in every other audited hour of the week. Those have to be `agreed`, and go in as observed and exact. Their order, and that no other hour is added, are only tested.
+Proved of audits: starting, reading or withdrawing one changes nothing but audits and their history. A proposal `with_audits` keeps the hours that it lists, and is refused unless it can take in every other audited hour of the week. Those have to be `agreed`, and go in as observed and exact. No other hour is added. Their order is only tested.
+
+Proved of proposals: one that lists a reread hour is refused unless it names that hour's present `audit`, and an amendment shows each reading that it has. Refusing a wrong `audit` for an hour that hasn't been reread is only tested.
 
 A server that refused everything would keep these rules, so the tests take valid requests through every step. src/state.tests breaks each rule on purpose.
 
@@ -196,7 +199,7 @@ A server that refused everything would keep these rules, so the tests take valid
 
 Proved of `GET S/totals`:
 - Each total adds up all the stored hours by the table above, with estimates for the gaps. An outdated ruling counts as a gap, unless its week is certified. No estimate is among the observed fish.
-- A ruling is outdated exactly when its stored sources make it so by the rule above, and `is_final` is never true while one is, or while an audit is `waiting` or `disputed`.
+- A ruling or an amended estimate is outdated exactly when its stored sources make it so by the rule above, and `is_final` is never true while one is, or while an audit is `waiting` or `disputed`.
 - Each net is upstream minus downstream, and the observed and estimated nets add up to a number between the low and the high.
 - A target is `met` exactly when its own species' low total, as shown, reaches it. It's `missed` exactly when every hour up to the present last day has a figure and the high total is short of it.
 - A gap's neighbors are the two nearest observed days on each side, within seven days, and it has an estimate whenever there's one. The estimate is their rounded mean, with the range in the table. Only a gap or an outdated ruling takes its figures from its neighbors.
@@ -227,6 +230,6 @@ Proved:
 - That a fresh proposal can be approved, and that a pending one goes stale when another is.
 - What survives races, crashes and disk faults.
 
-The totals and the ranking are also compared with plain models. One changes each hour in turn and estimates the whole season again, to check that every hour that should be `decisive` is. Others send random work to a running server, and check which rulings are stale or outdated, which weeks are ready, and what audits and amendments do. Another checks that a season that was moved shows just what one that was opened with its last day does. test/run.stet takes the largest season through the built server, and selects every hour of another for an audit.
+The totals and the ranking are also compared with plain models. One changes each hour in turn and estimates the whole season again, to check that every hour that should be `decisive` is. Others send random work to a running server, and check which rulings and amendments are stale or outdated, which weeks are ready, and what audits and amendments do. Another checks that a season that was moved shows just what one that was opened with its last day does. test/run.stet takes the largest season through the built server, and selects every hour of another for an audit.
 
 The service tells people apart by their accounts, so it can't stop a manager from giving one person two.

@@ -56,6 +56,15 @@ fn view(season: Season, id: Str, amendment: Amendment) -> AmendmentView {
       and wire.shows_fish(result.hours[i].estimated, :estimated, season, change.value)
   }
 
+  claim every i, change in amendment.proposal.changes {
+    shown = result.hours[i]
+    if change.reading is some(audit) and audit is :agreed(fish) | :disputed(fish) {
+      shown.audit == audit.status()
+        and shown.audit_reading is some(reading)
+        and identical(reading, wire.show_passages(season, fish))
+    }
+  }
+
   proposal = amendment.proposal
   AmendmentView {
     id,
@@ -111,6 +120,10 @@ fn read_changes(season: Season, week: Week, sent: SentChanges) -> List<Change> {
     result.size == sent.size and (sent.is_empty() or are_for_week(result, season, week))
   }
 
+  claim if succeeds {
+    every change in result { change == change.without_grounds() }
+  }
+
   var changes = List<Change>()
   for done, one in sent {
     invariant changes.size == done and (done == 0 or are_for_week(changes, season, week))
@@ -151,9 +164,19 @@ fn with_audits(
     }
   }
 
+  claim if succeeds {
+    every i in listed.size..result.size {
+      is_agreed(state.audits.row((name, result[i].index)), result[i])
+    }
+  }
+
   (start, end) = season.span(week)
   var changes = copy listed
   for index in start..end {
+    invariant every i in listed.size..changes.size {
+      is_agreed(state.audits.row((name, changes[i].index)), changes[i])
+    }
+
     invariant changes.size >= listed.size and changes[..listed.size] == listed
     invariant every i in listed.size..changes.size { changes[i].index < index }
     invariant changes.is_empty() or are_for_week(changes, season, week)
@@ -182,6 +205,12 @@ spec fn is_taken_in(audit: Audit?, index: Int, listed: [Change], changes: [Chang
       and changes.any(change => change.index == index and change.value == exactly(fish)))
 }
 
+spec fn is_agreed(audit: Audit?, change: Change) -> Bool {
+  audit is some(:agreed(fish))
+    and change.value == exactly(fish)
+    and change == change.without_grounds()
+}
+
 fn exactly(fish: [Passage]) -> Value {
   claim result.basis is :observed and result.fish.size == fish.size
   claim every i, figure in result.fish { figure.passage == fish[i] and figure.low == figure.high }
@@ -198,6 +227,25 @@ fn draft(
   sent: SentChanges,
   takes_audits: Bool,
 ) -> List<Change> {
+  claim if succeeds {
+    are_for_week(result, season, week) and state.are_grounded(name, season, result)
+  }
+
+  // Each reading is kept for the manager. The biologist named it, or else its fish are taken in.
+  claim if succeeds {
+    every i, change in result {
+      if state.audits.row((name, change.index)) is some(audit)
+          and audit is :agreed(fish) | :disputed(fish) {
+        change.reading == audit
+          and if i < sent.size {
+            sent[i].audit == audit.status()
+          } else {
+            change.value == exactly(fish)
+          }
+      }
+    }
+  }
+
   var changes = read_changes(season, week, sent)
   if takes_audits { changes = with_audits(state, name, season, week, changes) }
   if changes.is_empty() {
@@ -210,7 +258,9 @@ fn draft(
     }
   }
 
-  state.with_grounds(name, season, changes)
+  grounded = state.with_grounds(name, season, changes)
+  prove grounded.map(change => change.without_grounds()) == changes
+  grounded
 }
 
 // A biologist needn't mention an audit until it's been read.
@@ -285,7 +335,23 @@ fn decide(
   })
 }
 
+// Each of their sources holds, by the hours as they're stored.
+spec fn are_in_date(state: State, name: Name, season: Season, changes: [Change]) -> Bool {
+  opaque
+  every change in changes {
+    every source in change.sources {
+      source.holds(state.hour(name, source.index).value(season.margins))
+    }
+  }
+}
+
 fn apply(edit state: State, tx: Tx, name: Name, season: Season, id: Str, proposal: Proposal) {
+  claim if succeeds and state.seasons.row(name) == season {
+    state.week_totals(name, season, proposal.week) == proposal.totals_after
+  }
+
+  claim if succeeds { are_in_date(state, name, season, proposal.changes) }
+
   // Otherwise the totals that the manager is approving wouldn't be the ones that result, or a
   // reading that one of them never saw would be overruled.
   if not state.is_current(name, id, proposal) {
@@ -302,6 +368,7 @@ fn apply(edit state: State, tx: Tx, name: Name, season: Season, id: Str, proposa
     )
   }
 
+  spec amended = state.hours_with(name, season, proposal.week, id, proposal.changes)
   var certificate =
     state.certificates.get((name, proposal.week)) else panic("only a certified week has amendments")
   certificate.totals = proposal.totals_after
@@ -309,6 +376,14 @@ fn apply(edit state: State, tx: Tx, name: Name, season: Season, id: Str, proposa
   state.certificates.put((name, proposal.week), certificate)
   state.amend_all(tx, name, id, proposal)
   state.end_audits(name, proposal.changes)
+  prove every index: HourIndex {
+    state.hour(name, index).value(season.margins)
+      == (old state).value_with(name, season, index, proposal.changes)
+  }
+
+  prove if state.seasons.row(name) == season {
+    state.week_hours(name, season, proposal.week) == amended
+  }
 }
 
 fn show(caller: SignedIn<Text>, request: Request, name: Name, id: Str) -> AmendmentView {

@@ -262,7 +262,7 @@ pub State is saved_state.Stored {
       from is not none
         or (to is some(new)
           and seasons.get(name) is some(season)
-          and new.proposal.changes == before.with_grounds(name, season, new.proposal.changes))
+          and before.are_grounded(name, season, new.proposal.changes))
     })
 
     kept_proposals_keep_grounds = tx.keeps_rule(
@@ -273,11 +273,7 @@ pub State is saved_state.Stored {
 
     approved_estimates_hold = amendments.all_changes(before.amendments, ((name, id), _, _) => {
       proposal = just_approved(before, after, name, id) else return true
-      seasons.get(name) is some(season) and proposal.changes.all(change => {
-        change.sources.all(
-          source => source.holds(after.hour(name, source.index).value(season.margins))
-        )
-      })
+      seasons.get(name) is some(season) and before.sources_hold(name, season, proposal.changes)
     })
 
     kept_approved_estimates_hold =

@@ -50,6 +50,9 @@ pub data Change {
   reading: Audit? = none,      // the hour's audit, if that had been read
 }
 
+// As its biologist gave it.
+pub fn Change.without_grounds(self) -> Change { Change { index: @index, value: @value } }
+
 // Whether it would replace this audit's reading with other fish, and doesn't show it.
 fn Change.hides(self, audit: Audit?) -> Bool {
   fish = (audit else return false).fish() else return false
@@ -425,7 +428,7 @@ pub fn State.revision(self, name: Name, season: Season, week: Week) -> Int {
 }
 
 // The hour's own value, if these changes were approved.
-fn State.value_with(
+pub fn State.value_with(
   self,
   name: Name,
   season: Season,
@@ -491,6 +494,14 @@ pub fn State.sources(
 
 // Gives each change its reading, and each estimate its sources, with the others taken as amended.
 pub fn State.with_grounds(self, name: Name, season: Season, changes: [Change]) -> List<Change> {
+  claim result.size == changes.size and every i, change in changes {
+    result[i].index == change.index
+      and result[i].value == change.value
+      and result[i].reading == @reading(name, change.index)
+      and (change.value.basis is :observed
+        or result[i].sources == @sources(name, season, change.index, changes))
+  }
+
   changes.map(change => Change {
     ..change,
     sources: if change.value.basis is :estimated {
@@ -500,6 +511,11 @@ pub fn State.with_grounds(self, name: Name, season: Season, changes: [Change]) -
     },
     reading: @reading(name, change.index),
   })
+}
+
+// Whether these changes have just the grounds that they'd be given now.
+pub fn State.are_grounded(self, name: Name, season: Season, changes: [Change]) -> Bool {
+  changes == @with_grounds(name, season, changes.map(change => change.without_grounds()))
 }
 
 // Whether none of these changes would be outdated as soon as they were approved.
