@@ -90,6 +90,10 @@ fn rereads_to_settle(manager: web.Client) -> Int {
   totals.at("targets").at(species(19)).at("rereads_to_settle").int()
 }
 
+fn approve(manager: web.Client, id: Str) {
+  send(manager, "POST", "/seasons/close/amendments/{id}/decision", `{"verdict":"approved"}`)
+}
+
 // Another season as large, which ends undecided, and has every hour audited.
 fn audit_a_close_season(
   manager: web.Client,
@@ -117,7 +121,7 @@ fn audit_a_close_season(
 
   queue = reviewer.get_json<json.Tree>("/seasons/close/rereads")
   check(queue.at("hours").items().count() == 366 * 24, "audits are missing from the queue")
-  for index in 0..168 {
+  for index in 0..2 * 168 {
     send(
       reviewer,
       "POST",
@@ -129,12 +133,43 @@ fn audit_a_close_season(
   reason = "\"reason\":\"{"a".repeat(2000)}\""
   withdrawal: Text = "\{{reason}}"
   reply = manager.post_json<json.Tree>("/seasons/close/audits/withdrawal", withdrawal)
-  check(reply.at("withdrawn").int() == 366 * 24 - 168, "the wrong audits were withdrawn")
+  check(reply.at("withdrawn").int() == 366 * 24 - 2 * 168, "the wrong audits were withdrawn")
 
   body: Text = "\{{reason},\"with_audits\":true}"
   id = biologist.post_json<json.Tree>("/seasons/close/weeks/1/amendments", body).at("id").text()
-  send(manager, "POST", "/seasons/close/amendments/{id}/decision", `{"verdict":"approved"}`)
+  approve(manager, id)
   check(rereads_to_settle(manager) == 6_982 - 168, "the readings weren't taken in")
+}
+
+// Amendments that each give every hour of that season's week 2 an estimate, with sources on both
+// sides and a reading. One is approved, and then a source is amended.
+fn amend_over_readings(manager: web.Client, biologist: web.Client) {
+  figures = for_each_species(`{"up":1000000,"down":1000000,"low":-2000000.00,"high":2000000.00}`)
+  changes = List.filled_by(168, i => {
+    "\{\"date\":\"{date_of(168 + i)}\",\"hour\":{i % 24},\"audit\":\"agreed\",\"estimated\":{figures}}"
+  })
+
+  amendment = "\{\"reason\":\"{"a".repeat(2000)}\",\"hours\":[{changes.join(",")}]}"
+  for _ in 0..20 {
+    send(biologist, "POST", "/seasons/close/weeks/2/amendments", amendment)
+  }
+
+  // Each is large enough to fill a page, and the first is week 1's.
+  next = manager.get_json<json.Tree>("/seasons/close/amendments").at("next").text()
+  page = manager.get_json<json.Tree>("/seasons/close/amendments?from={next}")
+  shown = page.at("amendments").item(0)
+  reading = shown.at("hours").item(167).at("audit_reading")
+  check(reading.at(species(19)).at("up").int() == 120_000, "a reading isn't shown")
+  approve(manager, shown.at("id").text())
+
+  change = "\{\"date\":\"{date_of(2 * 168)}\",\"hour\":0,\"observed\":{figures}}"
+  body: Text = "\{\"reason\":\"a slip\",\"hours\":[{change}]}"
+  approve(
+    manager,
+    biologist.post_json<json.Tree>("/seasons/close/weeks/3/amendments", body).at("id").text(),
+  )
+  week = manager.get_json<json.Tree>("/seasons/close/weeks/2")
+  check(week.at("outdated_estimates").items().count() == 7, "the wrong amendments are outdated")
 }
 
 fn main() {
@@ -229,5 +264,6 @@ fn main() {
   }
 
   audit_a_close_season(manager, counter, reviewer, biologist)
+  amend_over_readings(manager, biologist)
   check(exec.stop(server, :term, 10s) is :exited(0), "the server didn't stop cleanly")
 }
