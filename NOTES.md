@@ -2,9 +2,7 @@
 
 ## Open questions about the spec
 
-- **Should a season whose last week is short, and certified, be able to run longer?** Here it can't, and the move is refused as `certified`. The new days would join that week with no count or ruling, against rules 5 and 6. So while a run may be late, leave a short last week uncertified. Allowing it would take a way to reopen a week, with a second person's approval.
-- **Should a season be able to end before an hour that has a record?** Here it can't, even if that's only a gap or a ruling on one. The record would drop out of every reply, against rule 7, and couldn't come back, since added days start with nothing reported. So one stray report after the ladder has closed keeps its day in the season, and the hours up to it need rulings.
-- **Should a move be refused if it would make a certified hour `decisive`?** Here it isn't, since stakes are judged when a week is certified. So a manager could add days, certify a week whose hours no longer matter as much, and move back to a final result that rests on them unread. Both moves are listed, and an audit can still read those hours.
+- **Should an amendment that was pending before readings were kept be approved over one?** Here it's `stale` if it gives a reread hour anything but that reading's fish. Nothing shows that its biologist saw the reading, and its manager isn't shown it, against rule 13. It can be rejected, and proposed again.
 
 ## Rules that must always hold
 
@@ -34,7 +32,8 @@
 - An hour isn't `decisive` if replacing a certified ruling or an amended estimate with the service's estimate would make up for its fish. If that count is then corrected, the target may stop being met, or missed, until the estimate is amended.
 - Two readings agree only if every species has the same upstream and the same downstream.
 - A reviewer can't reread an hour that they ever counted. Someone who was a counter, a biologist or a manager may have seen other people's counts before they became a reviewer.
-- A biologist may rule on a gap, a difference or a selected hour that can't be reread, and may revise a ruling until the week is certified. A ruling on a gap is always an estimate. Only its sources can make it outdated, and not a nearer day that's counted later. A ruling on a selected hour, or on a gap with no neighbors, has no sources.
+- A biologist may rule on a gap, a difference or a selected hour that can't be reread, and may revise a ruling until the week is certified. A ruling on a gap is always an estimate. A ruling on a selected hour, or on a gap with no neighbors, has no sources.
+- A stored ruling is held to its sources' up and down like any other. So one that stood under an earlier release may be outdated now, and keep its season from being final.
 - A gap that's been ruled on is still a gap for its `revision`, so revising the ruling is stale once its neighbors' figures differ. A neighbor that's corrected and then put back doesn't make a ruling stale. In a certified week, an hour's revision moves only with an amendment.
 - A biologist may stand in for the second reader, and may rule on their own earlier count.
 - A count that arrives after its gap was ruled on replaces the ruling, until the week is certified. A report of a gap is refused there, even while the ruling is outdated.
@@ -47,7 +46,7 @@
 - An amended estimate has sources even if its hour had been counted. One with no neighbors has none.
 - The reply to an audit's reading says `agreed` or `disputed`, as for any second reading, though the hour stays `counted`. Another reading of that hour is refused as `certified`.
 - An audit takes only hours that were read once and never amended, so an hour gets at most one audit reading. A withdrawal when nothing is waiting succeeds, with `withdrawn` 0.
-- A proposal without `with_audits` may list any of its week's hours, whatever their audits found, and may amend a waiting hour before it's read.
+- A proposal without `with_audits` may list any of its week's hours, whatever their audits found, so long as it names each one that's been read, and may amend a waiting hour before it's read.
 - An `audit` that's sent is checked even if it isn't needed, so `waiting` is stale once that audit has been withdrawn. An agreed hour that `with_audits` adds needs none, since it takes the reading's fish.
 - `with_audits` is judged when the proposal is made. An audit that's selected or read later, of another hour, isn't added to it and doesn't stop its approval.
 - `rereads_to_settle` is for each target alone, and counts toward `missed` only once every hour has a figure. It counts an audited hour until that's amended, whatever the audit found. An audit goes by rank over all the species, so it may take more hours than that.

@@ -150,6 +150,13 @@ A manager can move a season's last day either way, so long as it still lasts 1 t
 
 **A move doesn't change a week's revision.** So if a manager reads a week while its unreported last days hold it up, and those are then dropped, that revision certifies the shorter week.
 
+## Limits
+
+- **An estimate isn't reopened by neighbors that are counted later.** Only its sources can make it outdated, so it stands whatever a nearer day shows.
+- **A biologist's figures needn't lie between the two readings.** A count of 40 that's reread as 41 can be ruled to be 410, and that hour isn't selected or audited again.
+- **A pending amendment doesn't stop a season being final.** It shows in neither the totals nor its week until it's approved.
+- **A proposal doesn't notice a neighbor that changed before it was sent.** Its sources are taken as they are when it arrives, and not as its biologist last saw them.
+
 ## What a reviewer can learn
 
 A reviewer is never sent a number of fish, but the second reading isn't wholly blind. They can learn:
