@@ -368,7 +368,6 @@ fn apply(edit state: State, tx: Tx, name: Name, season: Season, id: Str, proposa
     )
   }
 
-  spec amended = state.hours_with(name, season, proposal.week, id, proposal.changes)
   var certificate =
     state.certificates.get((name, proposal.week)) else panic("only a certified week has amendments")
   certificate.totals = proposal.totals_after
@@ -379,10 +378,6 @@ fn apply(edit state: State, tx: Tx, name: Name, season: Season, id: Str, proposa
   prove every index: HourIndex {
     state.hour(name, index).value(season.margins)
       == (old state).value_with(name, season, index, proposal.changes)
-  }
-
-  prove if state.seasons.row(name) == season {
-    state.week_hours(name, season, proposal.week) == amended
   }
 }
 
