@@ -1,42 +1,42 @@
 import server/scenarios
-import ./team { count, path, with_team }
+import ./scene { two_species, with_season }
 
 test "a count's range depends on the water" with scenarios {
-  with_team(team => {
-    _ = count(team.counter, 1, 0, 30, 10)
-    _ = count(team.counter, 1, 1, 30, 10, "murky")
-    week = team.biologist.get("/seasons/run/weeks/1/hours")
+  with_season(two_species, team => {
+    _ = team.count(1, 0, 30, down: 10)
+    _ = team.count(1, 1, 30, "murky", down: 10)
+    week = team.biologist.get("/seasons/fall/weeks/1/hours")
     expect week.int_at("hours.size") == 168
     expect week.json_at("hours.0.observed.coho")
       == `{"up":30,"down":10,"net":20,"low":18.00,"high":22.00}`
     expect week.json_at("hours.1.observed.coho")
       == `{"up":30,"down":10,"net":20,"low":10.00,"high":30.00}`
-    expect team.biologist.get("/seasons/run/weeks/2/hours").int_at("hours.size") == 72
-    expect team.biologist.get("/seasons/run/weeks/3/hours").status() == 404
+    expect team.biologist.get("/seasons/fall/weeks/2/hours").int_at("hours.size") == 72
+    expect team.biologist.get("/seasons/fall/weeks/3/hours").status() == 404
   })
 }
 
 test "a gap is estimated from the two nearest counted days on each side" with scenarios {
-  with_team(team => {
+  with_season(two_species, team => {
     for (day, up) in [(1, 900), (2, 10), (4, 20), (6, 30), (9, 42), (10, 900)] {
-      _ = count(team.counter, day, 6, up, 2)
+      _ = team.count(day, 6, up, down: 2)
     }
 
-    _ = count(team.counter, 5, 7, 900, 0)
-    _ = team.counter.post("{path(5, 6)}/gap", `{"cause":"outage"}`)
-    hour = team.biologist.get(path(5, 6))
+    _ = team.count(5, 7, 900)
+    _ = team.report_gap(5, 6)
+    hour = team.biologist.get(team.path(5, 6))
     expect hour.text_at("status") == "gap" and not hour.contains("observed")
     expect hour.json_at("estimated.coho") == `{"up":26,"down":2,"net":24,"low":7.40,"high":42.20}`
-    expect hour.json_at("estimated_from") == `["2027-02-02","2027-02-04","2027-02-06","2027-02-09"]`
+    expect hour.json_at("estimated_from") == `["2026-09-02","2026-09-04","2026-09-06","2026-09-09"]`
   })
 }
 
 test "an hour with no count within seven days has no estimate" with scenarios {
-  with_team(team => {
-    _ = count(team.counter, 1, 6, 10, 0)
-    expect team.biologist.get(path(8, 6)).json_at("estimated.coho")
+  with_season(two_species, team => {
+    _ = team.count(1, 6, 10)
+    expect team.biologist.get(team.path(8, 6)).json_at("estimated.coho")
       == `{"up":10,"down":0,"net":10,"low":5.00,"high":15.00}`
-    expect team.biologist.get(path(9, 6)).body
-      == `{"date":"2027-02-09","hour":6,"status":"missing","revision":0}`
+    expect team.biologist.get(team.path(9, 6)).body
+      == `{"date":"2026-09-09","hour":6,"status":"missing","revision":0}`
   })
 }

@@ -1,19 +1,20 @@
 import server/scenarios
-import ./team { open_season, refusal, with_team }
+import ./scene { Plan, refusal, two_species, with_season }
 
 test "a season is opened once, and the whole team can see it" with scenarios {
-  with_team(team => {
-    expect refusal(open_season(team.manager, "run")) == "409 taken"
-    expect refusal(open_season(team.biologist, "other")) == "403 wrong_role"
+  with_season(two_species, team => {
+    expect refusal(team.open(two_species)) == "409 taken"
+    expect refusal(team.done_by(team.biologist).open(Plan { name: "other", days: 1 }))
+      == "403 wrong_role"
 
     seasons = team.reviewer.get("/seasons")
-    expect seasons.int_at("seasons.size") == 1 and seasons.text_at("seasons.0.name") == "run"
+    expect seasons.int_at("seasons.size") == 1 and seasons.text_at("seasons.0.name") == "fall"
     expect seasons.json_at("seasons.0.species") == `[{"name":"coho","target":100},{"name":"chum"}]`
   })
 }
 
 test "a season's dates and species have to make sense" with scenarios {
-  with_team(team => {
+  with_season(two_species, team => {
     coho = `{"name":"coho"}`
     for (last_day, species, status) in [
       ("2026-12-31", coho, 400),

@@ -1,46 +1,45 @@
 import time { Date }
 import server/scenarios
-import ./fall
+import ./scene { Plan, totals_in, two_species, with_close_season, with_season }
 import ./fish { Passage, Value }
 import ./hour { Count, Hour, Water }
 import ./season { Margins, Season, Species }
-import ./team { count, with_team }
 
 test "an undecided target says how many rereads would settle it" with scenarios {
   (target, needed) = each((820, 3), (825, 3), (826, 4), (1_000, 10), (1_175, 4), (1_200, 3))
-  fall.with_close_season(target, team => {
-    expect fall.show_totals(team).json_at("targets.coho")
+  with_close_season(target, team => {
+    expect team.show_totals().json_at("targets.coho")
       == "\{\"target\":{target},\"outcome\":\"undecided\",\"rereads_to_settle\":{needed}}"
   })
 }
 
 test "it's left out if no number of rereads would do" with scenarios {
-  fall.with_season(1, 1_100, 0, team => {
-    for hour in 0..10 { _ = fall.count(team, 1, hour, 100, "murky") }
-    fall.count_quiet_hours(team, 1, (_, hour) => hour <= 10)
-    _ = fall.report_gap(team, 1, 10)
-    _ = fall.rule(team, fall.look(team, 1, 10), fall.figures(100, 50, 150))
-    expect fall.certify(team, 1).status() == 201
+  with_season(Plan { days: 1, target: 1_100 }, team => {
+    for hour in 0..10 { _ = team.count(1, hour, 100, "murky") }
+    team.count_quiet_hours(1, (_, hour) => hour <= 10)
+    _ = team.report_gap(1, 10)
+    _ = team.rule(1, 10, "estimated", team.figures(100, 50, 150))
+    expect team.certify(1).status() == 201
 
-    totals = fall.show_totals(team)
-    expect fall.totals_in(totals) == "1000 observed, 100 estimated, 800.00 to 1400.00"
+    totals = team.show_totals()
+    expect totals_in(totals) == "1000 observed, 100 estimated, 800.00 to 1400.00"
     expect totals.json_at("targets.coho") == `{"target":1100,"outcome":"undecided"}`
   })
 }
 
 test "it's left out of a target that's met or missed" with scenarios {
   (target, outcome) = each((675, "met"), (1_251, "missed"))
-  fall.with_close_season(target, team => {
-    expect fall.show_totals(team).json_at("targets.coho")
+  with_close_season(target, team => {
+    expect team.show_totals().json_at("targets.coho")
       == "\{\"target\":{target},\"outcome\":\"{outcome}\"}"
   })
 }
 
 // Its estimates have a low total of 77, and would rise if it were reread.
 test "it doesn't count on the estimates that would move" with scenarios {
-  with_team(team => {
-    _ = count(team.counter, 1, 0, 22, 0, "murky")
-    totals = team.manager.get("/seasons/run/totals")
+  with_season(two_species, team => {
+    _ = team.count(1, 0, 22, "murky")
+    totals = team.show_totals()
     expect totals.json_at("totals.coho.low") == "93.50"
     expect totals.json_at("targets.coho") == `{"target":100,"outcome":"undecided"}`
   })
