@@ -2,8 +2,7 @@
 // every word in each part of a path, and doesn't finish on paths that have three. A new route is
 // covered by main.tests, which fails if a reviewer may call one that isn't listed there.
 import server/scenarios { Reply }
-import ./fall
-import ./team { coho, count, path, reread, select, with_team }
+import ./scene { Plan, two_species, with_season }
 
 // A reply's status, the names of its headers, and its body.
 fn seen(reply: Reply) -> Text {
@@ -14,37 +13,37 @@ fn seen(reply: Reply) -> Text {
 // All that a reviewer is sent on a new server, where the second hour's first count is this one.
 fn session(up: Int, down: Int, third_up: Int = 2) -> List<Text> {
   var replies = List<Text>()
-  with_team(team => {
+  with_season(two_species, team => {
     people = team.reviewer.get("/people").body
     for (hour, hour_up, hour_down) in [(0, 1, 0), (1, up, down), (2, third_up, 0)] {
-      expect count(team.counter, 1, hour, hour_up, hour_down).status() == 201
+      expect team.count(1, hour, hour_up, down: hour_down).status() == 201
     }
 
-    reviewer = team.reviewer
-    replies.push(seen(reread(reviewer, 1, 1, 12, 0)))
-    replies.push(seen(select(reviewer, 2)))
+    (reviewer, as_reviewer) = (team.reviewer, team.done_by(team.reviewer))
+    replies.push(seen(team.reread(1, 1, 12)))
+    replies.push(seen(as_reviewer.select(2)))
     for round in 0..2 {
       for route in [
         "/seasons",
-        "/seasons/run/rereads",
-        "/seasons/run/totals",
-        "/seasons/run/weeks",
-        "/seasons/run/weeks/1",
-        "/seasons/run/weeks/1/hours",
-        "/seasons/run/amendments",
-        path(1, 1),
-        "{path(1, 1)}/history",
+        "/seasons/fall/rereads",
+        "/seasons/fall/totals",
+        "/seasons/fall/weeks",
+        "/seasons/fall/weeks/1",
+        "/seasons/fall/weeks/1/hours",
+        "/seasons/fall/amendments",
+        team.path(1, 1),
+        "{team.path(1, 1)}/history",
       ] {
         replies.push(seen(reviewer.get(route)))
       }
 
       // A guess that's refused mustn't say whether it was right.
-      for guess in [coho(11, 0).replace("chum", "pink"), `{"coho":{"up":11,"down":0}}`] {
-        replies.push(seen(reviewer.post("{path(1, 1)}/reread", "\{\"fish\":{guess}}")))
+      for guess in [team.fish(11).replace("chum", "pink"), `{"coho":{"up":11,"down":0}}`] {
+        replies.push(seen(reviewer.post("{team.path(1, 1)}/reread", "\{\"fish\":{guess}}")))
       }
 
-      replies.push(seen(count(reviewer, 1, 1, 11, 0)))
-      replies.push(seen(reread(reviewer, 1, 1, if round == 0 { 12 } else { 11 }, 0)))
+      replies.push(seen(as_reviewer.count(1, 1, 11)))
+      replies.push(seen(team.reread(1, 1, if round == 0 { 12 } else { 11 })))
     }
 
     expect reviewer.get("/people").body == people
@@ -90,19 +89,20 @@ fn last_queue(replies: [Text]) -> Text {
 // All that a reviewer is sent about one hour, which is either audited or selected as usual.
 fn reading_session(up: Int, is_audit: Bool) -> List<Text> {
   var replies = List<Text>()
-  fall.with_season(1, none, 0, team => {
-    _ = fall.count(team, 1, 0, up)
-    fall.count_quiet_hours(team, 1, (_, hour) => hour == 0)
-    if is_audit { expect fall.certify(team, 1).status() == 201 }
-    _ = if is_audit { fall.audit(team, 1) } else { fall.select(team, 1) }
+  with_season(Plan { days: 1 }, team => {
+    _ = team.count(1, 0, up)
+    team.count_quiet_hours(1, (_, hour) => hour == 0)
+    if is_audit { expect team.certify(1).status() == 201 }
+    _ = if is_audit { team.audit(1) } else { team.select(1) }
 
-    hour = fall.path(1, 0)
+    hour = team.path(1, 0)
     for route in ["/seasons/fall/rereads", hour, "{hour}/history"] {
       replies.push(seen(team.reviewer.get(route)))
     }
 
-    replies.push(seen(team.reviewer.post("{hour}/reread", "\{\"fish\":{coho(11, 0)}}")))
-    replies.push(seen(fall.reread(team, 1, 0, 12)))
+    wrong_species = `{"fish":{"coho":{"up":11,"down":0},"chum":{"up":0,"down":0}}}`
+    replies.push(seen(team.reviewer.post("{hour}/reread", wrong_species)))
+    replies.push(seen(team.reread(1, 0, 12)))
     replies.push(seen(team.reviewer.get("/seasons/fall/rereads")))
   })
 

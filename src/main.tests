@@ -2,8 +2,8 @@
 import server/access_test { Customer }
 import server/request_search
 import server/scenarios { anonymous, kill, start }
-import ./team {
-  coho, figures, give_role, hire, log_in, open_season, refusal, server_settings, sign_up,
+import ./scene {
+  change, give_role, hire, log_in, Plan, refusal, server_settings, sign_up, Team, two_species,
 }
 
 fn with_server(scene: fn()) { scenarios.run(main, settings: server_settings, scene) }
@@ -35,9 +35,9 @@ test "a dismissed manager stays dismissed after a restart" with scenarios {
 test "a new password ends the old sessions, and outlasts a restart" with scenarios {
   with_server(() => {
     meg = log_in("meg").client
-    change = `{"old_password":"meg password","new_password":"a better password"}`
-    expect meg.post("/password", change.replace("meg", "bad")).status() == 403
-    expect meg.post("/password", change).status() == 200
+    passwords = `{"old_password":"meg password","new_password":"a better password"}`
+    expect meg.post("/password", passwords.replace("meg", "bad")).status() == 403
+    expect meg.post("/password", passwords).status() == 200
     expect meg.get("/people").status() == 401
     kill()
     start([])
@@ -53,37 +53,34 @@ fn set_up_customer(name: Str) -> Customer {
   counter = hire(manager, "{name}-c", "counter").client
   reviewer = hire(manager, "{name}-r", "reviewer").client
   biologist = hire(manager, "{name}-b", "biologist").client
+  team = Team { manager, counter, reviewer, biologist, plan: Plan { ..two_species, name } }
   stranger = sign_up("{name}-s").client
   passwords = "\{\"old_password\":\"{name}-p password\",\"new_password\":\"a better password\"}"
   expect sign_up("{name}-p").client.post("/password", passwords).status() == 200
-  expect open_season(manager, name).status() == 201
-  move = "\{\"last_day\":\"2027-02-11\",\"reason\":\"{name}\"}"
+  expect team.open(team.plan).status() == 201
+  move = "\{\"last_day\":\"2026-09-11\",\"reason\":\"{name}\"}"
   expect manager.post("/seasons/{name}/last_day", move).status() == 200
 
-  day = "/seasons/{name}/hours/2027-02-01"
-  count = "\{\"water\":\"murky\",\"reason\":\"{name}\",\"fish\":{coho(9, 1)}}"
+  day = "/seasons/{name}/hours/2026-09-01"
+  count = "\{\"water\":\"murky\",\"reason\":\"{name}\",\"fish\":{team.fish(9, 1)}}"
   for hour in [0, 1, 3, 4, 5] {
     expect counter.post("{day}/{hour}/count", count).status() == 201
   }
 
   expect reviewer.post("/seasons/{name}/selections", `{"hours":4,"week":1}`).status() == 200
-  for (hour, up) in [(0, 9), (1, 8)] {
-    expect reviewer.post("{day}/{hour}/reread", "\{\"fish\":{coho(up, 1)}}").status() == 201
-  }
+  for (hour, up) in [(0, 9), (1, 8)] { expect team.reread(1, hour, up, down: 1).status() == 201 }
 
   expect counter.post("{day}/2/gap", `{"cause":"outage"}`).status() == 201
 
   for (hour, revision, basis) in [(2, 1, "estimated"), (3, 2, "observed")] {
-    ruling = "\{\"revision\":{revision},\"reason\":\"{name}\",\"{basis}\":{figures(5, 4, 6)}}"
+    ruling = "\{\"revision\":{revision},\"reason\":\"{name}\",\"{basis}\":{team.figures(5, 4, 6)}}"
     expect biologist.post("{day}/{hour}/ruling", ruling).status() == 201
   }
 
   // A season of one day, which is certified.
-  short = "\{\"name\":\"{name}-short\",\"first_day\":\"2027-02-01\",\"last_day\":\"2027-02-01\","
-    + `"rereads_per_week":0,"species":[{"name":"coho"},{"name":"chum"}]}`
-  expect manager.post("/seasons", short).status() == 201
+  expect team.open(Plan { name: "{name}-short", days: 1, has_chum: true }).status() == 201
   for hour in 0..24 {
-    _ = counter.post("/seasons/{name}-short/hours/2027-02-01/{hour}/count", count)
+    _ = counter.post("/seasons/{name}-short/hours/2026-09-01/{hour}/count", count)
   }
 
   week = "/seasons/{name}-short/weeks/1"
@@ -92,17 +89,16 @@ fn set_up_customer(name: Str) -> Customer {
   audits = "/seasons/{name}-short/audits"
   expect biologist.post(audits, `{"hours":4,"week":1}`).status() == 200
   for (hour, up) in [(0, 9), (1, 8)] {
-    reread = "/seasons/{name}-short/hours/2027-02-01/{hour}/reread"
-    expect reviewer.post(reread, "\{\"fish\":{coho(up, 1)}}").status() == 201
+    reread = "/seasons/{name}-short/hours/2026-09-01/{hour}/reread"
+    expect reviewer.post(reread, "\{\"fish\":{team.fish(up, 1)}}").status() == 201
   }
 
   expect manager.post("{audits}/withdrawal", "\{\"reason\":\"{name}\"}").status() == 200
 
   // The first settles the dispute, and takes in the hour that agreed.
   ids = [("observed", true), ("estimated", false)].map(((basis, with_audits)) => {
-    change =
-      "\{\"date\":\"2027-02-01\",\"hour\":1,\"audit\":\"disputed\",\"{basis}\":{figures(5, 4, 6)}}"
-    body = "\{\"reason\":\"{name}\",\"with_audits\":{with_audits},\"hours\":[{change}]}"
+    listed = change(1, 1, basis, team.figures(5, 4, 6), seen_audit: "disputed")
+    body = "\{\"reason\":\"{name}\",\"with_audits\":{with_audits},\"hours\":[{listed}]}"
     biologist.post("{week}/amendments", body).text_at("id")
   })
 
