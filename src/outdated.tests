@@ -258,6 +258,27 @@ test "a target rests on an hour through its rulings, though nearer days have sin
   })
 }
 
+test "a ruling is outdated by an audit's difference only once that's amended" with scenarios {
+  with_season(Plan { days: 8 }, team => {
+    team.count_quiet_hours(8, (day, hour) => day >= 7 and hour == 6)
+    _ = team.report_gap(7, 6)
+    _ = team.count(8, 6, 300)
+    _ = team.accept(team.look(7, 6))
+    expect team.certify(1).int_at("totals.coho.estimated.net") == 100
+    expect refusal(team.audit(1, week: 2)) == "409 not_certified"
+
+    expect team.certify(2).status() == 201
+    expect team.audit(1).json_at("hours")
+      == `[{"date":"2026-09-08","hour":6,"water":"clear","stake":"routine"}]`
+    expect team.reread(8, 6, 3).status() == 201
+    team.expect_outdated(1, [])
+
+    team.amend(8, 6, "observed", team.exactly(3))
+    team.expect_outdated(1, [7])
+    expect not team.is_final()
+  })
+}
+
 test "a ruling's sources are at most seven days away" with scenarios {
   with_season(Plan { days: 9 }, team => {
     _ = team.count(1, 6, 400)
