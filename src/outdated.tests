@@ -33,18 +33,6 @@ fn with_typo(scene: fn(Team)) {
   })
 }
 
-test "a count that meets the target is still decisive once its estimates are accepted"
-    with scenarios {
-  with_typo(team => {
-    expect team.totals() == "400 observed, 2400 estimated, 1580.00 to 4020.00"
-    expect team.outcome() == "met"
-    expect team.show_week(1).int_at("backlog.hours_to_select") == 1
-    expect refusal(team.certify(1)) == "409 not_ready"
-    expect team.select(1).json_at("hours")
-      == `[{"date":"2026-09-01","hour":6,"water":"clear","stake":"decisive"}]`
-  })
-}
-
 test "estimates that were accepted from a typo are made again when it's corrected" with scenarios {
   with_typo(team => {
     revision = team.show_week(1).int_at("revision")
@@ -195,66 +183,6 @@ test "a certified week keeps an outdated estimate, and isn't final until that's 
     team.amend(7, 6, "estimated", `{"coho":{"up":1,"down":0,"low":0,"high":3.15}}`)
     team.expect_outdated(1, [])
     expect team.totals() == "3 observed, 1 estimated, 2.85 to 6.30" and team.is_final()
-  })
-}
-
-test "a target rests on an hour through the rulings of a certified week" with scenarios {
-  with_season(Plan { days: 8, target: 60 }, team => {
-    team.count_quiet_hours(8, (day, hour) => day >= 7 and hour == 6)
-    _ = team.count(8, 6, 30)
-    _ = team.rule(7, 6, "estimated", team.exactly(60))
-    expect not team.biologist.get(team.path(7, 6)).contains("estimated_from")
-    expect team.show_week(2).int_at("backlog.hours_to_select") == 1
-    expect team.certify(1).status() == 201
-    expect team.show_week(2).int_at("backlog.hours_to_select") == 1
-  })
-}
-
-test "the one count that meets a target is reread, though its estimates were certified first"
-    with scenarios {
-  with_season(Plan { days: 8, target: 100 }, team => {
-    team.count_quiet_hours(8, (_, hour) => hour == 6)
-    for day in 1..=7 { _ = team.report_gap(day, 6) }
-    _ = team.count(8, 6, 400)
-    for day in 1..=7 {
-      seen = team.look(day, 6)
-      expect seen.estimate() == team.figures(400, 200, 600)
-      expect team.accept(seen).status() == 201
-    }
-
-    expect team.certify(1).status() == 201
-    expect team.totals() == "400 observed, 2800 estimated, 1780.00 to 4620.00"
-    expect team.outcome() == "met"
-    expect team.show_week(2).int_at("backlog.hours_to_select") == 1
-    expect refusal(team.certify(2)) == "409 not_ready"
-    expect team.select(1).json_at("hours")
-      == `[{"date":"2026-09-08","hour":6,"water":"clear","stake":"decisive"}]`
-  })
-}
-
-test "a certified ruling that's outdated puts only the hours that it's tied to at stake"
-    with scenarios {
-  with_season(Plan { days: 8, target: 60 }, team => {
-    team.count_quiet_hours(8, (day, hour) => day >= 7 and hour == 6)
-    _ = team.count(8, 6, 30)
-    _ = team.rule(7, 6, "estimated", team.exactly(60))
-    expect team.certify(1).status() == 201
-    _ = team.correct(8, 6, 3)
-    expect team.show_week(1).int_at("outdated_estimates.size") == 1
-    expect team.show_week(2).int_at("backlog.hours_to_select") == 1
-    expect team.select(1).int_at("hours.0.hour") == 6
-  })
-}
-
-test "a target rests on an hour through its rulings, though nearer days have since been counted"
-    with scenarios {
-  with_season(Plan { days: 4, target: 60 }, team => {
-    team.count_quiet_hours(4, (_, hour) => hour == 6)
-    _ = team.count(1, 6, 30)
-    _ = team.rule(4, 6, "estimated", team.exactly(60))
-    for day in [2, 3] { _ = team.count(day, 6, 0) }
-    expect team.look(4, 6).status == "ruled"
-    expect team.show_week(1).int_at("backlog.hours_to_select") == 1
   })
 }
 

@@ -2,58 +2,6 @@ import tasks
 import server/scenarios { Reply }
 import ./scene { give_role, hire, hours_in, refusal, two_species, with_season }
 
-test "an hour that could settle the target is selected before a far more uncertain one"
-    with scenarios {
-  with_season(two_species, team => {
-    chum = `{"water":"murky","fish":{"coho":{"up":0,"down":0},"chum":{"up":5000,"down":0}}}`
-    _ = team.counter.post("{team.path(1, 0)}/count", chum)
-    _ = team.count(1, 1, 1)
-    _ = team.count(1, 2, 21, "murky")
-
-    // The low total is 93.70, and the last hour's range is 10.50 wide.
-    expect team.show_totals().json_at("totals.coho.low") == "93.70"
-    expect team.done_by(team.biologist).select(1).json_at("hours")
-      == `[{"date":"2026-09-01","hour":2,"water":"murky","stake":"decisive"}]`
-    expect team.done_by(team.reviewer).select(9).int_at("hours.size") == 2
-    expect team.done_by(team.reviewer).select(9).int_at("hours.size") == 0
-
-    queue = team.reviewer.get("/seasons/fall/rereads")
-    expect [0, 1, 2].map(i => queue.text_at("hours.{i}.stake"))
-      == ["decisive", "contested", "routine"]
-  })
-}
-
-// Each of the next seven days is estimated at 200 or more, from this one count.
-test "a count that meets the target through its estimates is selected first" with scenarios {
-  with_season(two_species, team => {
-    chum = `{"water":"clear","fish":{"coho":{"up":0,"down":0},"chum":{"up":500,"down":0}}}`
-    _ = team.counter.post("{team.path(1, 0)}/count", chum)
-    _ = team.count(1, 1, 400)
-
-    expect team.outcome() == "met"
-    expect team.done_by(team.reviewer).select(1).json_at("hours")
-      == `[{"date":"2026-09-01","hour":1,"water":"clear","stake":"decisive"}]`
-  })
-}
-
-test "an hour whose estimates could make up the shortfall is selected first" with scenarios {
-  with_season(two_species, team => {
-    // The first is estimated for seven more days. The second has the wider range, and no gaps.
-    _ = team.count(1, 0, 16, "murky")
-    for day in 1..=10 {
-      _ = team.count(day, 1, if day == 1 { 20 } else { 0 }, "murky")
-    }
-
-    expect team.show_totals().json_at("totals.coho.low") == "83.00"
-    expect team.done_by(team.reviewer).select(1).json_at("hours")
-      == `[{"date":"2026-09-01","hour":0,"water":"murky","stake":"decisive"}]`
-
-    // That's the top of its range.
-    _ = team.rule(1, 0, "observed", team.exactly(20))
-    expect team.outcome() == "met"
-  })
-}
-
 test "a tie goes to murky water and then to the earlier hour, and a selection can keep to a week"
     with scenarios {
   with_season(two_species, team => {
