@@ -37,6 +37,21 @@ test "estimates aren't approved once the count that they follow is put back" wit
   })
 }
 
+test "a proposal takes its sources as they are when it arrives" with scenarios {
+  with_season(Plan { days: 8 }, team => {
+    team.count_quiet_hours(8, (_, hour) => hour == 6)
+    _ = team.count(8, 6, 40)
+    for day in first_week { expect team.accept(team.look(day, 6)).status() == 201 }
+    expect team.certify(1).status() == 201
+    for up in [400, 40] { expect team.correct(8, 6, up).status() == 201 }
+
+    team.amend(7, 6, "estimated", team.figures(400, 200, 600))
+    team.expect_outdated(1, [])
+    expect team.certify(2).status() == 201
+    expect team.totals() == "40 observed, 640 estimated, 358.00 to 1002.00" and team.is_final()
+  })
+}
+
 test "amended estimates are outdated once the count that they follow is put back" with scenarios {
   with_typo((team, id) => {
     expect team.approve(id).status() == 201

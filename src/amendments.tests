@@ -1,6 +1,8 @@
 import tasks
-import server/scenarios
-import ./scene { change, give_role, hire, refusal, Team, two_species, with_season }
+import server/scenarios { kill, start }
+import ./scene {
+  change, give_role, hire, refusal, Team, two_species, with_close_season, with_season,
+}
 
 fn with_certified_week(scene: fn(Team)) {
   with_season(two_species, team => {
@@ -43,6 +45,42 @@ test "a rejected amendment changes nothing, for good" with scenarios {
     expect team.reject(id).text_at("decision.verdict") == "rejected"
     expect refusal(team.approve(id)) == "409 decided"
     expect team.show_week(2).body == certified
+  })
+}
+
+test "a pending amendment leaves a season final, and a rejection keeps its reason" with scenarios {
+  with_close_season(team => {
+    proposed = team.propose_hour(1, 0, "observed", team.exactly(4))
+    expect proposed.json_at("totals_after.coho.low") == "679.00"
+      and proposed.json_at("totals_after.coho.high") == "1129.00"
+    expect team.totals() == "1000 observed, 0 estimated, 750.00 to 1250.00"
+    expect team.outcome() == "undecided" and team.is_final()
+
+    id = proposed.text_at("id")
+    expect team.reject(id, reason: "no recording").status() == 201
+    kill()
+    start([])
+    kept = team.manager.get("/seasons/fall/amendments/{id}")
+    expect kept.text_at("decision.verdict") == "rejected"
+      and kept.text_at("decision.reason") == "no recording"
+  })
+}
+
+test "a repeated proposal is made once, and its reply isn't sent again to a reviewer"
+    with scenarios {
+  with_close_season(team => {
+    ann = hire(team.manager, "ann", "biologist")
+    as_ann = team.done_by(ann.client.with_header("idempotency-key", "one-key"))
+    changes = [change(1, 0, "observed", team.exactly(73_737))]
+    first = as_ann.propose(1, changes)
+    second = as_ann.propose(1, changes)
+    expect first.status() == 201 and second.status() == 201 and second.body == first.body
+    expect team.manager.get("/seasons/fall/amendments").int_at("amendments.size") == 1
+
+    expect give_role(team.manager, ann, "reviewer").status() == 200
+    third = as_ann.propose(1, changes)
+    expect refusal(third) == "409 already_done"
+    expect not third.contains("coho") and not third.contains("73737")
   })
 }
 

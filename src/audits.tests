@@ -31,6 +31,15 @@ test "an audit queues certified hours, and keeps the season from being final" wi
   })
 }
 
+test "an audit gives each hour's stake as the reason in its history" with scenarios {
+  with_close_season(team => {
+    expect hours_in(team.audit(1)) == [0]
+    history = team.history(1, 0)
+    expect history.int_at("entries.size") == 2
+      and history.text_at("entries.1.reason") == "contested"
+  })
+}
+
 test "an audit is asked for by a biologist or a manager, within a selection's limits"
     with scenarios {
   with_close_season(team => {

@@ -1,5 +1,5 @@
 import server/scenarios
-import ./scene { two_species, with_season }
+import ./scene { Plan, two_species, with_season }
 
 test "a count's range depends on the water" with scenarios {
   with_season(two_species, team => {
@@ -13,6 +13,25 @@ test "a count's range depends on the water" with scenarios {
       == `{"up":30,"down":10,"net":20,"low":10.00,"high":30.00}`
     expect team.biologist.get("/seasons/fall/weeks/2/hours").int_at("hours.size") == 72
     expect team.biologist.get("/seasons/fall/weeks/3/hours").status() == 404
+  })
+}
+
+test "a season's own margins are used, and one that's left out has its default" with scenarios {
+  with_season(Plan { days: 2, margins: `{"clear":10,"estimate":20}` }, team => {
+    team.count_quiet_hours(2, (_, hour) => hour == 6 or hour == 7)
+    _ = team.count(1, 6, 30, down: 10)
+    _ = team.count(1, 7, 30, "murky", down: 10)
+    for (day, hour, basis, range) in [
+      (1, 6, "observed", `"low":16.00,"high":24.00`),
+      (1, 7, "observed", `"low":10.00,"high":30.00`),
+      (2, 6, "estimated", `"low":12.00,"high":28.00`),
+      (2, 7, "estimated", `"low":10.00,"high":30.00`),
+    ] {
+      expect team.biologist.get(team.path(day, hour)).json_at("{basis}.coho")
+        == "\{\"up\":30,\"down\":10,\"net\":20,{range}}"
+    }
+
+    expect team.totals() == "40 observed, 40 estimated, 48.00 to 112.00"
   })
 }
 

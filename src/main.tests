@@ -46,6 +46,16 @@ test "a new password ends the old sessions, and outlasts a restart" with scenari
   })
 }
 
+test "logging out ends that session, and no other" with scenarios {
+  with_server(() => {
+    _ = hire(log_in("meg").client, "bea", "biologist")
+    (first, second) = (log_in("bea").client, log_in("bea").client)
+    expect second.post("/logout", "").status() == 204
+    expect second.get("/seasons").status() == 401
+    expect first.get("/seasons").status() == 200
+  })
+}
+
 // Everyone works at one ladder, so the two "customers" of these tests share everything. Each gets
 // a season, which goes through every step.
 fn set_up_customer(name: Str) -> Customer {

@@ -1,6 +1,6 @@
 import tasks
 import server/scenarios { Reply }
-import ./scene { give_role, hire, hours_in, refusal, two_species, with_season }
+import ./scene { give_role, hire, hours_in, Plan, refusal, two_species, with_season }
 
 test "a tie goes to murky water and then to the earlier hour, and a selection can keep to a week"
     with scenarios {
@@ -25,6 +25,18 @@ test "a selection takes the top of what's left, and the queue keeps that order" 
     expect hours_in(team.done_by(team.reviewer).select(2)) == [4, 0]
     expect team.queued() == [1, 3, 4, 0]
     expect team.look(1, 2).status == "counted"
+  })
+}
+
+test "a selection gives each hour's stake as the reason in its history" with scenarios {
+  with_season(Plan { days: 1, target: 100 }, team => {
+    team.count_quiet_hours(1, (_, hour) => hour == 6)
+    _ = team.count(1, 6, 100)
+    expect hours_in(team.select(2)) == [6, 0]
+    for (hour, stake) in [(6, "decisive"), (0, "routine")] {
+      history = team.history(1, hour)
+      expect history.int_at("entries.size") == 2 and history.text_at("entries.1.reason") == stake
+    }
   })
 }
 

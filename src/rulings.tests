@@ -1,6 +1,8 @@
 import tasks
 import server/scenarios { kill, start }
-import ./scene { Coho, hour_6, Plan, refusal, Seen, source_days, Team, two_species, with_season }
+import ./scene {
+  Coho, hour_6, hours_in, Plan, refusal, Seen, source_days, Team, two_species, with_season,
+}
 
 test "a ruling settles a difference, and may be revised" with scenarios {
   with_season(two_species, team => {
@@ -46,6 +48,22 @@ test "a biologist can rule on a selected hour that can't be reread" with scenari
     expect team.rule(1, 0, "observed", team.figures(20, 19, 21)).status() == 201
     expect team.queued().is_empty()
     expect refusal(team.count(1, 0, 7)) == "409 in_review"
+  })
+}
+
+test "a ruling needn't lie between the two readings, and its hour isn't audited" with scenarios {
+  with_season(Plan { days: 1, target: 300 }, team => {
+    team.count_quiet_hours(1, (_, hour) => hour == 6)
+    _ = team.count(1, 6, 40)
+    expect hours_in(team.select(1)) == [6]
+    expect team.reread(1, 6, 41).text_at("status") == "disputed"
+    expect team.rule(1, 6, "observed", team.exactly(410)).status() == 201
+    expect team.certify(1).status() == 201
+    expect team.totals() == "410 observed, 0 estimated, 410.00 to 410.00"
+    expect team.outcome() == "met" and team.is_final()
+
+    audited = hours_in(team.audit(24))
+    expect audited.size == 23 and not audited.has(6)
   })
 }
 
@@ -132,6 +150,15 @@ test "a gap's revision follows its sources' figures, and not their steps or a re
     // That makes the count exact, so only its low and its high are different.
     _ = team.reread(1, 6, 400)
     expect refusal(team.accept(hour_6(seen, 3))) == "409 stale"
+  })
+}
+
+// A biologist may read a gap before an upgrade, and rule on it afterward.
+test "a gap's revision is the number that earlier releases gave" with scenarios {
+  with_season(two_species, team => {
+    _ = team.count(1, 6, 400, down: 3)
+    _ = team.count(3, 6, 7, "murky")
+    expect team.look(2, 6).revision == 338_249_815_582_443
   })
 }
 

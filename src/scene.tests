@@ -37,6 +37,7 @@ pub data Plan {
   target: Int? = none,
   has_chum: Bool = false,      // That's a second species, with no target.
   rereads_per_week: Int? = 0,  // With none, it's left to the server.
+  margins: Text? = none,       // These are in JSON.
 }
 
 // Its second week has three days.
@@ -89,6 +90,7 @@ pub fn Team.open(self, plan: Plan) -> Reply {
   coho = "\{\"name\":\"coho\"{number_field("target", plan.target)}}"
   species = if plan.has_chum { "[{coho},\{\"name\":\"chum\"}]" } else { "[{coho}]" }
   rest = number_field("rereads_per_week", plan.rereads_per_week)
+    + if plan.margins is some(margins) { ",\"margins\":{margins}" } else { "" }
   @manager.post("/seasons", "\{\"name\":\"{plan.name}\",{dates},\"species\":{species}{rest}}")
 }
 
