@@ -1,0 +1,209 @@
+// An amendment, from its proposal to its approval.
+part of state
+
+// The last two fields are its grounds, as they were when it was proposed. One that was stored
+// before those were kept has neither.
+pub data Change {
+  index: HourIndex,
+  value: Value,
+  sources: List<Source> = [],  // an estimate's
+  reading: Audit? = none,      // the hour's audit, if that had been read
+}
+
+pub data Proposal {
+  week: Week,
+  revision: Int,
+  reason: Reason,
+  by: Signature,
+  changes: List<Change>,
+  totals_before: List<Total>,
+  totals_after: List<Total>,
+  already_reread: List<HourIndex> = [],  // those of its hours whose audits had been read
+}
+
+pub type Verdict = approved | rejected
+pub Verdict is Json
+
+pub data Decision { verdict: Verdict, by: Signature, reason: Reason? }
+pub data Amendment { proposal: Proposal, decision: Decision? }
+
+// ---- Making a proposal
+
+// As its biologist gave it.
+pub fn Change.without_grounds(self) -> Change { Change { index: @index, value: @value } }
+
+// There's at least one change, each is to an hour of this week, and no hour has two.
+pub fn are_for_week(changes: [Change], season: Season, week: Week) -> Bool {
+  not changes.is_empty()
+    and changes.all(change => week_of(change.index) == week and change.index < season.hour_count())
+    and has_no_repeats(changes)
+}
+
+fn has_no_repeats(changes: [Change]) -> Bool {
+  every i in 0..changes.size {
+    every j in 0..i { changes[j].index != changes[i].index }
+  }
+}
+
+// Gives each change its reading, and each estimate its sources, with the others taken as amended.
+pub fn State.with_grounds(self, name: Name, season: Season, changes: [Change]) -> List<Change> {
+  claim result.size == changes.size and every i, change in changes {
+    result[i].index == change.index
+      and result[i].value == change.value
+      and result[i].reading == @reading(name, change.index)
+      and (change.value.basis is :observed
+        or result[i].sources == @sources(name, season, change.index, changes))
+  }
+
+  changes.map(change => Change {
+    ..change,
+    sources: if change.value.basis is :estimated {
+      @sources(name, season, change.index, changes)
+    } else {
+      []
+    },
+    reading: @reading(name, change.index),
+  })
+}
+
+// Whether these changes have just the grounds that they'd be given now.
+pub fn State.are_grounded(self, name: Name, season: Season, changes: [Change]) -> Bool {
+  changes == @with_grounds(name, season, changes.map(change => change.without_grounds()))
+}
+
+// Those of these hours whose audits have been read. An hour only gets one such reading.
+pub fn State.reread_in_audits(self, name: Name, changes: [Change]) -> List<HourIndex> {
+  changes.map(change => change.index).filter(index => @reading(name, index) is not none)
+}
+
+// What the hour becomes, if the amendment with this id is approved.
+fn Change.hour(self, id: Str) -> Hour { :amended(id, Amended { value: @value, sources: @sources }) }
+
+// The week's hours as they would be if this amendment were approved.
+pub fn State.hours_with(
+  self,
+  name: Name,
+  season: Season,
+  week: Week,
+  id: Str,
+  changes: [Change],
+) -> List<Hour> {
+  claim result == @amended_week(name, season, week, id, changes)
+
+  (start, end) = season.span(week)
+  List.filled_by(max(end - start, 0), i => {
+    if changes.first_where(change => change.index == start + i) is some(change) {
+      change.hour(id)
+    } else {
+      @hour(name, start + i)
+    }
+  })
+}
+
+spec fn State.amended_week(
+  self,
+  name: Name,
+  season: Season,
+  week: Week,
+  id: Str,
+  changes: [Change],
+) -> [Hour] {
+  range_list(168 * (week - 1), min(168 * week, season.hour_count()))
+    .map(index => @amended_hour(name, index, id, changes))
+}
+
+spec fn State.amended_hour(self, name: Name, index: Int, id: Str, changes: [Change]) -> Hour {
+  at = changes.find_where(change => change.index == index) else return @stored_hour(name, index)
+  :amended(id, Amended { value: changes[at].value, sources: changes[at].sources })
+}
+
+// ---- Whether it still stands
+
+// Whether the proposal starts from its certified week and its hours' readings as they are now,
+// changes only that week's hours, and has the totals that they come to.
+pub fn State.is_current(self, name: Name, id: Str, proposal: Proposal) -> Bool {
+  // So an amendment never ends an audit whose reading came after it was proposed.
+  claim every change in proposal.changes {
+    if result {
+      proposal.already_reread.has(change.index)
+        == (@audits.row((name, change.index)) is some(:agreed(_) | :disputed(_)))
+    }
+  }
+
+  // Nor does it replace a reading that its manager isn't shown.
+  claim every change in proposal.changes {
+    if result and @audits.row((name, change.index)) is some(:agreed(fish) | :disputed(fish)) {
+      change.reading == @audits.row((name, change.index))
+        or (change.value.basis is :observed
+          and change.value.fish.map(figure => figure.passage) == fish)
+    }
+  }
+
+  season = @seasons.get(name) else return false
+  certificate = @certificates.get((name, proposal.week)) else return false
+  hours = @hours_with(name, season, proposal.week, id, proposal.changes)
+  are_for_week(proposal.changes, season, proposal.week)
+    and proposal.revision == @revision(name, season, proposal.week)
+    and proposal.already_reread == @reread_in_audits(name, proposal.changes)
+    and not proposal.changes.any(change => change.hides(@audit(name, change.index)))
+    and proposal.totals_before == certificate.totals
+    and proposal.totals_after == recorded_totals(season, hours)
+}
+
+// Whether it would replace this audit's reading with other fish, and doesn't show it.
+fn Change.hides(self, audit: Audit?) -> Bool {
+  fish = (audit else return false).fish() else return false
+  @reading != audit
+    and (@value.basis is :estimated or @value.fish.map(figure => figure.passage) != fish)
+}
+
+// Whether none of these changes would be outdated as soon as they were approved.
+pub fn State.sources_hold(self, name: Name, season: Season, changes: [Change]) -> Bool {
+  changes.all(change => change.sources.all(source => {
+    source.holds(@value_with(name, season, source.index, changes))
+  }))
+}
+
+// ---- Carrying it out
+
+// Its claims say what its loop does, for the proofs of `State.rules`.
+pub fn State.amend_all(edit self, tx: Tx, name: Name, id: Str, proposal: Proposal) {
+  claim @only_adds_steps_to(old self)
+  claim every season: Name, index: HourIndex {
+    identical(@hours.row((season, index)), (old @hours).row((season, index)))
+      or (season == name and proposal.changes.any(change => {
+        change.index == index and @hours.row((season, index)) == change.hour(id)
+      }))
+  }
+
+  claim if has_no_repeats(proposal.changes) {
+    every change in proposal.changes { @hours.row((name, change.index)) == change.hour(id) }
+  }
+
+  claim if @seasons.row(name) is some(season) and has_no_repeats(proposal.changes) {
+    @stored_week(name, season, proposal.week)
+      == (old self).amended_week(name, season, proposal.week, id, proposal.changes)
+  } by {
+    prove every index: HourIndex {
+      @stored_hour(name, index) == (old self).amended_hour(name, index, id, proposal.changes)
+    }
+  }
+
+  for change in proposal.changes {
+    @record(tx, name, change.index, change.hour(id), proposal.reason)
+  }
+}
+
+// Their histories need no entry for this, since they get the amendment's.
+pub fn State.end_audits(edit self, name: Name, changes: [Change]) {
+  claim identical(self, State { ..old self, audits: @audits })
+  claim every season: Name, index: HourIndex {
+    if season == name and changes.any(change => change.index == index) {
+      @audits.row((season, index)) is none
+    } else {
+      identical(@audits.row((season, index)), (old @audits).row((season, index)))
+    }
+  }
+
+  for change in changes { @audits.remove((name, change.index)) }
+}
