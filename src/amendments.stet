@@ -121,7 +121,7 @@ fn read_changes(season: Season, week: Week, sent: SentChanges) -> List<Change> {
   }
 
   claim if succeeds {
-    every change in result { change == change.without_grounds() }
+    every change in result { change == change.as_given() }
   }
 
   var changes = List<Change>()
@@ -206,9 +206,7 @@ spec fn is_taken_in(audit: Audit?, index: Int, listed: [Change], changes: [Chang
 }
 
 spec fn is_agreed(audit: Audit?, change: Change) -> Bool {
-  audit is some(:agreed(fish))
-    and change.value == exactly(fish)
-    and change == change.without_grounds()
+  audit is some(:agreed(fish)) and change.value == exactly(fish) and change == change.as_given()
 }
 
 fn exactly(fish: [Passage]) -> Value {
@@ -228,7 +226,7 @@ fn draft(
   takes_audits: Bool,
 ) -> List<Change> {
   claim if succeeds {
-    are_for_week(result, season, week) and state.are_grounded(name, season, result)
+    are_for_week(result, season, week) and state.keep_sources_and_readings(name, season, result)
   }
 
   // Each reading is kept for the manager. The biologist named it, or else its fish are taken in.
@@ -258,9 +256,9 @@ fn draft(
     }
   }
 
-  grounded = state.with_grounds(name, season, changes)
-  prove grounded.map(change => change.without_grounds()) == changes
-  grounded
+  completed = state.with_sources_and_readings(name, season, changes)
+  prove completed.map(change => change.as_given()) == changes
+  completed
 }
 
 // A biologist needn't mention an audit until it's been read.

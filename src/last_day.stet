@@ -69,7 +69,7 @@ fn make_move(edit state: State, tx: Tx, name: Name, new: NewLastDay) {
 }
 
 fn check_movable(state: State, name: Name, season: Season, moved: Season) {
-  // A later day does that too, if the last week is short.
+  // An earlier day can shorten a certified week, and a later one can lengthen a short last week.
   if not state.keeps_certified_weeks(name, season, moved) {
     fail error.conflict("That would change the days of a certified week.", code: "certified")
   }

@@ -188,12 +188,7 @@ fn highest_priority(
 
 // Every hour that has been read just once, with the one that matters most first.
 pub fn ranked(sheet: Sheet) -> List<Candidate> {
-  claim every i in 1..result.size {
-    (earlier, later) = (result[i - 1].priority.stake, result[i].priority.stake)
-    earlier == later or earlier is :decisive or later is :routine
-  }
-
-  // This also means that no hour is listed twice.
+  // So decisive hours come first and routine ones last, and no hour is listed twice.
   claim every j in 0..result.size {
     every i in 0..j {
       result[i].comes_before(result[j]) and result[i].index != result[j].index

@@ -320,18 +320,18 @@ fn check_histories(before: State, after: State, edit tx: Tx) {
 fn check_proposals(before: State, after: State, edit tx: Tx) {
   State { seasons, amendments, .. } = after
 
-  proposals_keep_grounds = amendments.all_changes(before.amendments, ((name, _), from, to) => {
+  proposals_are_complete = amendments.all_changes(before.amendments, ((name, _), from, to) => {
     from is not none
       or (to is some(new)
         and seasons.get(name) is some(season)
-        and before.are_grounded(name, season, new.proposal.changes))
+        and before.keep_sources_and_readings(name, season, new.proposal.changes))
   })
 
-  kept_proposals_keep_grounds = tx.keeps_rule(
+  kept_proposals_are_complete = tx.keeps_rule(
     "a proposal keeps its hours' sources and readings as they were",
-    proposals_keep_grounds,
+    proposals_are_complete,
   )
-  proved require kept_proposals_keep_grounds
+  proved require kept_proposals_are_complete
 
   approvals_are_current = amendments.all_changes(before.amendments, ((name, id), _, _) => {
     if just_approved(before, after, name, id) is some(proposal) {

@@ -43,7 +43,7 @@ pub spec fn Sheet.guessed(self, species: Int, part: Part) -> Int {
 }
 
 // What the rulings that are gaps again would have added.
-pub spec fn Sheet.withdrawn(self, species: Int, part: Part) -> Int {
+pub spec fn Sheet.reopened(self, species: Int, part: Part) -> Int {
   opaque
   @rows.sum(row => if row.is_reopened() {
     row.hour.adds(@season.margins, species, part)
@@ -108,7 +108,7 @@ pub fn Sheet.new(season: Season, hours: [Hour], certified: [Week]) -> Sheet {
   claim every species: Size, part: Part {
     result.rows.sum(row => row.part(species, part))
       == recorded(season, hours, species, part)
-        - result.withdrawn(species, part)
+        - result.reopened(species, part)
         + result.guessed(species, part)
   }
 
@@ -117,7 +117,7 @@ pub fn Sheet.new(season: Season, hours: [Hour], certified: [Week]) -> Sheet {
   }
 
   claim every species: Size {
-    result.withdrawn(species, :observed_up) == 0 and result.withdrawn(species, :observed_down) == 0
+    result.reopened(species, :observed_up) == 0 and result.reopened(species, :observed_down) == 0
   }
 
   known = hours.map(hour => hour.value(season.margins))

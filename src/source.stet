@@ -1,5 +1,4 @@
 // The hours that an estimate rests on.
-import sha256
 import ./fish { Figure, Passage, Value }
 import ./season { HourIndex }
 
@@ -18,16 +17,4 @@ fn is_near(now: Passage, then: Figure) -> Bool {
   moved = max((now.up - then.passage.up).abs(), (now.down - then.passage.down).abs())
   then.low.units <= 100 * now.net() <= then.high.units
     and 100 * moved <= (then.high - then.low).units
-}
-
-// It's far above any count of steps, and small enough for a client that reads JSON into floats.
-pub const least_fingerprint = 1 << 48
-
-// A number that differs, but for a chance in 2^48, if these hours or their figures do.
-pub fn fingerprint(sources: [Source]) -> Int {
-  claim result == 0 or result >= least_fingerprint
-
-  if sources.is_empty() { return 0 }
-  digest = sha256.sha256("{sources}").be64(0) else panic("a digest has 32 bytes")
-  least_fingerprint + Int(digest >> 16)
 }

@@ -11,6 +11,7 @@ import ./backlog { Backlog }
 import ./estimate
 import ./fish { Part, Value }
 import ./hour { Amended, Hour }
+import ./neighbor { Neighbor }
 import ./priority { Candidate }
 import ./season { HourIndex, Name, Season, Week, week_of }
 import ./sheet { recorded, recorded_totals, Sheet }

@@ -44,7 +44,7 @@ fn season_totals(state: State, name: Name, season: Season, now: Moment) -> Seaso
       and shown.estimated.has_exact_net()
       and every part: Part {
         shown.part(part)
-          == recorded(season, hours, i, part) - made.withdrawn(i, part) + made.guessed(i, part)
+          == recorded(season, hours, i, part) - made.reopened(i, part) + made.guessed(i, part)
       }
   }
 
@@ -101,7 +101,7 @@ fn season_totals(state: State, name: Name, season: Season, now: Moment) -> Seaso
   prove every i, total in totals {
     every part: Part {
       total.part(part)
-        == recorded(season, hours, i, part) - sheet.withdrawn(i, part) + sheet.guessed(i, part)
+        == recorded(season, hours, i, part) - sheet.reopened(i, part) + sheet.guessed(i, part)
     }
   }
 

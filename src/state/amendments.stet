@@ -1,8 +1,8 @@
 // An amendment, from its proposal to its approval.
 part of state
 
-// The last two fields are its grounds, as they were when it was proposed. One that was stored
-// before those were kept has neither.
+// Its biologist gives the first two fields, and the service adds the others, as they are when it's
+// proposed. One that was stored before those were kept has neither.
 pub data Change {
   index: HourIndex,
   value: Value,
@@ -30,7 +30,7 @@ pub data Amendment { proposal: Proposal, decision: Decision? }
 // ---- Making a proposal
 
 // As its biologist gave it.
-pub fn Change.without_grounds(self) -> Change { Change { index: @index, value: @value } }
+pub fn Change.as_given(self) -> Change { Change { index: @index, value: @value } }
 
 // There's at least one change, each is to an hour of this week, and no hour has two.
 pub fn are_for_week(changes: [Change], season: Season, week: Week) -> Bool {
@@ -46,7 +46,12 @@ fn has_no_repeats(changes: [Change]) -> Bool {
 }
 
 // Gives each change its reading, and each estimate its sources, with the others taken as amended.
-pub fn State.with_grounds(self, name: Name, season: Season, changes: [Change]) -> List<Change> {
+pub fn State.with_sources_and_readings(
+  self,
+  name: Name,
+  season: Season,
+  changes: [Change],
+) -> List<Change> {
   claim result.size == changes.size and every i, change in changes {
     result[i].index == change.index
       and result[i].value == change.value
@@ -66,9 +71,14 @@ pub fn State.with_grounds(self, name: Name, season: Season, changes: [Change]) -
   })
 }
 
-// Whether these changes have just the grounds that they'd be given now.
-pub fn State.are_grounded(self, name: Name, season: Season, changes: [Change]) -> Bool {
-  changes == @with_grounds(name, season, changes.map(change => change.without_grounds()))
+// Whether these changes have just the sources and readings that they'd be given now.
+pub fn State.keep_sources_and_readings(
+  self,
+  name: Name,
+  season: Season,
+  changes: [Change],
+) -> Bool {
+  changes == @with_sources_and_readings(name, season, changes.map(change => change.as_given()))
 }
 
 // Those of these hours whose audits have been read. An hour only gets one such reading.

@@ -78,7 +78,7 @@ spec fn State.steps(self, name: Name, index: Int) -> Int {
 // a gap that can be ruled on, with its neighbors.
 pub fn State.hour_revision(self, name: Name, season: Season, index: HourIndex) -> Int {
   // So once an hour has a reading, no revision from before its last step is good for a ruling.
-  claim result == @steps(name, index) or result >= source.least_fingerprint
+  claim result == @steps(name, index) or result >= neighbor.least_fingerprint
   claim if @hour(name, index) is :counted(_) | :selected(_) | :reread(_, _) | :ruled(_) {
     result == @steps(name, index)
   }
@@ -86,7 +86,7 @@ pub fn State.hour_revision(self, name: Name, season: Season, index: HourIndex) -
   steps = @history.count_under((name, index))
   is_gap = @hour(name, index) is :missing | :gap(_) | :filled(_)
   if not is_gap or @is_certified(name, week_of(index)) { return steps }
-  steps + source.fingerprint(@neighbors(name, season, index, []))
+  steps + neighbor.fingerprint(@neighbors(name, season, index, []))
 }
 
 pub fn State.record(edit self, tx: Tx, name: Name, index: HourIndex, hour: Hour, reason: Reason?) {

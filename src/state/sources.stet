@@ -21,10 +21,10 @@ fn State.neighbors(
   season: Season,
   index: HourIndex,
   changes: [Change],
-) -> List<Source> {
-  claim every source in result {
-    @value_with(name, season, source.index, changes)
-      == Value { basis: :observed, fish: source.fish }
+) -> List<Neighbor> {
+  claim every neighbor in result {
+    @value_with(name, season, neighbor.index, changes)
+      == Value { basis: :observed, fish: neighbor.fish }
   }
 
   var known = List<Value?>.filled(season.hour_count(), none)
@@ -36,7 +36,7 @@ fn State.neighbors(
     known[other] = @value_with(name, season, other, changes)
   }
 
-  estimate.neighbors(known, index).map(other => Source {
+  estimate.neighbors(known, index).map(other => Neighbor {
     index: other,
     fish: (known[other] else panic("a neighbor is observed")).fish,
   })
@@ -61,7 +61,7 @@ pub fn State.sources(
   }
 
   @neighbors(name, season, index, changes).map(neighbor => {
-    first = @hour(name, neighbor.index).disputed_count() else return copy neighbor
-    Source { ..neighbor, fish: first.figures(season.margins) }
+    first = @hour(name, neighbor.index).disputed_count()
+    Source { index: neighbor.index, fish: first?.figures(season.margins) else neighbor.fish }
   })
 }
