@@ -58,7 +58,7 @@ fn view(season: Season, id: Str, amendment: Amendment) -> AmendmentView {
 
   claim every i, change in amendment.proposal.changes {
     shown = result.hours[i]
-    if change.reading is some(audit) and audit is :agreed(fish) | :disputed(fish) {
+    if change.read_audit is some(audit) and audit is :agreed(fish) | :disputed(fish) {
       shown.audit == audit.status()
         and shown.audit_reading is some(reading)
         and identical(reading, wire.show_passages(season, fish))
@@ -81,8 +81,8 @@ fn view(season: Season, id: Str, amendment: Amendment) -> AmendmentView {
       hour: change.index % hours_per_day,
       observed: wire.show_if(:observed, season, change.value),
       estimated: wire.show_if(:estimated, season, change.value),
-      audit: change.reading?.status(),
-      audit_reading: change.reading?.fish().map(fish => wire.show_passages(season, fish)),
+      audit: change.read_audit?.status(),
+      audit_reading: change.reading().map(reading => wire.show_passages(season, reading.fish)),
     }),
     totals_before: wire.show_totals(season, proposal.totals_before),
     totals_after: wire.show_totals(season, proposal.totals_after),
@@ -234,7 +234,7 @@ fn draft(
     every i, change in result {
       if state.audits.row((name, change.index)) is some(audit)
           and audit is :agreed(fish) | :disputed(fish) {
-        change.reading == audit
+        change.read_audit == audit
           and if i < sent.size {
             sent[i].audit == audit.status()
           } else {
@@ -263,7 +263,7 @@ fn draft(
 
 // A biologist needn't mention an audit until it's been read.
 fn is_up_to_date(seen: AuditStatus?, audit: Audit?) -> Bool {
-  if seen is none { audit is none | some(:waiting) } else { seen == audit?.status() }
+  if seen is none { audit?.reading() is none } else { seen == audit?.status() }
 }
 
 fn propose(
@@ -291,7 +291,6 @@ fn propose(
       changes,
       totals_before: certificate.totals,
       totals_after,
-      already_reread: state.reread_in_audits(name, changes),
     }
 
     amendment = Amendment { proposal, decision: none }

@@ -4,12 +4,7 @@ import json { Json }
 import ./fish { Passage }
 import ./hour { Count }
 
-// A reading keeps its fish.
 pub type Audit = waiting | agreed(List<Passage>) | disputed(List<Passage>)
-
-pub fn Audit.of_reading(first: Count, second: List<Passage>) -> Audit {
-  if first.fish == second { :agreed(second) } else { :disputed(second) }
-}
 
 pub type AuditStatus = waiting | agreed | disputed
 pub AuditStatus is Json
@@ -22,7 +17,23 @@ pub fn Audit.status(self) -> AuditStatus {
   }
 }
 
+// What an audit's reader saw, and whether that's the same as the first count.
+pub data Reading { fish: List<Passage>, agrees: Bool }
+
+pub fn Reading.new(first: Count, fish: List<Passage>) -> Reading {
+  Reading { fish, agrees: first.fish == fish }
+}
+
 // Returns none until it's been read.
-pub fn Audit.fish(self) -> List<Passage>? {
-  if self is :agreed(fish) | :disputed(fish) { fish } else { none }
+pub fn Audit.reading(self) -> Reading? {
+  match self {
+    :waiting => none
+    :agreed(fish) => Reading { fish, agrees: true }
+    :disputed(fish) => Reading { fish, agrees: false }
+  }
+}
+
+// The audit that has this reading.
+pub fn Reading.audit(self) -> Audit {
+  if @agrees { :agreed(@fish) } else { :disputed(@fish) }
 }

@@ -9,7 +9,7 @@ import server/http { Request, Response, SignedIn }
 import server/saved_state { Tx }
 import server/verbs { Verbs }
 import ./access
-import ./audit { Audit, AuditStatus }
+import ./audit { AuditStatus, Reading }
 import ./hour { Hour, Status, Water }
 import ./hours
 import ./place { Place }
@@ -187,7 +187,7 @@ fn take_reread(edit state: State, tx: Tx, at: Place, new: NewReread) -> Response
   second = wire.read_passages(at.season, new.fish)
   reread = Hour.reread(first, second)
   if is_audit {
-    state.record_audit(tx, at.name, at.index, Audit.of_reading(first, second), none)
+    state.record_audit(tx, at.name, at.index, Reading(first, second).audit(), none)
   } else {
     state.record(tx, at.name, at.index, reread, none)
   }

@@ -6,7 +6,7 @@ import json { Json }
 import time { Date }
 import server/saved_state { Tx }
 import server/store
-import ./audit { Audit }
+import ./audit { Audit, Reading }
 import ./backlog { Backlog }
 import ./estimate
 import ./fish { Part, Value }

@@ -523,20 +523,19 @@ test "only a manager withdraws an audit, and only before it's read" {
 
 // That 50 fish were observed in the first hour, proposed while it had this audit.
 fn proposal_over(audit: Audit) -> Proposal {
-  reading = if audit is :waiting { none } else { some(audit) }
+  read_audit = if audit is :waiting { none } else { some(audit) }
   Proposal {
     ..fair_proposal("biologist"),
     revision: 1,
-    changes: [Change { index: 0, value: new_value, reading }],
+    changes: [Change { index: 0, value: new_value, read_audit }],
     totals_before: with_audit(audit).week_totals("run", run_of(with_team()), 1),
     totals_after: [total_of(50, 46)],
-    already_reread: if reading is none { [] } else { [0] },
   }
 }
 
 // As it would have been stored before readings were kept.
 fn without_reading(proposal: Proposal) -> Proposal {
-  Proposal { ..proposal, changes: changes_at([0]) }
+  Proposal { ..proposal, changes: changes_at([0]), already_reread: [0] }
 }
 
 fn is_approval_allowed(audit: Audit, proposal: Proposal, ends_audit: Bool = true) -> Bool {
@@ -571,6 +570,15 @@ test "a stored proposal that doesn't show a reading is approved only if it gives
   audit = Audit.disputed(coho(up))
   expect is_approval_allowed(audit, without_reading(proposal_over(audit))) == (up == 50)
   expect not is_approval_allowed(audit, proposal_over(:waiting))
+}
+
+// The first release that kept readings went on listing their hours too.
+test "a stored proposal that lists an hour as reread is approved only while it is" {
+  audit = each(Audit.agreed(coho(20)), :disputed(coho(21)))
+  both = Proposal { ..proposal_over(audit), already_reread: [0] }
+  expect is_approval_allowed(audit, both)
+  expect not is_approval_allowed(:waiting, both)
+  expect not is_approval_allowed(:waiting, without_reading(both))
 }
 
 fn february(day: Int) -> Date { Date.of(2027, 2, day) else panic("that's a date") }

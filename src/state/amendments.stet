@@ -7,8 +7,14 @@ pub data Change {
   index: HourIndex,
   value: Value,
   sources: List<Source> = [],  // an estimate's
-  reading: Audit? = none,      // the hour's audit, if that had been read
+  read_audit: Audit? = none,   // Use `reading` to look at this.
 }
+
+// The reading is stored as its audit, since an earlier release couldn't start on any other type.
+pub Change is store.Row { read_audit as "reading" }
+
+// What the hour's audit had found when this was proposed, if it had been read.
+pub fn Change.reading(self) -> Reading? { (try @read_audit).reading() }
 
 pub data Proposal {
   week: Week,
@@ -18,7 +24,7 @@ pub data Proposal {
   changes: List<Change>,
   totals_before: List<Total>,
   totals_after: List<Total>,
-  already_reread: List<HourIndex> = [],  // those of its hours whose audits had been read
+  already_reread: List<HourIndex> = [],  // No new proposal sets this. See `Proposal.follows`.
 }
 
 pub type Verdict = approved | rejected
@@ -55,7 +61,7 @@ pub fn State.with_sources_and_readings(
   claim result.size == changes.size and every i, change in changes {
     result[i].index == change.index
       and result[i].value == change.value
-      and result[i].reading == @reading(name, change.index)
+      and result[i].read_audit == @reading(name, change.index)?.audit()
       and (change.value.basis is :observed
         or result[i].sources == @sources(name, season, change.index, changes))
   }
@@ -67,7 +73,7 @@ pub fn State.with_sources_and_readings(
     } else {
       []
     },
-    reading: @reading(name, change.index),
+    read_audit: @reading(name, change.index)?.audit(),
   })
 }
 
@@ -79,11 +85,6 @@ pub fn State.keep_sources_and_readings(
   changes: [Change],
 ) -> Bool {
   changes == @with_sources_and_readings(name, season, changes.map(change => change.as_given()))
-}
-
-// Those of these hours whose audits have been read. An hour only gets one such reading.
-pub fn State.reread_in_audits(self, name: Name, changes: [Change]) -> List<HourIndex> {
-  changes.map(change => change.index).filter(index => @reading(name, index) is not none)
 }
 
 // What the hour becomes, if the amendment with this id is approved.
@@ -135,7 +136,8 @@ pub fn State.is_current(self, name: Name, id: Str, proposal: Proposal) -> Bool {
   // So an amendment never ends an audit whose reading came after it was proposed.
   claim every change in proposal.changes {
     if result {
-      proposal.already_reread.has(change.index)
+      (change.read_audit is some(:agreed(_) | :disputed(_))
+          or proposal.already_reread.has(change.index))
         == (@audits.row((name, change.index)) is some(:agreed(_) | :disputed(_)))
     }
   }
@@ -143,7 +145,7 @@ pub fn State.is_current(self, name: Name, id: Str, proposal: Proposal) -> Bool {
   // Nor does it replace a reading that its manager isn't shown.
   claim every change in proposal.changes {
     if result and @audits.row((name, change.index)) is some(:agreed(fish) | :disputed(fish)) {
-      change.reading == @audits.row((name, change.index))
+      change.read_audit == @audits.row((name, change.index))
         or (change.value.basis is :observed
           and change.value.fish.map(figure => figure.passage) == fish)
     }
@@ -154,17 +156,22 @@ pub fn State.is_current(self, name: Name, id: Str, proposal: Proposal) -> Bool {
   hours = @hours_with(name, season, proposal.week, id, proposal.changes)
   are_for_week(proposal.changes, season, proposal.week)
     and proposal.revision == @revision(name, season, proposal.week)
-    and proposal.already_reread == @reread_in_audits(name, proposal.changes)
-    and not proposal.changes.any(change => change.hides(@audit(name, change.index)))
+    and proposal.changes.all(change => proposal.follows(change, @reading(name, change.index)))
     and proposal.totals_before == certificate.totals
     and proposal.totals_after == recorded_totals(season, hours)
 }
 
-// Whether it would replace this audit's reading with other fish, and doesn't show it.
-fn Change.hides(self, audit: Audit?) -> Bool {
-  fish = (audit else return false).fish() else return false
-  @reading != audit
-    and (@value.basis is :estimated or @value.fish.map(figure => figure.passage) != fish)
+// Whether the change was proposed over its hour's present reading, or the hour still has none.
+fn Proposal.follows(self, change: Change, reading: Reading?) -> Bool {
+  // Before readings were kept, a proposal only listed the hours that had one, and some of those may
+  // still be pending. Its manager isn't shown the reading, so it has to give just the same fish.
+  if change.reading() is none and @already_reread.has(change.index) {
+    return reading is some(unseen)
+      and change.value.basis is :observed
+      and change.value.fish.map(figure => figure.passage) == unseen.fish
+  }
+
+  change.reading() == reading
 }
 
 // Whether none of these changes would be outdated as soon as they were approved.

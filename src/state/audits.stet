@@ -6,10 +6,8 @@ pub data AuditEntry { audit: Audit?, by: Signature, reason: Reason? }
 
 pub fn State.audit(self, name: Name, index: HourIndex) -> Audit? { @audits.get((name, index)) }
 
-// The hour's audit, if it's been read.
-pub fn State.reading(self, name: Name, index: HourIndex) -> Audit? {
-  audit = try @audit(name, index)
-  if audit is :waiting { none } else { audit }
+pub fn State.reading(self, name: Name, index: HourIndex) -> Reading? {
+  (try @audit(name, index)).reading()
 }
 
 pub fn State.is_audit_waiting(self, name: Name, index: HourIndex) -> Bool {
