@@ -55,8 +55,8 @@ pub fn selection_tells_only_order_and_stakes(
 ) -> ProofOnly<Bool> fails nothing {
   claim result
 
-  chosen = choose(one, name, season, new, tx.now) catch _ { List<Candidate>() }
-  other_chosen = choose(other, name, season, new, tx.now) catch _ { List<Candidate>() }
+  chosen = choose(one, name, season, :selection, new, tx.now) catch _ { List<Candidate>() }
+  other_chosen = choose(other, name, season, :selection, new, tx.now) catch _ { List<Candidate>() }
   spec are_alike = have_same_plans(one, other) and look_alike(chosen, other_chosen)
   reply = answer(() => make_selection(edit one, tx, name, season, new))
   other_reply = answer(() => make_selection(edit other, tx, name, season, new))

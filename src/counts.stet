@@ -72,5 +72,5 @@ fn report(edit state: State, tx: Tx, at: Place, next: Hour, reason: Reason?) -> 
   }
 
   state.record(tx, at.name, at.index, next, reason)
-  hours.receipt(at, next)
+  hours.receipt(at, next.status())
 }

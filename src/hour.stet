@@ -62,7 +62,6 @@ pub type Status =
   | ruled
   | outdated
   | amended
-  | withdrawn  // This is only for an audit's step in a history.
 
 pub Status is Json
 

@@ -5,7 +5,7 @@ import time { Date }
 import server/http { Request, Response, SignedIn }
 import server/verbs { Verbs }
 import ./access
-import ./audit { AuditStatus }
+import ./audit { Audit, AuditStatus }
 import ./hour { Amended, Cause, Hour, Status, Water }
 import ./place { Place }
 import ./season { HourIndex, HourOfDay, hours_per_day, Name, Season, Week }
@@ -22,9 +22,9 @@ pub fn add_routes(edit router: http.Router<Text>) {
 data Receipt is Json { date: Date, hour: Int, status: Status }
 
 // The reply to a change of an hour.
-pub fn receipt(at: Place, hour: Hour) -> Response {
+pub fn receipt(at: Place, status: Status) -> Response {
   date = at.season.date_of(at.index)
-  http.json_of(201, Receipt { date, hour: at.index % hours_per_day, status: hour.status() })
+  http.json_of(201, Receipt { date, hour: at.index % hours_per_day, status })
 }
 
 data HourView is Json {
@@ -87,8 +87,18 @@ fn show_week(caller: SignedIn<Text>, request: Request, name: Name, week: Week) -
   })
 }
 
+// An audit's steps are shown in the words for any second reading, but it can also be withdrawn.
+type AuditStep = selected | agreed | disputed | withdrawn
+
+table audit_step(audit: Audit?) -> AuditStep {
+  some(:waiting)     => :selected
+  some(:agreed(_))   => :agreed
+  some(:disputed(_)) => :disputed
+  none               => :withdrawn
+}
+
 data EntryView is Json {
-  status: Status,
+  status: Text,  // the name of a Status, or of an AuditStep
   by: Signature,
   reason: Text?,
   audit: Bool? = none,
@@ -107,7 +117,7 @@ fn entry_view(season: Season, entry: Entry) -> EntryView {
       and wire.shows_fish(result.estimated, :estimated, season, value)
   }
 
-  view = EntryView { status: entry.hour.status(), by: entry.by, reason: entry.reason }
+  view = EntryView { status: entry.hour.status().name, by: entry.by, reason: entry.reason }
   match entry.hour {
     :missing | :selected(_) => view
     :reread(_, second) => EntryView { ..view, observed: wire.show_passages(season, second) }
@@ -130,20 +140,12 @@ fn entry_view(season: Season, entry: Entry) -> EntryView {
 }
 
 fn audit_entry_view(season: Season, entry: AuditEntry) -> EntryView {
-  view = EntryView { status: :selected, by: entry.by, reason: entry.reason, audit: true }
-  audit = entry.audit else return EntryView { ..view, status: :withdrawn }
-  match audit {
-    :waiting => view
-    :agreed(fish) => EntryView {
-      ..view,
-      status: :agreed,
-      observed: wire.show_passages(season, fish),
-    }
-    :disputed(fish) => EntryView {
-      ..view,
-      status: :disputed,
-      observed: wire.show_passages(season, fish),
-    }
+  EntryView {
+    status: audit_step(entry.audit).name,
+    by: entry.by,
+    reason: entry.reason,
+    audit: true,
+    observed: entry.audit?.reading().map(reading => wire.show_passages(season, reading.fish)),
   }
 }
 
@@ -159,12 +161,13 @@ fn show_history(
   database.read(request, state => {
     access.permit(state, caller.id, :see_counts)
     at = place.find_hour(state, name, date, hour)
-    steps = state.entries(name, at.index).map(entry => entry_view(at.season, entry))
+    entries = state.entries(name, at.index)
+    steps = entries.map(entry => entry_view(at.season, entry))
     audit_steps =
       state.audit_entries(name, at.index).map(entry => audit_entry_view(at.season, entry))
 
     // An hour is only audited after its week is certified, and before it's first amended.
-    split = steps.find_where(step => step.status is :amended) else steps.size
+    split = entries.find_where(entry => entry.hour is :amended(_, _)) else steps.size
     History { entries: steps[..split] + audit_steps + steps[split..] }
   })
 }

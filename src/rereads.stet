@@ -10,6 +10,7 @@ import server/saved_state { Tx }
 import server/verbs { Verbs }
 import ./access
 import ./audit { AuditStatus, Reading }
+import ./fish { Passage }
 import ./hour { Hour, Status, Water }
 import ./hours
 import ./place { Place }
@@ -50,23 +51,38 @@ pub fn task_list(season: Season, candidates: [Candidate]) -> TaskList {
 pub type BatchSize = Int where 1 <= it <= 1_000
 pub data NewSelection is Json { hours: BatchSize, week: Week? }
 
-// Whether a selection from this week, or from any, may take the hour.
-spec fn is_open(state: State, name: Name, week: Week?, candidate: Candidate) -> Bool {
+// A selection takes hours before their week is certified, and an audit takes them afterward.
+pub type Purpose = selection | audit
+
+// Whether a selection or an audit, of this week or of any, may take the hour.
+spec fn is_open(
+  state: State,
+  name: Name,
+  purpose: Purpose,
+  week: Week?,
+  candidate: Candidate,
+) -> Bool {
   its_week = week_of(candidate.index)
+  certificate = state.certificates.row((name, its_week))
   not candidate.is_selected
     and (week else its_week) == its_week
-    and state.certificates.row((name, its_week)) is none
+    and if purpose is :selection {
+      certificate is none
+    } else {
+      certificate is not none and state.audits.row((name, candidate.index)) is none
+    }
 }
 
-fn choose(
+pub fn choose(
   state: State,
   name: Name,
   season: Season,
+  purpose: Purpose,
   new: NewSelection,
   now: Moment,
 ) -> List<Candidate> {
   spec open = priority.ranked(state.sheet(name, season, now))
-    .filter(candidate => is_open(state, name, new.week, candidate))
+    .filter(candidate => is_open(state, name, purpose, new.week, candidate))
   claim if succeeds { result == open[..min(new.hours, open.size)] }
 
   // No hour is passed over for one that matters less.
@@ -78,13 +94,19 @@ fn choose(
 
   if new.week is some(week) {
     _ = place.find_week(state, name, week)
-    place.check_uncertified(state, name, week)
+    match purpose {
+      :selection => place.check_uncertified(state, name, week)
+      :audit => _ = place.find_certificate(state, name, week)
+    }
   }
 
   var chosen = priority.ranked(state.sheet(name, season, now)).filter(candidate => {
     week = week_of(candidate.index)
     is_wanted = new.week is none or new.week == week
-    is_wanted and not candidate.is_selected and not state.is_certified(name, week)
+    is_wanted and not candidate.is_selected and match purpose {
+      :selection => not state.is_certified(name, week)
+      :audit => state.is_certified(name, week) and state.audit(name, candidate.index) is none
+    }
   })
 
   chosen.truncate(new.hours)
@@ -112,7 +134,7 @@ fn make_selection(
 ) -> TaskList {
   // The chosen hours are selected and listed, and no others.
   claim if succeeds {
-    chosen = choose(old state, name, season, new, tx.now)
+    chosen = choose(old state, name, season, :selection, new, tx.now)
     result == task_list(season, chosen) and every index: HourIndex {
       if chosen.any(candidate => candidate.index == index) {
         state.stored_hour(name, index) is :selected(_)
@@ -122,7 +144,7 @@ fn make_selection(
     }
   }
 
-  chosen = choose(state, name, season, new, tx.now)
+  chosen = choose(state, name, season, :selection, new, tx.now)
   state.select_all(tx, name, chosen)
   task_list(season, chosen)
 }
@@ -175,22 +197,29 @@ fn take_reread(edit state: State, tx: Tx, at: Place, new: NewReread) -> Response
     state.only_adds_audit_steps_to(old state)
   }
 
-  is_audit = state.is_audit_waiting(at.name, at.index)
-  (:selected(first), false) | (:counted(first), true) = (state.hour(at.name, at.index), is_audit)
-    else fail error.conflict("That hour isn't waiting for a second reader.", code: "not_selected")
+  if state.is_audit_waiting(at.name, at.index) {
+    :counted(first) = state.hour(at.name, at.index) else fail not_selected()
+    reading = Reading(first, read_second(state, tx, at, new))
+    state.record_audit(tx, at.name, at.index, reading.audit(), none)
+    hours.receipt(at, if reading.agrees { :agreed } else { :disputed })
+  } else {
+    :selected(first) = state.hour(at.name, at.index) else fail not_selected()
+    reread = Hour.reread(first, read_second(state, tx, at, new))
+    state.record(tx, at.name, at.index, reread, none)
+    hours.receipt(at, reread.status())
+  }
+}
 
+fn not_selected() -> error.Error {
+  error.conflict("That hour isn't waiting for a second reader.", code: "not_selected")
+}
+
+// The fish that were sent, unless their sender counted the hour.
+fn read_second(state: State, tx: Tx, at: Place, new: NewReread) -> List<Passage> {
   // A counter may have become a reviewer since.
   if state.has_counted(tx.user_id, at.name, at.index) {
     fail error.forbidden("Nobody rereads their own count.", code: "own_count")
   }
 
-  second = wire.read_passages(at.season, new.fish)
-  reread = Hour.reread(first, second)
-  if is_audit {
-    state.record_audit(tx, at.name, at.index, Reading(first, second).audit(), none)
-  } else {
-    state.record(tx, at.name, at.index, reread, none)
-  }
-
-  hours.receipt(at, reread)
+  wire.read_passages(at.season, new.fish)
 }

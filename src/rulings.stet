@@ -62,5 +62,5 @@ fn take_ruling(edit state: State, tx: Tx, at: Place, new: NewRuling) -> Response
   }
 
   state.record(tx, at.name, at.index, next, new.reason)
-  hours.receipt(at, next)
+  hours.receipt(at, next.status())
 }

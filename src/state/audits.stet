@@ -79,7 +79,7 @@ pub fn State.audit_all(edit self, tx: Tx, name: Name, chosen: [Candidate]) {
       panic("a chosen hour is counted and certified, and has no audit")
     }
 
-    @record_audit(tx, name, candidate.index, :waiting, "{candidate.priority.stake}")
+    @record_audit(tx, name, candidate.index, :waiting, reason_for_choosing(candidate))
   }
 }
 

@@ -102,6 +102,9 @@ spec fn State.only_adds_steps_to(self, earlier: State) -> Bool {
     }
 }
 
+// The reason that an hour's history gives for its selection or its audit is its stake at the time.
+fn reason_for_choosing(candidate: Candidate) -> Reason { "{candidate.priority.stake}" }
+
 // Its claims say what its loop does, for the proofs of `State.rules`.
 pub fn State.select_all(edit self, tx: Tx, name: Name, chosen: [Candidate]) {
   claim @only_adds_steps_to(old self)
@@ -123,6 +126,6 @@ pub fn State.select_all(edit self, tx: Tx, name: Name, chosen: [Candidate]) {
   for candidate in chosen {
     :counted(count) = @hour(name, candidate.index) else panic("a chosen hour is counted")
     if @is_certified(name, week_of(candidate.index)) { panic("a chosen hour isn't certified") }
-    @record(tx, name, candidate.index, :selected(count), "{candidate.priority.stake}")
+    @record(tx, name, candidate.index, :selected(count), reason_for_choosing(candidate))
   }
 }
