@@ -66,5 +66,5 @@ These are the rules that neither SPEC.md nor README.md gives.
 - `with_audits` is judged when the proposal is made. An audit that's selected or read later, of another hour, isn't added to it and doesn't stop its approval.
 - An amendment may replace an estimate with observed fish, as when a recording is found, and needs no second reader.
 - The manager who certified a week may approve its amendments, and one can be approved after its biologist has left.
-- Approving an amendment makes the week's other pending ones stale. A stale amendment can still be rejected, and has to be proposed again.
+- A stale amendment can still be rejected, and has to be proposed again.
 - An amendment can move the estimates in a neighboring week that isn't certified, and can make rulings and amended estimates outdated, even in its own week.
